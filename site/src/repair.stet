@@ -1,0 +1,51 @@
+// Turns a day's taps and head counts into the load after every stop.
+import ./stretch { settle }
+import ./visit { Riders, Visit }
+
+// The laps run on from one another in `visits`, so riders still aboard carry into the next lap.
+pub fn corrected_loads(opening: Riders, visits: [Visit]) -> List<Int> {
+  claim terminates
+  claim result.size == visits.size
+  claim every load in result { load >= 0 }
+  claim every at, visit in visits {
+    if visit.head_count is some(counted) { result[at] == counted }
+  }
+
+  (at, counted) = first_head_count(visits) else return settle(opening, visits, none)
+  settle(opening, visits[..at + 1], counted) + corrected_loads(counted, visits[at + 1..])
+}
+
+fn first_head_count(visits: [Visit]) -> (Int, Riders)? {
+  for at, visit in visits {
+    if visit.head_count is some(counted) { return (at, counted) }
+  }
+
+  none
+}
+
+// A head count cuts the day in two. Nothing that comes after it changes a load up to it, and
+// nothing that came before it changes a load after it.
+pub proof fn head_count_cuts_the_day(opening: Riders, visits: [Visit], at: Int, counted: Riders) {
+  require 0 <= at < visits.size and visits[at].head_count == some(counted)
+  decreases visits.size
+  claim corrected_loads(opening, visits)
+    == corrected_loads(opening, visits[..at + 1]) + corrected_loads(counted, visits[at + 1..])
+
+  if first_head_count(visits) is some((first, riders)) {
+    prove first_head_count(visits[..at + 1]) == some((first, riders))
+    prove visits[..at + 1][..first + 1] == visits[..first + 1]
+    if first < at {
+      rest = visits[first + 1..]
+      head_count_cuts_the_day(riders, rest, at - first - 1, counted)
+      prove rest[..at - first] == visits[..at + 1][first + 1..]
+      prove rest[at - first..] == visits[at + 1..]
+    }
+  }
+}
+
+// Between two head counts, the loads are those of that stretch, settled by itself.
+pub proof fn one_stretch_is_settled(start: Riders, visits: [Visit]) {
+  require not visits.is_empty()
+  require every at in 0..visits.size - 1 { visits[at].head_count is none }
+  claim corrected_loads(start, visits) == settle(start, visits, visits[visits.size - 1].head_count)
+}
