@@ -1,0 +1,119 @@
+// Everything that the guide has entered today. Corrections are never stored: they're worked out
+// afresh from this, so the original taps can't be lost to one.
+import json { Json }
+import time { Date, TimeOfDay }
+import ./route { Route }
+import ./visit { Riders, Visit }
+
+pub type Tally = ons | offs | left_behind
+
+pub type Day {
+  pub readonly route: Route,
+  // The sample day has no date.
+  pub readonly date: Date?,
+  // The riders aboard before the first stop, which is the day's first head count.
+  pub readonly opening: Riders,
+  pub readonly past: List<Visit> = [],
+  // The stop that the bus is at, or is coming to.
+  pub readonly current: Visit = Visit {},
+}
+  // A count made before the doors shut would swallow the taps that followed it.
+  claim @current.head_count is none
+
+pub Day is Json
+
+pub fn Day.new(route: Route, date: Date?, opening: Riders) -> Day { Day { route, date, opening } }
+
+pub fn Day.is_sample(self) -> Bool { @date is none }
+
+pub fn Day.position(self) -> Size { @past.size }
+
+pub fn Day.visits(self) -> List<Visit> { @past + [@current] }
+
+pub fn Day.has_begun(self) -> Bool { not @past.is_empty() or @current != Visit {} }
+
+pub fn Day.tally(self, tally: Tally) -> Riders {
+  match tally {
+    :ons => @current.ons
+    :offs => @current.offs
+    :left_behind => @current.left_behind
+  }
+}
+
+// Adds to a tally at the current stop, or takes a tap back. It does nothing past either limit.
+pub fn Day.tap(edit self, tally: Tally, change: i8) {
+  claim identical(self, Day { ..old self, current: @current })
+  claim @tally(tally) == (Riders.of(old @tally(tally) + change) else old @tally(tally))
+  claim every other: Tally { other == tally or @tally(other) == (old self).tally(other) }
+
+  riders = Riders.of(@tally(tally) + change) else return
+  match tally {
+    :ons => @current.ons = riders
+    :offs => @current.offs = riders
+    :left_behind => @current.left_behind = riders
+  }
+}
+
+pub fn Day.depart(edit self, now: TimeOfDay) {
+  claim @past == old @past + [Visit { ..old @current, departed: now }] and @current == Visit {}
+  claim @opening == old @opening
+
+  @past.push(Visit { ..@current, departed: now })
+  @current = Visit {}
+}
+
+// A head count is made between two stops, and is known by how many stops had been made by then.
+// One that's made now comes after the current stop if that has taps, and otherwise before it.
+pub fn Day.stops_made(self) -> Int {
+  if @current == Visit {} { @past.size } else { @past.size + 1 }
+}
+
+pub fn Day.head_count(self, stops_made: Int) -> Riders? {
+  if stops_made == 0 { @opening } else { try (try @past.get(stops_made - 1)).head_count }
+}
+
+// A count that comes after the current stop also closes that stop.
+pub fn Day.count_heads(edit self, stops_made: Int, riders: Riders, now: TimeOfDay) {
+  require 0 <= stops_made <= @past.size + 1
+  claim @head_count(stops_made) == some(riders)
+  claim only_head_count_differs(old self, self, stops_made)
+
+  if stops_made > @past.size { @depart(now) }
+  if stops_made == 0 { @opening = riders } else { @past[stops_made - 1].head_count = riders }
+}
+
+// The opening count can be changed, but not removed.
+pub fn Day.remove_head_count(edit self, stops_made: Int) {
+  require 1 <= stops_made <= @past.size
+  claim @head_count(stops_made) is none
+  claim only_head_count_differs(old self, self, stops_made)
+
+  @past[stops_made - 1].head_count = none
+}
+
+spec fn only_head_count_differs(before: Day, after: Day, stops_made: Int) -> Bool {
+  (was, now) = (before.past + [before.current], after.past + [after.current])
+  keeps_taps = was.size <= now.size and every at, visit in was {
+    now[at].ons == visit.ons
+      and now[at].offs == visit.offs
+      and now[at].left_behind == visit.left_behind
+  }
+
+  keeps_counts = every other: Size {
+    other == stops_made or after.head_count(other) == before.head_count(other)
+  }
+
+  keeps_taps and keeps_counts
+}
+
+// Once counting has begun, a stop that was added or removed would shift every lap's figures.
+pub fn Day.can_take(self, route: Route) -> Bool {
+  route.stops.size == @route.stops.size or not @has_begun()
+}
+
+pub fn Day.change_route(edit self, route: Route) {
+  require @can_take(route)
+  claim identical(self, Day { ..old self, route })
+
+  @route = route
+}
