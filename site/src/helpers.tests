@@ -1,0 +1,36 @@
+import time { Date, TimeOfDay }
+import ./day { Day }
+import ./route { Route }
+import ./visit { Visit }
+
+pub const town = Route { name: "Town", stops: ["Quay", "Castle", "Zoo"], seats: 20 }
+
+// A day on which the bus has made these visits and left them, at ten-minute intervals from 9:00.
+pub fn day_of(visits: [Visit], on_route: Route = town) -> Day {
+  var made = Day(on_route, Date.of(2027, 1, 8), 4)
+  for at, call in visits {
+    for _ in 0..call.ons { made.tap(:ons, 1) }
+    for _ in 0..call.offs { made.tap(:offs, 1) }
+    for _ in 0..call.left_behind { made.tap(:left_behind, 1) }
+    now = TimeOfDay.from_ms_since_midnight((540 + 10 * at) % 1440 * 60_000)
+    made.depart(now)
+    if call.head_count is some(riders) { made.count_heads(at + 1, riders, now) }
+  }
+
+  made
+}
+
+// The tests' worked example. It opens with 4 aboard, and the bus is now on lap 3, near the Castle.
+// The first count finds 4 more than the taps, shared 10 : 5 : 5 as +2 +1 +1.
+// The second finds 3 fewer, shared 8 : 2 : 12 : 4 as -1 0 -1 -1.
+pub fn worked_day() -> Day {
+  day_of([
+    Visit { ons: 10 },
+    Visit { ons: 4, offs: 1, left_behind: 3 },
+    Visit { offs: 5, head_count: 16 },
+    Visit { ons: 6, offs: 2, left_behind: 2 },
+    Visit { ons: 1, offs: 1, left_behind: 7 },
+    Visit { ons: 2, offs: 10 },
+    Visit { ons: 3, offs: 1, head_count: 11 },
+  ])
+}

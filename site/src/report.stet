@@ -1,0 +1,87 @@
+// The figures that the page shows for a day.
+import ./day { Day }
+import ./repair { corrected_loads }
+import ./stretch
+import ./visit { Visit }
+
+// One call at a stop, with the guide's own figures beside the corrected ones.
+pub data Entry {
+  key position: Size,
+  visit: Visit,
+  correction: Int,
+  // The riders aboard as the bus leaves.
+  load: Int,
+  // What that would be by adding up the day's taps, with no head counts.
+  taps_alone: Int,
+}
+
+pub fn entries(day: Day) -> List<Entry> {
+  spec visits = day.past + [day.current]
+  claim result.size == visits.size
+  claim every at, entry in result { entry.position == at and entry.visit == visits[at] }
+  claim every at, entry in result { entry.load == corrected_loads(day.opening, visits)[at] }
+  claim every entry in result {
+    entry.load >= 0 and entry.load == (entry.visit.head_count else entry.load)
+  }
+
+  // Nobody appears or vanishes without a tap or a correction to show for it, even between laps.
+  claim every at, entry in result {
+    arriving = if at == 0 { Int(day.opening) } else { result[at - 1].load }
+    entry.load == arriving + entry.visit.ons - entry.visit.offs + entry.correction
+  }
+
+  made = day.visits()
+  loads = corrected_loads(day.opening, made)
+  uncorrected = stretch.add_up(day.opening, made, List.filled(made.size, 0))
+  List.filled_by(made.size, at => Entry {
+    position: at,
+    visit: made[at],
+    correction: stretch.correction(day.opening, made, loads, at),
+    load: loads[at],
+    taps_alone: uncorrected[at],
+  })
+}
+
+// The last lap may be unfinished, but every lap has at least one entry.
+pub data Lap { key number: Int, carried_in: Int, entries: List<Entry> }
+
+pub fn laps(day: Day) -> List<Lap> {
+  spec stops = day.route.stops.size
+  claim result.size == day.past.size / stops + 1
+  claim every at, lap in result {
+    lap.entries == entries(day)[at * stops..min((at + 1) * stops, day.past.size + 1)]
+  }
+
+  // Riders still aboard carry into the next lap.
+  claim result[0].carried_in == day.opening
+  claim every at in 1..result.size {
+    result[at].carried_in == result[at - 1].entries[stops - 1].load
+  }
+
+  all = entries(day)
+  size = day.route.stops.size
+  List.filled_by(day.route.lap_at(day.position()), at => Lap {
+    number: at + 1,
+    carried_in: if at == 0 { day.opening } else { all[at * size - 1].load },
+    entries: all[at * size..min((at + 1) * size, all.size)],
+  })
+}
+
+pub data Totals {
+  boarded: Int,
+  left_behind: Int,
+  head_counts: Int,
+  // Corrections in either direction count, so that they don't cancel out.
+  corrected: Int,
+  peak: Int,
+}
+
+pub fn totals(some_entries: [Entry]) -> Totals {
+  Totals {
+    boarded: some_entries.sum(entry => Int(entry.visit.ons)),
+    left_behind: some_entries.sum(entry => Int(entry.visit.left_behind)),
+    head_counts: some_entries.count(entry => entry.visit.head_count is not none),
+    corrected: some_entries.sum(entry => entry.correction.abs()),
+    peak: some_entries.map(entry => entry.load).max() else 0,
+  }
+}
