@@ -24,6 +24,10 @@ pub Day is Json
 
 pub fn Day.new(route: Route, date: Date?, opening: Riders) -> Day { Day { route, date, opening } }
 
+pub fn Day.sample(route: Route, opening: Riders, past: [Visit]) -> Day {
+  Day { route, date: none, opening, past }
+}
+
 pub fn Day.is_sample(self) -> Bool { @date is none }
 
 pub fn Day.position(self) -> Size { @past.size }

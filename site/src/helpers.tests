@@ -1,3 +1,5 @@
+import json
+import test_tabs { BrowserTab, open_tab }
 import time { Date, TimeOfDay }
 import ./day { Day }
 import ./route { Route }
@@ -33,4 +35,16 @@ pub fn worked_day() -> Day {
     Visit { ons: 2, offs: 10 },
     Visit { ons: 3, offs: 1, head_count: 11 },
   ])
+}
+
+// Opens the page with this day already saved.
+pub fn open_on(saved: Day) -> BrowserTab {
+  tab = open_tab("/")
+  tab.store(:unsent, "day", json.encode(saved))
+  tab.reload()
+  tab
+}
+
+pub fn click_times(tab: BrowserTab, target: Str, times: Int) {
+  for _ in 0..times { tab.click(target) }
 }

@@ -1,0 +1,108 @@
+// The guide's counter: large buttons for the stop that the bus is at.
+import icons { Icon }
+import ./bus { Bus }
+import ./day { Tally }
+import ./state
+
+pub view Counter() {
+  live route = state.today.route
+  live position = state.today.position()
+
+  <section class="counter dark" aria-label="Counter">
+    <header>
+      <p class="whereabouts">
+        "Lap {@route.lap_at(@position)} · Stop {@route.stop_at(@position) + 1} of {@route.stops.size}"
+      </p>
+      <button class="ghost small" disabled={not state.can_undo} on.click={state.step_back()}>
+        <Icon name={icons.undo_2}/>
+        "Undo"
+      </button>
+      <button
+        class="ghost small icon"
+        aria-label="Redo"
+        disabled={not state.can_redo}
+        on.click={state.step_forward()}
+      >
+        <Icon name={icons.redo_2}/>
+      </button>
+    </header>
+    <div class="blind">
+      <h2 aria-live="polite">{@route.name_at(@position)}</h2>
+      <div class="line" aria-hidden="true">
+        for stop in 0..@route.stops.size {
+          <i
+            class.passed={stop < @route.stop_at(@position)}
+            class.here={stop == @route.stop_at(@position)}
+          ></i>
+        }
+      </div>
+    </div>
+    <Aboard/>
+    <div class="pads">
+      <Pad tally={:offs} title="Off" label="Rider off" icon={icons.arrow_down}/>
+      <Pad tally={:ons} title="On" label="Rider on" icon={icons.arrow_up}/>
+      <Pad
+        tally={:left_behind}
+        title="Left at the curb"
+        label="Left at the curb"
+        icon={icons.hand}
+      />
+    </div>
+    <button
+      class="next"
+      aria-label="Next stop"
+      aria-describedby="next-name"
+      on.click={state.depart()}
+    >
+      <span>
+        <small>
+          if @route.stop_at(@position + 1) == 0 { "Next stop, on a new lap" } else { "Next stop" }
+        </small>
+        <b id="next-name">{@route.name_at(@position + 1)}</b>
+      </span>
+      <Icon name={icons.arrow_right}/>
+    </button>
+  </section>
+}
+
+view Aboard() {
+  live load = state.entries.last()?.load else 0
+  live seats = state.today.route.seats
+
+  <div class="aboard">
+    <Bus load={@load} seats={@seats}/>
+    <p role="status">
+      <span><b class="load">"{@load}"</b> " aboard"</span>
+      <small class="room" class.full={@load >= @seats}>{describe_room(@seats - @load)}</small>
+    </p>
+  </div>
+}
+
+fn describe_room(free: Int) -> Text {
+  if free > 0 { return "{free.with_noun("seat", "seats")} free" }
+  if free == 0 { "Every seat taken" } else { "{-free} more than the seats" }
+}
+
+view Pad(tally: Tally, title: Str, label: Str, icon: icons.Drawing) {
+  live count = state.today.tally(tally)
+
+  <div class="pad pad-{tally.name}">
+    <button
+      class="add"
+      aria-label={label}
+      aria-describedby="tally-{tally.name}"
+      on.click={state.tap(tally, 1)}
+    >
+      <span><Icon name={icon}/>{title}</span>
+      <b id="tally-{tally.name}">"{@count}"</b>
+    </button>
+    <button
+      class="take-back"
+      aria-label="Take back one: {label}"
+      disabled={@count == 0}
+      on.click={state.tap(tally, -1)}
+    >
+      "−1"
+    </button>
+  </div>
+}

@@ -1,0 +1,77 @@
+import test_tabs { BrowserTab, css, open_tab }
+import ./helpers { click_times, day_of, open_on, worked_day }
+import ./visit { Visit }
+
+with test_tabs
+
+// The tallies of off, on and left at the curb, and then the riders aboard.
+fn figures(tab: BrowserTab) -> List<Text> { tab.texts(css(".pad b")) + tab.texts(css(".load")) }
+
+fn place(tab: BrowserTab) -> List<Text> { tab.texts(css(".whereabouts, .blind h2, #next-name")) }
+
+test "taps change their own tally, and only on and off change the load" {
+  tab = open_on(day_of([]))
+  click_times(tab, "Rider on", 5)
+  click_times(tab, "Rider off", 2)
+  click_times(tab, "Left at the curb", 4)
+  expect figures(tab) == ["2", "5", "4", "7"] and tab.is_visible("13 seats free")
+  tab.click("Take back one: Rider on")
+  tab.click("Take back one: Left at the curb")
+  expect figures(tab) == ["2", "4", "3", "6"]
+}
+
+test "the last stop leads into a new lap, with the riders still aboard" {
+  tab = open_on(day_of([Visit { ons: 3 }, Visit {}]))
+  expect place(tab) == ["Lap 1 · Stop 3 of 3", "Zoo", "Quay"]
+  expect tab.is_visible("Next stop, on a new lap")
+  tab.click("Rider on")
+  tab.click("Next stop")
+  expect place(tab) == ["Lap 2 · Stop 1 of 3", "Quay", "Castle"]
+  expect figures(tab) == ["0", "0", "0", "8"]
+  expect tab.is_disabled("Take back one: Rider on")
+}
+
+test "tapping off more riders than are aboard keeps the taps, and shows an empty bus" {
+  tab = open_on(day_of([]))
+  click_times(tab, "Rider off", 6)
+  expect figures(tab) == ["6", "0", "0", "0"]
+}
+
+test "the counter says when the bus is full" {
+  tab = open_on(day_of([Visit { ons: 15 }]))
+  expect tab.texts(css(".room")) == ["1 seat free"]
+  tab.click("Rider on")
+  expect tab.texts(css(".room")) == ["Every seat taken"] and tab.count(css(".rider.aboard")) == 18
+  tab.click("Rider on")
+  expect tab.texts(css(".room")) == ["1 more than the seats"]
+}
+
+test "Undo takes back a stop that was skipped by a double tap" {
+  tab = open_on(day_of([]))
+  expect tab.is_disabled("Undo")
+  tab.click("Rider on")
+  tab.double_click("Next stop")
+  tab.click("Undo")
+  expect place(tab)[1] == "Castle"
+  tab.click("Undo")
+  expect place(tab)[1] == "Quay" and figures(tab) == ["0", "1", "0", "5"]
+  tab.click("Redo")
+  expect place(tab)[1] == "Castle"
+}
+
+test "a reload in the middle of a stop loses nothing" {
+  tab = open_on(worked_day())
+  click_times(tab, "Rider on", 2)
+  tab.reload()
+  expect place(tab)[0] == "Lap 3 · Stop 2 of 3" and figures(tab) == ["0", "2", "0", "13"]
+}
+
+test "two tabs add to the same tally, and Undo never erases the other's taps" {
+  first = open_on(day_of([]))
+  second = open_tab("/")
+  first.click("Rider on")
+  second.click("Rider on")
+  expect figures(first) == ["0", "2", "0", "6"] and first.is_disabled("Undo")
+  second.click("Undo")
+  expect figures(first) == ["0", "1", "0", "5"]
+}
