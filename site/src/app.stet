@@ -1,4 +1,5 @@
 import ./counter { Counter }
+import ./head_count { HeadCountDialog }
 import ./state
 
 view Page() {
@@ -12,5 +13,9 @@ view Page() {
     <main>
       <div class="cab"><Counter/></div>
     </main>
+    match state.dialog {
+      some(:head_count(stops_made)) => <HeadCountDialog stops_made={stops_made}/>
+      none => {}
+    }
   </div>
 }

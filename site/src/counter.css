@@ -68,6 +68,22 @@ b { font-variant-numeric: tabular-nums; }
 .take-back { min-height: 2.5rem; background: #2b3e50; color: var(--pad); font-size: 1rem; font-weight: 700; }
 .take-back:disabled { color: #66798b; opacity: 1; }
 
+.head-count {
+  justify-content: space-between;
+  height: auto;
+  min-height: 3rem;
+  padding-inline: 1rem;
+  border: 2px solid var(--amber);
+  border-radius: 0.875rem;
+  background: none;
+  color: var(--amber);
+  font-size: 1rem;
+  font-weight: 700;
+}
+.head-count span { display: flex; align-items: center; gap: 0.375rem; }
+.head-count small { color: inherit; font-weight: 500; }
+.head-count.overdue { background: var(--amber); color: #0c1620; }
+
 .next {
   justify-content: space-between;
   height: auto;

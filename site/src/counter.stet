@@ -2,7 +2,9 @@
 import icons { Icon }
 import ./bus { Bus }
 import ./day { Tally }
+import ./finding
 import ./state
+import ./words
 
 pub view Counter() {
   live route = state.today.route
@@ -48,6 +50,7 @@ pub view Counter() {
         icon={icons.hand}
       />
     </div>
+    <HeadCountButton/>
     <button
       class="next"
       aria-label="Next stop"
@@ -105,4 +108,21 @@ view Pad(tally: Tally, title: Str, label: Str, icon: icons.Drawing) {
       "−1"
     </button>
   </div>
+}
+
+view HeadCountButton() {
+  live unchecked = finding.stops_unchecked(state.today)
+
+  <button
+    class="head-count"
+    class.overdue={@unchecked >= state.today.route.stops.size}
+    aria-label="Head count"
+    aria-describedby="last-count"
+    on.click={state.open_dialog(:head_count(state.today.stops_made()))}
+  >
+    <span><Icon name={icons.users}/>"Head count"</span>
+    <small id="last-count">
+      if @unchecked == 0 { "Up to date" } else { "{words.stops(@unchecked)} since the last" }
+    </small>
+  </button>
 }

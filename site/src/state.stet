@@ -6,16 +6,30 @@ import extra/undo
 import ./day { Day, Tally }
 import ./report
 import ./sample { sample_day }
+import ./visit { Riders }
 
+pub type Dialog = head_count(stops_made: Size)
+
+pub var dialog: Dialog? = none
 var history = undo.History<Day>.new(max_steps: 200)
 
-// Undoing across another tab's change would erase that change, so the history starts over.
-live saved = storage.slot("day", sample_day(), area: :unsent, on.outside_change: @history.clear())
+live saved = storage.slot("day", sample_day(), area: :unsent, on.outside_change: follow_other_tab())
 
 pub live today = @saved.value
 pub live entries = report.entries(@today)
 pub live can_undo = @history.can_undo()
 pub live can_redo = @history.can_redo()
+
+// Undoing across another tab's change would erase that change, so the history starts over. A head
+// count that's being typed may be for a stop that has gone, so it's dropped.
+fn follow_other_tab() {
+  @history.clear()
+  if @dialog is some(:head_count(_)) { close_dialog() }
+}
+
+pub fn open_dialog(wanted: Dialog) { @dialog = wanted }
+
+pub fn close_dialog() { @dialog = none }
 
 fn change(make_change: pure fn(edit Day)) {
   before = @saved.change(it => {
@@ -32,6 +46,17 @@ pub fn tap(tally: Tally, by: i8) { change(it => it.tap(tally, by)) }
 pub fn depart() {
   now = wall_clock()
   change(it => it.depart(now))
+}
+
+pub fn count_heads(stops_made: Size, riders: Riders) {
+  now = wall_clock()
+  change(it => if stops_made <= it.position() + 1 { it.count_heads(stops_made, riders, now) })
+  close_dialog()
+}
+
+pub fn remove_head_count(stops_made: Size) {
+  change(it => if 1 <= stops_made <= it.position() { it.remove_head_count(stops_made) })
+  close_dialog()
 }
 
 pub fn step_back() {

@@ -1,0 +1,90 @@
+// The dialog in which a head count is entered, changed or removed.
+import widgets/dialog
+import ./finding { Finding, try_head_count }
+import ./state
+import ./visit { Riders }
+import ./words
+
+pub view HeadCountDialog(stops_made: Size) {
+  var riders: Riders? = none
+  live route = state.today.route
+  live earlier = state.today.head_count(stops_made)
+  live closes_stop = stops_made > state.today.position()
+
+  <dialog.Dialog aria-label="Head count" on.close={state.close_dialog()}>
+    <form on.submit={state.count_heads(stops_made, @riders else return)}>
+      <hgroup>
+        <h2>"Head count"</h2>
+        <p class="leg muted">
+          if stops_made == 0 {
+            "Before the day's first stop, {@route.name_at(0)}"
+          } else {
+            "Lap {@route.lap_at(stops_made - 1)}, between {@route.name_at(stops_made - 1)} and {@route.name_at(stops_made)}"
+          }
+        </p>
+      </hgroup>
+      <label>
+        "Riders aboard"
+        <input inputmode="numeric" autocomplete="off" required autofocus value={edit @riders}/>
+      </label>
+      <div class="outcome" role="status">
+        if @riders is some(riders) {
+          if try_head_count(state.today, stops_made, riders) is some(found) {
+            <Preview found={found}/>
+          }
+          if riders > @route.seats {
+            <p class="alert warning">"That's more than the {@route.seats} seats. Is it right?"</p>
+          }
+        } else {
+          <p class="muted">"Count everyone on the bus, and type the number from 0 to 999."</p>
+        }
+      </div>
+      if @earlier is some(count) { <p class="muted">"This replaces the count of {count}."</p> }
+      if @closes_stop {
+        <p class="muted">"Saving moves the counter on to {@route.name_at(stops_made)}."</p>
+      }
+      <footer>
+        if @earlier is not none and stops_made > 0 {
+          <button
+            type="button"
+            class="ghost danger remove"
+            on.click={state.remove_head_count(stops_made)}
+          >
+            "Remove"
+          </button>
+        }
+        <button type="button" on.click={state.close_dialog()}>"Cancel"</button>
+        <button class="primary" disabled={@riders is none}>"Save count"</button>
+      </footer>
+    </form>
+  </dialog.Dialog>
+}
+
+view Preview(found: Finding) {
+  live most_taps = max(found.repaired.map(entry => entry.visit.taps()).max() else 0, 1)
+
+  <p class="verdict">{verdict(found)}</p>
+  if found.repaired.any(entry => entry.correction != 0) {
+    <ol tabindex="0" aria-label="Corrections">
+      for entry in found.repaired {
+        <li>
+          <span class="name">{state.today.route.name_at(entry.position)}</span>
+          <span class="busy"><i style.width="{100 * entry.visit.taps() / @most_taps}%"></i></span>
+          <small class="muted">{entry.visit.taps().with_noun("tap", "taps")}</small>
+          <b class.muted={entry.correction == 0}>{words.signed(entry.correction)}</b>
+        </li>
+      }
+    </ol>
+  }
+}
+
+fn verdict(found: Finding) -> Text {
+  if found.discrepancy == 0 { return "That's just what the taps say." }
+  direction = if found.discrepancy > 0 { "more" } else { "fewer" }
+  gap = "That's {found.discrepancy.abs()} {direction} than the {found.expected} that the taps say."
+  if found.repaired.size == 1 {
+    return "{gap} It all goes on the one stop since the count before."
+  }
+
+  "{gap} It's spread over the {words.stops(found.repaired.size)} since the count before."
+}
