@@ -14,3 +14,15 @@
 }
 
 body { background: light-dark(#f7f2e9, #10161c); }
+
+.panel {
+  display: grid;
+  grid-template-columns: minmax(0, 1fr);
+  gap: 0.875rem;
+  padding: clamp(0.75rem, 2.5vw, 1.25rem);
+  border: 1px solid var(--border);
+  border-radius: 1.25rem;
+  background: var(--card);
+}
+.panel :is(h2, h3, p) { margin: 0; }
+.panel h2 { font-size: 1.25rem; font-weight: 800; }

@@ -6,6 +6,7 @@ hgroup p { margin: 0; color: var(--primary-text); font-size: 0.75rem; font-weigh
 h1 { overflow: hidden; margin: 0; font-size: 1.5rem; font-weight: 800; text-overflow: ellipsis; white-space: nowrap; }
 
 main { display: grid; grid-template-columns: 22rem minmax(0, 1fr); align-items: start; gap: 1.25rem; }
+.findings { display: grid; grid-template-columns: minmax(0, 1fr); gap: inherit; }
 
 @media (min-width: 60.01rem) and (min-height: 42rem) {
   .cab { position: sticky; top: 1rem; }

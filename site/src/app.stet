@@ -1,5 +1,6 @@
 import ./counter { Counter }
 import ./head_count { HeadCountDialog }
+import ./loads { Loads }
 import ./state
 
 view Page() {
@@ -12,6 +13,9 @@ view Page() {
     </header>
     <main>
       <div class="cab"><Counter/></div>
+      <div class="findings">
+        <Loads/>
+      </div>
     </main>
     match state.dialog {
       some(:head_count(stops_made)) => <HeadCountDialog stops_made={stops_made}/>

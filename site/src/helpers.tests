@@ -1,5 +1,5 @@
 import json
-import test_tabs { BrowserTab, open_tab }
+import test_tabs { BrowserTab, css, open_tab }
 import time { Date, TimeOfDay }
 import ./day { Day }
 import ./route { Route }
@@ -47,4 +47,11 @@ pub fn open_on(saved: Day) -> BrowserTab {
 
 pub fn click_times(tab: BrowserTab, target: Str, times: Int) {
   for _ in 0..times { tab.click(target) }
+}
+
+// An attribute of each of some elements, which have to be all those of their tag in their parent.
+pub fn attributes(tab: BrowserTab, selector: Str, name: Str) -> List<Text> {
+  List.filled_by(tab.count(css(selector)), at => {
+    tab.attribute(css("{selector}:nth-of-type({at + 1})"), name) else "none"
+  })
 }

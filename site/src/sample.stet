@@ -20,8 +20,7 @@ const ons: List<List<Riders>> = [
   [15, 10, 21, 7, 4, 9, 3, 7, 9, 4],
   [23, 11, 11, 8, 3, 12, 4, 9, 22, 6],
   [26, 6, 10, 8, 6, 17, 5, 11, 24, 5],
-  [22, 6, 9, 6, 5, 14, 5, 9, 12, 6],
-  [18, 10, 16, 7],
+  [22, 6, 9, 6, 5, 14, 5, 9],
 ]
 
 const offs: List<List<Riders>> = [
@@ -29,8 +28,7 @@ const offs: List<List<Riders>> = [
   [5, 1, 7, 6, 7, 16, 6, 10, 9, 6],
   [9, 4, 10, 8, 6, 20, 7, 11, 9, 10],
   [15, 6, 10, 8, 5, 24, 9, 13, 10, 12],
-  [17, 4, 9, 6, 7, 20, 5, 11, 10, 6],
-  [14, 5, 8, 6],
+  [17, 4, 9, 6, 7, 20, 5, 11],
 ]
 
 const left_behind: List<List<Riders>> = [
@@ -38,14 +36,11 @@ const left_behind: List<List<Riders>> = [
   [0, 0, 0, 2, 0, 0, 0, 0, 0, 0],
   [0, 4, 12, 5, 0, 0, 0, 0, 0, 0],
   [2, 11, 15, 8, 0, 0, 0, 0, 8, 0],
-  [0, 9, 12, 3, 0, 0, 0, 0, 0, 0],
-  [0, 0, 4, 2],
+  [0, 9, 12, 3, 0, 0, 0, 0],
 ]
 
 // These are a position, and the riders who were counted after it.
-const head_counts: List<(Int, Riders)> = [
-  (6, 20), (13, 48), (21, 48), (27, 31), (36, 38), (44, 45), (49, 33),
-]
+const head_counts: List<(Int, Riders)> = [(6, 20), (13, 48), (21, 48), (27, 31), (36, 38), (44, 45)]
 
 const first_departure = TimeOfDay { hour: 9, minute: 0, second: 0, ms: 0 }
 const time_between_stops = 7m

@@ -11,12 +11,17 @@ import ./visit { Riders }
 pub type Dialog = head_count(stops_made: Size)
 
 pub var dialog: Dialog? = none
+
+// This is none while the page follows the lap that the bus is on.
+var chosen_lap: Int? = none
 var history = undo.History<Day>.new(max_steps: 200)
 
 live saved = storage.slot("day", sample_day(), area: :unsent, on.outside_change: follow_other_tab())
 
 pub live today = @saved.value
 pub live entries = report.entries(@today)
+pub live laps = report.laps(@today)
+pub live shown_lap = @laps[min(@chosen_lap else @laps.size, @laps.size) - 1]
 pub live can_undo = @history.can_undo()
 pub live can_redo = @history.can_redo()
 
@@ -25,6 +30,10 @@ pub live can_redo = @history.can_redo()
 fn follow_other_tab() {
   @history.clear()
   if @dialog is some(:head_count(_)) { close_dialog() }
+}
+
+pub fn show_lap(number: Int) {
+  @chosen_lap = if number < @laps.size { number } else { none }
 }
 
 pub fn open_dialog(wanted: Dialog) { @dialog = wanted }

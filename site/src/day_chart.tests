@@ -1,0 +1,49 @@
+import test_tabs { BrowserTab, css }
+import ./helpers { attributes, click_times, day_of, open_on, worked_day }
+
+with test_tabs
+
+fn in_lap(lap: Int, selector: Str) -> Text { "[role=tab]:nth-of-type({lap}) {selector}" }
+
+test "the bars are the corrected loads, with those left behind on top" {
+  tab = open_on(worked_day())
+  expect [1, 2, 3].map(lap => attributes(tab, in_lap(lap, "rect"), "height"))
+    == [["16", "20", "3", "16"], ["19", "2", "19", "7", "10"], ["11", "11"]]
+  expect attributes(tab, in_lap(2, "rect"), "y") == ["-19", "-21", "-19", "-26", "-10"]
+  expect attributes(tab, in_lap(2, "rect"), "x") == ["0.06", "0.06", "1.06", "1.06", "2.06"]
+}
+
+test "the line is the taps alone, and the dots are the head counts" {
+  tab = open_on(worked_day())
+  expect tab.attribute(css(in_lap(1, ".taps")), "points") == "0,-14 1,-14 1,-17 2,-17 2,-12 3,-12"
+  expect tab.attribute(css(in_lap(1, ".count-dot")), "d") == "M2.5 -16h0"
+  expect tab.attribute(css(in_lap(3, ".count-dot")), "d") == "M0.5 -11h0"
+  expect tab.attribute(css(in_lap(1, ".seats")), "y1") == "-20"
+  expect tab.count(css(".count-dot")) == 2
+}
+
+test "the chart makes room for a line that drifts below zero" {
+  tab = open_on(day_of([]))
+  click_times(tab, "Rider off", 10)
+  expect tab.attribute(css(in_lap(1, "svg")), "viewBox") == "0 -21 3 27"
+  expect tab.texts(css(".axis span")) == ["0", "10", "20"]
+}
+
+test "the day's totals, and when each lap began" {
+  tab = open_on(worked_day())
+  expect tab.texts(css(".totals dd")) == ["26", "20", "7", "12"]
+  expect tab.texts(css(".caption small")) == ["9:00 AM", "9:30 AM", "10:00 AM"]
+}
+
+test "the chart follows the bus, unless an earlier lap was chosen" {
+  tab = open_on(worked_day())
+  selected = css("[aria-selected=true] b")
+  click_times(tab, "Next stop", 2)
+  expect tab.texts(selected) == ["Lap 4"]
+  tab.click(css("[role=tab] b", text: "Lap 3"))
+  click_times(tab, "Next stop", 3)
+  expect tab.texts(selected) == ["Lap 3"]
+  tab.click(css("[role=tab] b", text: "Lap 5"))
+  click_times(tab, "Next stop", 3)
+  expect tab.texts(selected) == ["Lap 6"]
+}
