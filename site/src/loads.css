@@ -6,6 +6,10 @@ dt { margin: 0; color: var(--muted-foreground); font-size: 0.8125rem; font-weigh
 dd { margin: 0; font-size: 1.5rem; font-variant-numeric: tabular-nums; font-weight: 800; line-height: 1.1; }
 .left dd { color: var(--curb); }
 
+.lap { display: flex; flex-wrap: wrap; align-items: center; gap: 1rem; }
+.lap > :global(svg) { flex: 1 1 17rem; }
+.lap > :global(div) { flex: 2 1 29rem; min-width: 0; }
+
 @media (max-width: 36rem) {
   .totals { flex: 1 0 100%; justify-content: space-between; gap: 0.5rem; }
 }

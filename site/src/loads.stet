@@ -1,6 +1,8 @@
 // The loads: the day's totals and chart, and then one lap in detail.
+import widgets/tabs
 import ./day_chart { DayChart }
 import ./report
+import ./ring { Ring }
 import ./state
 
 pub view Loads() {
@@ -17,5 +19,10 @@ pub view Loads() {
       </dl>
     </header>
     <DayChart/>
+    <tabs.Panel id="laps">
+      <div class="lap">
+        <Ring lap={state.shown_lap}/>
+      </div>
+    </tabs.Panel>
   </section>
 }
