@@ -26,3 +26,6 @@ body { background: light-dark(#f7f2e9, #10161c); }
 }
 .panel :is(h2, h3, p) { margin: 0; }
 .panel h2 { font-size: 1.25rem; font-weight: 800; }
+
+.compact-table { --background: var(--card); --row-background: var(--card); margin-inline: 0; }
+.compact-table :is(th, td) { height: 2rem; padding: 0.125rem clamp(0.25rem, 1vw, 0.5rem); }

@@ -1,6 +1,7 @@
 // The loads: the day's totals and chart, and then one lap in detail.
 import widgets/tabs
 import ./day_chart { DayChart }
+import ./lap_table { LapTable }
 import ./report
 import ./ring { Ring }
 import ./state
@@ -22,6 +23,7 @@ pub view Loads() {
     <tabs.Panel id="laps">
       <div class="lap">
         <Ring lap={state.shown_lap}/>
+        <LapTable lap={state.shown_lap}/>
       </div>
     </tabs.Panel>
   </section>

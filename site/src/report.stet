@@ -1,4 +1,5 @@
 // The figures that the page shows for a day.
+import fields
 import ./day { Day }
 import ./repair { corrected_loads }
 import ./stretch
@@ -14,6 +15,8 @@ pub data Entry {
   // What that would be by adding up the day's taps, with no head counts.
   taps_alone: Int,
 }
+
+pub Entry is fields.Fields
 
 pub fn entries(day: Day) -> List<Entry> {
   spec visits = day.past + [day.current]

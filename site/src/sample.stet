@@ -18,7 +18,7 @@ const harbor_loop = Route {
 const ons: List<List<Riders>> = [
   [11, 7, 11, 5, 2, 6, 2, 4, 5, 2],
   [15, 10, 21, 7, 4, 9, 3, 7, 9, 4],
-  [23, 11, 11, 8, 3, 12, 4, 9, 22, 6],
+  [23, 11, 11, 8, 3, 12, 4, 9, 21, 6],
   [26, 6, 10, 8, 6, 17, 5, 11, 24, 5],
   [22, 6, 9, 6, 5, 14, 5, 9],
 ]
@@ -27,8 +27,8 @@ const offs: List<List<Riders>> = [
   [2, 1, 4, 4, 4, 12, 4, 6, 6, 3],
   [5, 1, 7, 6, 7, 16, 6, 10, 9, 6],
   [9, 4, 10, 8, 6, 20, 7, 11, 9, 10],
-  [15, 6, 10, 8, 5, 24, 9, 13, 10, 12],
-  [17, 4, 9, 6, 7, 20, 5, 11],
+  [15, 6, 10, 8, 6, 21, 9, 13, 10, 12],
+  [17, 3, 9, 6, 6, 20, 5, 11],
 ]
 
 const left_behind: List<List<Riders>> = [

@@ -1,0 +1,86 @@
+// One lap, stop by stop, with the guide's own taps beside what was corrected.
+import icons { Icon }
+import locale
+import extra/data_table
+import ./report { Entry, Lap }
+import ./state
+import ./words
+
+// A page this long holds every stop of the longest route.
+pub const one_page = data_table.Query { page_size: 100 }
+
+// The rows stay in the route's order, in which each load follows from the one above.
+fn column(field: Str, label: Str, numeric: Bool = true) -> data_table.Column {
+  data_table.column(field, label, numeric: numeric, has_data: false)
+}
+
+pub view LapTable(lap: Lap) {
+  live columns = [
+    column("stop", "Stop", numeric: false),
+    column("offs", "Off"),
+    column("ons", "On"),
+    column("correction", "Fix"),
+    column("load", "Load"),
+    column("left_behind", "Left"),
+    column("head_count", "Count"),
+  ]
+  live table = data_table.table(lap.entries, entry => "{entry.position}", @columns, one_page)
+
+  <div class="lap-table">
+    <data_table.Table
+      table={@table}
+      label="Lap {lap.number}, stop by stop"
+      cards={false}
+      class="compact-table"
+    >
+      view cell(entry, field) { <Cell entry={entry} field={field}/> }
+    </data_table.Table>
+    <p class="muted">
+      "Off and On are the taps, just as they were made. Fix is the riders added or taken off to match the head counts."
+    </p>
+  </div>
+}
+
+view Cell(entry: Entry, field: Str) {
+  match field {
+    "stop" => <StopName entry={entry}/>
+    "offs" => <span class="offs">"{entry.visit.offs}"</span>
+    "ons" => <span class="ons">"{entry.visit.ons}"</span>
+    "correction" => <span class="fix" class.zero={entry.correction == 0}>
+      {words.signed(entry.correction)}
+    </span>
+    "load" => <b class="leaving">"{entry.load}"</b>
+    "left_behind" => <span class="waiting" class.zero={entry.visit.left_behind == 0}>
+      "{entry.visit.left_behind}"
+    </span>
+    else => if entry.position < state.today.position() { <CountButton entry={entry}/> }
+  }
+}
+
+view StopName(entry: Entry) {
+  live route = state.today.route
+
+  <span class="stop-name">
+    <small class="stop-number">"{@route.stop_at(entry.position) + 1}"</small>
+    <span>{@route.name_at(entry.position)}</span>
+    <small class="departed">
+      if entry.visit.departed is some(time) { {locale.time(time)} } else { "now" }
+    </small>
+  </span>
+}
+
+view CountButton(entry: Entry) {
+  live name = state.today.route.name_at(entry.position)
+
+  <button
+    class="count"
+    class.made={entry.visit.head_count is not none}
+    aria-label={match entry.visit.head_count {
+      some(riders) => "Change the head count of {riders} after {@name}"
+      none => "Add a head count after {@name}"
+    }}
+    on.click={state.open_dialog(:head_count(entry.position + 1))}
+  >
+    if entry.visit.head_count is some(riders) { "{riders}" } else { <Icon name={icons.plus}/> }
+  </button>
+}

@@ -1,0 +1,52 @@
+import test_tabs { BrowserTab, css, open_blank_tab }
+import ./helpers { open_on, worked_day }
+
+with test_tabs
+
+// Each row's cells after the stop's name: off, on, fix, load, left and count.
+fn rows(tab: BrowserTab, lap: Int) -> List<Text> {
+  tab.click(css("[role=tab] b", text: "Lap {lap}"))
+  tab.texts(css(".lap-table td:not(:has(.stop-name))"))
+    .chunks(6)
+    .map(cells => Text(cells.join(" ").trim()))
+}
+
+test "every lap lists its taps beside their corrections" {
+  tab = open_on(worked_day())
+  expect rows(tab, 1) == ["0 10 +2 16 0", "1 4 +1 20 3", "5 0 +1 16 0 16"]
+  expect rows(tab, 2) == ["2 6 −1 19 2", "1 1 0 19 7", "10 2 −1 10 0"]
+  expect rows(tab, 3) == ["1 3 −1 11 0 11", "0 0 0 11 0"]
+  expect tab.texts(css(".stop-name > *")) == ["1", "Quay", "10:00 AM", "2", "Castle", "now"]
+}
+
+test "mending a count changes no tap, and nothing up to the count before" {
+  tab = open_on(worked_day())
+  tab.click("Change the head count of 11 after Quay")
+  tab.type("Riders aboard", "27")
+  tab.click("Save count")
+  expect rows(tab, 1) == ["0 10 +2 16 0", "1 4 +1 20 3", "5 0 +1 16 0 16"]
+  expect rows(tab, 2) == ["2 6 +4 24 2", "1 1 +1 25 7", "10 2 +6 23 0"]
+  expect rows(tab, 3) == ["1 3 +2 27 0 27", "0 0 0 27 0"]
+}
+
+test "a count that's added late splits its stretch in two" {
+  tab = open_on(worked_day())
+  tab.click(css("[role=tab] b", text: "Lap 2"))
+  tab.click("Add a head count after Castle")
+  tab.type("Riders aboard", "25")
+  tab.click("Save count")
+  expect rows(tab, 2) == ["2 6 +4 24 2", "1 1 +1 25 7 25", "10 2 −6 11 0"]
+  expect rows(tab, 3) == ["1 3 −2 11 0 11", "0 0 0 11 0"]
+}
+
+test "the time of leaving is by the guide's own clock" {
+  // A test begins at 9:00 in London, which is 14:30 in India.
+  in_london = open_on(worked_day())
+  in_london.click("Next stop")
+  tab = open_blank_tab()
+  tab.set_time_zone("Asia/Kolkata")
+  tab.visit("/")
+  tab.click("Next stop")
+  tab.click(css("[role=tab] b", text: "Lap 3"))
+  expect tab.texts(css(".departed")) == ["10:00 AM", "9:00 AM", "2:30 PM"]
+}
