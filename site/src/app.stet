@@ -1,4 +1,5 @@
 import ./counter { Counter }
+import ./extra_bus { ExtraBusPanel, Headline }
 import ./head_count { HeadCountDialog }
 import ./loads { Loads }
 import ./state
@@ -14,7 +15,9 @@ view Page() {
     <main>
       <div class="cab"><Counter/></div>
       <div class="findings">
+        <Headline/>
         <Loads/>
+        <ExtraBusPanel/>
       </div>
     </main>
     match state.dialog {
