@@ -8,7 +8,7 @@ import ./route { Route, Seats }
 pub type Reach = Int where it >= 1
 
 // What the guide has said about the extra bus. It has as many seats as this one, unless they say.
-pub data Assumptions { seats: Seats? = none, reach: Reach = 4 }
+pub data Assumptions { seats: Seats? = none, reach: Reach = 3 }
 pub Assumptions is Json
 
 // A run is never longer than a lap, so that two runs can't pick up the same people.

@@ -24,5 +24,5 @@ h3 { font-size: 1.5rem; font-weight: 800; }
 
 .settings { display: grid; grid-template-columns: minmax(0, 1fr) 5.5rem; gap: 1.25rem; }
 .settings label { margin: 0; }
-input { width: 100%; accent-color: var(--extra); }
+input { width: 100%; --primary: var(--extra); }
 .assumed { font-size: 0.8125rem; }

@@ -2,6 +2,8 @@
 import icons { Icon }
 import locale
 import ./advice { Advice }
+import ./curb_map { CurbMap }
+import ./curb_table { CurbTable }
 import ./planner
 import ./state
 import ./words
@@ -26,11 +28,13 @@ pub view ExtraBusPanel() {
     <h2 id="extra-bus-title">"Where an extra bus should join"</h2>
     if planner.best is some(best) {
       <div class="answer">
+        <CurbMap best={best}/>
         <div class="reasons">
           <Recommendation best={best}/>
           <Settings/>
         </div>
       </div>
+      <CurbTable/>
     } else {
       <p class="muted">
         "Nobody has been left behind, so there's no call for one yet. When the bus can't take everyone, tap “Left at the curb” once for each person."

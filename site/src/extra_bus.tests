@@ -1,4 +1,5 @@
-import test_tabs { BrowserTab, css }
+import json
+import test_tabs { BrowserTab, css, open_tab }
 import ./helpers { day_of, open_on, worked_day }
 
 with test_tabs
@@ -27,7 +28,9 @@ test "the advice follows how far the extra bus goes" {
 }
 
 test "a run is at most a lap long, and can go on into the next" {
-  tab = open_on(worked_day())
+  tab = open_tab("/")
+  tab.type(reach, "8")
+  tab.store(:unsent, "day", json.encode(worked_day()))
   expect tab.value(reach) == "3"
   expect advice_shown(tab)[1]
     == "Following as far as Quay, it would have picked up 12 of the 12 left behind."
@@ -51,4 +54,27 @@ test "there's no advice until someone is left behind" {
     and tab.has_text(css("#extra-bus"), "Nobody has been left behind")
   tab.click("Left at the curb")
   expect advice_shown(tab)[2] == "Join at Quay on lap 1, to pick up 1."
+}
+
+test "the table has everyone left behind, by stop and lap, and what joining there would pick up" {
+  tab = open_on(worked_day())
+  tab.type(reach, "2")
+  expect tab.texts(css(".curb-table .name span")) == ["Quay", "Castle", "Zoo"]
+  expect tab.texts(css(".curb-table td:not(:has(.name))")).chunks(5).map(cells => cells.join(","))
+    == ["0,2,0,2,12", "3,7,0,10,10", "0,0,,0,2"]
+  expect tab.texts(css(".curb-table .best")) == ["12"]
+}
+
+test "the map has a blot for each stop's people, and the run goes clockwise from the best stop" {
+  tab = open_on(worked_day())
+  expect tab.texts(css(".map .people, .map .total")) == ["2", "10", "12"]
+  expect tab.attribute(css(".place-1 .blot"), "r") == "21"
+    and tab.count(css(".place-2 .quiet")) == 1
+
+  // That's from a third of a turn round to the top, which is the long way.
+  expect tab.texts(css(".map .chosen")) == ["Castle"]
+  expect tab.attribute(css(".map .run"), "d") == "M62.4 36.0A72.0 72.0 0 1 1 0.0 -72.0"
+  tab.type(reach, "1")
+  expect tab.count(css(".map .run")) == 0
+  expect tab.attribute(css(".map .joining"), "transform") == "translate(62.4 36)"
 }
