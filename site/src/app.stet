@@ -2,16 +2,13 @@ import ./counter { Counter }
 import ./extra_bus { ExtraBusPanel, Headline }
 import ./head_count { HeadCountDialog }
 import ./loads { Loads }
+import ./masthead { Masthead }
+import ./route_form { NewDayDialog, RouteDialog }
 import ./state
 
 view Page() {
   <div class="page">
-    <header class="masthead">
-      <hgroup>
-        <p>"Sightseeing Bus Counts"</p>
-        <h1>{state.today.route.name}</h1>
-      </hgroup>
-    </header>
+    <Masthead/>
     <main>
       <div class="cab"><Counter/></div>
       <div class="findings">
@@ -22,6 +19,8 @@ view Page() {
     </main>
     match state.dialog {
       some(:head_count(stops_made)) => <HeadCountDialog stops_made={stops_made}/>
+      some(:new_day) => <NewDayDialog/>
+      some(:route) => <RouteDialog/>
       none => {}
     }
   </div>

@@ -6,9 +6,7 @@ import ./planner
 import ./state
 
 fn columns_for(laps: Int) -> List<data_table.Column> {
-  var columns: List<data_table.Column> = [
-    data_table.column("name", "Stop", sortable: false),
-  ]
+  var columns: List<data_table.Column> = [data_table.column("name", "Stop", sortable: false)]
   for lap in 1..=laps {
     columns.push(data_table.column("{lap}", "Lap {lap}", numeric: true, has_data: false))
   }

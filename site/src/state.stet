@@ -5,10 +5,11 @@ import time { TimeOfDay }
 import extra/undo
 import ./day { Day, Tally }
 import ./report
+import ./route { Route }
 import ./sample { sample_day }
 import ./visit { Riders }
 
-pub type Dialog = head_count(stops_made: Size)
+pub type Dialog = head_count(stops_made: Size) | new_day | route
 
 pub var dialog: Dialog? = none
 
@@ -26,10 +27,10 @@ pub live can_undo = @history.can_undo()
 pub live can_redo = @history.can_redo()
 
 // Undoing across another tab's change would erase that change, so the history starts over. A head
-// count that's being typed may be for a stop that has gone, so it's dropped.
+// count or a change of route may be for stops that have gone, so one that's being typed is dropped.
 fn follow_other_tab() {
   @history.clear()
-  if @dialog is some(:head_count(_)) { close_dialog() }
+  if @dialog is some(:head_count(_) | :route) { close_dialog() }
 }
 
 pub fn show_lap(number: Int) {
@@ -65,6 +66,18 @@ pub fn count_heads(stops_made: Size, riders: Riders) {
 
 pub fn remove_head_count(stops_made: Size) {
   change(it => if 1 <= stops_made <= it.position() { it.remove_head_count(stops_made) })
+  close_dialog()
+}
+
+pub fn start_day(on_route: Route, opening: Riders) {
+  date = locale.local_date(Clock.now()) else panic("today has a date")
+  change(it => it = Day(on_route, date, opening))
+  @chosen_lap = none
+  close_dialog()
+}
+
+pub fn change_route(wanted: Route) {
+  change(it => if it.can_take(wanted) { it.change_route(wanted) })
   close_dialog()
 }
 

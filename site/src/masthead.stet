@@ -1,0 +1,31 @@
+// The top of the page: which day this is, and what can be done with it as a whole.
+import icons { Icon }
+import locale
+import ./state
+
+pub view Masthead() {
+  <header>
+    <hgroup>
+      <p class="brand-name">"Sightseeing Bus Counts"</p>
+      <div class="title">
+        <h1>{state.today.route.name}</h1>
+        if state.today.date is some(date) { <span class="date muted">{locale.date(date)}</span> }
+      </div>
+    </hgroup>
+    <button class="ghost" on.click={state.open_dialog(:route)}>
+      <Icon name={icons.route}/>
+      <span>"Route"</span>
+    </button>
+    if state.today.is_sample() {
+      <p class="sample">
+        <span>"This is a sample day. Try the counter, or"</span>
+        <button class="primary" on.click={state.open_dialog(:new_day)}>"Start your own"</button>
+      </p>
+    } else {
+      <button class="ghost" on.click={state.open_dialog(:new_day)}>
+        <Icon name={icons.sunrise}/>
+        <span>"New day"</span>
+      </button>
+    }
+  </header>
+}
