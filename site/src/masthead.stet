@@ -16,6 +16,10 @@ pub view Masthead() {
       <Icon name={icons.route}/>
       <span>"Route"</span>
     </button>
+    <button class="ghost" on.click={state.download()}>
+      <Icon name={icons.download}/>
+      <span>"Download"</span>
+    </button>
     if state.today.is_sample() {
       <p class="sample">
         <span>"This is a sample day. Try the counter, or"</span>

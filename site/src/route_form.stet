@@ -15,7 +15,12 @@ pub view NewDayDialog() {
     <form on.submit={state.start_day(@typed.to_route() else return, @opening else return)}>
       <h2>"A new day"</h2>
       if @replaces_counts {
-        <p class="alert warning">"This replaces the counts that are on the page now."</p>
+        <p class="alert warning">
+          <span>
+            "This replaces the counts that are on the page now. "
+            <button type="button" class="link" on.click={state.download()}>"Download them first"</button>
+          </span>
+        </p>
       }
       <RouteName typed={edit @typed}/>
       <div class="pair">

@@ -2,11 +2,13 @@
 import locale
 import storage
 import time { TimeOfDay }
+import browser
 import extra/undo
 import ./day { Day, Tally }
 import ./report
 import ./route { Route }
 import ./sample { sample_day }
+import ./spreadsheet
 import ./visit { Riders }
 
 pub type Dialog = head_count(stops_made: Size) | new_day | route
@@ -79,6 +81,10 @@ pub fn start_day(on_route: Route, opening: Riders) {
 pub fn change_route(wanted: Route) {
   change(it => if it.can_take(wanted) { it.change_route(wanted) })
   close_dialog()
+}
+
+pub fn download() {
+  Files.download(File([spreadsheet.to_csv(@today)], spreadsheet.file_name(@today)))
 }
 
 pub fn step_back() {

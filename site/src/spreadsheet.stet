@@ -1,0 +1,39 @@
+// A day as a CSV file, with a row for each call at a stop.
+import csv
+import ./day { Day }
+import ./report { Entry }
+import ./route { Route }
+
+const headings: List<Text> = [
+  "Lap", "Stop", "Departed", "Tapped off", "Tapped on", "Correction", "Corrected load",
+  "Head count", "Left behind", "Load by taps alone",
+]
+
+pub fn file_name(counted: Day) -> Text {
+  if counted.date is some(date) { "bus-counts-{date}.csv" } else { "bus-counts-sample.csv" }
+}
+
+pub fn to_csv(counted: Day) -> Text {
+  var writer = csv.Writer.for_people(',', [:general, :words])
+  writer.write_row(headings)
+  for entry in report.entries(counted) { writer.write_row(cells(counted.route, entry)) }
+
+  // Excel needs this mark to read names that aren't ASCII.
+  "\u{feff}{writer.take_text()}"
+}
+
+fn cells(on_route: Route, entry: Entry) -> List<Text> {
+  visit = entry.visit
+  [
+    "{on_route.lap_at(entry.position)}",
+    on_route.name_at(entry.position),
+    visit.departed.map(time => "{time.hour.zero_pad(2)}:{time.minute.zero_pad(2)}") else "",
+    "{visit.offs}",
+    "{visit.ons}",
+    "{entry.correction}",
+    "{entry.load}",
+    visit.head_count.map(riders => "{riders}") else "",
+    "{visit.left_behind}",
+    "{entry.taps_alone}",
+  ]
+}

@@ -1,0 +1,24 @@
+import test_tabs
+import ./helpers { day_of, open_on, town, worked_day }
+
+test "the download has every stop's taps and corrections" with test_tabs {
+  tab = open_on(worked_day())
+  tab.click("New day")
+  tab.click("Download them first")
+  expect tab.downloads().map(file => file.name) == ["bus-counts-2027-01-08.csv"]
+  expect tab.downloads()[0].text().replace("\"", "").lines()[1..] == [
+    "1,Quay,09:00,0,10,2,16,,0,14",
+    "1,Castle,09:10,1,4,1,20,,3,17",
+    "1,Zoo,09:20,5,0,1,16,16,0,12",
+    "2,Quay,09:30,2,6,-1,19,,2,16",
+    "2,Castle,09:40,1,1,0,19,,7,16",
+    "2,Zoo,09:50,10,2,-1,10,,0,8",
+    "3,Quay,10:00,1,3,-1,11,11,0,10",
+    "3,Castle,,0,0,0,11,,0,10",
+  ]
+}
+
+test "a stop's name can't run as a formula, or break its row" {
+  written = to_csv(day_of([], Route { ..town, stops: ["=1+1, North", "Zoo"] }))
+  expect written.contains("\"'=1+1, North\"")
+}
