@@ -20,6 +20,10 @@ pub view Masthead() {
       <Icon name={icons.download}/>
       <span>"Download"</span>
     </button>
+    <button class="ghost" on.click={state.open_dialog(:help)}>
+      <Icon name={icons.circle_question_mark}/>
+      <span>"How it works"</span>
+    </button>
     if state.today.is_sample() {
       <p class="sample">
         <span>"This is a sample day. Try the counter, or"</span>

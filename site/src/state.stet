@@ -11,7 +11,7 @@ import ./sample { sample_day }
 import ./spreadsheet
 import ./visit { Riders }
 
-pub type Dialog = head_count(stops_made: Size) | new_day | route
+pub type Dialog = head_count(stops_made: Size) | new_day | route | help
 
 pub var dialog: Dialog? = none
 

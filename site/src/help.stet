@@ -1,0 +1,27 @@
+import widgets/dialog
+import widgets/shortcuts
+import ./keys
+import ./state
+
+pub view HelpDialog() {
+  <dialog.Dialog aria-label="How it works" on.close={state.close_dialog()}>
+    <div class="stack">
+      <h2 tabindex="-1" autofocus>"How it works"</h2>
+      <p>
+        <b>"At each stop, "</b>
+        "tap riders off and on, and anyone you had to leave at the curb. Tap Next stop as you pull away."
+      </p>
+      <p>
+        <b>"When traffic allows, count heads. "</b>
+        "Any difference from the taps is spread over the stops since the count before, with more on the busy ones. Earlier stops never change, and nor do your taps."
+      </p>
+      <p>
+        <b>"A load never goes below zero. "</b>
+        "If it would, the bus is taken to have been empty there, and the stops on each side are put right by themselves."
+      </p>
+      <p class="muted">"Everything stays in this browser, and is saved at every tap."</p>
+      <shortcuts.Sheet class="wide-only" commands={keys.commands}/>
+      <button class="primary" on.click={state.close_dialog()}>"Got it"</button>
+    </div>
+  </dialog.Dialog>
+}

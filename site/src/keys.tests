@@ -1,0 +1,34 @@
+import test_tabs { css }
+import ./helpers { day_of, open_on }
+
+with test_tabs
+
+test "a stop can be counted from the keyboard" {
+  tab = open_on(day_of([]))
+  for key in ["i", "i", "i", "o", "l", "l"] { tab.press(key) }
+  expect tab.texts(css(".pad b")) == ["1", "3", "2"]
+  tab.press("n")
+  expect tab.texts(css(".blind h2, .load")) == ["Castle", "6"]
+  tab.press("ctrl+z")
+  expect tab.texts(css(".blind h2")) == ["Quay"]
+  tab.press("ctrl+shift+z")
+  tab.press("h")
+  expect tab.is_focused("Riders aboard") and tab.value("Riders aboard") == ""
+  expect tab.is_visible("Lap 1, between Quay and Castle")
+}
+
+test "holding a key down counts one rider" {
+  tab = open_on(day_of([]))
+  tab.key_down("i")
+  tab.key_repeat("i")
+  tab.key_up("i")
+  expect tab.texts(css(".load")) == ["5"]
+}
+
+test "keys count nobody while a dialog is open" {
+  tab = open_on(day_of([]))
+  tab.press("?")
+  tab.press("i")
+  tab.click("Got it")
+  expect tab.texts(css(".load")) == ["4"]
+}
