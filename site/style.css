@@ -13,7 +13,7 @@
   --radius: 0.625rem;
 }
 
-body { background: light-dark(#f7f2e9, #10161c); }
+body { background: light-dark(#f7f2e9, #11100e); }
 
 .panel {
   display: grid;

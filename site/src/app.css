@@ -1,5 +1,7 @@
 .page { max-width: 88rem; margin-inline: auto; padding: 0 1.5rem 3rem; }
 
+.alert { margin: 0 0 1rem; }
+
 main { display: grid; grid-template-columns: 22rem minmax(0, 1fr); align-items: start; gap: 1.25rem; }
 .findings { display: grid; grid-template-columns: minmax(0, 1fr); gap: inherit; }
 

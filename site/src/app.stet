@@ -1,3 +1,4 @@
+import site
 import widgets/shortcuts
 import ./counter { Counter }
 import ./extra_bus { ExtraBusPanel, Headline }
@@ -8,6 +9,9 @@ import ./loads { Loads }
 import ./masthead { Masthead }
 import ./route_form { NewDayDialog, RouteDialog }
 import ./state
+
+// A bus goes through places with no signal, so the page has to open without one.
+const config = site.Config { base: "./", offline: site.Offline {} }
 
 view Page() {
   var listener = shortcuts.Listener()
@@ -21,6 +25,11 @@ view Page() {
     }
   >
     <Masthead/>
+    if state.is_unreadable {
+      <p class="alert warning">
+        "The day that was saved here can't be read, so this is the sample instead."
+      </p>
+    }
     <main>
       <div class="cab"><Counter/></div>
       <div class="findings">

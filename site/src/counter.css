@@ -16,8 +16,13 @@ p { margin: 0; }
 .whereabouts { flex: 1; color: #b7c5d2; font-weight: 600; }
 
 .blind { padding: 0.75rem 1rem 0.875rem; border-radius: 0.75rem; background: #0c1620; }
+
+/* Every name takes the same room, so that the buttons stay under the guide's thumbs. */
 .blind h2 {
-  margin: 0 0 0.625rem;
+  overflow: hidden;
+  align-content: center;
+  height: 2.25rem;
+  margin: -0.25rem 0 0.375rem;
   color: var(--amber);
   font-size: 1.5rem;
   font-weight: 800;
@@ -27,6 +32,7 @@ p { margin: 0; }
   text-transform: uppercase;
   overflow-wrap: anywhere;
 }
+.blind h2.long { font-size: 1rem; line-height: 1.125; }
 
 .line {
   display: flex;
@@ -37,8 +43,8 @@ p { margin: 0; }
 .line .passed { background: #b7c5d2; }
 .line .here { flex-shrink: 0; background: var(--amber); scale: 1.5; }
 
-.aboard { display: grid; grid-template-columns: 9.5rem 1fr; align-items: center; gap: 1rem; }
-.aboard p { display: grid; color: #b7c5d2; }
+.aboard { display: grid; grid-template-columns: minmax(0, 9.5rem) minmax(9.5rem, 1fr); align-items: center; gap: 1rem; }
+.aboard p { display: grid; white-space: nowrap; color: #b7c5d2; }
 .load { color: #fff; font-size: 3rem; font-weight: 800; line-height: 1; }
 .room { color: inherit; font-size: 0.9375rem; }
 .room.full { color: #ff9d8a; font-weight: 600; }

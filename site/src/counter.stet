@@ -29,7 +29,9 @@ pub view Counter() {
       </button>
     </header>
     <div class="blind">
-      <h2 aria-live="polite">{@route.name_at(@position)}</h2>
+      <h2 aria-live="polite" class.long={@route.name_at(@position).char_count() > 16}>
+        {@route.name_at(@position)}
+      </h2>
       <div class="line" aria-hidden="true">
         for stop in 0..@route.stops.size {
           <i
@@ -83,7 +85,7 @@ view Aboard() {
 
 fn describe_room(free: Int) -> Text {
   if free > 0 { return "{free.with_noun("seat", "seats")} free" }
-  if free == 0 { "Every seat taken" } else { "{-free} more than the seats" }
+  if free == 0 { "Every seat taken" } else { "{-free} without a seat" }
 }
 
 view Pad(tally: Tally, title: Str, label: Str, icon: icons.Drawing) {

@@ -43,7 +43,7 @@ test "the counter says when the bus is full" {
   tab.click("Rider on")
   expect tab.texts(css(".room")) == ["Every seat taken"] and tab.count(css(".rider.aboard")) == 18
   tab.click("Rider on")
-  expect tab.texts(css(".room")) == ["1 more than the seats"]
+  expect tab.texts(css(".room")) == ["1 without a seat"]
 }
 
 test "Undo takes back a stop that was skipped by a double tap" {

@@ -1,4 +1,4 @@
-.map { display: block; overflow: visible; width: 100%; min-width: 0; max-width: 32rem; margin-inline: auto; }
+.map { display: block; width: 100%; min-width: 0; max-width: 32rem; margin-inline: auto; }
 text { fill: var(--foreground); dominant-baseline: central; }
 .people, .total, .unit { text-anchor: middle; }
 
@@ -15,3 +15,8 @@ text { fill: var(--foreground); dominant-baseline: central; }
 
 .total { fill: var(--curb); font-size: 34px; font-weight: 800; }
 .unit { fill: var(--muted-foreground); font-size: 13px; }
+
+/* The whole drawing shrinks on a phone, so its words start larger. */
+@media (max-width: 30rem) {
+  .name, .unit { font-size: 15px; }
+}

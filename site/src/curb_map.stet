@@ -9,7 +9,7 @@ const run_radius = 72.0
 
 // With more stops than this, names would run into each other, so every few stops get a number.
 const most_named_stops = 14
-const longest_name = 17
+const longest_name = 15
 
 pub view CurbMap(best: Advice) {
   live stops = planner.demand.size
@@ -20,7 +20,7 @@ pub view CurbMap(best: Advice) {
 
   <svg
     class="map"
-    viewBox="-235 -160 470 320"
+    viewBox="-245 -160 490 320"
     role="img"
     aria-label="Where people were left, and the extra bus's run"
   >
@@ -55,7 +55,7 @@ view StopBlot(demand: StopDemand, stops: Int, worst: Int, is_joining: Bool) {
   live turn = F64(demand.stop) / F64(stops)
   live at = circle.point(@turn, road_radius)
   live beside = circle.point(@turn, road_radius + 27.0)
-  live radius = blot_radius(demand.left_behind, worst)
+  live radius = blot_radius(demand.left_behind, worst, stops)
 
   <g class="place-{demand.stop}">
     <circle
@@ -80,8 +80,10 @@ view StopBlot(demand: StopDemand, stops: Int, worst: Int, is_joining: Bool) {
 }
 
 // A blot's area is in proportion to its people, but it's never too small to see.
-fn blot_radius(people: Int, worst: Int) -> F64 {
-  if people == 0 { 3.5 } else { max(21.0 * (F64(people) / F64(worst)).sqrt(), 4.5) }
+fn blot_radius(people: Int, worst: Int, stops: Int) -> F64 {
+  if people == 0 { return 3.5 }
+  largest = (340.0 / F64(stops)).clamp(10.0, 21.0)
+  max(largest * (F64(people) / F64(worst)).sqrt(), 4.5)
 }
 
 fn anchor(x: F64) -> Literal {

@@ -3,14 +3,17 @@
 .axis { position: relative; width: 1.5rem; height: var(--plot-height); color: var(--muted-foreground); font-size: 0.75rem; }
 .axis span { position: absolute; right: 0; translate: 0 -50%; }
 
-.strip { display: flex; flex-wrap: nowrap; gap: 0; overflow-x: auto; margin: 0; padding: 0; border: 0; box-shadow: none; }
+/* A reversed row starts scrolled to its end, which keeps the latest lap in view. */
+.scroller { display: flex; flex-direction: row-reverse; overflow-x: auto; }
+
+.strip { display: flex; flex: 1 0 auto; flex-wrap: nowrap; gap: 0; overflow: visible; margin: 0; padding: 0; border: 0; box-shadow: none; }
 .strip :global([role="tab"]) {
   display: grid;
-  flex: 1 0 3.25rem;
+  flex: 1 0 auto;
   grid-template-columns: minmax(0, 1fr);
   align-content: start;
   gap: 0;
-  min-width: 0;
+  width: 3.25rem;
   height: auto;
   margin: 0;
   padding: 0;

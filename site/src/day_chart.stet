@@ -15,18 +15,20 @@ pub view DayChart() {
         <span style.top="{@range.percent_down(tick)}%">"{tick}"</span>
       }
     </div>
-    <tabs.Tabs
-      id="laps"
-      class="strip"
-      aria-label="Laps"
-      items={state.laps.map(lap => lap.number)}
-      selected={state.shown_lap.number}
-      on.select={state.show_lap(value)}
-    >
-      view label(number) {
-        if state.laps.get(number - 1) is some(lap) { <LapBars lap={lap} range={@range}/> }
-      }
-    </tabs.Tabs>
+    <div class="scroller">
+      <tabs.Tabs
+        id="laps"
+        class="strip"
+        aria-label="Laps"
+        items={state.laps.map(lap => lap.number)}
+        selected={state.shown_lap.number}
+        on.select={state.show_lap(value)}
+      >
+        view label(number) {
+          if state.laps.get(number - 1) is some(lap) { <LapBars lap={lap} range={@range}/> }
+        }
+      </tabs.Tabs>
+    </div>
   </div>
   <ul class="legend">
     <li><i class="key-load"></i>"Corrected load"</li>

@@ -55,3 +55,20 @@ pub fn attributes(tab: BrowserTab, selector: Str, name: Str) -> List<Text> {
     tab.attribute(css("{selector}:nth-of-type({at + 1})"), name) else "none"
   })
 }
+
+// A day on a route whose names are all long.
+pub fn long_day(stops: Int, laps: Int) -> Day {
+  names = List.filled_by(stops, stop => "National Museum of Natural History, gate {stop + 1}")
+  visits = List.filled_by(stops * laps, at => Visit {
+    ons: at * 7 % 12,
+    offs: at * 5 % 11,
+    left_behind: if at % 13 == 4 { at % 9 } else { 0 },
+    head_count: if at % 17 == 0 { 30 + at % 40 } else { none },
+  })
+
+  day_of(visits, Route {
+    name: "The Grand Panoramic Tour of the Old City",
+    stops: names,
+    seats: 70,
+  })
+}

@@ -6,7 +6,7 @@ dt { margin: 0; color: var(--muted-foreground); font-size: 0.8125rem; font-weigh
 dd { margin: 0; font-size: 1.5rem; font-variant-numeric: tabular-nums; font-weight: 800; line-height: 1.1; }
 .left dd { color: var(--curb); }
 
-.lap { display: flex; flex-wrap: wrap; align-items: center; gap: 1rem; }
+.lap { display: flex; flex-wrap: wrap; align-items: start; gap: 1rem; }
 .lap > :global(svg) { flex: 1 1 17rem; }
 .lap > :global(div) { flex: 2 1 29rem; min-width: 0; }
 

@@ -4,7 +4,7 @@ p { margin: 0; }
 hgroup { flex: 1 1 0; min-width: 0; }
 .brand-name { color: var(--primary-text); font-size: 0.75rem; font-weight: 700; letter-spacing: 0.08em; text-transform: uppercase; }
 .title { display: flex; align-items: baseline; gap: 0.625rem; white-space: nowrap; }
-h1 { overflow: hidden; margin: 0; font-size: 1.5rem; font-weight: 800; text-overflow: ellipsis; }
+h1 { overflow: hidden; margin: 0; font-size: 1.5rem; font-weight: 800; text-overflow: ellipsis; white-space: nowrap; }
 
 .sample { display: flex; align-items: center; gap: 0.625rem; margin-inline-start: 1rem; }
 .sample button { flex: none; }
@@ -13,6 +13,7 @@ h1 { overflow: hidden; margin: 0; font-size: 1.5rem; font-weight: 800; text-over
   header { padding-block: 0.625rem; }
   .brand-name { font-size: 0.6875rem; letter-spacing: 0.03em; }
   h1 { font-size: 1.25rem; }
+  .title { flex-wrap: wrap; gap: 0 0.5rem; }
   .date { font-size: 0.75rem; }
   .sample { flex: 1 0 100%; justify-content: space-between; margin: 0; font-size: 0.8125rem; }
 

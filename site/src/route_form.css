@@ -8,4 +8,4 @@ fieldset :global(li) { padding: 0; border: 0; background: none; box-shadow: none
 .add { justify-self: start; }
 
 footer { flex-wrap: wrap; align-items: center; }
-.problem { flex: 1 1 10rem; font-size: 0.8125rem; }
+.problem { flex: 1 0 100%; font-size: 0.8125rem; }

@@ -18,7 +18,9 @@ pub view NewDayDialog() {
         <p class="alert warning">
           <span>
             "This replaces the counts that are on the page now. "
-            <button type="button" class="link" on.click={state.download()}>"Download them first"</button>
+            <button type="button" class="link" on.click={state.download()}>
+              "Download them first"
+            </button>
           </span>
         </p>
       }

@@ -1,8 +1,8 @@
 // The day as the page has it: saved after every change, and with each change one step of Undo.
+import browser
 import locale
 import storage
 import time { TimeOfDay }
-import browser
 import extra/undo
 import ./day { Day, Tally }
 import ./report
@@ -25,6 +25,7 @@ pub live today = @saved.value
 pub live entries = report.entries(@today)
 pub live laps = report.laps(@today)
 pub live shown_lap = @laps[min(@chosen_lap else @laps.size, @laps.size) - 1]
+pub live is_unreadable = @saved.is_unreadable
 pub live can_undo = @history.can_undo()
 pub live can_redo = @history.can_redo()
 

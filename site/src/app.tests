@@ -1,0 +1,51 @@
+import test_tabs { css, open_tab }
+import ./helpers { day_of, long_day, open_on }
+
+with test_tabs
+
+test "the first screen is the sample day, with its advice" {
+  tab = open_tab("/")
+  expect tab.texts(css("h1, .blind h2, .load")) == ["Harbor Loop", "Ferry Pier", "37"]
+  expect tab.texts(css(".headline"))
+    == ["An extra bus would help most from Old Market, picking up 81 of the 91 left behind."]
+}
+
+test "a saved day that can't be read is owned up to, and isn't destroyed" {
+  tab = open_tab("/")
+  tab.store(:unsent, "day", "not a day")
+  tab.reload()
+  expect tab.has_text(css(".alert"), "can't be read")
+  tab.click("Rider on")
+  expect tab.stored(:unsent, "day.unread") == "not a day"
+}
+
+test "counting goes on when the browser can't save, and the guide is told" {
+  tab = open_on(day_of([]))
+  tab.set_storage_full(true)
+  tab.click("Rider on")
+  tab.click("Rider on")
+  expect tab.texts(css(".load")) == ["6"] and tab.screen().contains("saved")
+  tab.set_storage_full(false)
+  tab.click("Rider on")
+  tab.reload()
+  expect tab.texts(css(".load")) == ["7"]
+}
+
+test "the longest route fits a phone, with the counter and the latest lap in view" {
+  set_time_limit(120s)
+  tab = open_on(long_day(stops: 60, laps: 9))
+  tab.resize(360, 780)
+  tab.reload()
+  expect not tab.overflows_horizontally(css("html"))
+  next = tab.bounding_box("Next stop")
+  expect next.y + next.height <= 780.0
+  latest = tab.bounding_box(css("[role=tab][aria-selected=true]"))
+  expect latest.x + latest.width <= 360.0
+  expect tab.count(css(".curb-table .name")) == 60
+}
+
+test "nothing that's pressed at random breaks the page" {
+  set_time_limit(120s)
+  open_tab("/").run_random_steps(60)
+  open_on(day_of([])).run_random_steps(60)
+}
