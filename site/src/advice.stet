@@ -4,6 +4,7 @@ import json { Json }
 import ./day { Day }
 import ./relief { ExtraBus }
 import ./route { Route, Seats }
+import ./visit { Riders }
 
 pub type Reach = Int where it >= 1
 
@@ -57,7 +58,10 @@ pub data Advice {
 }
 
 pub fn advise(day: Day, bus: ExtraBus) -> Advice? {
-  spec curb = (day.past + [day.current]).map(visit => Int(visit.left_behind))
+  spec curb = (day.past + [day.current]).map(visit => visit.left_behind)
+
+  // There's advice whenever anyone was left behind, and never otherwise.
+  claim (result is none) == curb.all(people => people == 0)
   claim if result is some(advice) {
     every stop in 0..day.route.stops.size {
       relief.daily_pickups(curb, day.route.stops.size, bus, stop) <= advice.daily_pickups
@@ -78,7 +82,7 @@ pub fn advise(day: Day, bus: ExtraBus) -> Advice? {
   stop = try relief.best_stop(waiting, day.route.stops.size, bus)
   run = try relief.best_run(waiting, bus)
   Advice {
-    left_behind: waiting.sum(),
+    left_behind: waiting.sum(people => Int(people)),
     stop,
     daily_pickups: relief.daily_pickups(waiting, day.route.stops.size, bus, stop),
     run,
@@ -86,4 +90,4 @@ pub fn advise(day: Day, bus: ExtraBus) -> Advice? {
   }
 }
 
-fn left_waiting(day: Day) -> List<Int> { day.visits().map(visit => Int(visit.left_behind)) }
+fn left_waiting(day: Day) -> List<Riders> { day.visits().map(visit => visit.left_behind) }

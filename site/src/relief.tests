@@ -11,13 +11,13 @@ test "two middling stops in a row beat the single worst one" {
 }
 
 test "a run goes on into the next lap" {
-  waiting = [0, 3, 0, 4, 5, 0, 0, 0]
+  waiting: List<Riders> = [0, 3, 0, 4, 5, 0, 0, 0]
   expect [0, 1, 2, 3].map(stop => daily_pickups(waiting, 4, two_stops, stop)) == [8, 3, 4, 9]
   expect best_stop(waiting, 4, two_stops) == 3
 }
 
 test "a crowd too large for the seats counts for less than a steady queue" {
-  waiting = [30, 0, 6, 0, 0, 6]
+  waiting: List<Riders> = [30, 0, 6, 0, 0, 6]
   one_stop = ExtraBus { seats: 10, reach: 1 }
   expect best_stop(waiting, 3, one_stop) == 2
   expect best_run(waiting, one_stop) == 0
@@ -29,18 +29,19 @@ test "in a tie, the bus joins where people are waiting" {
 }
 
 type Few = Int where 0 <= it <= 6
+type FewSeats = Int where 1 <= it <= 6
 type Stops = Int where 2 <= it <= 5
 
 // This drives the bus a stop at a time, and takes each person off the curb as they board.
 test "the day's pickups match a bus that's driven round, and nobody boards twice" (
   crowd: List<Few>,
   stops: Stops,
-  seats: Few,
+  seats: FewSeats,
 ) {
-  waiting = crowd.map(people => Int(people))
+  waiting = crowd.map(people => Riders(people))
   for reach in 1..=stops {
     for stop in 0..stops {
-      var curb = copy waiting, free = 0, stops_left = 0
+      var curb = crowd.map(people => Int(people)), free = 0, stops_left = 0
       for position in 0..curb.size {
         if position % stops == stop { (free, stops_left) = (seats, reach) }
         while stops_left > 0 and free > 0 and curb[position] > 0 {
@@ -52,7 +53,7 @@ test "the day's pickups match a bus that's driven round, and nobody boards twice
       }
 
       expect daily_pickups(waiting, stops, ExtraBus { seats, reach }, stop)
-        == waiting.sum() - curb.sum()
+        == crowd.sum(people => Int(people)) - curb.sum()
     }
   }
 }

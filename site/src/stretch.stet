@@ -73,6 +73,9 @@ pub fn correction(start: Riders, visits: [Visit], loads: [Int], at: Int) -> Int 
 pub fn first_try(start: Riders, visits: [Visit], end: Riders?) -> List<Int> {
   require not visits.is_empty()
   claim favors_busier(start, visits, result)
+  claim every at in 0..visits.size {
+    correction(start, visits, result, at) == spread(discrepancy(start, visits, end), visits)[at]
+  }
 
   add_up(start, visits, spread(discrepancy(start, visits, end), visits))
 }
