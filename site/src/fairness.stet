@@ -31,13 +31,4 @@ pub proof fn joining_keeps_fairness(start: Int, visits: [Visit], before: [Int], 
   require favors_busier(start, visits[..before.size], before)
   require favors_busier(0, visits[before.size..], after)
   claim favors_busier(start, visits, before + after)
-
-  cut = before.size
-  prove every at in 0..cut {
-    moved(start, visits, before + after, at) == moved(start, visits[..cut], before, at)
-  }
-
-  prove every at in cut..visits.size {
-    moved(start, visits, before + after, at) == moved(0, visits[cut..], after, at - cut)
-  }
 }

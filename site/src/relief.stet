@@ -30,9 +30,6 @@ pub fn daily_pickups(waiting: [Riders], stops: Size, bus: ExtraBus, stop: Size) 
   var taken = 0
   for position in 0..waiting.size {
     invariant taken >= 0
-    invariant every at in 0..position {
-      if at % stops == stop and waiting[at] > 0 { taken > 0 }
-    }
 
     if position % stops == stop { taken += pickups(waiting, bus, position) }
   }

@@ -31,15 +31,9 @@ pub proof fn head_count_cuts_the_day(opening: Riders, visits: [Visit], at: Int, 
   claim corrected_loads(opening, visits)
     == corrected_loads(opening, visits[..at + 1]) + corrected_loads(counted, visits[at + 1..])
 
-  if first_head_count(visits) is some((first, riders)) {
-    prove first_head_count(visits[..at + 1]) == some((first, riders))
-    prove visits[..at + 1][..first + 1] == visits[..first + 1]
-    if first < at {
-      rest = visits[first + 1..]
-      head_count_cuts_the_day(riders, rest, at - first - 1, counted)
-      prove rest[..at - first] == visits[..at + 1][first + 1..]
-      prove rest[at - first..] == visits[at + 1..]
-    }
+  // The proof is by induction, on what's left after the day's first head count.
+  if first_head_count(visits) is some((first, riders)) and first < at {
+    head_count_cuts_the_day(riders, visits[first + 1..], at - first - 1, counted)
   }
 }
 

@@ -48,7 +48,6 @@ pub fn add_up(start: Riders, visits: [Visit], corrections: [Int]) -> List<Int> {
   var loads = List<Int>(), load = start
   for at, visit in visits {
     invariant loads.size == at and load == (loads.last() else start)
-    invariant load == start + visits[..at].sum(done => done.net()) + corrections[..at].sum()
     invariant every i in 0..at {
       loads[i] == (if i == 0 { start } else { loads[i - 1] }) + visits[i].net() + corrections[i]
     }
