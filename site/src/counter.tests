@@ -28,6 +28,7 @@ test "the last stop leads into a new lap, with the riders still aboard" {
   tab.click("Next stop")
   expect place(tab) == ["Lap 2 · Stop 1 of 3", "Quay", "Castle"]
   expect figures(tab) == ["0", "0", "0", "8"]
+  expect tab.count(css(".line .here:first-child")) == 1 and tab.count(css(".line .passed")) == 0
   expect tab.is_disabled("Take back one: Rider on")
 }
 

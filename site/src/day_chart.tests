@@ -27,6 +27,8 @@ test "the chart makes room for a line that drifts below zero" {
   click_times(tab, "Rider off", 10)
   expect tab.attribute(css(in_lap(1, "svg")), "viewBox") == "0 -21 3 27"
   expect tab.texts(css(".axis span")) == ["0", "10", "20"]
+  expect tab.has_text(css(".legend"), "20 seats")
+  expect (tab.attribute(css(".axis span", text: "0"), "style") else "").starts_with("top: 77.7")
 }
 
 test "the day's totals, and when each lap began" {

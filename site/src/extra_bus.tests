@@ -63,6 +63,8 @@ test "the table has everyone left behind, by stop and lap, and what joining ther
   expect tab.texts(css(".curb-table td:not(:has(.name))")).chunks(5).map(cells => cells.join(","))
     == ["0,2,0,2,12", "3,7,0,10,10", "0,0,,0,2"]
   expect tab.texts(css(".curb-table .best")) == ["12"]
+  expect ["7", "3"].map(people => tab.attribute(css(".heat", text: people), "style") else "")
+    == ["--heat: 58%;", "--heat: 29%;"]
 }
 
 test "the map has a blot for each stop's people, and the run goes clockwise from the best stop" {

@@ -23,6 +23,8 @@ test "a count shows how it will be spread, and then sets the load" {
   expect tab.texts(css("dialog li .name")) == ["Castle", "Zoo", "Quay"]
   expect tab.texts(css("dialog li small")) == ["10 taps", "2 taps", "3 taps"]
   expect tab.texts(css("dialog li b")) == ["−3", "−1", "−1"]
+  expect [1, 2, 3].map(row => tab.attribute(css("dialog li:nth-child({row}) i"), "style") else "")
+    == ["width: 100%;", "width: 20%;", "width: 30%;"]
   expect tab.is_visible("Saving moves the counter on to Castle.")
   tab.click("Save count")
   expect tab.texts(css(".blind h2, .load, #last-count")) == ["Castle", "13", "Up to date"]
@@ -58,6 +60,7 @@ test "a second count on the same leg replaces the first, and skips no stop" {
   tab.click("Head count")
   expect tab.is_visible("This replaces the count of 11.")
   tab.type("Riders aboard", "0")
+  expect tab.has_text(css(".verdict"), "14 fewer than the 14") and tab.count(css("dialog li")) == 4
   tab.click("Save count")
   expect tab.texts(css(".blind h2, .load")) == ["Castle", "0"]
 }

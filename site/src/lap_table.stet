@@ -36,7 +36,7 @@ pub view LapTable(lap: Lap) {
       view cell(entry, field) { <Cell entry={entry} field={field}/> }
     </data_table.Table>
     <p class="muted">
-      "Off and On are the taps, just as they were made. Fix is the riders added or taken off to match the head counts."
+      "Off and On are the taps, just as they were made. Fix is the riders added or taken off to match the head counts, and to keep the load from going below zero."
     </p>
   </div>
 }

@@ -45,6 +45,7 @@ test "a new day keeps the route, warns of what it replaces, and can be undone" {
   tab.click("Start counting")
   expect place(tab) == ["Town", "Lap 1 · Stop 1 of 2", "Castle", "0", "Zoo"]
   tab.click("Undo")
+  expect tab.texts(css(".ring .title")) == ["Lap 3"]
   expect place(tab) == ["Town", "Lap 3 · Stop 2 of 3", "Castle", "11", "Zoo"]
 }
 

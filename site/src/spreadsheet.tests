@@ -3,9 +3,11 @@ import ./helpers { day_of, open_on, town, worked_day }
 
 test "the download has every stop's taps and corrections" with test_tabs {
   tab = open_on(worked_day())
+  tab.click("Download")
   tab.click("New day")
   tab.click("Download them first")
-  expect tab.downloads().map(file => file.name) == ["bus-counts-2027-01-08.csv"]
+  expect tab.downloads().size == 2 and tab.downloads()[0] == tab.downloads()[1]
+  expect tab.downloads()[0].name == "bus-counts-2027-01-08.csv"
   expect tab.downloads()[0].text().replace("\"", "").lines()[1..] == [
     "1,Quay,09:00,0,10,2,16,,0,14",
     "1,Castle,09:10,1,4,1,20,,3,17",
