@@ -40,9 +40,13 @@ Where the brief is silent:
 
 - **Busy** means taps on plus taps off. Shares are rounded by largest remainder, and a tie goes to the
   later stop. If there were no taps at all, the stops share alike.
-- **If a load would go below zero,** the bus is taken to have been empty at the lowest point, and each
-  side of that is repaired by itself. That happens before any head count too, if more riders are
-  tapped off than were aboard. A load is what's aboard on leaving a stop.
+- **A load** is what's aboard on leaving a stop. The order of the taps at one stop doesn't matter.
+- **If the spread would take a load below zero,** the bus is taken to have been empty at the lowest
+  point, or the first of them in a tie, and each side of that is repaired by itself.
+- **Since the latest head count,** there's a repair only if the taps would have the bus leave a stop
+  with fewer than nobody: more were tapped off there than arrived aboard and were tapped on together.
+  With 4 aboard and 3 tapped on, 6 off leaves 1 and 7 off leaves 0, with no Fix. 8 off leaves 0, and
+  one rider is added.
 - **A head count is made between stops.** If the current stop has taps, the count comes after it and
   moves the counter on. Otherwise it comes before it. The riders aboard at the start are the day's
   first count.

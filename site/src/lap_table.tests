@@ -1,5 +1,5 @@
 import test_tabs { BrowserTab, css, open_blank_tab }
-import ./helpers { open_on, worked_day }
+import ./helpers { click_times, day_of, open_on, worked_day }
 
 with test_tabs
 
@@ -17,6 +17,19 @@ test "every lap lists its taps beside their corrections" {
   expect rows(tab, 2) == ["2 6 −1 19 2", "1 1 0 19 7", "10 2 −1 10 0"]
   expect rows(tab, 3) == ["1 3 −1 11 0 11", "0 0 0 11 0"]
   expect tab.texts(css(".stop-name > *")) == ["1", "Quay", "10:00 AM", "2", "Castle", "now"]
+}
+
+test "with no head count, there's a fix only if the bus would leave with fewer than nobody" {
+  // The day opens with 4 aboard.
+  tab = open_on(day_of([]))
+  click_times(tab, "Rider off", 6)
+  expect rows(tab, 1) == ["6 0 +2 0 0"]
+  click_times(tab, "Rider on", 3)
+  expect rows(tab, 1) == ["6 3 0 1 0"]
+  tab.click("Rider off")
+  expect rows(tab, 1) == ["7 3 0 0 0"]
+  tab.click("Rider off")
+  expect rows(tab, 1) == ["8 3 +1 0 0"]
 }
 
 test "mending a count changes no tap, and nothing up to the count before" {

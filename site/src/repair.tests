@@ -37,6 +37,14 @@ test "more taps off than riders aboard are made up for before any head count" {
   expect corrected_loads(2, [tapped(4, 0), tapped(0, 10), tapped(5, 0)]) == [7, 0, 5]
 }
 
+test "riders tapped on at a stop make up for those tapped off there" {
+  expect [6, 7, 8].map(offs => corrected_loads(4, [tapped(3, Riders(offs)), tapped(2, 0)]))
+    == [[1, 3], [0, 2], [0, 2]]
+
+  // Taps at the next stop come too late, so two riders are added.
+  expect corrected_loads(4, [tapped(0, 6), tapped(3, 0)]) == [0, 3]
+}
+
 test "a bus can run empty twice in one stretch" {
   visits = [tapped(0, 5), tapped(3, 0), tapped(0, 4), counted(6, 0, 6)]
   expect corrected_loads(0, visits) == [0, 3, 0, 6]
