@@ -1,10 +1,13 @@
 // Repairs one stretch: the stops after one head count, up to the next or to where the bus is now.
 import ./fairness { favors_busier, joining_keeps_fairness }
-import ./shares { share_out }
+import ./shares { rounds_by_remainder, share_out }
 import ./visit { Riders, Visit }
 
 // How many more riders were counted than the taps account for. With no head count, none is known.
 pub fn discrepancy(start: Riders, visits: [Visit], end: Riders?) -> Int {
+  spec by_taps = start + visits.sum(visit => visit.ons - visit.offs)
+  claim result == if end is some(counted) { counted - by_taps } else { 0 }
+
   counted = end else return 0
   counted - start - visits.sum(visit => visit.net())
 }
@@ -13,7 +16,7 @@ pub fn discrepancy(start: Riders, visits: [Visit], end: Riders?) -> Int {
 // If nobody was tapped on or off at all, the stops share alike.
 pub fn spread(riders: Int, visits: [Visit]) -> List<Int> {
   require not visits.is_empty()
-  spec all_taps = visits.sum(visit => visit.taps())
+  spec all_taps = visits.sum(visit => visit.ons + visit.offs)
   claim result.size == visits.size and result.sum() == riders
   claim every share in result {
     if riders >= 0 { share >= 0 } else { share <= 0 }
@@ -22,9 +25,20 @@ pub fn spread(riders: Int, visits: [Visit]) -> List<Int> {
   // A share is in proportion to the stop's taps, to within one rider.
   claim every at, visit in visits {
     if all_taps > 0 {
-      (result[at] * all_taps - riders * visit.taps()).abs() < all_taps
+      (result[at] * all_taps - riders * (visit.ons + visit.offs)).abs() < all_taps
     }
   }
+
+  // With no taps at all, it's an even share, to within one rider.
+  claim every share in result {
+    if all_taps == 0 { (share * visits.size - riders).abs() < visits.size }
+  }
+
+  claim rounds_by_remainder(
+    riders.abs(),
+    visits.map(visit => if all_taps > 0 { visit.ons + visit.offs } else { 1 }),
+    result.map(share => share.abs()),
+  )
 
   claim every busy in 0..visits.size {
     every quiet in 0..visits.size {
