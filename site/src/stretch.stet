@@ -1,5 +1,6 @@
 // Repairs one stretch: the stops after one head count, up to the next or to where the bus is now.
 import ./fairness { favors_busier, joining_keeps_fairness }
+import ./reckoning { counting_on, fixes, gap, lower_reckoning, riders_moved }
 import ./shares { rounds_by_remainder, share_out }
 import ./visit { Riders, Visit }
 
@@ -58,6 +59,10 @@ pub fn add_up(start: Riders, visits: [Visit], corrections: [Int]) -> List<Int> {
   claim result.size == visits.size
   claim every at in 0..visits.size { correction(start, visits, result, at) == corrections[at] }
   claim (result.last() else start) == start + visits.sum(visit => visit.net()) + corrections.sum()
+  claim fixes(start, visits, result) == corrections
+  claim every at in 0..visits.size {
+    result[at] == counting_on(start, visits, at) + corrections[..at + 1].sum()
+  }
 
   var loads = List<Int>(), load = start
   for at, visit in visits {
@@ -90,7 +95,30 @@ pub fn first_try(start: Riders, visits: [Visit], end: Riders?) -> List<Int> {
     correction(start, visits, result, at) == spread(discrepancy(start, visits, end), visits)[at]
   }
 
-  add_up(start, visits, spread(discrepancy(start, visits, end), visits))
+  // The loads draw away from the taps in one direction, by just the discrepancy in all.
+  claim riders_moved(fixes(start, visits, result)) == gap(start, visits, end).abs()
+  claim every later in 0..visits.size {
+    drift = result[later] - counting_on(start, visits, later)
+    min(gap(start, visits, end), 0) <= drift <= max(gap(start, visits, end), 0)
+  }
+
+  claim every later in 0..visits.size {
+    every earlier in 0..later {
+      between = result[later]
+        - counting_on(start, visits, later)
+        - (result[earlier] - counting_on(start, visits, earlier))
+      if gap(start, visits, end) >= 0 { between >= 0 } else { between <= 0 }
+    }
+  }
+
+  shares = spread(discrepancy(start, visits, end), visits)
+  prove shares.sum() == gap(start, visits, end)
+  prove every at in 0..visits.size {
+    min(shares.sum(), 0) <= shares[..at + 1].sum() <= max(shares.sum(), 0)
+  }
+
+  prove riders_moved(shares) == shares.sum().abs()
+  add_up(start, visits, shares)
 }
 
 // The load after each stop of a stretch that began with `start` aboard. `end` is its head count,
@@ -109,6 +137,9 @@ pub fn settle(start: Riders, visits: [Visit], end: Riders?) -> List<Int> {
     result == first_try(start, visits, end)
   }
 
+  // So the bus is only ever shown as empty where the taps, read one way or the other, allow it.
+  claim every at in 0..visits.size { result[at] >= lower_reckoning(start, visits, end, at) }
+
   if visits.is_empty() { return [] }
   loads = first_try(start, visits, end)
   lowest = lowest_position(loads)
@@ -119,10 +150,11 @@ pub fn settle(start: Riders, visits: [Visit], end: Riders?) -> List<Int> {
   before + after
 }
 
-fn lowest_position(loads: [Int]) -> Int {
+pub fn lowest_position(loads: [Int]) -> Int {
   require not loads.is_empty()
   claim 0 <= result < loads.size
   claim every load in loads { load >= loads[result] }
+  claim every earlier in 0..result { loads[earlier] > loads[result] }
 
   var lowest = 0
   for at, load in loads {
