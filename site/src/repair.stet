@@ -43,3 +43,25 @@ pub proof fn one_stretch_is_settled(start: Riders, visits: [Visit]) {
   require every at in 0..visits.size - 1 { visits[at].head_count is none }
   claim corrected_loads(start, visits) == settle(start, visits, visits[visits.size - 1].head_count)
 }
+
+// That goes for every stretch of a day, so all that's proved of `settle` holds wherever it's used.
+pub proof fn every_stretch_is_settled(
+  opening: Riders,
+  visits: [Visit],
+  from: Int,
+  to: Int,
+  start: Riders,
+) {
+  require 0 <= from < to <= visits.size
+  require if from == 0 { start == opening } else { visits[from - 1].head_count == some(start) }
+  require every at in from..to - 1 { visits[at].head_count is none }
+  require to == visits.size or visits[to - 1].head_count is not none
+  decreases visits.size
+  claim corrected_loads(opening, visits)[from..to]
+    == settle(start, visits[from..to], visits[to - 1].head_count)
+
+  if first_head_count(visits) is some((first, riders)) and first < from {
+    prove visits[first + 1..][from - first - 1..to - first - 1] == visits[from..to]
+    every_stretch_is_settled(riders, visits[first + 1..], from - first - 1, to - first - 1, start)
+  }
+}

@@ -1,5 +1,5 @@
 // Repairs one stretch: the stops after one head count, up to the next or to where the bus is now.
-import ./fairness { favors_busier, joining_keeps_fairness }
+import ./fairness { are_fair, favors_busier, joining_keeps_fairness, near_shares_are_in_ratio }
 import ./reckoning { counting_on, fixes, gap, lower_reckoning, riders_moved }
 import ./shares { rounds_by_remainder, share_out }
 import ./visit { Riders, Visit }
@@ -90,7 +90,7 @@ pub fn correction(start: Riders, visits: [Visit], loads: [Int], at: Int) -> Int 
 // The loads if the whole discrepancy is spread in one go. Some of them may be negative.
 pub fn first_try(start: Riders, visits: [Visit], end: Riders?) -> List<Int> {
   require not visits.is_empty()
-  claim favors_busier(start, visits, result)
+  claim favors_busier(start, visits, end, result)
   claim every at in 0..visits.size {
     correction(start, visits, result, at) == spread(discrepancy(start, visits, end), visits)[at]
   }
@@ -118,6 +118,31 @@ pub fn first_try(start: Riders, visits: [Visit], end: Riders?) -> List<Int> {
   }
 
   prove riders_moved(shares) == shares.sum().abs()
+  prove every one in 0..visits.size {
+    every other in 0..visits.size {
+      are_fair(
+        visits[one].ons + visits[one].offs,
+        shares[one],
+        visits[other].ons + visits[other].offs,
+        shares[other],
+      )
+    }
+  } by {
+    (a, b) = (visits[one].ons + visits[one].offs, visits[other].ons + visits[other].offs)
+    if a + b > 0 {
+      near_shares_are_in_ratio(
+        shares.sum(),
+        visits.sum(visit => visit.ons + visit.offs),
+        a,
+        shares[one],
+        b,
+        shares[other],
+      )
+    }
+
+    unfold are_fair(a, shares[one], b, shares[other])
+  }
+
   add_up(start, visits, shares)
 }
 
@@ -132,7 +157,7 @@ pub fn settle(start: Riders, visits: [Visit], end: Riders?) -> List<Int> {
   claim result.size == visits.size
   claim every load in result { load >= 0 }
   claim if end is some(counted) and not visits.is_empty() { result[visits.size - 1] == counted }
-  claim favors_busier(start, visits, result)
+  claim favors_busier(start, visits, end, result)
   claim if not visits.is_empty() and first_try(start, visits, end).all(load => load >= 0) {
     result == first_try(start, visits, end)
   }
@@ -146,7 +171,7 @@ pub fn settle(start: Riders, visits: [Visit], end: Riders?) -> List<Int> {
   if loads[lowest] >= 0 { return loads }
   before = settle(start, visits[..lowest + 1], 0)
   after = settle(0, visits[lowest + 1..], end)
-  proof joining_keeps_fairness(start, visits, before, after)
+  proof joining_keeps_fairness(start, visits, end, before, after)
   before + after
 }
 
