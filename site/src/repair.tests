@@ -71,3 +71,87 @@ test "what comes after a head count never changes the loads up to it" (
 
   expect corrected_loads(5, day)[..morning.size] == corrected_loads(5, morning)
 }
+
+test "of two lowest points, the bus is taken to be empty at the first" {
+  // The first try is -1, -1, 0 and 0. Splitting at the second -1 would give 0 at every stop.
+  visits = [tapped(0, 1), tapped(1, 1), tapped(1, 1), counted(2, 4, 0)]
+  expect corrected_loads(0, visits) == [0, 0, 1, 0]
+}
+
+test "it's the rounded spread that decides where the bus is empty" {
+  // Exact shares are lowest at the fourth stop, and splitting there would give 3, 2, 1, 0 and 0.
+  // Rounded ones give 3, 1, -1, -1 and 0, so it's split at the third. Both ways add five riders.
+  visits = [tapped(1, 1), tapped(0, 3), tapped(0, 3), tapped(0, 1), counted(1, 1, 0)]
+  expect corrected_loads(2, visits) == [3, 1, 0, 0, 0]
+}
+
+// README.md's rules, carried out as plainly as they can be, with none of the code's helpers. An
+// empty bus is written down as one more head count, and the whole day is then worked out again.
+fn plain_loads(opening: Int, visits: [Visit]) -> List<Int> {
+  var counts = visits.map(visit => visit.head_count.map(riders => Int(riders)))
+  var loads = List<Int>()
+  while loads.size < visits.size {
+    from = loads.size
+    to = (counts[from..].find_where(count => count is not none) else visits.size - from - 1) + from
+    tried = plain_spread(loads.last() else opening, visits[from..to + 1], counts[to])
+    lowest = tried.min() else panic("a stretch has a stop")
+    if lowest >= 0 {
+      loads.extend(tried)
+    } else {
+      counts[from + (tried.find(lowest) else panic("it's one of them"))] = 0
+    }
+  }
+
+  loads
+}
+
+fn plain_spread(start: Int, visits: [Visit], count: Int?) -> List<Int> {
+  by_taps = start + visits.sum(visit => Int(visit.ons) - visit.offs)
+  missing = (count else by_taps) - by_taps
+  is_idle = visits.all(visit => visit.ons == 0 and visit.offs == 0)
+  weights = visits.map(visit => if is_idle { 1 } else { Int(visit.ons) + visit.offs })
+  var shares = weights.map(weight => missing.abs() * weight / weights.sum())
+  by_remainder = List
+    .filled_by(visits.size, at => at)
+    .sorted_by(at => (missing.abs() * weights[at] % weights.sum(), at))
+    .reversed()
+  for at in by_remainder[..missing.abs() - shares.sum()] { shares[at] += 1 }
+
+  var loads = List<Int>(), load = start
+  for at, visit in visits {
+    load += Int(visit.ons) - visit.offs + if missing < 0 { -shares[at] } else { shares[at] }
+    loads.push(load)
+  }
+
+  loads
+}
+
+// Only one stop in four or so has a count, so that the stretches are long enough to run empty.
+test "any day is repaired as the plain rules say" (
+  opening: Few,
+  stops: List<(Few, Few, Few, Few)>,
+) {
+  visits = stops.map(((ons, offs, dice, riders)) => {
+    if dice % 4 == 3 { counted(ons, offs, riders) } else { tapped(ons, offs) }
+  })
+
+  expect corrected_loads(opening, visits) == plain_loads(opening, visits)
+}
+
+test "every small stretch is repaired as the plain rules say" {
+  set_time_limit(120s)
+  kinds = [(0, 0), (1, 0), (0, 1), (0, 3), (2, 2), (4, 1)].map(((ons, offs)) => {
+    tapped(Riders(ons), Riders(offs))
+  })
+
+  ends: List<Riders?> = [none, 0, 1, 5]
+  for code in 0..6.pow(4) {
+    var visits = List.filled_by(4, at => kinds[code / 6.pow(at) % 6])
+    for end in ends {
+      visits[3].head_count = end
+      for opening in [0, 2] {
+        expect corrected_loads(Riders(opening), visits) == plain_loads(opening, visits)
+      }
+    }
+  }
+}
