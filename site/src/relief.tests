@@ -28,6 +28,16 @@ test "in a tie, the bus joins where people are waiting" {
   expect best_run([0, 0, 5, 0, 0, 5], two_stops) == 2
 }
 
+test "in a tie, the longer queue wins even if both would fill the bus" {
+  expect best_stop([1, 2], 2, ExtraBus { seats: 1, reach: 1 }) == 1
+  expect best_stop([12, 0, 30, 0], 4, two_stops) == 2
+  expect best_run([12, 0, 30, 0], two_stops) == 2
+}
+
+test "if the queues are as long too, the earlier stop wins" {
+  expect best_stop([0, 4, 0, 0, 4, 0], 6, two_stops) == 1
+}
+
 type Few = Int where 0 <= it <= 6
 type FewSeats = Int where 1 <= it <= 6
 type Stops = Int where 2 <= it <= 5
