@@ -52,6 +52,10 @@ pub fn daily_pickups(waiting: [Riders], stops: Size, bus: ExtraBus, stop: Size) 
     if at % stops == stop and people > 0 { result > 0 }
   }
 
+  claim every at in 0..waiting.size {
+    if at % stops == stop { result >= pickups(waiting, bus, at) }
+  }
+
   // If a run is over before the next begins, it never takes more people than were left.
   claim if bus.reach <= stops { result <= waiting.sum(people => Int(people)) }
 
@@ -81,6 +85,23 @@ pub spec fn left_at(waiting: [Riders], stops: Int, stop: Int) -> Int {
   require stops >= 1
 
   range_list(0, waiting.size).sum(at => if at % stops == stop { Int(waiting[at]) } else { 0 })
+}
+
+pub proof fn stops_add_up(waiting: [Riders], stops: Int) {
+  require stops >= 1
+  claim range_list(0, stops).sum(stop => left_at(waiting, stops, stop))
+    == waiting.sum(people => Int(people))
+
+  first_stops_add_up(waiting, stops, stops)
+}
+
+proof fn first_stops_add_up(waiting: [Riders], stops: Int, count: Int) {
+  require 0 <= count <= stops and stops >= 1
+  decreases count
+  claim range_list(0, count).sum(stop => left_at(waiting, stops, stop))
+    == range_list(0, waiting.size).sum(at => if at % stops < count { Int(waiting[at]) } else { 0 })
+
+  if count > 0 { first_stops_add_up(waiting, stops, count - 1) }
 }
 
 // How many were left at this stop on each lap that has reached it.

@@ -1,6 +1,7 @@
 // The figures that the page shows for a day.
 import fields
 import ./day { Day }
+import ./reckoning { counting_on }
 import ./repair { corrected_loads }
 import ./stretch
 import ./visit { Visit }
@@ -33,6 +34,8 @@ pub fn entries(day: Day) -> List<Entry> {
     entry.load == arriving + entry.visit.ons - entry.visit.offs + entry.correction
   }
 
+  claim every at, entry in result { entry.taps_alone == counting_on(day.opening, visits, at) }
+
   made = day.visits()
   loads = corrected_loads(day.opening, made)
   uncorrected = stretch.add_up(day.opening, made, List.filled(made.size, 0))
@@ -51,6 +54,7 @@ pub data Lap { key number: Int, carried_in: Int, entries: List<Entry> }
 pub fn laps(day: Day) -> List<Lap> {
   spec stops = day.route.stops.size
   claim result.size == day.past.size / stops + 1
+  claim every at, lap in result { lap.number == at + 1 }
   claim every at, lap in result {
     lap.entries == entries(day)[at * stops..min((at + 1) * stops, day.past.size + 1)]
   }
