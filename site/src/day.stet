@@ -19,10 +19,37 @@ pub type Day {
 }
   // A count made before the doors shut would swallow the taps that followed it.
   claim @current.head_count is none
+  // These cover any method that's added later, too.
+  claim every method { keeps_the_record(old self, self) }
+  claim every method except [tap] { keeps_open_taps(old self, self) }
 
 pub Day is Json
 
-pub fn Day.new(route: Route, date: Date?, opening: Riders) -> Day { Day { route, date, opening } }
+// Every stop that the bus has left keeps its taps, its time and its place in the laps, and the
+// counter moves on by one stop at most.
+pub spec fn keeps_the_record(before: Day, after: Day) -> Bool {
+  before.past.size <= after.past.size <= before.past.size + 1
+    and after.date == before.date
+    and (before.past.is_empty() or after.route.stops.size == before.route.stops.size)
+    and every at, visit in before.past {
+      after.past[at] == Visit { ..visit, head_count: after.past[at].head_count }
+    }
+}
+
+// The stop that the bus was at keeps its taps, and if the bus has moved on, the next has none yet.
+pub spec fn keeps_open_taps(before: Day, after: Day) -> Bool {
+  closed = after.past.get(before.past.size) else return after.current == before.current
+  after.current == Visit {}
+    and closed
+      == Visit { ..before.current, head_count: closed.head_count, departed: closed.departed }
+}
+
+pub fn Day.new(route: Route, date: Date?, opening: Riders) -> Day {
+  claim result.route == route and result.date == date and result.opening == opening
+  claim result.past.is_empty() and result.current == Visit {}
+
+  Day { route, date, opening }
+}
 
 pub fn Day.sample(route: Route, opening: Riders, past: [Visit]) -> Day {
   Day { route, date: none, opening, past }
@@ -49,6 +76,11 @@ pub fn Day.tap(edit self, tally: Tally, change: i8) {
   claim identical(self, Day { ..old self, current: @current })
   claim @tally(tally) == (Riders.of(old @tally(tally) + change) else old @tally(tally))
   claim every other: Tally { other == tally or @tally(other) == (old self).tally(other) }
+  claim @current == match tally {
+    :ons => Visit { ..old @current, ons: @tally(tally) }
+    :offs => Visit { ..old @current, offs: @tally(tally) }
+    :left_behind => Visit { ..old @current, left_behind: @tally(tally) }
+  }
 
   riders = Riders.of(@tally(tally) + change) else return
   match tally {
@@ -60,7 +92,7 @@ pub fn Day.tap(edit self, tally: Tally, change: i8) {
 
 pub fn Day.depart(edit self, now: TimeOfDay) {
   claim @past == old @past + [Visit { ..old @current, departed: now }] and @current == Visit {}
-  claim @opening == old @opening
+  claim identical(self, Day { ..old self, past: @past, current: @current })
 
   @past.push(Visit { ..@current, departed: now })
   @current = Visit {}
@@ -73,6 +105,11 @@ pub fn Day.stops_made(self) -> Int {
 }
 
 pub fn Day.head_count(self, stops_made: Int) -> Riders? {
+  // The claims below read the counts through this.
+  claim if stops_made == 0 { result == some(@opening) }
+  claim every at, visit in @past { stops_made != at + 1 or result == visit.head_count }
+  claim if stops_made > @past.size { result is none }
+
   if stops_made == 0 { @opening } else { try (try @past.get(stops_made - 1)).head_count }
 }
 
@@ -81,6 +118,12 @@ pub fn Day.count_heads(edit self, stops_made: Int, riders: Riders, now: TimeOfDa
   require 0 <= stops_made <= @past.size + 1
   claim @head_count(stops_made) == some(riders)
   claim only_head_count_differs(old self, self, stops_made)
+  claim @route == old @route
+  claim if stops_made <= old @past.size {
+    @past.size == old @past.size
+  } else {
+    @past == old @past + [Visit { ..old @current, head_count: riders, departed: now }]
+  }
 
   if stops_made > @past.size { @depart(now) }
   if stops_made == 0 { @opening = riders } else { @past[stops_made - 1].head_count = riders }
@@ -91,6 +134,7 @@ pub fn Day.remove_head_count(edit self, stops_made: Int) {
   require 1 <= stops_made <= @past.size
   claim @head_count(stops_made) is none
   claim only_head_count_differs(old self, self, stops_made)
+  claim @route == old @route and @past.size == old @past.size
 
   @past[stops_made - 1].head_count = none
 }
@@ -112,6 +156,9 @@ spec fn only_head_count_differs(before: Day, after: Day, stops_made: Int) -> Boo
 
 // Once counting has begun, a stop that was added or removed would shift every lap's figures.
 pub fn Day.can_take(self, route: Route) -> Bool {
+  claim result
+    == (route.stops.size == @route.stops.size or (@past.is_empty() and @current == Visit {}))
+
   route.stops.size == @route.stops.size or not @has_begun()
 }
 
