@@ -45,7 +45,8 @@ pub fn demand_by_stop(day: Day, bus: ExtraBus) -> List<StopDemand> {
       and row.pickups == relief.daily_pickups(curb, lap_size, bus, at)
   }
 
-  // There's a cell for each call that the bus has made, and no other, with those who were left there.
+  // There's a cell for each call that the bus has made, and no other, with those who were left
+  // there.
   claim every at, row in result {
     (row.by_lap.size - 1) * lap_size + at < visits.size <= row.by_lap.size * lap_size + at
   }
@@ -121,7 +122,8 @@ pub fn advise(day: Day, bus: ExtraBus) -> Advice? {
   waiting = left_waiting(day)
   stop = try relief.best_stop(waiting, day.route.stops.size, bus)
   run = try relief.best_run(waiting, bus)
-  prove relief.daily_pickups(waiting, day.route.stops.size, bus, run % day.route.stops.size) >= relief.pickups(waiting, bus, run)
+  prove relief.daily_pickups(waiting, day.route.stops.size, bus, run % day.route.stops.size)
+    >= relief.pickups(waiting, bus, run)
   Advice {
     left_behind: waiting.sum(people => Int(people)),
     stop,

@@ -1,17 +1,43 @@
 import site
 import widgets/shortcuts
 import ./counter { Counter }
+import ./day
 import ./extra_bus { ExtraBusPanel, Headline }
 import ./head_count { HeadCountDialog }
 import ./help { HelpDialog }
 import ./keys
 import ./loads { Loads }
 import ./masthead { Masthead }
+import ./planner
 import ./route_form { NewDayDialog, RouteDialog }
 import ./state
 
 // A bus goes through places with no signal, so the page has to open without one.
 const config = site.Config { base: "./", offline: site.Offline {} }
+
+// These cover every handler, including any that's added later. The day is only ever saved by a tap,
+// by a change that's proved to keep every tap, by starting a new day, or by Undo and Redo. The
+// planner saves just the extra bus's settings.
+claim never uses Storage.set except [
+  state.tap,
+  state.make,
+  state.start_day,
+  state.step_back,
+  state.step_forward,
+  planner.set_reach,
+  planner.set_seats,
+]
+
+// A tally changes by one at a time, and only from its own buttons or the keys.
+claim before state.tap(_, by) { by == 1 or by == -1 }
+claim never uses day.Day.tap except [state.tap]
+claim never uses state.tap except [counter.Pad, keys.run]
+
+// The day is only replaced from the form that warns of it, and only wound back or on by hand.
+claim never uses state.start_day except [NewDayDialog]
+claim never uses day.Day.new except [state.start_day]
+claim never uses state.step_back except [Counter, keys.run]
+claim never uses state.step_forward except [Counter, keys.run]
 
 view Page() {
   var listener = shortcuts.Listener()

@@ -4,6 +4,7 @@ import locale
 import storage
 import time { TimeOfDay }
 import extra/undo
+import ./change { Change, apply }
 import ./day { Day, Tally }
 import ./report
 import ./route { Route }
@@ -44,43 +45,41 @@ pub fn open_dialog(wanted: Dialog) { @dialog = wanted }
 
 pub fn close_dialog() { @dialog = none }
 
-fn change(make_change: pure fn(edit Day)) {
-  before = @saved.change(it => {
-    was = copy it
-    make_change(edit it)
-    was
-  })
+fn make(wanted: Change) { remember(@saved.change(it => apply(edit it, wanted))) }
 
+fn remember(take before: Day) {
   if before != @today { @history.record(before) }
 }
 
-pub fn tap(tally: Tally, by: i8) { change(it => it.tap(tally, by)) }
-
-pub fn depart() {
-  now = wall_clock()
-  change(it => it.depart(now))
+pub fn tap(tally: Tally, by: i8) {
+  remember(@saved.change(it => {
+    was = copy it
+    it.tap(tally, by)
+    was
+  }))
 }
 
+pub fn depart() { make(:depart(wall_clock())) }
+
 pub fn count_heads(stops_made: Size, riders: Riders) {
-  now = wall_clock()
-  change(it => if stops_made <= it.position() + 1 { it.count_heads(stops_made, riders, now) })
+  make(:count_heads(stops_made, riders, wall_clock()))
   close_dialog()
 }
 
 pub fn remove_head_count(stops_made: Size) {
-  change(it => if 1 <= stops_made <= it.position() { it.remove_head_count(stops_made) })
+  make(:remove_head_count(stops_made))
   close_dialog()
 }
 
 pub fn start_day(on_route: Route, opening: Riders) {
   date = locale.local_date(Clock.now()) else panic("today has a date")
-  change(it => it = Day(on_route, date, opening))
+  remember(@saved.change(it => replace(edit it, Day(on_route, date, opening))))
   @chosen_lap = none
   close_dialog()
 }
 
 pub fn change_route(wanted: Route) {
-  change(it => if it.can_take(wanted) { it.change_route(wanted) })
+  make(:change_route(wanted))
   close_dialog()
 }
 
