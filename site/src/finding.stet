@@ -1,8 +1,14 @@
 // What a head count finds, so that the guide can see its effect before saving it.
 import time { TimeOfDay }
+import ./change
 import ./day { Day }
+import ./reckoning { net_taps }
 import ./report { Entry }
+import ./sameness { entries_begin_alike }
 import ./visit { Riders }
+
+// A view can't read the clock, and the time makes no difference to a load.
+const any_time = TimeOfDay.from_ms_since_midnight(0)
 
 pub data Finding {
   // The previous head count, plus the taps since.
@@ -14,7 +20,12 @@ pub data Finding {
 
 // The opening count is always there to fall back on.
 pub fn previous_head_count(day: Day, stops_made: Int) -> Int {
-  day.past[..min(stops_made - 1, day.past.size)]
+  require 1 <= stops_made <= day.past.size + 1
+  claim 0 <= result < stops_made
+  claim result == 0 or day.past[result - 1].head_count is not none
+  claim every at in result..stops_made - 1 { day.past[at].head_count is none }
+
+  day.past[..stops_made - 1]
       .find_last_where(visit => visit.head_count is not none)
       .map(position => position + 1)
     else 0
@@ -27,13 +38,89 @@ pub fn stops_unchecked(day: Day) -> Int {
 
 // There's nothing to find before the first stop, or at one that the bus hasn't reached.
 pub fn try_head_count(day: Day, stops_made: Int, riders: Riders) -> Finding? {
-  if not (1 <= stops_made <= day.position() + 1) { return none }
-  var tried = copy day
-  tried.count_heads(stops_made, riders, TimeOfDay.from_ms_since_midnight(0))
+  claim (result is none) == not (1 <= stops_made <= day.past.size + 1)
 
+  // It lists every stop since the previous head count, and their corrections add up to the gap.
+  claim if result is some(found) and 1 <= stops_made <= day.past.size + 1 {
+    from = previous_head_count(day, stops_made)
+    taps = net_taps((day.past + [day.current])[from..stops_made])
+    found.repaired
+        == report.entries(after_saving(day, Size(stops_made), riders, any_time))[from..stops_made]
+      and some(found.expected - taps) == day.head_count(from)
+      and found.discrepancy == riders - found.expected
+      and found.discrepancy == found.repaired.sum(entry => entry.correction)
+  }
+
+  if not (1 <= stops_made <= day.position() + 1) { return none }
+  tried = after_saving(day, Size(stops_made), riders, any_time)
   previous = previous_head_count(day, stops_made)
   start = day.head_count(previous) else panic("that stop was found by its head count")
   repaired = report.entries(tried)[previous..stops_made].list()
   expected = start + repaired.sum(entry => entry.visit.net())
+  proof corrections_add_up(start, repaired)
   Finding { expected, discrepancy: riders - expected, repaired }
+}
+
+// The day once a head count has been saved, by the same call that the page makes.
+fn after_saving(day: Day, stops_made: Size, riders: Riders, now: TimeOfDay) -> Day {
+  var saved = copy day
+  _ = change.apply(edit saved, :count_heads(stops_made, riders, now))
+  saved
+}
+
+// Whenever the count is saved, each stop in its preview gets just the load and correction that were
+// shown.
+pub proof fn preview_is_what_is_saved(day: Day, stops_made: Size, riders: Riders, now: TimeOfDay) {
+  spec saved = report.entries(after_saving(day, stops_made, riders, now))
+  claim if try_head_count(day, stops_made, riders) is some(found) {
+    every shown in found.repaired {
+      shown.position < saved.size
+        and shown.visit.ons == saved[shown.position].visit.ons
+        and shown.visit.offs == saved[shown.position].visit.offs
+        and shown.load == saved[shown.position].load
+        and shown.correction == saved[shown.position].correction
+    }
+  }
+
+  if not (1 <= stops_made <= day.past.size + 1) { return }
+  (tried, kept) =
+    (after_saving(day, stops_made, riders, any_time), after_saving(day, stops_made, riders, now))
+  entries_begin_alike(tried, kept, stops_made)
+}
+
+// And no stop up to the previous head count has its load or its correction changed.
+pub proof fn saving_spares_earlier_stops(
+  day: Day,
+  stops_made: Size,
+  riders: Riders,
+  now: TimeOfDay,
+) {
+  require 1 <= stops_made <= day.past.size + 1
+
+  spec from = previous_head_count(day, stops_made)
+  spec (was, saved) =
+    (report.entries(day), report.entries(after_saving(day, stops_made, riders, now)))
+  claim every at in 0..from {
+    saved[at].load == was[at].load and saved[at].correction == was[at].correction
+  }
+
+  kept = after_saving(day, stops_made, riders, now)
+  entries_begin_alike(day, kept, from)
+}
+
+proof fn corrections_add_up(start: Int, run: [Entry]) {
+  require every at, entry in run {
+    entry.load
+      == (if at == 0 { start } else { run[at - 1].load })
+        + entry.visit.ons
+        - entry.visit.offs
+        + entry.correction
+  }
+
+  decreases run.size
+  claim run.is_empty()
+    or run[run.size - 1].load
+      == start + run.sum(entry => entry.visit.net()) + run.sum(entry => entry.correction)
+
+  if not run.is_empty() { corrections_add_up(start, run[..run.size - 1]) }
 }

@@ -30,6 +30,21 @@ test "a count shows how it will be spread, and then sets the load" {
   expect tab.texts(css(".blind h2, .load, #last-count")) == ["Castle", "13", "Up to date"]
 }
 
+test "the preview is what the table gets, even if the bus has to run empty" {
+  // The taps give 4, -2 and 3. Three fewer, shared 0 : 6 : 5, would leave -4 after the Castle.
+  tab = open_on(day_of([Visit {}, Visit { offs: 6 }, Visit { ons: 5 }]))
+  tab.click("Head count")
+  tab.type("Riders aboard", "3")
+  expect tab.is_visible("That's just what the taps say.")
+  expect tab.texts(css("dialog li b")) == ["0", "+2", "−2"]
+  tab.type("Riders aboard", "0")
+  expect tab.has_text(css(".verdict"), "That's 3 fewer than the 3 that")
+  expect tab.texts(css("dialog li b")) == ["0", "+2", "−5"]
+  tab.click("Save count")
+  tab.click(css("[role=tab] b", text: "Lap 1"))
+  expect tab.texts(css(".lap-table .fix")) == ["0", "+2", "−5"]
+}
+
 test "a count that agrees with the taps corrects nothing" {
   tab = open_dialog()
   tab.type("Riders aboard", "18")

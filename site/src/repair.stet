@@ -15,7 +15,7 @@ pub fn corrected_loads(opening: Riders, visits: [Visit]) -> List<Int> {
   settle(opening, visits[..at + 1], counted) + corrected_loads(counted, visits[at + 1..])
 }
 
-fn first_head_count(visits: [Visit]) -> (Int, Riders)? {
+pub fn first_head_count(visits: [Visit]) -> (Int, Riders)? {
   for at, visit in visits {
     if visit.head_count is some(counted) { return (at, counted) }
   }
