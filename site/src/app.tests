@@ -31,6 +31,15 @@ test "counting goes on when the browser can't save, and the guide is told" {
   expect tab.texts(css(".load")) == ["7"]
 }
 
+test "with no signal, the page opens again and counting goes on" {
+  tab = open_on(day_of([]))
+  tab.click("Rider on")
+  tab.set_network(:offline)
+  tab.reload()
+  tab.click("Rider on")
+  expect tab.texts(css(".load")) == ["6"]
+}
+
 test "the longest route fits a phone, with the counter and the latest lap in view" {
   set_time_limit(120s)
   tab = open_on(long_day(stops: 60, laps: 9))

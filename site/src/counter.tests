@@ -60,6 +60,22 @@ test "Undo takes back a stop that was skipped by a double tap" {
   expect place(tab)[1] == "Castle"
 }
 
+test "saving the same count again isn't a step to undo" {
+  tab = open_on(worked_day())
+  tab.click("Head count")
+  tab.type("Riders aboard", "11")
+  tab.click("Save count")
+  expect tab.is_disabled("Undo")
+}
+
+test "Undo goes back 200 steps" {
+  set_time_limit(120s)
+  tab = open_on(day_of([]))
+  for _ in 0..201 { tab.press("i") }
+  for _ in 0..201 { tab.press("ctrl+z") }
+  expect figures(tab) == ["0", "1", "0", "5"] and tab.is_disabled("Undo")
+}
+
 test "a reload in the middle of a stop loses nothing" {
   tab = open_on(worked_day())
   click_times(tab, "Rider on", 2)

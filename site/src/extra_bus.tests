@@ -59,6 +59,8 @@ test "there's no advice until someone is left behind" {
 test "the table has everyone left behind, by stop and lap, and what joining there would pick up" {
   tab = open_on(worked_day())
   tab.type(reach, "2")
+  expect tab.texts(css(".curb-table thead th"))
+    == ["Stop", "Lap 1", "Lap 2", "Lap 3", "All day", "Join here"]
   expect tab.texts(css(".curb-table .name span")) == ["Quay", "Castle", "Zoo"]
   expect tab.texts(css(".curb-table td:not(:has(.name))")).chunks(5).map(cells => cells.join(","))
     == ["0,2,0,2,12", "3,7,0,10,10", "0,0,,0,2"]

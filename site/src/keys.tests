@@ -25,6 +25,18 @@ test "holding a key down counts one rider" {
   expect tab.texts(css(".load")) == ["5"]
 }
 
+test "Undo's key can't move the bus from under a head count" {
+  tab = open_on(day_of([]))
+  tab.press("n")
+  tab.press("h")
+  tab.press_in("Cancel", "ctrl+z")
+  tab.type("Riders aboard", "9")
+  tab.click("Save count")
+  expect tab.texts(css(".blind h2, .load")) == ["Castle", "9"]
+  tab.click("Undo")
+  expect tab.texts(css(".blind h2, .load")) == ["Castle", "4"]
+}
+
 test "keys count nobody while a dialog is open" {
   tab = open_on(day_of([]))
   tab.press("?")

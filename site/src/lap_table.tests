@@ -13,6 +13,8 @@ fn rows(tab: BrowserTab, lap: Int) -> List<Text> {
 
 test "every lap lists its taps beside their corrections" {
   tab = open_on(worked_day())
+  expect tab.texts(css(".lap-table thead th"))
+    == ["Stop", "Off", "On", "Fix", "Load", "Left", "Count"]
   expect rows(tab, 1) == ["0 10 +2 16 0", "1 4 +1 20 3", "5 0 +1 16 0 16"]
   expect rows(tab, 2) == ["2 6 −1 19 2", "1 1 0 19 7", "10 2 −1 10 0"]
   expect rows(tab, 3) == ["1 3 −1 11 0 11", "0 0 0 11 0"]

@@ -1,5 +1,5 @@
 import test_tabs { BrowserTab, css, open_tab }
-import ./helpers { day_of, open_on, worked_day }
+import ./helpers { day_of, long_day, open_on, worked_day }
 
 with test_tabs
 
@@ -83,4 +83,25 @@ test "before the first tap, stops can be added and moved" {
   tab.press("space")
   tab.click("Save route")
   expect place(tab) == ["Town", "Lap 1 · Stop 1 of 4", "Mill", "4", "Quay"]
+}
+
+test "a route can have 60 stops, and no more" {
+  tab = open_on(long_day(stops: 59, laps: 0))
+  tab.click("Route")
+  tab.click("Add a stop")
+  tab.type("Stop 60", "Mill")
+  expect tab.is_disabled("Add a stop")
+  tab.click("Save route")
+  expect place(tab)[1] == "Lap 1 · Stop 1 of 60"
+}
+
+test "stops that are being moved are dropped when another tab begins to count" {
+  tab = open_on(day_of([]))
+  tab.click("Route")
+  tab.press_in("Move Zoo", "space")
+  tab.press("up")
+  tab.press("space")
+  expect tab.is_visible("Save route")
+  open_tab("/").click("Rider on")
+  expect not tab.is_visible("Save route") and place(tab)[4] == "Castle"
 }

@@ -8,7 +8,9 @@ test "the download has every stop's taps and corrections" with test_tabs {
   tab.click("Download them first")
   expect tab.downloads().size == 2 and tab.downloads()[0] == tab.downloads()[1]
   expect tab.downloads()[0].name == "bus-counts-2027-01-08.csv"
-  expect tab.downloads()[0].text().replace("\"", "").lines()[1..] == [
+  expect tab.downloads()[0].body.starts_with([0xef, 0xbb, 0xbf])  // `text()` drops this mark.
+  expect tab.downloads()[0].text().replace("\"", "").lines() == [
+    "Lap,Stop,Departed,Tapped off,Tapped on,Correction,Corrected load,Head count,Left behind,Load by taps alone",
     "1,Quay,09:00,0,10,2,16,,0,14",
     "1,Castle,09:10,1,4,1,20,,3,17",
     "1,Zoo,09:20,5,0,1,16,16,0,12",

@@ -1,0 +1,112 @@
+#!/usr/bin/env python3
+"""Plants each mistake below in a copy of the project, and fails if one isn't caught.
+
+Run it from the project's top. Words given as arguments choose the mistakes whose files they name.
+"""
+import pathlib
+import shutil
+import subprocess
+import sys
+import tempfile
+
+# Each is a file in site/src, some of its text, what that becomes, and what has to notice: a file of
+# tests, or the prover.
+MISTAKES = [
+    # What the assertions in "Test the figures that planted mistakes got past" were aimed at.
+    ("counter", "here={stop == @route.stop_at(@position)}", "here={stop == @position}", "counter"),
+    ("counter", "passed={stop < @route.stop_at(@position)}", "passed={stop < @position}", "counter"),
+    ("day_chart", '{@seats.with_noun("seat"', '{@range.high.with_noun("seat"', "day_chart"),
+    ("scale", "F64(@high - riders)", "F64(riders - @low)", "day_chart"),
+    ("curb_table", "50 * people / worst", "50 * worst / max(people, 1)", "extra_bus"),
+    ("head_count", "100 * entry.visit.taps() /", "100 * Int(entry.visit.ons) /", "head_count"),
+    ("finding", "day.past[..stops_made - 1]", "day.past[..min(stops_made, day.past.size)]", "head_count"),
+    ("state", "  @chosen_lap = none\n", "", "route_form"),
+    ("masthead", "{state.download()}", "{state.close_dialog()}", "spreadsheet"),
+
+    # The repair.
+    ("visit", "{ @ons + @offs }", "{ @ons + 2 * @offs }", "prove"),
+    ("shares", "if number >= numbers[best]", "if number > numbers[best]", "prove"),
+    ("stretch", "List.filled(visits.size, 1)", "List.filled_by(visits.size, at => at + 1)", "prove"),
+    ("stretch", "if load < loads[lowest]", "if load <= loads[lowest]", "prove"),
+    ("stretch", "lowest = lowest_position(loads)", "lowest = loads.find_where(load => load < 0) else 0", "prove"),
+    ("stretch", "lowest = lowest_position(loads)", "lowest = loads.find_where(load => load < 0) else 0", "repair"),
+    ("report", "taps_alone: uncorrected[at]", "taps_alone: max(uncorrected[at], 0)", "prove"),
+    ("report", "entry.correction.abs()", "entry.correction", "report"),
+
+    # The advice.
+    ("relief", "min(position + bus.reach, waiting.size)]", "min(position + bus.reach + 1, waiting.size)]", "prove"),
+    ("relief", "(people, at_first_stop[at]) > (", "(people, at_first_stop[at]) >= (", "prove"),
+    ("advice", "left_behind: by_lap.sum()", "left_behind: by_lap.max() else 0", "prove"),
+    ("advice", "left_behind: waiting.sum(", "left_behind: waiting[1..].sum(", "prove"),
+
+    # The record, and the preview.
+    ("day", "  if stops_made == 0 { @opening = riders }", "  @route.seats = 1\n  if stops_made == 0 { @opening = riders }", "prove"),
+    ("day", "{ @depart(now) }", "{ @depart(now); @depart(now) }", "prove"),
+    ("day", "].head_count = none", "].head_count = none\n  @past[stops_made - 1].departed = none", "prove"),
+    ("day", "pub fn Day.change_route", "pub fn Day.tidy(edit self) { @current = Visit {} }\n\npub fn Day.change_route", "prove"),
+    ("change", "{ day.change_route(wanted) }", "{ day = Day.sample(wanted, day.opening, day.past) }", "prove"),
+    ("state", "  make(:change_route(wanted))", "  make(:change_route(wanted))\n  @saved.set(sample_day())", "prove"),
+    ("keys", "state.tap(:offs, 1)", "state.tap(:offs, 2)", "prove"),
+    ("finding", "Size(stops_made), riders, any_time)\n  previous", "Size(stops_made), min(riders, 99), any_time)\n  previous", "prove"),
+
+    # The page's wiring, which no claim covers.
+    ("state", "{ @history.record(before) }", "{ @history.record(@today) }", "state"),
+    ("state", "if before != @today { @history.record(before) }", "@history.record(before)", "counter"),
+    ("state", "  @history.clear()\n", "", "state"),
+    ("state", "area: :unsent", "area: :local", "app"),
+    ("app", ", offline: site.Offline {}", "", "app"),
+    ("head_count", "state.count_heads(stops_made,", "state.count_heads(state.today.stops_made(),", "state"),
+    ("lap_table", '"{entry.visit.ons}"', '"{entry.visit.ons + max(entry.correction, 0)}"', "state"),
+    ("planner", "it.seats = seats", "it.reach = seats", "extra_bus"),
+    ("draft", "@stops.size >= max_stops", "@stops.size > max_stops", "route_form"),
+    ("draft", "names.size <= max_stops", "names.size < max_stops", "route_form"),
+    ("state", "max_steps: 200", "max_steps: 20", "counter"),
+    ("state", "some(:head_count(_) | :route)", "some(:head_count(_))", "route_form"),
+    ("spreadsheet", '"Tapped off", "Tapped on"', '"Tapped on", "Tapped off"', "spreadsheet"),
+    ("lap_table", 'column("offs", "Off")', 'column("offs", "On")', "lap_table"),
+    ("curb_table", '"Lap {lap}"', '"Lap {lap - 1}"', "extra_bus"),
+]
+
+
+def stet(folder, *words):
+    return subprocess.run(["stet", *words], cwd=folder, capture_output=True, text=True)
+
+
+def verdict(folder, catcher):
+    checked = stet(folder, "check")
+    if checked.returncode != 0:
+        # A `never uses` claim is refused by the compiler, without the prover.
+        return "caught" if "(other-route)" in checked.stdout + checked.stderr else "DOESN'T COMPILE"
+    words = ["prove"] if catcher == "prove" else ["test", f"site/src/{catcher}.tests"]
+    return "MISSED" if stet(folder, *words).returncode == 0 else "caught"
+
+
+def main():
+    chosen = [mistake for mistake in MISTAKES if mistake[0] in sys.argv[1:] or not sys.argv[1:]]
+    listed = subprocess.check_output(["git", "ls-files", "-co", "--exclude-standard"], text=True)
+    problems = 0
+    with tempfile.TemporaryDirectory() as folder:
+        for name in listed.splitlines():
+            target = pathlib.Path(folder, name)
+            target.parent.mkdir(parents=True, exist_ok=True)
+            shutil.copy(name, target)
+
+        # A check that fails anyway would seem to catch everything.
+        for catcher in sorted({mistake[3] for mistake in chosen}):
+            if verdict(folder, catcher) != "MISSED":
+                sys.exit(f"{catcher} fails with no mistake planted")
+
+        for module, right, wrong, catcher in chosen:
+            path = pathlib.Path(folder, "site/src", f"{module}.stet")
+            original = path.read_text()
+            before, found, after = original.rpartition(right)
+            path.write_text(before + wrong + after)
+            outcome = verdict(folder, catcher) if found else "NO LONGER APPLIES"
+            path.write_text(original)
+            problems += outcome != "caught"
+            print(f"{outcome} by {catcher}: {module}.stet, {right!r} as {wrong!r}", flush=True)
+
+    sys.exit(f"{problems} of {len(chosen)} weren't caught" if problems else 0)
+
+
+main()
