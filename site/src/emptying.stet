@@ -41,16 +41,18 @@ pub proof fn corrects_as_little_as_can_be(
   require end is none or other.sum() == gap(start, visits, end)
   claim riders_moved(fixes(start, visits, settle(start, visits, end))) <= riders_moved(other)
 
+  // However they're placed, the riders that `other` adds are enough to make do with.
   extra = other.sum(change => max(change, 0))
   prove every at in 0..visits.size { other[..at + 1].sum() <= extra } by {
     prove other[..at + 1].sum() <= other[..at + 1].sum(change => max(change, 0))
-    prove other[at + 1..].sum(change => max(change, 0)) >= 0
   }
 
   prove riders_moved(other) == 2 * extra - other.sum()
   makes_do_with(start, visits, end, extra)
 }
 
+// If `extra` more riders would be enough, `settle` adds no more than that. The proof follows its
+// split, and shares `extra` between the two sides.
 proof fn makes_do_with(start: Riders, visits: [Visit], end: Riders?, extra: Int) {
   require extra >= 0 and (visits.is_empty() or extra >= gap(start, visits, end))
   require every at in 0..visits.size { counting_on(start, visits, at) + extra >= 0 }
@@ -87,6 +89,8 @@ proof fn makes_do_with(start: Riders, visits: [Visit], end: Riders?, extra: Int)
     counting_on(0, late, at) == counting_on(start, visits, low + 1 + at) - depth
   }
 
+  // If the count found more riders, the taps were at their lowest so far at the split. If it found
+  // fewer, they never get lower after it.
   if gap(start, visits, end) >= 0 {
     makes_do_with(start, early, 0, -depth)
     makes_do_with(0, late, end, extra + depth)

@@ -57,8 +57,12 @@ pub proof fn near_shares_are_in_ratio(
   claim (share_a * b - share_b * a).abs() < a + b
 
   (off_a, off_b) = (share_a * all_taps - riders * a, share_b * all_taps - riders * b)
+
+  // The exact shares cancel, which leaves just the two rounding errors.
   prove (share_a * b - share_b * a) * all_taps == off_a * b - off_b * a
   prove (off_a * b).abs() <= (all_taps - 1) * b
+
+  // The second is bounded in the same way as the first.
   prove (off_b * a).abs() <= (all_taps - 1) * a
 }
 

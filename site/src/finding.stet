@@ -108,6 +108,8 @@ pub proof fn saving_spares_earlier_stops(
   entries_begin_alike(day, kept, from)
 }
 
+// The last load of some stops in a row is the load before them, plus all their taps and
+// corrections.
 proof fn corrections_add_up(start: Int, run: [Entry]) {
   require every at, entry in run {
     entry.load

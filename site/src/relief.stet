@@ -60,10 +60,9 @@ pub fn daily_pickups(waiting: [Riders], stops: Size, bus: ExtraBus, stop: Size) 
   claim if bus.reach <= stops { result <= waiting.sum(people => Int(people)) }
 
   var taken = 0
-  spec var served = 0  // The runs so far have only been to the positions before this.
-  spec var latest = -1
+  spec var served = 0   // The runs so far have only been to the positions before this.
+  spec var latest = -1  // This is where the last of them joined.
   for position in 0..waiting.size {
-    invariant taken >= 0
     invariant 0 <= served <= waiting.size and latest < position
     invariant served == 0
       or (latest >= 0 and latest % stops == stop and served <= latest + bus.reach)
@@ -87,6 +86,7 @@ pub spec fn left_at(waiting: [Riders], stops: Int, stop: Int) -> Int {
   range_list(0, waiting.size).sum(at => if at % stops == stop { Int(waiting[at]) } else { 0 })
 }
 
+// Every position belongs to just one stop.
 pub proof fn stops_add_up(waiting: [Riders], stops: Int) {
   require stops >= 1
   claim range_list(0, stops).sum(stop => left_at(waiting, stops, stop))
@@ -117,10 +117,6 @@ pub fn left_by_lap(waiting: [Riders], stops: Size, stop: Size) -> List<Int> {
   var found = List<Int>()
   for position in 0..waiting.size {
     invariant (found.size - 1) * stops + stop < position <= found.size * stops + stop
-    invariant every lap, people in found {
-      lap * stops + stop < position and people == waiting[lap * stops + stop]
-    }
-
     invariant found.sum()
       == range_list(0, position).sum(at => if at % stops == stop { Int(waiting[at]) } else { 0 })
 

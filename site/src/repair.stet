@@ -61,7 +61,6 @@ pub proof fn every_stretch_is_settled(
     == settle(start, visits[from..to], visits[to - 1].head_count)
 
   if first_head_count(visits) is some((first, riders)) and first < from {
-    prove visits[first + 1..][from - first - 1..to - first - 1] == visits[from..to]
     every_stretch_is_settled(riders, visits[first + 1..], from - first - 1, to - first - 1, start)
   }
 }

@@ -37,7 +37,6 @@ proof fn loads_begin_alike(opening: Riders, a: [Visit], b: [Visit], stops: Int) 
 
   if stops == 0 { return }
   if first_head_count(a) is some((first, riders)) {
-    prove first < stops
     prove first_head_count(b) == some((first, riders))
     settles_alike(opening, a[..first + 1], b[..first + 1], riders)
     loads_begin_alike(riders, a[first + 1..], b[first + 1..], stops - first - 1)

@@ -118,31 +118,7 @@ pub fn first_try(start: Riders, visits: [Visit], end: Riders?) -> List<Int> {
   }
 
   prove riders_moved(shares) == shares.sum().abs()
-  prove every one in 0..visits.size {
-    every other in 0..visits.size {
-      are_fair(
-        visits[one].ons + visits[one].offs,
-        shares[one],
-        visits[other].ons + visits[other].offs,
-        shares[other],
-      )
-    }
-  } by {
-    (a, b) = (visits[one].ons + visits[one].offs, visits[other].ons + visits[other].offs)
-    if a + b > 0 {
-      near_shares_are_in_ratio(
-        shares.sum(),
-        visits.sum(visit => visit.ons + visit.offs),
-        a,
-        shares[one],
-        b,
-        shares[other],
-      )
-    }
-
-    unfold are_fair(a, shares[one], b, shares[other])
-  }
-
+  proof spread_is_fair(discrepancy(start, visits, end), visits)
   add_up(start, visits, shares)
 }
 
@@ -187,4 +163,34 @@ pub fn lowest_position(loads: [Int]) -> Int {
   }
 
   lowest
+}
+
+proof fn spread_is_fair(riders: Int, visits: [Visit]) {
+  require not visits.is_empty() and riders > Int.min_value()
+
+  spec shares = spread(riders, visits)
+  claim every one in 0..visits.size {
+    every other in 0..visits.size {
+      are_fair(
+        visits[one].ons + visits[one].offs,
+        shares[one],
+        visits[other].ons + visits[other].offs,
+        shares[other],
+      )
+    }
+  } by {
+    (a, b) = (visits[one].ons + visits[one].offs, visits[other].ons + visits[other].offs)
+    if a + b > 0 {
+      near_shares_are_in_ratio(
+        riders,
+        visits.sum(visit => visit.ons + visit.offs),
+        a,
+        shares[one],
+        b,
+        shares[other],
+      )
+    }
+
+    unfold are_fair(a, shares[one], b, shares[other])
+  }
 }
