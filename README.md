@@ -42,56 +42,89 @@ Where the brief is silent:
   later stop. If there were no taps at all, the stops share alike.
 - **A load** is what's aboard on leaving a stop. The order of the taps at one stop doesn't matter.
 - **If the spread would take a load below zero,** the bus is taken to have been empty at the lowest
-  point, or the first of them in a tie, and each side of that is repaired by itself.
+  point, or the first of them in a tie, and each side of that is repaired by itself. It's the rounded
+  spread that decides, so exact shares might have put that point at another stop.
 - **Since the latest head count,** there's a repair only if the taps would have the bus leave a stop
   with fewer than nobody: more were tapped off there than arrived aboard and were tapped on together.
   With 4 aboard and 3 tapped on, 6 off leaves 1 and 7 off leaves 0, with no Fix. 8 off leaves 0, and
   one rider is added.
 - **A head count is made between stops.** If the current stop has taps, the count comes after it and
   moves the counter on. Otherwise it comes before it. The riders aboard at the start are the day's
-  first count.
+  first count. A count that's added, changed or removed later also changes the stops after it, up to
+  the next count. Its preview only lists those before it.
 - **The seats don't limit a load,** since a head count is believed even if people are standing.
 - **The extra bus** joins empty just behind this one, serves a number of stops that you choose, and
   takes whoever was left until it's full. Nobody is assumed to get off it. In a tie, it joins where
-  more people are waiting. Someone who's left on two laps counts twice.
+  more people were left, whether or not they'd all fit, and then at the earlier stop. Someone who's
+  left on two laps counts twice.
 - A route has 2 to 60 stops, and a count is at most 999. Once counting has begun, stops can be
   renamed, but not added, removed or moved.
 
 ## What's proved
 
-These hold for every input, whenever the calculation returns. The files are in site/src.
+These hold for every input, whenever the calculation returns. The files are in site/src. A *stretch*
+is the stops after one head count, up to the next or to where the bus is now.
 
-| Rule | Where |
+| The loads | Where |
 |-|-|
 | Every load is a whole number, is at least zero, and equals the head count wherever there's one | repair, report |
 | Nothing after a head count changes a load up to it, and nothing before it changes a load after it | repair |
-| Between two head counts, a busier stop never gets a smaller correction than a quieter one, unless the bus ran empty between the two | stretch, fairness |
-| If any taps were made, each stop's correction is within one rider of its exact share, unless that spread would take a load below zero | shares, stretch |
-| Each load is the one before, plus the stop's own taps and its correction, and a lap begins with the load that ended the last | report |
-| A tap changes only its own tally at the current stop. Adding, changing or removing a head count changes no tap and no other count | day |
-| There's advice exactly when someone was left behind, and no other stop or single run has more pickups than the one that's advised | relief, advice |
-| One run's pickups are never more than its seats, or than the people left from there on | relief |
+| Each load is the one before, plus the stop's own taps and its correction, and a lap begins with the load that ended the last. The taps-alone figure is the opening load plus the taps | report |
+| Each stop's correction is its exact share of the discrepancy, rounded by largest remainder with ties to the later stop, unless that would take a load below zero. With no taps at all, the exact shares are even | shares, stretch |
+| If it would, the bus is empty at the first lowest point, and each side is repaired in the same way | emptying |
+| No other way of matching the head count, with no load below zero, adds and takes off fewer riders in all. Taps that match it and never go below zero are left alone | emptying |
+| The taps give two reckonings of a load: counting on from the last head count, and counting back from the next. No load is below both, so the bus is only shown as empty where one of them is zero or less | stretch, reckoning |
+| In a stretch, two stops' corrections go the same way, the busier one's is at least as large, and they're in the ratio of their taps, give or take a rider each. That's waived only if, between the two, the bus is empty at a stop where one of the reckonings is below zero | stretch, fairness |
+
+| The record | Where |
+|-|-|
+| No method of a day, even one that's added later, changes the taps or the time of a stop that the bus has left, or moves the counter on by more than one stop. Once a stop has been left, the number of stops is fixed | day |
+| Only a tap changes a tally, and it changes just its own, at the current stop | day, change |
+| Adding, changing or removing a head count changes no tap, no other count, no earlier time of leaving and nothing in the route. It moves the counter on only if it comes after the current stop | day |
+| A head count's preview lists every stop since the count before, with the corrections that saving it gives, and they add up to its discrepancy. Saving changes no load or correction up to the count before | finding, sameness |
+| No handler of the page saves anything but by a tap, a change that keeps every tap, a new day, Undo, Redo or a setting of the extra bus. A tap is of one rider, and only comes from a tally's buttons or the keys. Only the form for a new day starts one | app |
+
+| The extra bus | Where |
+|-|-|
+| One run picks up just what a bus that's driven a stop at a time would, and a day's pickups are the sum of its runs | relief |
+| There's advice exactly when someone was left behind. No other stop or single run has more pickups than the one that's advised, and ties go as is said above | relief, advice |
+| The advice's total is everyone who was left, and it picks up at least one of them and never more than all | advice |
+| The table has one figure for each call at a stop, which is that call's own. Its rows add up to their totals, and those to the day's | advice |
+
+Where the proofs stop:
+
+- They end at the figures. No claim says what a view draws, or which figures it passes on.
+- The claims in `app` say which functions may save, and rest on Stet's experimental model of a page.
+  That those few functions in `state` and `planner` save what they should is only tested. So is that
+  Undo and Redo bring back just an earlier day. A new day does replace the taps.
+- The preview is of the day that the tab has. That it closes if another tab changes the day is tested.
+- They don't say that the bus *was* empty, or that no other loads would do as well. Several repairs
+  can move equally few riders, and some of those may never show an empty bus.
 
 ## What's only tested
 
-- The exact number that an extra bus picks up, which is compared with a bus that's driven round a
-  stop at a time, and how ties are broken.
-- What counts as busy, and which tally each button adds to, since the claims share those definitions
-  with the code.
-- Where the bus is taken to have run empty, and the even shares for stops with no taps.
-- All that the page shows: the counter, the head count's preview, the totals, the taps-alone line,
-  both tables, the drawings and the spreadsheet. Page tests read them back against a day that was
-  worked out by hand.
-- Saving, Undo, two tabs at once, the forms, the keys, and fitting a phone.
+- All that the page shows: the counter, the head count's preview, the day's four totals, both tables,
+  the drawings and the spreadsheet. Page tests read them back against a day that was worked out by
+  hand.
+- Which tally each button adds to, and which leg a head count is put on.
+- Saving, Undo, two tabs at once, the forms and the keys. Shuffles of the guide's steps are compared
+  with a plain tally sheet after each step.
+- That stops can't be moved once counting has begun, since to a day that's just a renaming.
+- Fitting a phone, and opening with no signal, which is in a simulated browser.
 
-Opening with no signal was only tried by hand.
+A route's 2 to 60 stops, and the limits of 999, are checked at run time as a form or a saved day is
+read.
+
+The repair is also compared with a plain model of its rules. `slow/plant_mistakes.py` plants some
+forty mistakes, one at a time, and fails unless a test or a claim catches each. It takes about five
+minutes, so the gate doesn't run it.
 
 ## The code
 
-The rules are in files with no vars or views: `visit`, `route` and `day` are what's recorded, `shares`,
-`stretch` and `repair` correct it, and `report`, `finding`, `relief` and `advice` work out what's
-shown. `state` and `planner` hold the page's state, and most of the rest are views, with their styles
-beside them.
+The rules are in files with no vars or views: `visit`, `route`, `day` and `change` are what's recorded,
+`shares`, `stretch` and `repair` correct it, and `report`, `finding`, `relief` and `advice` work out
+what's shown. `reckoning`, `fairness`, `emptying` and `sameness` are only for proofs. `state` and
+`planner` hold the page's state, and most of the rest are views, with their styles beside them.
 
 Of Stet's own parts, it uses the look, data_table, sortable, undo, dialog, tabs, shortcuts and icons.
 It leaves out toasts, since one would cover the counter's buttons and Undo is always in view. It also
