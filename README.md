@@ -88,7 +88,7 @@ is the stops after one head count, up to the next or to where the bus is now.
 |-|-|
 | One run picks up just what a bus that's driven a stop at a time would, and a day's pickups are the sum of its runs | relief |
 | There's advice exactly when someone was left behind. No other stop or single run has more pickups than the one that's advised, and ties go as is said above | relief, advice |
-| The advice's total is everyone who was left, and it picks up at least one of them and never more than all | advice |
+| The advice's total is everyone who was left, and it picks up at least one of them. It never picks up more than all of them if a run is at most a lap, and the settings always give such a run | advice |
 | The table has one figure for each call at a stop, which is that call's own. Its rows add up to their totals, and those to the day's | advice |
 
 Where the proofs stop:
