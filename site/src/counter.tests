@@ -92,3 +92,12 @@ test "two tabs add to the same tally, and Undo never erases the other's taps" {
   second.click("Undo")
   expect figures(first) == ["0", "1", "0", "5"]
 }
+
+test "a rider is counted by each thumb, when both are down at once" {
+  tab = open_on(day_of([]))
+  tab.finger_down("Rider on", 20.0, 20.0, finger: 1)
+  tab.finger_down("Rider off", 20.0, 20.0, finger: 2)
+  tab.finger_up(finger: 1)
+  tab.finger_up(finger: 2)
+  expect figures(tab) == ["1", "1", "0", "4"]
+}
