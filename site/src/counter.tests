@@ -1,4 +1,6 @@
+import random
 import test_tabs { BrowserTab, css, open_tab }
+import ./day { Tally }
 import ./helpers { click_times, day_of, open_on, worked_day }
 import ./visit { Visit }
 
@@ -100,4 +102,58 @@ test "a rider is counted by each thumb, when both are down at once" {
   tab.finger_up(finger: 1)
   tab.finger_up(finger: 2)
   expect figures(tab) == ["1", "1", "0", "4"]
+}
+
+// Where a finger can land, and what it does to which of the three tallies.
+table Spot  | selector: Str                 | tally: Size | change: Int {
+  off       | ".pad-offs .add"              | 0           | 1
+  on        | ".pad-ons .add"               | 1           | 1
+  curb      | ".pad-left_behind .add"       | 2           | 1
+  less_off  | ".pad-offs .take-back"        | 0           | -1
+  less_on   | ".pad-ons .take-back"         | 1           | -1
+  less_curb | ".pad-left_behind .take-back" | 2           | -1
+  stop_name | ".blind h2"                   | 0           | 0
+  title     | "h1"                          | 0           | 0
+}
+
+test "however fingers overlap, each that's lifted from a tally's button counts just once" {
+  set_time_limit(120s)
+  var rng = random.new(each(1, 2, 3))
+  var busy = day_of([])
+  for tally in Tally.all { busy.tap(tally, 50) }
+  tab = open_on(busy)
+  var tallies: List<Int> = [50, 50, 50], fingers: List<Spot?> = [none, none, none]
+  for _ in 0..60 {
+    finger = rng.below(fingers.size)
+    spot = Spot.all[rng.below(Spot.all.size)]
+    if fingers[finger].take() is some(pressed) {
+      tab.finger_up(finger: finger + 1)
+      tallies[pressed.tally] += pressed.change
+    } else if fingers.all(it => it is none) and rng.below(2) == 0 {
+      if rng.below(2) == 0 { tab.tap(css(spot.selector)) } else { tab.click(css(spot.selector)) }
+      tallies[spot.tally] += spot.change
+    } else {
+      tab.finger_down(css(spot.selector), 10.0 + 10.0 * F64(finger), 10.0, finger: finger + 1)
+      fingers[finger] = spot
+    }
+
+    expect tab.texts(css(".pad b")) == tallies.map(count => "{count}")
+  }
+}
+
+test "a scroll, a pinch or an interrupted touch counts nobody" {
+  tab = open_on(day_of([]))
+  tab.resize(390, 800)
+  gesture = each("scroll", "pinch", "interruption")
+  tab.finger_down("Rider on", 20.0, 80.0, finger: 1)
+  if gesture != "scroll" { tab.finger_down("Rider off", 120.0, 80.0, finger: 2) }
+  if gesture == "interruption" {
+    tab.cancel_touch()
+  } else {
+    tab.finger_move("Rider on", 100.0, -40.0, finger: 1)
+    tab.finger_up(finger: 1)
+    if gesture == "pinch" { tab.finger_up(finger: 2) }
+  }
+
+  expect figures(tab) == ["0", "0", "0", "4"]
 }
