@@ -10,8 +10,8 @@ been tried in Chromium.
 
 The page opens on a sample day, which you can play with. **Start your own** sets up your route.
 
-1. At each stop, tap riders **Off** and **On**, and anyone **Left at the curb**. Tap **Next stop** as
-   you pull away.
+1. At each stop, tap riders **Off** and **On**, and anyone **Left at the curb**. Two thumbs can count
+   at once. Tap **Next stop** as you pull away.
 2. When traffic allows, make a **Head count**. You see how it will be spread before you save it.
 3. Pick a lap on the chart to see its ring and its table. The table's last column adds, changes or
    removes a head count after the event.
@@ -106,7 +106,7 @@ Where the proofs stop:
 - All that the page shows: the counter, the head count's preview, the day's four totals, both tables,
   the drawings and the spreadsheet. Page tests read them back against a day that was worked out by
   hand.
-- Which tally each button adds to, and which leg a head count is put on.
+- Which tally each button adds to, however fingers overlap, and which leg a head count is put on.
 - Saving, Undo, two tabs at once, the forms and the keys. Shuffles of the guide's steps are compared
   with a plain tally sheet after each step.
 - That stops can't be moved once counting has begun, since to a day that's just a renaming.

@@ -3,6 +3,7 @@ import widgets/shortcuts
 import ./counter { Counter }
 import ./day
 import ./extra_bus { ExtraBusPanel, Headline }
+import ./fingers
 import ./head_count { HeadCountDialog }
 import ./help { HelpDialog }
 import ./keys
@@ -44,6 +45,7 @@ view Page() {
 
   <div
     class="page"
+    on.pointerdown={fingers.notice_press(event)}
     on.keydown={
       shortcut = @listener.press(event, keys.commands) else return
       // A key that's held down is still one rider, or one stop.

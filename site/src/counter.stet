@@ -3,6 +3,7 @@ import icons { Icon }
 import ./bus { Bus }
 import ./day { Tally }
 import ./finding
+import ./fingers
 import ./state
 import ./words
 
@@ -91,12 +92,17 @@ fn describe_room(free: Int) -> Text {
 view Pad(tally: Tally, title: Str, label: Str, icon: icons.Drawing) {
   live count = state.today.tally(tally)
 
-  <div class="pad pad-{tally.name}">
+  // A touch that's counted as it lifts has its default prevented, so no browser can add a click.
+  <div
+    class="pad pad-{tally.name}"
+    on.touchend={if fingers.have_overlapped { event.prevent_default() }}
+  >
     <button
       class="add"
       aria-label={label}
       aria-describedby="tally-{tally.name}"
       on.click={state.tap(tally, 1)}
+      on.pointerup={if fingers.gets_no_click(event) { state.tap(tally, 1) }}
     >
       <span><Icon name={icon}/>{title}</span>
       <b id="tally-{tally.name}">"{@count}"</b>
@@ -106,6 +112,7 @@ view Pad(tally: Tally, title: Str, label: Str, icon: icons.Drawing) {
       aria-label="Take back one: {label}"
       disabled={@count == 0}
       on.click={state.tap(tally, -1)}
+      on.pointerup={if fingers.gets_no_click(event) { state.tap(tally, -1) }}
     >
       "−1"
     </button>

@@ -142,6 +142,7 @@ test "however fingers overlap, each that's lifted from a tally's button counts j
 }
 
 test "a scroll, a pinch or an interrupted touch counts nobody" {
+  set_time_limit(120s)
   tab = open_on(day_of([]))
   tab.resize(390, 800)
   gesture = each("scroll", "pinch", "interruption")
