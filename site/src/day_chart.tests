@@ -49,3 +49,10 @@ test "the chart follows the bus, unless an earlier lap was chosen" {
   click_times(tab, "Next stop", 3)
   expect tab.texts(selected) == ["Lap 6"]
 }
+
+test "a bus that begins the day at its fullest is said to have been that full" {
+  // The day opens with 4 aboard.
+  tab = open_on(day_of([]))
+  click_times(tab, "Rider off", 3)
+  expect tab.texts(css(".totals dd")) == ["0", "4", "0", "0"]
+}
