@@ -83,12 +83,18 @@ pub data Totals {
   peak: Int,
 }
 
-pub fn totals(some_entries: [Entry]) -> Totals {
+pub fn totals(day: Day) -> Totals {
+  // The bus never had more aboard than its peak, coming to a stop or leaving one, and it did have
+  // that many.
+  spec aboard = [Int(day.opening)] + entries(day).map(entry => entry.load)
+  claim aboard.has(result.peak) and aboard.all(riders => riders <= result.peak)
+
+  all = entries(day)
   Totals {
-    boarded: some_entries.sum(entry => Int(entry.visit.ons)),
-    left_behind: some_entries.sum(entry => Int(entry.visit.left_behind)),
-    head_counts: some_entries.count(entry => entry.visit.head_count is not none),
-    corrected: some_entries.sum(entry => entry.correction.abs()),
-    peak: some_entries.map(entry => entry.load).max() else 0,
+    boarded: all.sum(entry => Int(entry.visit.ons)),
+    left_behind: all.sum(entry => Int(entry.visit.left_behind)),
+    head_counts: all.count(entry => entry.visit.head_count is not none),
+    corrected: all.sum(entry => entry.correction.abs()),
+    peak: all.map(entry => entry.load).max() else 0,
   }
 }

@@ -17,6 +17,6 @@ test "a day that hasn't begun has one lap, with just the first stop" {
 }
 
 test "the totals count corrections in both directions" {
-  expect totals(entries(worked_day()))
+  expect totals(worked_day())
     == Totals { boarded: 26, left_behind: 12, head_counts: 2, corrected: 7, peak: 20 }
 }
