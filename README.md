@@ -70,6 +70,7 @@ is the stops after one head count, up to the next or to where the bus is now.
 | Every load is a whole number, is at least zero, and equals the head count wherever there's one | repair, report |
 | Nothing after a head count changes a load up to it, and nothing before it changes a load after it | repair |
 | Each load is the one before, plus the stop's own taps and its correction, and a lap begins with the load that ended the last. The taps-alone figure is the opening load plus the taps | report |
+| The figure "at the fullest" is the most that were ever aboard, at the start or on leaving a stop | report |
 | Each stop's correction is its exact share of the discrepancy, rounded by largest remainder with ties to the later stop, unless that would take a load below zero. With no taps at all, the exact shares are even | shares, stretch |
 | If it would, the bus is empty at the first lowest point, and each side is repaired in the same way | emptying |
 | No other way of matching the head count, with no load below zero, adds and takes off fewer riders in all. Taps that match it and never go below zero are left alone | emptying |
@@ -103,7 +104,7 @@ Where the proofs stop:
 
 ## What's only tested
 
-- All that the page shows: the counter, the head count's preview, the day's four totals, both tables,
+- All that the page shows: the counter, the head count's preview, the day's totals, both tables,
   the drawings and the spreadsheet. Page tests read them back against a day that was worked out by
   hand.
 - Which tally each button adds to, however fingers overlap, and which leg a head count is put on.

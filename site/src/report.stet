@@ -95,6 +95,6 @@ pub fn totals(day: Day) -> Totals {
     left_behind: all.sum(entry => Int(entry.visit.left_behind)),
     head_counts: all.count(entry => entry.visit.head_count is not none),
     corrected: all.sum(entry => entry.correction.abs()),
-    peak: all.map(entry => entry.load).max() else 0,
+    peak: max(all.map(entry => entry.load).max() else 0, day.opening),
   }
 }
