@@ -1,3 +1,4 @@
+import json
 import test_tabs { BrowserTab, css, open_tab }
 import ./helpers { click_times, day_of, open_on, worked_day }
 import ./visit { Visit }
@@ -110,4 +111,13 @@ test "a half-typed count is dropped when another tab moves the bus on" {
   tab.type("Riders aboard", "1")
   open_tab("/").click("Next stop")
   expect not tab.is_visible("Save count")
+}
+
+test "a count isn't put on another day, by a tab that didn't hear of that day" {
+  tab = open_on(day_of([Visit { ons: 3 }]))
+  tab.click("Head count")
+  tab.type("Riders aboard", "7")
+  tab.store(:unsent, "day", json.encode(worked_day()), is_heard: false)
+  tab.click("Save count")
+  expect tab.stored(:unsent, "day") == json.encode(worked_day())
 }
