@@ -1,6 +1,8 @@
+import json
 import random
 import test_tabs { BrowserTab, css, open_tab }
-import ./helpers { open_on, worked_day }
+import ./helpers { day_of, open_on, town, worked_day }
+import ./visit { Visit }
 
 with test_tabs
 
@@ -222,4 +224,60 @@ test "every kind of step can be undone and done again" {
   ]
 
   play(steps + List.filled(11, Step.undo) + List.filled(11, Step.redo) + [:reload])
+}
+
+// These are what another tab might turn a day into.
+fn other_days(seen: Day) -> List<Day> {
+  var tapped = copy seen, moved_on = copy seen
+  tapped.tap(:ons, 1)
+  moved_on.depart(TimeOfDay.from_ms_since_midnight(0))
+  [tapped, moved_on, day_of(List.filled(9, Visit { ons: 2, head_count: 5 }), town)]
+}
+
+table Form | opener: Str  | saver: Str       | has_begun: Bool {
+  opening  | "Head count" | "Save count"     | false
+  count    | "Head count" | "Save count"     | true
+  removal  | "Head count" | "Remove"         | true
+  stops    | "Route"      | "Save route"     | false
+  names    | "Route"      | "Save route"     | true
+  day      | "New day"    | "Start counting" | false
+}
+
+test "no form changes a day that its tab hasn't shown" {
+  form = each(Form.all)
+  seen = if form.has_begun { worked_day() } else { day_of([]) }
+  newest = other_days(seen)[each(0..3)]
+  tab = open_on(seen)
+  tab.click(form.opener)
+  tab.type(if form.opener == "Head count" { "Riders aboard" } else { "Stop 1" }, "7")
+  tab.store(:unsent, "day", json.encode(newest), is_heard: false)
+  tab.click(form.saver)
+  expect tab.stored(:unsent, "day") == json.encode(newest)
+  expect tab.count(css("dialog")) == (if form == :day { 1 } else { 0 })
+
+  // A route that's been typed isn't thrown away, and the form now says what it would replace.
+  if form == :day {
+    expect tab.has_text(css("dialog .alert"), "This replaces the counts")
+    tab.click(form.saver)
+    expect tab.texts(css(".blind h2")) == ["7"]
+    tab.click("Undo")
+  }
+
+  expect tab.texts(css(".load")) == ["{report.entries(newest)[newest.position()].load}"]
+}
+
+// What's saved and downloaded when this tab presses a button after another tab's write.
+fn outcome(button: Str, newest: Day, is_heard: Bool) -> (Text?, List<Text>) {
+  tab = open_tab("/", browser: "{is_heard}")
+  tab.store(:unsent, "day", json.encode(worked_day()))
+  for step in ["Rider off", "Rider off", "Undo"] { tab.click(step) }
+  tab.store(:unsent, "day", json.encode(newest), is_heard: is_heard)
+  if tab.is_enabled(button) { tab.click(button) }
+  (tab.stored(:unsent, "day"), tab.downloads().map(file => file.text()))
+}
+
+test "every other button does the same whether or not its tab has heard of another's change" {
+  button = each("Rider on", "Take back one: Rider off", "Next stop", "Undo", "Redo", "Download")
+  newest = other_days(worked_day())[each(0..3)]
+  expect outcome(button, newest, false) == outcome(button, newest, true)
 }
