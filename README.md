@@ -57,6 +57,9 @@ Where the brief is silent:
   takes whoever was left until it's full. Nobody is assumed to get off it. In a tie, it joins where
   more people were left, whether or not they'd all fit, and then at the earlier stop. Someone who's
   left on two laps counts twice.
+- **If another tab changes the day,** a head count or a change of route that's being typed is dropped.
+  A tab that slept through the change finds out when you next save or download, and New day then has
+  to be pressed again.
 - A route has 2 to 60 stops, and a count is at most 999. Once counting has begun, stops can be
   renamed, but not added, removed or moved.
 

@@ -45,7 +45,7 @@ MISTAKES = [
     ("day", "].head_count = none", "].head_count = none\n  @past[stops_made - 1].departed = none", "prove"),
     ("day", "pub fn Day.change_route", "pub fn Day.tidy(edit self) { @current = Visit {} }\n\npub fn Day.change_route", "prove"),
     ("change", "{ day.change_route(wanted) }", "{ day = Day.sample(wanted, day.opening, day.past) }", "prove"),
-    ("state", "  make(:change_route(wanted))", "  make(:change_route(wanted))\n  @saved.set(sample_day())", "prove"),
+    ("state", "{ submit(:change_route(wanted)) }", "{ submit(:change_route(wanted)); @saved.set(sample_day()) }", "prove"),
     ("keys", "state.tap(:offs, 1)", "state.tap(:offs, 2)", "prove"),
     ("finding", "Size(stops_made), riders, any_time)\n  previous", "Size(stops_made), min(riders, 99), any_time)\n  previous", "prove"),
 

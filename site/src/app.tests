@@ -31,6 +31,18 @@ test "counting goes on when the browser can't save, and the guide is told" {
   expect tab.texts(css(".load")) == ["7"]
 }
 
+test "a form still works when the browser can't save" {
+  tab = open_on(day_of([]))
+  tab.set_storage_full(true)
+  tab.click("Rider on")
+  tab.click("Head count")
+  tab.type("Riders aboard", "9")
+  tab.click("Save count")
+  tab.click("Download")
+  expect tab.texts(css(".blind h2, .load")) == ["Castle", "9"]
+  expect tab.downloads()[0].text().lines().size == 3
+}
+
 test "with no signal, the page opens again and counting goes on" {
   tab = open_on(day_of([]))
   tab.click("Rider on")

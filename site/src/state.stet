@@ -47,6 +47,19 @@ pub fn close_dialog() { @dialog = none }
 
 fn make(wanted: Change) { remember(@saved.change(it => apply(edit it, wanted))) }
 
+// A tab can miss another's write, as when it's asleep. This returns whether it had missed any.
+fn catch_up() -> Bool {
+  shown = copy @today
+  @saved.read_again()
+  @today != shown
+}
+
+// A form's change is for the day that it was filled in beside, so it's dropped if that has changed.
+fn submit(wanted: Change) {
+  if not catch_up() { make(wanted) }
+  close_dialog()
+}
+
 fn remember(take before: Day) {
   if before != @today { @history.record(before) }
 }
@@ -62,28 +75,24 @@ pub fn tap(tally: Tally, by: i8) {
 pub fn depart() { make(:depart(wall_clock())) }
 
 pub fn count_heads(stops_made: Size, riders: Riders) {
-  make(:count_heads(stops_made, riders, wall_clock()))
-  close_dialog()
+  submit(:count_heads(stops_made, riders, wall_clock()))
 }
 
-pub fn remove_head_count(stops_made: Size) {
-  make(:remove_head_count(stops_made))
-  close_dialog()
-}
+pub fn remove_head_count(stops_made: Size) { submit(:remove_head_count(stops_made)) }
 
 pub fn start_day(on_route: Route, opening: Riders) {
+  // The form stays open, so that it can warn of counts that this tab hadn't seen.
+  if catch_up() { return }
   date = locale.local_date(Clock.now()) else panic("today has a date")
   remember(@saved.change(it => replace(edit it, Day(on_route, date, opening))))
   @chosen_lap = none
   close_dialog()
 }
 
-pub fn change_route(wanted: Route) {
-  make(:change_route(wanted))
-  close_dialog()
-}
+pub fn change_route(wanted: Route) { submit(:change_route(wanted)) }
 
 pub fn download() {
+  @saved.read_again()
   Files.download(File([spreadsheet.to_csv(@today)], spreadsheet.file_name(@today)))
 }
 
