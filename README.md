@@ -84,7 +84,8 @@ is the stops after one head count, up to the next or to where the bus is now.
 |-|-|
 | No method of a day, even one that's added later, changes the taps or the time of a stop that the bus has left, or moves the counter on by more than one stop. Once a stop has been left, the number of stops is fixed | day |
 | Only a tap changes a tally, and it changes just its own, at the current stop | day, change |
-| Adding, changing or removing a head count changes no tap, no other count, no earlier time of leaving and nothing in the route. It moves the counter on only if it comes after the current stop | day |
+| Adding, changing or removing a head count changes no tap, no other count, no earlier time of leaving and nothing in the route. It moves the counter on only if it comes after the current stop | day, change |
+| Nothing else changes a head count or makes one up. Next stop, a head count and a change of route are each carried out if they fit the day | day, change |
 | A head count's preview lists every stop since the count before, with the corrections that saving it gives, and they add up to its discrepancy. Saving changes no load or correction up to the count before | finding, sameness |
 | No handler of the page saves anything but by a tap, a change that keeps every tap, a new day, Undo, Redo or a setting of the extra bus. A tap is of one rider, and only comes from a tally's buttons or the keys. Only the form for a new day starts one | app |
 

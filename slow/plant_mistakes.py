@@ -45,6 +45,10 @@ MISTAKES = [
     ("day", "].head_count = none", "].head_count = none\n  @past[stops_made - 1].departed = none", "prove"),
     ("day", "pub fn Day.change_route", "pub fn Day.tidy(edit self) { @current = Visit {} }\n\npub fn Day.change_route", "prove"),
     ("change", "{ day.change_route(wanted) }", "{ day = Day.sample(wanted, day.opening, day.past) }", "prove"),
+    ("change", "day.remove_head_count(stops_made)", "day.remove_head_count(1)", "prove"),
+    ("change", "=> day.depart(now)", "=> day.count_heads(day.position() + 1, 0, now)", "prove"),
+    ("change", "{ day.change_route(wanted) }", "{}", "prove"),
+    ("day", "pub fn Day.change_route", "pub fn Day.tidy(edit self) { @opening = 0 }\n\npub fn Day.change_route", "prove"),
     ("state", "{ submit(:change_route(wanted)) }", "{ submit(:change_route(wanted)); @saved.set(sample_day()) }", "prove"),
     ("keys", "state.tap(:offs, 1)", "state.tap(:offs, 2)", "prove"),
     ("finding", "Size(stops_made), riders, any_time)\n  previous", "Size(stops_made), min(riders, 99), any_time)\n  previous", "prove"),

@@ -1,9 +1,9 @@
 // What the page can do to the day under way, other than tap. It's data, so that one claim covers it
 // all.
 import time { TimeOfDay }
-import ./day { Day, keeps_open_taps, keeps_the_record }
+import ./day { Day, keeps_open_taps, keeps_the_record, only_head_count_differs }
 import ./route { Route }
-import ./visit { Riders }
+import ./visit { Riders, Visit }
 
 pub type Change =
   | depart(now: TimeOfDay)
@@ -16,9 +16,35 @@ pub type Change =
 pub fn apply(edit day: Day, change: Change) -> Day {
   claim identical(result, old day)
   claim keeps_the_record(old day, day) and keeps_open_taps(old day, day)
-  claim if change is :count_heads(stops_made, riders, _) and stops_made <= old day.past.size + 1 {
-    day.head_count(stops_made) == some(riders)
+
+  // A change that fits is made, and does nothing else.
+  spec before = old day
+  claim match change {
+    :depart(now) => day.past == before.past + [Visit { ..before.current, departed: now }]
+      and day.opening == before.opening
+    :count_heads(stops_made, riders, _) => if stops_made <= before.past.size + 1 {
+      day.head_count(stops_made) == some(riders)
+        and only_head_count_differs(before, day, stops_made)
+        and day.past.size == max(before.past.size, stops_made)
+    } else {
+      identical(day, before)
+    }
+    :remove_head_count(stops_made) => if 1 <= stops_made <= before.past.size {
+      day.head_count(stops_made) is none
+        and only_head_count_differs(before, day, stops_made)
+        and day.past.size == before.past.size
+    } else {
+      identical(day, before)
+    }
+    :change_route(_) => day.past == before.past and day.opening == before.opening
   }
+
+  claim day.route
+    == if change is :change_route(wanted) and before.can_take(wanted) {
+      wanted
+    } else {
+      before.route
+    }
 
   was = copy day
   match change {

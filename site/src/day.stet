@@ -22,6 +22,7 @@ pub type Day {
   // These cover any method that's added later, too.
   claim every method { keeps_the_record(old self, self) }
   claim every method except [tap] { keeps_open_taps(old self, self) }
+  claim every method except [count_heads, remove_head_count] { keeps_head_counts(old self, self) }
 
 pub Day is Json
 
@@ -42,6 +43,13 @@ pub spec fn keeps_open_taps(before: Day, after: Day) -> Bool {
   after.current == Visit {}
     and closed
       == Visit { ..before.current, head_count: closed.head_count, departed: closed.departed }
+}
+
+// No head count is changed or removed, and none is made up for a stop that the bus has just left.
+spec fn keeps_head_counts(before: Day, after: Day) -> Bool {
+  after.opening == before.opening and every at, visit in after.past {
+    visit.head_count == if at < before.past.size { before.past[at].head_count } else { none }
+  }
 }
 
 pub fn Day.new(route: Route, date: Date?, opening: Riders) -> Day {
@@ -139,7 +147,7 @@ pub fn Day.remove_head_count(edit self, stops_made: Int) {
   @past[stops_made - 1].head_count = none
 }
 
-spec fn only_head_count_differs(before: Day, after: Day, stops_made: Int) -> Bool {
+pub spec fn only_head_count_differs(before: Day, after: Day, stops_made: Int) -> Bool {
   (was, now) = (before.past + [before.current], after.past + [after.current])
   keeps_taps = was.size <= now.size and every at, visit in was {
     now[at].ons == visit.ons
