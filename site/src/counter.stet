@@ -72,7 +72,7 @@ pub view Counter() {
 }
 
 view Aboard() {
-  live load = state.entries.last()?.load else 0
+  live load = state.entries[state.today.position()].load
   live seats = state.today.route.seats
 
   <div class="aboard">
