@@ -31,6 +31,7 @@ MISTAKES = [
     ("stretch", "lowest = lowest_position(loads)", "lowest = loads.find_where(load => load < 0) else 0", "prove"),
     ("stretch", "lowest = lowest_position(loads)", "lowest = loads.find_where(load => load < 0) else 0", "repair"),
     ("report", "taps_alone: uncorrected[at]", "taps_alone: max(uncorrected[at], 0)", "prove"),
+    ("report", "else 0, day.opening)", "else 0, 0)", "prove"),
     ("report", "entry.correction.abs()", "entry.correction", "report"),
 
     # The advice.
@@ -66,6 +67,11 @@ MISTAKES = [
     ("draft", "names.size <= max_stops", "names.size < max_stops", "route_form"),
     ("state", "max_steps: 200", "max_steps: 20", "counter"),
     ("state", "some(:head_count(_) | :route)", "some(:head_count(_))", "route_form"),
+    ("state", "if not catch_up() { make(wanted) }", "make(wanted)", "state"),
+    ("state", "  if catch_up() { return }\n", "", "state"),
+    ("state", "  @saved.read_again()\n  Files", "  Files", "state"),
+    ("fingers", "not pointer.is_primary", "@have_overlapped and pointer.is_primary", "counter"),
+    ("counter", "(event) { state.tap(tally, -1) }", "(event) { state.tap(tally, 1) }", "counter"),
     ("spreadsheet", '"Tapped off", "Tapped on"', '"Tapped on", "Tapped off"', "spreadsheet"),
     ("lap_table", 'column("offs", "Off")', 'column("offs", "On")', "lap_table"),
     ("curb_table", '"Lap {lap}"', '"Lap {lap - 1}"', "extra_bus"),
