@@ -6,6 +6,32 @@ counts, charts the load around every lap, and shows where an extra bus could mos
 It's a web page with no server, written in Stet. Stet's pages are experimental, and this one has only
 been tried in Chromium.
 
+## Questions for the owner
+
+The brief doesn't settle these. Each says what the page does today, and what it could do instead.
+
+1. **Should rounding keep the loads close, and not just each stop's share?** Ties go to later stops,
+   so 6 missed riders over 12 equally busy stops all go on the last 6, and the load halfway is 3 too
+   low. That can even show an empty bus: with 7 aboard, 2 off at four stops, 2 on at four more and a
+   count of 11, exact shares leave 1 aboard halfway, and the page shows 0. Rounding the running total
+   would keep each load within a rider, but could give a quiet stop more than a slightly busier one.
+2. **Should a late head count preview all that it changes?** It lists only the stops before it. One that
+   agrees with the taps says just that, though saving it can turn fixes of +2, +1, +1 into 0, +2, +2.
+   Remove has no preview. Both can be undone. The preview could run on to the next count.
+3. **Should the riders aboard at the start be open to mending later?** It's 0 unless you type it, and is
+   fixed by the first tap. If 20 were aboard, the next head count spreads them as miscounts. The
+   first lap's table could have a row for it.
+4. **Should a head count move the counter on?** After taps it does, and its form says so. A guide who
+   then presses Next stop from habit skips a stop, and later taps go to the wrong stops until that's
+   undone. It could wait for Next stop, but would then have to say where any further taps belong.
+5. **Should more be kept from being lost?** Escape or a reload drops a route that's being typed, which
+   may be 60 names. Start your own replaces taps on the sample with no warning, though Undo brings them
+   back. The page could ask first.
+6. **Can a route call at one stop twice?** Two stops may share a name, and then "Join at Central" and
+   the spreadsheet don't say which. They could give its number too.
+7. **Do riders get off the extra bus?** Nobody is assumed to, so a long run that fills up is credited
+   with too few. It could let them off at the rate of this bus.
+
 ## Using it
 
 The page opens on a sample day, which you can play with. **Start your own** sets up your route.
@@ -102,7 +128,7 @@ Where the proofs stop:
 - The claims in `app` say which functions may save, and rest on Stet's experimental model of a page.
   That those few functions in `state` and `planner` save what they should is only tested. So is that
   Undo and Redo bring back just an earlier day. A new day does replace the taps.
-- The preview is of the day that the tab has. That it closes if another tab changes the day is tested.
+- The preview is of the day that the tab has. That it can't be saved onto another is only tested.
 - They don't say that the bus *was* empty, or that no other loads would do as well. Several repairs
   can move equally few riders, and some of those may never show an empty bus.
 
@@ -115,13 +141,14 @@ Where the proofs stop:
 - Saving, Undo, two tabs at once, the forms and the keys. Shuffles of the guide's steps are compared
   with a plain tally sheet after each step.
 - That stops can't be moved once counting has begun, since to a day that's just a renaming.
-- Fitting a phone, and opening with no signal, which is in a simulated browser.
+- Fitting a phone, and opening with no signal. That test is in a simulated browser, and the built site
+  has been tried by hand in Chromium, with its server stopped.
 
 A route's 2 to 60 stops, and the limits of 999, are checked at run time as a form or a saved day is
 read.
 
 The repair is also compared with a plain model of its rules. `slow/plant_mistakes.py` plants some
-forty mistakes, one at a time, and fails unless a test or a claim catches each. It takes about five
+fifty mistakes, one at a time, and fails unless a test or a claim catches each. It takes about ten
 minutes, so the gate doesn't run it.
 
 ## The code
@@ -129,7 +156,8 @@ minutes, so the gate doesn't run it.
 The rules are in files with no vars or views: `visit`, `route`, `day` and `change` are what's recorded,
 `shares`, `stretch` and `repair` correct it, and `report`, `finding`, `relief` and `advice` work out
 what's shown. `reckoning`, `fairness`, `emptying` and `sameness` are only for proofs. `state` and
-`planner` hold the page's state, and most of the rest are views, with their styles beside them.
+`planner` hold the page's state, `fingers` notices touches that overlap, and most of the rest are views,
+with their styles beside them.
 
 Of Stet's own parts, it uses the look, data_table, sortable, undo, dialog, tabs, shortcuts and icons.
 It leaves out toasts, since one would cover the counter's buttons and Undo is always in view. It also
