@@ -1,5 +1,5 @@
-import test_tabs { BrowserTab, css }
-import ./helpers { attributes, click_times, day_of, open_on, worked_day }
+import test_tabs { BrowserTab, css, open_tab, role }
+import ./helpers { attributes, click_times, counted_lap, day_of, open_on, worked_day }
 
 with test_tabs
 
@@ -55,4 +55,25 @@ test "a bus that begins the day at its fullest is said to have been that full" {
   tab = open_on(day_of([]))
   click_times(tab, "Rider off", 3)
   expect tab.texts(css(".totals dd")) == ["0", "4", "0", "0"]
+}
+
+fn pick(tab: BrowserTab, lap: Int) { tab.click(css("[role=tab] b", text: "Lap {lap}")) }
+
+fn expect_lap(tab: BrowserTab, lap: Int) {
+  expect tab.texts(css("[aria-selected=true] b, .ring .title")) == ["Lap {lap}", "Lap {lap}"]
+  expect tab.count(role(:table, "Lap {lap}, stop by stop")) == 1
+}
+
+test "the chart follows the bus again once another tab has started a new day" {
+  tab = open_on(counted_lap())
+  pick(tab, 1)
+  other = open_tab("/")
+  other.click("New day")
+  other.click("Start counting")
+  click_times(tab, "Next stop", 4)
+  expect tab.texts(css(".whereabouts, .blind h2")) == ["Lap 2 · Stop 2 of 3", "Castle"]
+  expect_lap(tab, 2)
+  pick(tab, 1)
+  other.click("Rider on")
+  expect_lap(tab, 1)
 }
