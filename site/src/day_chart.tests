@@ -1,5 +1,8 @@
+import json
+import random
 import test_tabs { BrowserTab, css, open_tab, role }
 import ./helpers { attributes, click_times, counted_lap, day_of, open_on, worked_day }
+import ./visit { Visit }
 
 with test_tabs
 
@@ -76,4 +79,60 @@ test "the chart follows the bus again once another tab has started a new day" {
   pick(tab, 1)
   other.click("Rider on")
   expect_lap(tab, 1)
+}
+
+type Step = pick | next_stop | tap | undo | redo | count | new_day | sleep_into_another_day
+
+fn lap_of_bus(tab: BrowserTab) -> Int {
+  tab.texts(css(".whereabouts"))[0].words().list()[1].to_int() else panic("it begins with the lap")
+}
+
+test "whatever either tab does, a pick lasts just until its lap has gone or is the latest" {
+  set_time_limit(120s)
+  var rng = random.new(each(1, 2, 3, 4))
+  tab = open_on(worked_day())
+  other = open_tab("/")
+  steps = Step.all + List.filled(4, Step.next_stop) + [:pick, :pick, :undo, :undo]
+  var picked: Int? = none
+  for turn in 0..60 {
+    step = steps[rng.below(steps.size)]
+    actor = if turn / 10 % 2 == 0 { tab } else { other }
+    match step {
+      :pick => {
+        lap = max(lap_of_bus(tab) - rng.below(3), 1)
+        pick(tab, lap)
+        picked = lap
+      }
+      :next_stop => actor.press("n")
+      :tap => actor.press("i")
+      :undo => for _ in 0..2 { actor.press("ctrl+z") }
+      :redo => actor.press("ctrl+shift+z")
+      :count => if actor.count(css(".lap-table .count")) > 0 {
+        actor.click(css(".lap-table tbody tr:first-child .count"))
+        actor.type("Riders aboard", "{turn}")
+        actor.click("Save count")
+      }
+      :new_day => {
+        actor.click("New day")
+        actor.click("Start counting")
+      }
+      // A tab that was asleep never sees the new day's first lap as the latest.
+      :sleep_into_another_day => {
+        tab.store(:unsent, "day", json.encode(day_of(List.filled(6, Visit { offs: turn }))))
+        picked = none
+      }
+    }
+
+    if picked is some(lap) and lap >= lap_of_bus(tab) { picked = none }
+    expect_lap(tab, picked else lap_of_bus(tab))
+  }
+}
+
+test "Undo lets go of a pick that it makes the latest lap, and Redo doesn't bring it back" {
+  tab = open_on(counted_lap())
+  click_times(tab, "Next stop", 3)
+  pick(tab, 2)
+  tab.click("Undo")
+  tab.click("Redo")
+  expect_lap(tab, 3)
 }
