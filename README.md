@@ -83,6 +83,8 @@ Where the brief is silent:
   takes whoever was left until it's full. Nobody is assumed to get off it. In a tie, it joins where
   more people were left, whether or not they'd all fit, and then at the earlier stop. Someone who's
   left on two laps counts twice.
+- **The chart follows the bus** unless you pick an earlier lap. Your pick stays until that lap has gone
+  or become the latest, whether by Undo, a new day or another tab.
 - **If another tab changes the day,** a head count or a change of route that's being typed is dropped.
   A tab that slept through the change finds out when you next save or download, and New day then has
   to be pressed again.

@@ -6,6 +6,7 @@ import time { TimeOfDay }
 import extra/undo
 import ./change { Change, apply }
 import ./day { Day, Tally }
+import ./pick { Pick }
 import ./report
 import ./route { Route }
 import ./sample { sample_day }
@@ -17,7 +18,7 @@ pub type Dialog = head_count(stops_made: Size) | new_day | route | help
 pub var dialog: Dialog? = none
 
 // This is none while the page follows the lap that the bus is on.
-var chosen_lap: Int? = none
+var picked: Pick? = none
 var history = undo.History<Day>.new(max_steps: 200)
 
 live saved = storage.slot("day", sample_day(), area: :unsent, on.outside_change: follow_other_tab())
@@ -25,7 +26,7 @@ live saved = storage.slot("day", sample_day(), area: :unsent, on.outside_change:
 pub live today = @saved.value
 pub live entries = report.entries(@today)
 pub live laps = report.laps(@today)
-pub live shown_lap = @laps[min(@chosen_lap else @laps.size, @laps.size) - 1]
+pub live shown_lap = @laps[min(@picked?.number else @laps.size, @laps.size) - 1]
 pub live is_unreadable = @saved.is_unreadable
 pub live can_undo = @history.can_undo()
 pub live can_redo = @history.can_redo()
@@ -35,11 +36,15 @@ pub live can_redo = @history.can_redo()
 fn follow_other_tab() {
   @history.clear()
   if @dialog is some(:head_count(_) | :route) { close_dialog() }
+  notice_change()
 }
 
-pub fn show_lap(number: Int) {
-  @chosen_lap = if number < @laps.size { number } else { none }
+// This follows every change to the day, whichever tab made it.
+fn notice_change() {
+  if @picked is some(lap) and not lap.is_in(@today) { @picked = none }
 }
+
+pub fn show_lap(number: Int) { @picked = Pick.of(@today, number) }
 
 pub fn open_dialog(wanted: Dialog) { @dialog = wanted }
 
@@ -61,7 +66,9 @@ fn submit(wanted: Change) {
 }
 
 fn remember(take before: Day) {
-  if before != @today { @history.record(before) }
+  if before == @today { return }
+  @history.record(before)
+  notice_change()
 }
 
 pub fn tap(tally: Tally, by: i8) {
@@ -85,7 +92,6 @@ pub fn start_day(on_route: Route, opening: Riders) {
   if catch_up() { return }
   date = locale.local_date(Clock.now()) else panic("today has a date")
   remember(@saved.change(it => replace(edit it, Day(on_route, date, opening))))
-  @chosen_lap = none
   close_dialog()
 }
 
@@ -99,13 +105,17 @@ pub fn download() {
 pub fn step_back() {
   @saved.read_again()
   var restored = copy @today
-  if @history.undo(edit restored) { @saved.set(restored) }
+  if not @history.undo(edit restored) { return }
+  @saved.set(restored)
+  notice_change()
 }
 
 pub fn step_forward() {
   @saved.read_again()
   var restored = copy @today
-  if @history.redo(edit restored) { @saved.set(restored) }
+  if not @history.redo(edit restored) { return }
+  @saved.set(restored)
+  notice_change()
 }
 
 // Times are kept as the guide's clock showed them, so they read the same in any other time zone.

@@ -1,0 +1,17 @@
+// An earlier lap that the guide has picked on the chart, in place of following the bus.
+import time { Date }
+import ./day { Day }
+import ./visit { Visit }
+
+// Another day may have a lap of the same number, so a lap is also known by its taps and times.
+pub type Pick { pub readonly number: Int, date: Date?, calls: List<Visit> }
+
+// Only a lap that the bus has finished can be picked.
+pub fn Pick.of(day: Day, number: Int) -> Pick? {
+  stops = day.route.stops.size
+  if not (1 <= number < day.route.lap_at(day.position())) { return none }
+  calls = day.past[(number - 1) * stops..number * stops]
+  Pick { number, date: day.date, calls: calls.map(visit => Visit { ..visit, head_count: none }) }
+}
+
+pub fn Pick.is_in(self, day: Day) -> Bool { Pick.of(day, @number) == self }
