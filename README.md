@@ -6,32 +6,6 @@ counts, charts the load around every lap, and shows where an extra bus could mos
 It's a web page with no server, written in Stet. Stet's pages are experimental, and this one has only
 been tried in Chromium.
 
-## Questions for the owner
-
-The brief doesn't settle these. Each says what the page does today, and what it could do instead.
-
-1. **Should rounding keep the loads close, and not just each stop's share?** Ties go to later stops,
-   so 6 missed riders over 12 equally busy stops all go on the last 6, and the load halfway is 3 too
-   low. That can even show an empty bus: with 7 aboard, 2 off at four stops, 2 on at four more and a
-   count of 11, exact shares leave 1 aboard halfway, and the page shows 0. Rounding the running total
-   would keep each load within a rider, but could give a quiet stop more than a slightly busier one.
-2. **Should a late head count preview all that it changes?** It lists only the stops before it. One that
-   agrees with the taps says just that, though saving it can turn fixes of +2, +1, +1 into 0, +2, +2.
-   Remove has no preview. Both can be undone. The preview could run on to the next count.
-3. **Should the riders aboard at the start be open to mending later?** It's 0 unless you type it, and is
-   fixed by the first tap. If 20 were aboard, the next head count spreads them as miscounts. The
-   first lap's table could have a row for it.
-4. **Should a head count move the counter on?** After taps it does, and its form says so. A guide who
-   then presses Next stop from habit skips a stop, and later taps go to the wrong stops until that's
-   undone. It could wait for Next stop, but would then have to say where any further taps belong.
-5. **Should more be kept from being lost?** Escape or a reload drops a route that's being typed, which
-   may be 60 names. Start your own replaces taps on the sample with no warning, though Undo brings them
-   back. The page could ask first.
-6. **Can a route call at one stop twice?** Two stops may share a name, and then "Join at Central" and
-   the spreadsheet don't say which. They could give its number too.
-7. **Do riders get off the extra bus?** Nobody is assumed to, so a long run that fills up is credited
-   with too few. It could let them off at the rate of this bus.
-
 ## Using it
 
 The page opens on a sample day, which you can play with. **Start your own** sets up your route.
@@ -65,19 +39,32 @@ From the brief:
 Where the brief is silent:
 
 - **Busy** means taps on plus taps off. Shares are rounded by largest remainder, and a tie goes to the
-  later stop. If there were no taps at all, the stops share alike.
+  later stop. If there were no taps at all, the stops share alike. This rounding never favors a
+  quieter stop, but it can leave a load a few riders off between counts: 6 missed riders over 12
+  equally busy stops all go on the last 6, so the load halfway is 3 too low.
 - **A load** is what's aboard on leaving a stop. The order of the taps at one stop doesn't matter.
 - **If the spread would take a load below zero,** the bus is taken to have been empty at the lowest
-  point, or the first of them in a tie, and each side of that is repaired by itself. It's the rounded
-  spread that decides, so exact shares might have put that point at another stop.
+  point of the rounded spread, or the first of them in a tie, and each side of that is repaired by
+  itself. Exact shares might have put that point at another stop, or left a rider aboard.
 - **Since the latest head count,** there's a repair only if the taps would have the bus leave a stop
   with fewer than nobody: more were tapped off there than arrived aboard and were tapped on together.
   With 4 aboard and 3 tapped on, 6 off leaves 1 and 7 off leaves 0, with no Fix. 8 off leaves 0, and
   one rider is added.
 - **A head count is made between stops.** If the current stop has taps, the count comes after it and
-  moves the counter on. Otherwise it comes before it. The riders aboard at the start are the day's
-  first count. A count that's added, changed or removed later also changes the stops after it, up to
-  the next count. Its preview only lists those before it.
+  moves the counter on. Otherwise it comes before it. A count that's added, changed or removed later
+  also changes the stops after it, up to the next count.
+- **A head count's preview** shows how it's spread, and then the Fix and Load, before and after,
+  wherever either would change, or says that none would. Remove shows the same, and asks first.
+  Nothing changes that wasn't shown.
+- **The riders aboard at the start** are the day's first count. Lap 1 shows them, and they can be
+  changed at any time but not removed. Their preview lists every stop up to the next count, changed or
+  not. Mending them changes no tap, nothing after that count, and never moves the counter.
+- **If a head count has just moved the counter on,** and your very next change to the day is Next stop,
+  the page asks once whether to stay or leave with no taps. Staying is the default, and Leave can't be
+  pressed for the first moment, so a double press can't choose it. Undo, Redo and another tab's change
+  count as changes, and a reload forgets to ask.
+- **Stops that share a name,** ignoring case, are each named with their number, as in "Central
+  (stop 4)", except where the number is already beside the name. The route's form has them as typed.
 - **The seats don't limit a load,** since a head count is believed even if people are standing.
 - **The extra bus** joins empty just behind this one, serves a number of stops that you choose, and
   takes whoever was left until it's full. Nobody is assumed to get off it. In a tie, it joins where
@@ -85,6 +72,11 @@ Where the brief is silent:
   left on two laps counts twice.
 - **The chart follows the bus** unless you pick an earlier lap. Your pick stays until that lap has gone
   or become the latest, whether by Undo, a new day or another tab.
+- **The curb table** keeps each stop's name, All day and Join here in view, from a width of 360 up. The
+  laps scroll between them.
+- **Escape asks before it drops** a new day or a route that differs from how its form opened. Cancel
+  and a reload don't ask.
+- **Start your own** replaces the sample without asking. Undo brings it back.
 - **If another tab changes the day,** a head count or a change of route that's being typed is dropped.
   A tab that slept through the change finds out when you next save or download, and New day then has
   to be pressed again.
