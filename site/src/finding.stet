@@ -1,14 +1,14 @@
 // What a head count finds, so that the guide can see its effect before saving it.
 import time { TimeOfDay }
-import ./change
 import ./day { Day }
+import ./effect { after_saving }
 import ./reckoning { net_taps }
 import ./report { Entry }
 import ./sameness { entries_begin_alike }
 import ./visit { Riders }
 
 // A view can't read the clock, and the time makes no difference to a load.
-const any_time = TimeOfDay.from_ms_since_midnight(0)
+pub const any_time = TimeOfDay.from_ms_since_midnight(0)
 
 pub data Finding {
   // The previous head count, plus the taps since.
@@ -45,14 +45,14 @@ pub fn try_head_count(day: Day, stops_made: Int, riders: Riders) -> Finding? {
     from = previous_head_count(day, stops_made)
     taps = net_taps((day.past + [day.current])[from..stops_made])
     found.repaired
-        == report.entries(after_saving(day, Size(stops_made), riders, any_time))[from..stops_made]
+        == report.entries(after_saving(day, :count_heads(Size(stops_made), riders, any_time)))[from..stops_made]
       and some(found.expected - taps) == day.head_count(from)
       and found.discrepancy == riders - found.expected
       and found.discrepancy == found.repaired.sum(entry => entry.correction)
   }
 
   if not (1 <= stops_made <= day.position() + 1) { return none }
-  tried = after_saving(day, Size(stops_made), riders, any_time)
+  tried = after_saving(day, :count_heads(Size(stops_made), riders, any_time))
   previous = previous_head_count(day, stops_made)
   start = day.head_count(previous) else panic("that stop was found by its head count")
   repaired = report.entries(tried)[previous..stops_made].list()
@@ -61,17 +61,10 @@ pub fn try_head_count(day: Day, stops_made: Int, riders: Riders) -> Finding? {
   Finding { expected, discrepancy: riders - expected, repaired }
 }
 
-// The day once a head count has been saved, by the same call that the page makes.
-fn after_saving(day: Day, stops_made: Size, riders: Riders, now: TimeOfDay) -> Day {
-  var saved = copy day
-  _ = change.apply(edit saved, :count_heads(stops_made, riders, now))
-  saved
-}
-
 // Whenever the count is saved, each stop in its preview gets just the load and correction that were
 // shown.
 pub proof fn preview_is_what_is_saved(day: Day, stops_made: Size, riders: Riders, now: TimeOfDay) {
-  spec saved = report.entries(after_saving(day, stops_made, riders, now))
+  spec saved = report.entries(after_saving(day, :count_heads(stops_made, riders, now)))
   claim if try_head_count(day, stops_made, riders) is some(found) {
     every shown in found.repaired {
       shown.position < saved.size
@@ -84,7 +77,7 @@ pub proof fn preview_is_what_is_saved(day: Day, stops_made: Size, riders: Riders
 
   if not (1 <= stops_made <= day.past.size + 1) { return }
   (tried, kept) =
-    (after_saving(day, stops_made, riders, any_time), after_saving(day, stops_made, riders, now))
+    (after_saving(day, :count_heads(stops_made, riders, any_time)), after_saving(day, :count_heads(stops_made, riders, now)))
   entries_begin_alike(tried, kept, stops_made)
 }
 
@@ -99,12 +92,12 @@ pub proof fn saving_spares_earlier_stops(
 
   spec from = previous_head_count(day, stops_made)
   spec (was, saved) =
-    (report.entries(day), report.entries(after_saving(day, stops_made, riders, now)))
+    (report.entries(day), report.entries(after_saving(day, :count_heads(stops_made, riders, now))))
   claim every at in 0..from {
     saved[at].load == was[at].load and saved[at].correction == was[at].correction
   }
 
-  kept = after_saving(day, stops_made, riders, now)
+  kept = after_saving(day, :count_heads(stops_made, riders, now))
   entries_begin_alike(day, kept, from)
 }
 

@@ -1,6 +1,7 @@
 // The dialog in which a head count is entered, changed or removed.
 import widgets/dialog
-import ./finding { Finding, try_head_count }
+import ./effect_table { EffectTable }
+import ./finding { Finding, any_time, try_head_count }
 import ./state
 import ./visit { Riders }
 import ./words
@@ -42,6 +43,9 @@ pub view HeadCountDialog(stops_made: Size) {
       if @earlier is some(count) { <p class="muted">"This replaces the count of {count}."</p> }
       if @closes_stop {
         <p class="muted">"Saving moves the counter on to {@route.name_at(stops_made)}."</p>
+      }
+      if @riders is some(riders) {
+        <EffectTable wanted={:count_heads(stops_made, riders, any_time)}/>
       }
       <footer>
         if @earlier is not none and stops_made > 0 {

@@ -1,6 +1,8 @@
 import json
 import test_tabs { BrowserTab, css, open_tab }
-import ./helpers { click_times, day_of, open_on, worked_day }
+import ./helpers {
+  changes_shown, click_times, counted_lap, day_of, lap_figures, long_day, open_on, worked_day,
+}
 import ./visit { Visit }
 
 with test_tabs
@@ -50,6 +52,7 @@ test "a count that agrees with the taps corrects nothing" {
   tab = open_dialog()
   tab.type("Riders aboard", "18")
   expect tab.is_visible("That's just what the taps say.") and tab.count(css("dialog li")) == 0
+  expect tab.is_visible("No Fix or Load would change.") and changes_shown(tab) == []
 }
 
 test "a count that's blank or isn't a number of riders can't be saved" {
@@ -120,4 +123,49 @@ test "a count isn't put on another day, by a tab that didn't hear of that day" {
   tab.store(:unsent, "day", json.encode(worked_day()), is_heard: false)
   tab.click("Save count")
   expect tab.stored(:unsent, "day") == json.encode(worked_day())
+}
+
+test "a late count that agrees with the taps shows the fixes that it moves" {
+  tab = open_on(counted_lap())
+  tab.click(css("[role=tab] b", text: "Lap 1"))
+  tab.click("Add a head count after Quay")
+  tab.type("Riders aboard", "14")
+  expect tab.is_visible("That's just what the taps say.")
+  expect tab.is_visible("The Fix or Load would change at 3 stops.")
+  expect changes_shown(tab) == [
+    "1 | Quay | +2 → 0 | 16 → 14",
+    "1 | Castle | +1 → +2 | 20 → 19",
+    "1 | Zoo | +1 → +2 | still 16",
+  ]
+  tab.click("Save count")
+  expect lap_figures(tab, 1) == ["0 +2 +2", "14 19 16"] and lap_figures(tab, 2) == ["0", "16"]
+}
+
+test "a count's preview has the current stop, if that would change" {
+  tab = open_on(day_of([Visit { ons: 3 }]))
+  click_times(tab, "Rider off", 5)
+  tab.click("Add a head count after Quay")
+  tab.type("Riders aboard", "2")
+  expect changes_shown(tab) == ["1 | Quay | 0 → −5 | 7 → 2", "1 | Castle | 0 → +3 | 2 → 0"]
+}
+
+test "a preview leaves out no stop, however many would change" {
+  set_time_limit(120s)
+  tab = open_on(day_of(List.filled(150, Visit { ons: 1, offs: 1 })))
+  tab.click(css("[role=tab] b", text: "Lap 1"))
+  tab.click("Add a head count after Quay")
+  tab.type("Riders aboard", "9")
+  rows = changes_shown(tab)
+  expect rows.size == 151 and rows[150] == "51 | Quay | still 0 | 4 → 9"
+}
+
+test "on a phone, a long preview keeps its figures and its buttons in view" {
+  set_time_limit(120s)
+  tab = open_on(long_day(stops: 60, laps: 2))
+  tab.resize(360, 780)
+  tab.click("Head count")
+  tab.type("Riders aboard", "999")
+  expect not tab.overflows_horizontally(css(".effect .compact-table"))
+  (save, frame) = (tab.bounding_box("Save count"), tab.bounding_box(css("dialog")))
+  expect save.y + save.height <= frame.y + frame.height
 }

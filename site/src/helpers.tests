@@ -54,6 +54,17 @@ pub fn click_times(tab: BrowserTab, target: Str, times: Int) {
   for _ in 0..times { tab.click(target) }
 }
 
+// Each row of a preview's table of changes: its lap, stop, Fix and Load.
+pub fn changes_shown(tab: BrowserTab) -> List<Text> {
+  tab.texts(css(".effect tbody td")).chunks(4).map(cells => cells.join(" | "))
+}
+
+// A lap's fixes, and then its loads.
+pub fn lap_figures(tab: BrowserTab, lap: Int) -> List<Text> {
+  tab.click(css("[role=tab] b", text: "Lap {lap}"))
+  [".lap-table .fix", ".lap-table .leaving"].map(cells => tab.texts(css(cells)).join(" "))
+}
+
 // An attribute of each of some elements, which have to be all those of their tag in their parent.
 pub fn attributes(tab: BrowserTab, selector: Str, name: Str) -> List<Text> {
   List.filled_by(tab.count(css(selector)), at => {
