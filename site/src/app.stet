@@ -4,7 +4,7 @@ import ./counter { Counter }
 import ./day
 import ./extra_bus { ExtraBusPanel, Headline }
 import ./fingers
-import ./head_count { HeadCountDialog }
+import ./head_count { HeadCountDialog, RemovalDialog }
 import ./help { HelpDialog }
 import ./keys
 import ./loads { Loads }
@@ -40,6 +40,10 @@ claim never uses day.Day.new except [state.start_day]
 claim never uses state.step_back except [Counter, keys.run]
 claim never uses state.step_forward except [Counter, keys.run]
 
+// A head count is only saved or removed from a dialog that shows what that would change.
+claim never uses state.count_heads except [HeadCountDialog]
+claim never uses state.remove_head_count except [RemovalDialog]
+
 view Page() {
   var listener = shortcuts.Listener()
 
@@ -68,6 +72,7 @@ view Page() {
     </main>
     match state.dialog {
       some(:head_count(stops_made)) => <HeadCountDialog stops_made={stops_made}/>
+      some(:removal(stops_made)) => <RemovalDialog stops_made={stops_made}/>
       some(:new_day) => <NewDayDialog/>
       some(:route) => <RouteDialog/>
       some(:help) => <HelpDialog/>

@@ -1,4 +1,4 @@
-// The dialog in which a head count is entered, changed or removed.
+// The dialogs in which a head count is entered, changed or removed.
 import widgets/dialog
 import ./effect_table { EffectTable }
 import ./finding { Finding, any_time, try_head_count }
@@ -16,13 +16,7 @@ pub view HeadCountDialog(stops_made: Size) {
     <form on.submit={state.count_heads(stops_made, @riders else return)}>
       <hgroup>
         <h2>"Head count"</h2>
-        <p class="leg muted">
-          if stops_made == 0 {
-            "Before the day's first stop, {@route.name_at(0)}"
-          } else {
-            "Lap {@route.lap_at(stops_made - 1)}, between {@route.name_at(stops_made - 1)} and {@route.name_at(stops_made)}"
-          }
-        </p>
+        <Leg stops_made={stops_made}/>
       </hgroup>
       <label>
         "Riders aboard"
@@ -52,7 +46,7 @@ pub view HeadCountDialog(stops_made: Size) {
           <button
             type="button"
             class="ghost danger remove"
-            on.click={state.remove_head_count(stops_made)}
+            on.click={state.open_dialog(:removal(stops_made))}
           >
             "Remove"
           </button>
@@ -62,6 +56,36 @@ pub view HeadCountDialog(stops_made: Size) {
       </footer>
     </form>
   </dialog.Dialog>
+}
+
+pub view RemovalDialog(stops_made: Size) {
+  <dialog.AlertDialog aria-label="Remove the head count" on.close={state.close_dialog()}>
+    <form on.submit={state.remove_head_count(stops_made)}>
+      <hgroup>
+        if state.today.head_count(stops_made) is some(count) {
+          <h2>"Remove the count of {count}?"</h2>
+        }
+        <Leg stops_made={stops_made}/>
+      </hgroup>
+      <EffectTable wanted={:remove_head_count(stops_made)}/>
+      <footer>
+        <button type="button" autofocus on.click={state.close_dialog()}>"Cancel"</button>
+        <button class="danger">"Remove count"</button>
+      </footer>
+    </form>
+  </dialog.AlertDialog>
+}
+
+view Leg(stops_made: Size) {
+  live route = state.today.route
+
+  <p class="leg muted">
+    if stops_made == 0 {
+      "Before the day's first stop, {@route.name_at(0)}"
+    } else {
+      "Lap {@route.lap_at(stops_made - 1)}, between {@route.name_at(stops_made - 1)} and {@route.name_at(stops_made)}"
+    }
+  </p>
 }
 
 view Preview(found: Finding) {

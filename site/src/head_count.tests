@@ -88,6 +88,7 @@ test "removing a count goes back to the taps" {
   tab = open_on(worked_day())
   tab.click("Head count")
   tab.click("Remove")
+  tab.click("Remove count")
   expect tab.texts(css(".load, #last-count")) == ["14", "4 stops since the last"]
   expect tab.count(css(".overdue")) == 1
 }
@@ -168,4 +169,33 @@ test "on a phone, a long preview keeps its figures and its buttons in view" {
   expect not tab.overflows_horizontally(css(".effect .compact-table"))
   (save, frame) = (tab.bounding_box("Save count"), tab.bounding_box(css("dialog")))
   expect save.y + save.height <= frame.y + frame.height
+}
+
+test "Remove shows what it would change, and waits to be confirmed" {
+  tab = open_on(counted_lap())
+  tab.click("Head count")
+  tab.click("Remove")
+  expect tab.is_visible("Remove the count of 16?") and tab.is_focused("Cancel")
+  expect changes_shown(tab) == [
+    "1 | Quay | +2 → 0 | 16 → 14",
+    "1 | Castle | +1 → 0 | 20 → 17",
+    "1 | Zoo | +1 → 0 | 16 → 12",
+    "2 | Quay | still 0 | 16 → 12",
+  ]
+  if each(true, false) { tab.click("Cancel") } else { tab.press("escape") }
+  expect tab.stored(:unsent, "day") == json.encode(counted_lap()) and tab.is_disabled("Undo")
+
+  for button in ["Head count", "Remove", "Remove count"] { tab.click(button) }
+  expect lap_figures(tab, 1) == ["0 0 0", "14 17 12"] and lap_figures(tab, 2) == ["0", "12"]
+  tab.click("Undo")
+  expect tab.stored(:unsent, "day") == json.encode(counted_lap())
+}
+
+test "a removal that would change nothing says so, and is dropped if another tab changes the day" {
+  tab = open_on(day_of([Visit { ons: 3, head_count: 7 }]))
+  tab.click("Head count")
+  tab.click("Remove")
+  expect tab.is_visible("No Fix or Load would change.") and tab.is_visible("Remove count")
+  open_tab("/").click("Rider on")
+  expect tab.count(css("dialog")) == 0
 }

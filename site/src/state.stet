@@ -13,7 +13,7 @@ import ./sample { sample_day }
 import ./spreadsheet
 import ./visit { Riders }
 
-pub type Dialog = head_count(stops_made: Size) | new_day | route | help
+pub type Dialog = head_count(stops_made: Size) | removal(stops_made: Size) | new_day | route | help
 
 pub var dialog: Dialog? = none
 
@@ -35,7 +35,7 @@ pub live can_redo = @history.can_redo()
 // count or a change of route may be for stops that have gone, so one that's being typed is dropped.
 fn follow_other_tab() {
   @history.clear()
-  if @dialog is some(:head_count(_) | :route) { close_dialog() }
+  if @dialog is some(:head_count(_) | :removal(_) | :route) { close_dialog() }
   notice_change()
 }
 

@@ -98,6 +98,7 @@ fn take_step(tab: BrowserTab, edit sheet: Sheet, step: Step) {
       if counted.is_empty() { return }
       open_count_after(tab, counted[skip % counted.size])
       tab.click("Remove")
+      tab.click("Remove count")
       sheet.rows[counted[skip % counted.size]].count = none
     }
     :cancel_count(riders) => {
@@ -237,7 +238,7 @@ fn other_days(seen: Day) -> List<Day> {
 table Form | opener: Str  | saver: Str       | has_begun: Bool {
   opening  | "Head count" | "Save count"     | false
   count    | "Head count" | "Save count"     | true
-  removal  | "Head count" | "Remove"         | true
+  removal  | "Head count" | "Remove count"   | true
   stops    | "Route"      | "Save route"     | false
   names    | "Route"      | "Save route"     | true
   day      | "New day"    | "Start counting" | false
@@ -250,6 +251,7 @@ test "no form changes a day that its tab hasn't shown" {
   tab = open_on(seen)
   tab.click(form.opener)
   tab.type(if form.opener == "Head count" { "Riders aboard" } else { "Stop 1" }, "7")
+  if form == :removal { tab.click("Remove") }
   tab.store(:unsent, "day", json.encode(newest), is_heard: false)
   tab.click(form.saver)
   expect tab.stored(:unsent, "day") == json.encode(newest)
