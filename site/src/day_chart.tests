@@ -107,7 +107,7 @@ test "whatever either tab does, a pick lasts just until its lap has gone or is t
       :tap => actor.press("i")
       :undo => for _ in 0..2 { actor.press("ctrl+z") }
       :redo => actor.press("ctrl+shift+z")
-      :count => if actor.count(css(".lap-table .count")) > 0 {
+      :count => if actor.count(css(".lap-table tbody .count")) > 0 {
         actor.click(css(".lap-table tbody tr:first-child .count"))
         actor.type("Riders aboard", "{turn}")
         actor.click("Save count")

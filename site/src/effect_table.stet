@@ -15,19 +15,21 @@ const columns: List<data_table.Column> = [
 pub view EffectTable(wanted: Change) {
   live shifts = effect.shifts(state.today, wanted)
 
+  live changed = @shifts.count(shift => shift.is_change())
+
   // One page holds them all, however many there are.
   live query = data_table.Query { page_size: max(@shifts.size, 1) }
   live table = data_table.table(@shifts, shift => "{shift.position}", columns, @query)
 
   <div class="effect">
     <p role="status">
-      if @shifts.is_empty() {
+      if @changed == 0 {
         "No Fix or Load would change."
       } else {
-        "The Fix or Load would change at {words.stops(@shifts.size)}."
+        "The Fix or Load would change at {words.stops(@changed)}."
       }
     </p>
-    if not @shifts.is_empty() {
+    if @changed > 0 {
       <data_table.Table
         table={@table}
         label="What would change"

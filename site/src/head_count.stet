@@ -30,6 +30,8 @@ pub view HeadCountDialog(stops_made: Size) {
           if riders > @route.seats {
             <p class="alert warning">"That's more than the {@route.seats} seats. Is it right?"</p>
           }
+        } else if stops_made == 0 {
+          <p class="muted">"Type how many were aboard at the start, from 0 to 999."</p>
         } else {
           <p class="muted">"Count everyone on the bus, and type the number from 0 to 999."</p>
         }

@@ -199,3 +199,56 @@ test "a removal that would change nothing says so, and is dropped if another tab
   open_tab("/").click("Rider on")
   expect tab.count(css("dialog")) == 0
 }
+
+fn open_opening_count() -> BrowserTab {
+  tab = open_on(counted_lap())
+  expect tab.count(css(".opening")) == 0
+  tab.click(css("[role=tab] b", text: "Lap 1"))
+  tab.click("Change the 4 aboard at the start")
+  tab
+}
+
+test "the riders at the start can be mended, with a preview, as one step of Undo" {
+  tab = open_opening_count()
+  tab.type("Riders aboard", "4")
+  expect tab.is_visible("No Fix or Load would change.") and changes_shown(tab) == []
+  tab.type("Riders aboard", "6")
+  expect tab.is_visible("The Fix or Load would change at 2 stops.")
+  expect changes_shown(tab) == [
+    "1 | Quay | +2 → +1 | 16 → 17",
+    "1 | Castle | +1 → 0 | still 20",
+    "1 | Zoo | still +1 | still 16",
+  ]
+  tab.click("Save count")
+  expect lap_figures(tab, 1) == ["+1 0 +1", "17 20 16"]
+    and tab.texts(css(".opening .count")) == ["6"]
+  expect tab.texts(css(".lap-table :is(.offs, .ons)")) == ["0", "10", "1", "4", "5", "0"]
+  expect tab.attribute(css("[aria-selected=true] .taps"), "points")
+    == "0,-16 1,-16 1,-19 2,-19 2,-14 3,-14"
+  expect tab.texts(css(".whereabouts, .blind h2, .load")) == ["Lap 2 · Stop 1 of 3", "Quay", "16"]
+  tab.click("Undo")
+  expect tab.texts(css(".opening .count")) == ["4"] and tab.is_disabled("Undo")
+}
+
+test "the riders at the start are from 0 to 999, and can't be removed" {
+  tab = open_opening_count()
+  for (typed, can_save) in [
+    ("0", true), ("1000", false), ("999", true), ("-1", false), ("", false),
+  ] {
+    tab.type("Riders aboard", typed)
+    expect tab.is_enabled("Save count") == can_save and not tab.is_visible("Remove")
+  }
+
+  tab.press("enter")
+  expect tab.stored(:unsent, "day") == json.encode(counted_lap())
+}
+
+test "mending the riders at the start leaves the counter at a stop that has taps" {
+  tab = open_on(day_of([]))
+  click_times(tab, "Rider on", 3)
+  tab.click("Change the 4 aboard at the start")
+  tab.type("Riders aboard", "20")
+  expect changes_shown(tab) == ["1 | Quay | still 0 | 7 → 23"]
+  tab.click("Save count")
+  expect tab.texts(css(".blind h2, .load, #tally-ons")) == ["Quay", "23", "3"]
+}

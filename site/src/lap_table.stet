@@ -27,6 +27,7 @@ pub view LapTable(lap: Lap) {
   live table = data_table.table(lap.entries, entry => "{entry.position}", @columns, one_page)
 
   <div class="lap-table">
+    if lap.number == 1 { <OpeningCount/> }
     <data_table.Table
       table={@table}
       label="Lap {lap.number}, stop by stop"
@@ -38,6 +39,19 @@ pub view LapTable(lap: Lap) {
     <p class="muted">
       "Off and On are the taps, just as they were made. Fix is the riders added or taken off to match the head counts, and to keep the load from going below zero."
     </p>
+  </div>
+}
+
+view OpeningCount() {
+  <div class="opening">
+    "Aboard at the start"
+    <button
+      class="count made"
+      aria-label="Change the {state.today.opening} aboard at the start"
+      on.click={state.open_dialog(:head_count(0))}
+    >
+      "{state.today.opening}"
+    </button>
   </div>
 }
 
