@@ -9,6 +9,7 @@ import ./help { HelpDialog }
 import ./keys
 import ./loads { Loads }
 import ./masthead { Masthead }
+import ./moved_on { MovedOnDialog }
 import ./planner
 import ./route_form { NewDayDialog, RouteDialog }
 import ./state
@@ -44,6 +45,9 @@ claim never uses state.step_forward except [Counter, keys.run]
 claim never uses state.count_heads except [HeadCountDialog]
 claim never uses state.remove_head_count except [RemovalDialog]
 
+// Only the question itself gets round Next stop's question.
+claim never uses state.depart_anyway except [MovedOnDialog]
+
 view Page() {
   var listener = shortcuts.Listener()
 
@@ -73,6 +77,7 @@ view Page() {
     match state.dialog {
       some(:head_count(stops_made)) => <HeadCountDialog stops_made={stops_made}/>
       some(:removal(stops_made)) => <RemovalDialog stops_made={stops_made}/>
+      some(:moved_on) => <MovedOnDialog/>
       some(:new_day) => <NewDayDialog/>
       some(:route) => <RouteDialog/>
       some(:help) => <HelpDialog/>

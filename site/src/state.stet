@@ -13,12 +13,21 @@ import ./sample { sample_day }
 import ./spreadsheet
 import ./visit { Riders }
 
-pub type Dialog = head_count(stops_made: Size) | removal(stops_made: Size) | new_day | route | help
+pub type Dialog =
+  | head_count(stops_made: Size)
+  | removal(stops_made: Size)
+  | moved_on
+  | new_day
+  | route
+  | help
 
 pub var dialog: Dialog? = none
 
 // This is none while the page follows the lap that the bus is on.
 var picked: Pick? = none
+
+// This lasts from when a head count moves the counter on until the day's next change.
+var was_moved_on = false
 var history = undo.History<Day>.new(max_steps: 200)
 
 live saved = storage.slot("day", sample_day(), area: :unsent, on.outside_change: follow_other_tab())
@@ -31,16 +40,17 @@ pub live is_unreadable = @saved.is_unreadable
 pub live can_undo = @history.can_undo()
 pub live can_redo = @history.can_redo()
 
-// Undoing across another tab's change would erase that change, so the history starts over. A head
-// count or a change of route may be for stops that have gone, so one that's being typed is dropped.
+// Undoing across another tab's change would erase that change, so the history starts over. A form
+// or a question may be about stops that have gone, so it's dropped.
 fn follow_other_tab() {
   @history.clear()
-  if @dialog is some(:head_count(_) | :removal(_) | :route) { close_dialog() }
+  if @dialog is some(:head_count(_) | :removal(_) | :moved_on | :route) { close_dialog() }
   notice_change()
 }
 
 // This follows every change to the day, whichever tab made it.
 fn notice_change() {
+  @was_moved_on = false
   if @picked is some(lap) and not lap.is_in(@today) { @picked = none }
 }
 
@@ -60,9 +70,12 @@ fn catch_up() -> Bool {
 }
 
 // A form's change is for the day that it was filled in beside, so it's dropped if that has changed.
-fn submit(wanted: Change) {
-  if not catch_up() { make(wanted) }
+// This returns whether it was made.
+fn submit(wanted: Change) -> ignorable Bool {
+  is_current = not catch_up()
+  if is_current { make(wanted) }
   close_dialog()
+  is_current
 }
 
 fn remember(take before: Day) {
@@ -79,10 +92,21 @@ pub fn tap(tally: Tally, by: i8) {
   }))
 }
 
-pub fn depart() { make(:depart(wall_clock())) }
+// Next stop is often pressed from habit after a head count, and would then skip a stop.
+pub fn depart() {
+  if @was_moved_on and not catch_up() {
+    @was_moved_on = false
+    open_dialog(:moved_on)
+  } else {
+    make(:depart(wall_clock()))
+  }
+}
+
+pub fn depart_anyway() { submit(:depart(wall_clock())) }
 
 pub fn count_heads(stops_made: Size, riders: Riders) {
-  submit(:count_heads(stops_made, riders, wall_clock()))
+  closes_stop = stops_made > @today.position()
+  if submit(:count_heads(stops_made, riders, wall_clock())) and closes_stop { @was_moved_on = true }
 }
 
 pub fn remove_head_count(stops_made: Size) { submit(:remove_head_count(stops_made)) }

@@ -1,6 +1,6 @@
 import json
 import random
-import test_tabs { BrowserTab, css, open_tab }
+import test_tabs { BrowserTab, css, open_tab, wait }
 import ./helpers { day_of, open_on, town, worked_day }
 import ./visit { Visit }
 
@@ -150,6 +150,7 @@ fn expect_shown(tab: BrowserTab, sheet: Sheet) {
 fn play(steps: [Step]) {
   tab = open_on(worked_day())
   var sheet = worked_sheet(), earlier = List<Sheet>(), undone = List<Sheet>()
+  var will_ask = false
   for step in steps {
     before = copy sheet
     match step {
@@ -173,11 +174,20 @@ fn play(steps: [Step]) {
       }
       else => {
         take_step(tab, edit sheet, step)
+        if step is :next_stop and will_ask {
+          wait(1s)
+          tab.click("Leave with no taps")
+        }
+
         if sheet != before {
           earlier.push(before)
           undone.clear()
         }
       }
+    }
+
+    if sheet != before or step is :reload {
+      will_ask = step is :count_now(_) and sheet.rows.size > before.rows.size
     }
 
     expect_shown(tab, sheet)

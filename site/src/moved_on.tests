@@ -1,0 +1,123 @@
+import json
+import test_tabs { BrowserTab, css, open_tab, wait }
+import ./helpers { click_times, day_of, open_on }
+import ./visit { Visit }
+
+with test_tabs
+
+fn stop(tab: BrowserTab) -> Text { tab.texts(css(".blind h2")).join("") }
+
+fn is_asking(tab: BrowserTab) -> Bool { tab.is_visible("Stay at this stop") }
+
+fn count_seven(tab: BrowserTab) {
+  tab.click("Head count")
+  tab.type("Riders aboard", "7")
+  tab.click("Save count")
+}
+
+// A head count has just moved the counter on from the Quay to the Castle.
+fn open_moved_on() -> BrowserTab {
+  tab = open_on(day_of([]))
+  click_times(tab, "Rider on", 3)
+  count_seven(tab)
+  tab
+}
+
+test "Next stop asks once after a count has moved the counter on, and staying changes nothing" {
+  tab = open_moved_on()
+  saved = tab.stored(:unsent, "day")
+  if each(true, false) { tab.click("Next stop") } else { tab.press("n") }
+  expect tab.is_visible("The head count has already moved you on to Castle.")
+  answer = each("button", "enter", "escape")
+  if answer == "button" { tab.click("Stay at this stop") } else { tab.press(answer) }
+  expect stop(tab) == "Castle" and tab.stored(:unsent, "day") == saved
+  tab.click("Next stop")
+  expect stop(tab) == "Zoo" and not is_asking(tab)
+}
+
+test "leaving moves on at once, as one step of Undo" {
+  tab = open_moved_on()
+  tab.click("Next stop")
+  wait(1s)
+  tab.click("Leave with no taps")
+  expect stop(tab) == "Zoo" and not is_asking(tab)
+  tab.click("Undo")
+  expect stop(tab) == "Castle"
+}
+
+test "a double press of a key can't answer leave" {
+  tab = open_moved_on()
+  key = each("n", "enter", "space")
+  tab.press_in("Next stop", key)
+  tab.press(key)
+  expect stop(tab) == "Castle"
+}
+
+test "nor can a double tap, even if Leave comes up under the thumb" {
+  set_time_limit(120s)
+  tab = open_moved_on()
+  tab.click("Next stop")
+  wait(500ms)
+  (leave, frame) = (tab.bounding_box("Leave with no taps"), tab.bounding_box(css("dialog")))
+  tab.finger_down(css("dialog"), leave.x - frame.x + 20.0, leave.y - frame.y + 20.0)
+  tab.finger_up()
+  expect stop(tab) == "Castle" and is_asking(tab)
+}
+
+// What may come between the count and Next stop, and whether the page then still asks.
+table Between    | presses: List<Str>                       | asks: Bool {
+  tap            | ["Rider on"]                             | false
+  tap_taken_back | ["Left at the curb", "Take back one: Left at the curb"] | false
+  tap_undone     | ["Rider on", "Undo"]                     | false
+  count_undone   | ["Undo"]                                 | false
+  count_redone   | ["Undo", "Redo"]                         | false
+  count_removed  | ["Head count", "Remove", "Remove count"] | false
+  new_day        | ["New day", "Start counting"]            | false
+  count_canceled | ["Head count", "Cancel"]                 | true
+  same_route     | ["Route", "Save route"]                  | true
+  download       | ["Download"]                             | true
+}
+
+test "it asks only if Next stop is the very next change to the day" {
+  between = each(Between.all)
+  tab = open_moved_on()
+  for button in between.presses { tab.click(button) }
+  was_at = stop(tab)
+  tab.click("Next stop")
+  expect is_asking(tab) == between.asks and (stop(tab) == was_at) == between.asks
+}
+
+test "it doesn't ask after a count that left the counter where it was" {
+  tab = open_on(day_of([]))
+  click_times(tab, "Rider on", 3)
+  tab.click("Next stop")
+  count_seven(tab)
+  tab.click("Next stop")
+  expect stop(tab) == "Zoo" and not is_asking(tab)
+}
+
+test "it doesn't ask once another tab has changed the day, heard or not" {
+  tab = open_moved_on()
+  tab.store(:unsent, "day", json.encode(day_of([Visit {}])), is_heard: each(true, false))
+  tab.click("Next stop")
+  expect stop(tab) == "Zoo" and not is_asking(tab)
+}
+
+test "it doesn't ask after a count that was dropped" {
+  tab = open_on(day_of([]))
+  tab.click("Rider on")
+  tab.store(:unsent, "day", json.encode(day_of([Visit {}])), is_heard: false)
+  count_seven(tab)
+  tab.click("Next stop")
+  expect stop(tab) == "Zoo" and not is_asking(tab)
+}
+
+test "the question can't leave a stop that another tab has since come to" {
+  tab = open_moved_on()
+  tab.click("Next stop")
+  wait(1s)
+  is_heard = each(true, false)
+  tab.store(:unsent, "day", json.encode(day_of([Visit {}, Visit {}])), is_heard: is_heard)
+  if not is_heard { tab.click("Leave with no taps") }
+  expect stop(tab) == "Zoo" and not is_asking(tab)
+}
