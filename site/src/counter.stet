@@ -5,6 +5,7 @@ import ./day { Tally }
 import ./finding
 import ./fingers
 import ./state
+import ./stop_label { StopLabel }
 import ./words
 
 pub view Counter() {
@@ -30,8 +31,8 @@ pub view Counter() {
       </button>
     </header>
     <div class="blind">
-      <h2 aria-live="polite" class.long={@route.name_at(@position).char_count() > 16}>
-        {@route.name_at(@position)}
+      <h2 aria-live="polite" class.long={state.label_at(@position).text().char_count() > 16}>
+        <StopLabel label={state.label_at(@position)}/>
       </h2>
       <div class="line" aria-hidden="true">
         for stop in 0..@route.stops.size {
@@ -64,7 +65,7 @@ pub view Counter() {
         <small>
           if @route.stop_at(@position + 1) == 0 { "Next stop, on a new lap" } else { "Next stop" }
         </small>
-        <b id="next-name">{@route.name_at(@position + 1)}</b>
+        <b id="next-name"><StopLabel label={state.label_at(@position + 1)}/></b>
       </span>
       <Icon name={icons.arrow_right}/>
     </button>

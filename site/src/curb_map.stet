@@ -3,6 +3,7 @@ import icons { Icon }
 import ./advice { Advice, StopDemand }
 import ./circle
 import ./planner
+import ./state
 
 const road_radius = 108.0
 const run_radius = 72.0
@@ -56,6 +57,7 @@ view StopBlot(demand: StopDemand, stops: Int, worst: Int, is_joining: Bool) {
   live at = circle.point(@turn, road_radius)
   live beside = circle.point(@turn, road_radius + 27.0)
   live radius = blot_radius(demand.left_behind, worst, stops)
+  live suffix = state.label_at(demand.stop).suffix()
 
   <g class="place-{demand.stop}">
     <circle
@@ -74,7 +76,13 @@ view StopBlot(demand: StopDemand, stops: Int, worst: Int, is_joining: Bool) {
       y={@beside.y}
       text-anchor={anchor(@beside.x)}
     >
-      {label(demand, stops)}
+      if stops <= most_named_stops and not @suffix.is_empty() {
+        // There's no room beside the name, so the number goes under it. Both keep clear of the blot.
+        <tspan dy={if @beside.y < 0.0 { -13 } else { 0 }}>{label(demand, stops)}</tspan>
+        <tspan x={@beside.x} dy="15">{@suffix}</tspan>
+      } else {
+        {label(demand, stops)}
+      }
     </text>
   </g>
 }

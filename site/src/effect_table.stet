@@ -45,7 +45,7 @@ pub view EffectTable(wanted: Change) {
 view Cell(shift: Shift, field: Str) {
   match field {
     "lap" => "{state.today.route.lap_at(shift.position)}"
-    "stop" => <span class="name">{state.today.route.name_at(shift.position)}</span>
+    "stop" => <span class="name">{state.label_at(shift.position).text()}</span>
     "correction" => <Figure
       before={words.signed(shift.before.correction)}
       after={words.signed(shift.after.correction)}

@@ -15,7 +15,7 @@ pub view Headline() {
       <Icon name={icons.bus_front}/>
       <span>
         "An extra bus would help most from "
-        <b>{state.today.route.name_at(best.stop)}</b>
+        <b>{state.label_at(best.stop).text()}</b>
         ", picking up {best.daily_pickups} of the {best.left_behind} left behind."
       </span>
       <Icon name={icons.arrow_down}/>
@@ -45,11 +45,11 @@ pub view ExtraBusPanel() {
 
 view Recommendation(best: Advice) {
   live route = state.today.route
-  live last_stop = @route.name_at(best.stop + planner.bus.reach - 1)
+  live last_stop = state.label_at(best.stop + planner.bus.reach - 1).text()
 
   <div class="choice main">
     <small>"On every lap"</small>
-    <h3>"Join at {@route.name_at(best.stop)}"</h3>
+    <h3>"Join at {state.label_at(best.stop).text()}"</h3>
     <p>
       if planner.bus.reach > 1 { "Following as far as {@last_stop}, it" } else { "It" }
       " would have picked up "
@@ -61,7 +61,7 @@ view Recommendation(best: Advice) {
     <small>"If you can spare only one run"</small>
     <p>
       "Join at "
-      <b>"{@route.name_at(best.run)} on lap {@route.lap_at(best.run)}"</b>
+      <b>"{state.label_at(best.run).text()} on lap {@route.lap_at(best.run)}"</b>
       if state.entries.get(best.run)?.visit.departed is some(time) { ", at {locale.time(time)}" }
       ", to pick up {best.run_pickups}."
     </p>

@@ -9,7 +9,7 @@ footer { position: sticky; z-index: 3; bottom: -1.5rem; margin-bottom: -1.5rem; 
 ol { display: grid; gap: 0.25rem; overflow-y: auto; max-height: 13rem; margin: 0; padding: 0; }
 li {
   display: grid;
-  grid-template-columns: minmax(0, 3fr) minmax(0, 2fr) 3.5rem 2.5rem;
+  grid-template-columns: minmax(0, 3fr) minmax(0, 1fr) 3.5rem 2.5rem;
   align-items: center;
   gap: 0.5rem;
   margin: 0;

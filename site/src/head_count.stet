@@ -3,6 +3,7 @@ import widgets/dialog
 import ./effect_table { EffectTable }
 import ./finding { Finding, any_time, try_head_count }
 import ./state
+import ./stop_label { StopLabel }
 import ./visit { Riders }
 import ./words
 
@@ -38,7 +39,7 @@ pub view HeadCountDialog(stops_made: Size) {
       </div>
       if @earlier is some(count) { <p class="muted">"This replaces the count of {count}."</p> }
       if @closes_stop {
-        <p class="muted">"Saving moves the counter on to {@route.name_at(stops_made)}."</p>
+        <p class="muted">"Saving moves the counter on to {state.label_at(stops_made).text()}."</p>
       }
       if @riders is some(riders) {
         <EffectTable wanted={:count_heads(stops_made, riders, any_time)}/>
@@ -83,9 +84,9 @@ view Leg(stops_made: Size) {
 
   <p class="leg muted">
     if stops_made == 0 {
-      "Before the day's first stop, {@route.name_at(0)}"
+      "Before the day's first stop, {state.label_at(0).text()}"
     } else {
-      "Lap {@route.lap_at(stops_made - 1)}, between {@route.name_at(stops_made - 1)} and {@route.name_at(stops_made)}"
+      "Lap {@route.lap_at(stops_made - 1)}, between {state.label_at(stops_made - 1).text()} and {state.label_at(stops_made).text()}"
     }
   </p>
 }
@@ -98,7 +99,7 @@ view Preview(found: Finding) {
     <ol tabindex="0" aria-label="Corrections">
       for entry in found.repaired {
         <li>
-          <span class="name">{state.today.route.name_at(entry.position)}</span>
+          <span class="name"><StopLabel label={state.label_at(entry.position)}/></span>
           <span class="busy"><i style.width="{100 * entry.visit.taps() / @most_taps}%"></i></span>
           <small class="muted">{entry.visit.taps().with_noun("tap", "taps")}</small>
           <b class.muted={entry.correction == 0}>{words.signed(entry.correction)}</b>

@@ -84,7 +84,7 @@ view StopName(entry: Entry) {
 }
 
 view CountButton(entry: Entry) {
-  live name = state.today.route.name_at(entry.position)
+  live name = state.label_at(entry.position).text()
 
   <button
     class="count"

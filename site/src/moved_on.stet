@@ -7,7 +7,7 @@ const double_press_time = 800ms
 
 pub view MovedOnDialog() {
   var can_leave = false
-  live name = state.today.route.name_at(state.today.position())
+  live name = state.label_at(state.today.position()).text()
 
   task wait_out_double_press {
     await sleep(double_press_time)

@@ -1,6 +1,7 @@
 // A day as a CSV file, with a row for each call at a stop.
 import csv
 import ./day { Day }
+import ./label { Label, labels }
 import ./report { Entry }
 import ./route { Route }
 
@@ -16,17 +17,18 @@ pub fn file_name(counted: Day) -> Text {
 pub fn to_csv(counted: Day) -> Text {
   var writer = csv.Writer.for_people(',', [:general, :words])
   writer.write_row(headings)
-  for entry in report.entries(counted) { writer.write_row(cells(counted.route, entry)) }
+  named = labels(counted.route)
+  for entry in report.entries(counted) { writer.write_row(cells(counted.route, named, entry)) }
 
   // Excel needs this mark to read names that aren't ASCII.
   "\u{feff}{writer.take_text()}"
 }
 
-fn cells(on_route: Route, entry: Entry) -> List<Text> {
+fn cells(on_route: Route, named: [Label], entry: Entry) -> List<Text> {
   visit = entry.visit
   [
     "{on_route.lap_at(entry.position)}",
-    on_route.name_at(entry.position),
+    named[on_route.stop_at(entry.position)].text(),
     visit.departed.map(time => "{time.hour.zero_pad(2)}:{time.minute.zero_pad(2)}") else "",
     "{visit.offs}",
     "{visit.ons}",

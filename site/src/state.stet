@@ -6,6 +6,7 @@ import time { TimeOfDay }
 import extra/undo
 import ./change { Change, apply }
 import ./day { Day, Tally }
+import ./label { Label, labels }
 import ./pick { Pick }
 import ./report
 import ./route { Route }
@@ -39,6 +40,9 @@ pub live shown_lap = @laps[min(@picked?.number else @laps.size, @laps.size) - 1]
 pub live is_unreadable = @saved.is_unreadable
 pub live can_undo = @history.can_undo()
 pub live can_redo = @history.can_redo()
+live stop_labels = labels(@today.route)
+
+pub fn label_at(position: Size) -> Label { @stop_labels[@today.route.stop_at(position)] }
 
 // Undoing across another tab's change would erase that change, so the history starts over. A form
 // or a question may be about stops that have gone, so it's dropped.
