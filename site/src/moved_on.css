@@ -1,2 +1,2 @@
 h2, p { margin: 0; overflow-wrap: anywhere; }
-button { min-height: 3rem; }
+button { width: 100%; min-height: 3rem; }
