@@ -1,4 +1,5 @@
 import site
+import widgets/dialog
 import widgets/shortcuts
 import ./counter { Counter }
 import ./day
@@ -83,5 +84,6 @@ view Page() {
       some(:help) => <HelpDialog/>
       none => {}
     }
+    <dialog.ConfirmDialog/>
   </div>
 }

@@ -2,16 +2,20 @@
 import icons { Icon }
 import extra/sortable { Sortable }
 import widgets/dialog
-import ./draft { Draft, StopDraft }
+import ./draft { Draft, StopDraft, read_number }
 import ./state
 import ./visit { Riders }
 
 pub view NewDayDialog() {
-  var typed = if state.today.is_sample() { Draft.blank() } else { Draft.of(state.today.route) }
-  var opening: Riders? = 0
+  // Another tab may change the day meanwhile, so this keeps what the form opened with.
+  var at_first = if state.today.is_sample() { Draft.blank() } else { Draft.of(state.today.route) }
+  var typed = @at_first
+  var typed_opening = "0"
+  live opening = Riders.of(try read_number(@typed_opening))
+  live is_changed = @typed != @at_first or @typed_opening != "0"
   live replaces_counts = state.today.has_begun() and not state.today.is_sample()
 
-  <dialog.AlertDialog aria-label="A new day" on.close={state.close_dialog()}>
+  <FormDialog label="A new day" is_changed={@is_changed}>
     <form on.submit={state.start_day(@typed.to_route() else return, @opening else return)}>
       <h2>"A new day"</h2>
       if @replaces_counts {
@@ -28,13 +32,13 @@ pub view NewDayDialog() {
       <div class="pair">
         <SeatsField typed={edit @typed}/>
         <label>
-          "Aboard at the start" <input inputmode="numeric" required value={edit @opening}/>
+          "Aboard at the start" <input inputmode="numeric" required value={edit @typed_opening}/>
         </label>
       </div>
       <StopList typed={edit @typed}/>
       <Buttons accept="Start counting" problem={problem_with(@typed, @opening)}/>
     </form>
-  </dialog.AlertDialog>
+  </FormDialog>
 }
 
 pub view RouteDialog() {
@@ -46,7 +50,7 @@ pub view RouteDialog() {
     problem_with(@typed, 0)
   }
 
-  <dialog.AlertDialog aria-label="The route" on.close={state.close_dialog()}>
+  <FormDialog label="The route" is_changed={@typed != Draft.of(state.today.route)}>
     <form on.submit={state.change_route(@typed.to_route() else return)}>
       <h2>"The route"</h2>
       <RouteName typed={edit @typed}/>
@@ -54,11 +58,37 @@ pub view RouteDialog() {
       if @is_fixed { <FixedStops typed={edit @typed}/> } else { <StopList typed={edit @typed}/> }
       <Buttons accept="Save route" problem={@problem}/>
     </form>
+  </FormDialog>
+}
+
+// Escape asks before it drops anything that's been typed.
+view FormDialog(label: Str, is_changed: Bool, children: view()) {
+  var is_asking = false
+
+  // As a task, this takes its question away if another tab's change closes the form.
+  task ask {
+    run while @is_asking
+
+    drops = await dialog.confirm(
+      "Drop what you've typed?",
+      accept: "Drop it",
+      decline: "Go on",
+      is_destructive: true,
+    )
+    if drops { state.close_dialog() }
+    @is_asking = false
+  }
+
+  <dialog.AlertDialog
+    aria-label={label}
+    on.close={if is_changed { @is_asking = true } else { state.close_dialog() }}
+  >
+    children()
   </dialog.AlertDialog>
 }
 
 fn problem_with(typed: Draft, opening: Riders?) -> Str? {
-  if typed.seats is none { return "Say how many seats the bus has, from 1 to 999." }
+  if typed.seat_count() is none { return "Say how many seats the bus has, from 1 to 999." }
   if opening is none { return "Say how many riders are aboard, from 0 to 999." }
   if typed.to_route() is none { return "Name at least two stops." }
   none

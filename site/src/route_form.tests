@@ -1,3 +1,4 @@
+import json
 import test_tabs { BrowserTab, css, open_tab }
 import ./helpers { day_of, long_day, open_on, worked_day }
 
@@ -104,4 +105,110 @@ test "stops that are being moved are dropped when another tab begins to count" {
   expect tab.is_visible("Save route")
   open_tab("/").click("Rider on")
   expect not tab.is_visible("Save route") and place(tab)[4] == "Castle"
+}
+
+const question = "Drop what you've typed?"
+
+test "Escape asks before it drops a changed form, and going on keeps all that was typed" {
+  tab = open_on(worked_day())
+  tab.click(each("New day", "Route"))
+  tab.type("Stop 2", "Palace")
+  tab.type("Seats on the bus", "many")
+  tab.press("escape")
+  expect tab.is_visible(question) and tab.is_focused("Go on")
+  tab.click("Go on")
+  expect tab.value("Stop 2") == "Palace" and tab.value("Seats on the bus") == "many"
+  tab.press("escape")
+  tab.click("Drop it")
+  expect tab.count(css("dialog")) == 0 and tab.stored(:unsent, "day") == json.encode(worked_day())
+}
+
+test "Escape closes a form at once if it's as it opened" {
+  tab = open_on(worked_day())
+  opener = each("New day", "Route")
+  tab.click(opener)
+  tab.press("escape")
+  expect tab.count(css("dialog")) == 0
+  tab.click(opener)
+  for seats in ["21", "20"] { tab.type("Seats on the bus", seats) }
+  tab.press("escape")
+  expect tab.count(css("dialog")) == 0
+}
+
+test "any change to a form is enough for Escape to ask" {
+  tab = open_tab("/")
+  tab.click("Start your own")
+  control = each(
+    "Route name",
+    "Seats on the bus",
+    "Aboard at the start",
+    "Stop 3",
+    "Add a stop",
+    "Remove stop 1",
+  )
+  if control is "Add a stop" | "Remove stop 1" {
+    tab.click(control)
+  } else {
+    tab.type(control, each("7", "1000"))
+  }
+
+  tab.press("escape")
+  expect tab.is_visible(question)
+}
+
+test "moving a stop is a change too" {
+  tab = open_on(day_of([]))
+  tab.click("Route")
+  tab.press_in("Move Zoo", "space")
+  for key in ["up", "space", "escape"] { tab.press(key) }
+  expect tab.is_visible(question)
+}
+
+// After a few Escapes in a row, Chromium sends each to both dialogs, so the form asks again at
+// once.
+test "no number of Escapes drops what was typed" {
+  set_time_limit(120s)
+  tab = open_on(worked_day())
+  tab.click("New day")
+  expect tab.bounding_box(css("dialog")).width > 0.0  // This moves the test to Chromium.
+  tab.type("Stop 2", "Palace")
+  for _ in 0..2 { tab.press("escape") }
+  expect not tab.is_visible(question) and tab.value("Stop 2") == "Palace"
+  for _ in 0..7 { tab.press("escape") }
+  tab.click("Go on")
+  tab.click("Start counting")
+  expect place(tab)[4] == "Palace"
+}
+
+test "another tab's change drops the route's form with its question, but not a new day's" {
+  tab = open_on(worked_day())
+  opener = each("New day", "Route")
+  tab.click(opener)
+  tab.type("Stop 2", "Palace")
+  tab.press("escape")
+  open_tab("/").click("Rider on")
+  expect tab.count(css("dialog")) == (if opener == "Route" { 0 } else { 2 })
+}
+
+test "another tab's new route isn't a change to a new day's form" {
+  tab = open_on(worked_day())
+  tab.click("New day")
+  tab.store(:unsent, "day", json.encode(long_day(stops: 4, laps: 0)))
+  tab.press("escape")
+  expect tab.count(css("dialog")) == 0
+}
+
+test "a number that's out of range can't be saved, and is still there to mend after Escape" {
+  tab = open_on(worked_day())
+  tab.click("New day")
+  (field, typed) = each(
+    ("Seats on the bus", "0"),
+    ("Seats on the bus", "1000"),
+    ("Aboard at the start", "-1"),
+    ("Aboard at the start", "1000"),
+  )
+  tab.type(field, typed)
+  tab.press("escape")
+  tab.click("Go on")
+  expect tab.value(field) == typed and tab.is_disabled("Start counting")
 }
