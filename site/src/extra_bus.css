@@ -9,7 +9,7 @@
   text-decoration: none;
 }
 .headline:hover { background: color-mix(in srgb, var(--extra) 22%, var(--card)); }
-.headline span { flex: 1; }
+.headline span { flex: 1; overflow-wrap: anywhere; }
 .headline :global(svg) { flex: none; color: var(--extra); }
 
 #extra-bus { scroll-margin-top: 1rem; }

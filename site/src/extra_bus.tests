@@ -1,6 +1,8 @@
 import json
 import test_tabs { BrowserTab, css, open_tab }
-import ./helpers { day_of, open_on, worked_day }
+import ./helpers { day_of, open_on, town, worked_day }
+import ./route { Route }
+import ./visit { Visit }
 
 with test_tabs
 
@@ -81,4 +83,48 @@ test "the map has a blot for each stop's people, and the run goes clockwise from
   tab.type(reach, "1")
   expect tab.count(css(".map .run")) == 0
   expect tab.attribute(css(".map .joining"), "transform") == "translate(62.4 36)"
+}
+
+// Ten laps, with names of 40 letters that can't be broken at a space, and totals of four digits.
+fn open_wide_day() -> BrowserTab {
+  names = ["W", "m", "x"].map(letter => letter.repeat(40))
+  open_on(day_of(List.filled(29, Visit { left_behind: 120 }), Route {
+    ..town,
+    stops: names,
+    seats: 200,
+  }))
+}
+
+// Where a column's cells begin and end, across the window. Its heading is one of them.
+fn column_edges(tab: BrowserTab, column: Int) -> (F64, F64) {
+  boxes = tab.bounding_boxes(css(".curb-table tr > :nth-child({column})"))
+  expect boxes.size > 1 and boxes.all(box => box.x == boxes[0].x)
+  (boxes[0].x, boxes[0].x + boxes[0].width)
+}
+
+test "each stop's name, All day and Join here stay in view, and every lap scrolls in between" {
+  set_time_limit(120s)
+  (width, laps) = each((360, 5), (360, 10), (600, 10), (1280, 10))
+  tab = if laps == 5 { open_tab("/") } else { open_wide_day() }
+  tab.resize(width, 780)
+  scroller = css(".curb-table .compact-table")
+  frame = tab.bounding_box(scroller)
+  expect not tab.overflows_horizontally(css("html"))
+  expect frame.x >= 0.0 and frame.x + frame.width <= F64(width)
+  for row in ["thead tr", "tbody tr:first-child"] {
+    for column in [1, laps + 2, laps + 3] {
+      expect not tab.overflows_horizontally(css(".curb-table {row} > :nth-child({column})"))
+    }
+  }
+
+  for lap in 1..=laps {
+    [name, all_day, join_here] =
+      [1, laps + 2, laps + 3].map(column => column_edges(tab, column)) else panic("it has three")
+    expect frame.x - 1.0 <= name.0
+      and all_day.1 - 1.0 <= join_here.0
+      and join_here.1 <= frame.x + frame.width + 1.0
+    tab.scroll_by(scroller, column_edges(tab, lap + 1).0 - name.1, 0.0)
+    (from, to) = column_edges(tab, lap + 1)
+    expect name.1 - 1.0 <= from and to <= all_day.0 + 1.0
+  }
 }

@@ -1,7 +1,7 @@
 .lap-table { display: grid; grid-template-columns: minmax(0, 1fr); gap: 0.5rem; }
 .lap-table p { font-size: 0.8125rem; }
 
-.opening { display: flex; align-items: center; justify-content: end; gap: 0.5rem; padding-inline: clamp(0.25rem, 1vw, 0.5rem); }
+.opening { display: flex; align-items: center; justify-content: end; gap: 0.5rem; padding-inline: 1rem; }
 
 .stop-name { display: flex; align-items: baseline; gap: 0.5rem; }
 .stop-name span { white-space: normal; }
