@@ -15,10 +15,9 @@
   min-width: var(--answer-width);
   max-width: var(--answer-width);
   background: var(--row-background);
-  box-shadow: none;
 }
 .curb-table :global(th:nth-last-child(-n + 2)), .curb-table :global(th:nth-last-child(-n + 2) *) { white-space: normal; }
-.curb-table :global(tr > :nth-last-child(2)) { inset-inline-end: var(--answer-width); box-shadow: inset 1px 0 var(--border); }
+.curb-table :global(tr > :nth-last-child(2)) { inset-inline-end: var(--answer-width); border-inline-start: 1px solid var(--border); }
 
 .heat, .pickups { display: block; margin-inline: -0.25rem; padding: 0.1875rem 0.25rem; border-radius: 0.25rem; }
 .heat { background: color-mix(in srgb, var(--curb) var(--heat), transparent); font-weight: 600; }
