@@ -77,8 +77,11 @@ view StopBlot(demand: StopDemand, stops: Int, worst: Int, is_joining: Bool) {
       text-anchor={anchor(@beside.x)}
     >
       if stops <= most_named_stops and not @suffix.is_empty() {
-        // There's no room beside the name, so the number goes under it. Both keep clear of the blot.
-        <tspan dy={if @beside.y < 0.0 { -13 } else { 0 }}>{label(demand, stops)}</tspan>
+        // There's no room beside the name, so the number goes under it. Both keep clear of the
+        // blot.
+        <tspan dy={if @beside.y < 0.0 { -13 } else { 0 }}>
+          {label(demand, stops)}
+        </tspan>
         <tspan x={@beside.x} dy="15">{@suffix}</tspan>
       } else {
         {label(demand, stops)}

@@ -11,7 +11,10 @@ fn columns_for(laps: Int) -> List<data_table.Column> {
     columns.push(data_table.column("{lap}", "Lap {lap}", numeric: true, has_data: false))
   }
 
-  columns + [data_table.column("left_behind", "All day", sortable: false), data_table.column("pickups", "Join here", sortable: false)]
+  columns + [
+    data_table.column("left_behind", "All day", sortable: false),
+    data_table.column("pickups", "Join here", sortable: false),
+  ]
 }
 
 pub view CurbTable() {

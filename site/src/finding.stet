@@ -45,7 +45,9 @@ pub fn try_head_count(day: Day, stops_made: Int, riders: Riders) -> Finding? {
     from = previous_head_count(day, stops_made)
     taps = net_taps((day.past + [day.current])[from..stops_made])
     found.repaired
-        == report.entries(after_saving(day, :count_heads(Size(stops_made), riders, any_time)))[from..stops_made]
+        == report.entries(
+          after_saving(day, :count_heads(Size(stops_made), riders, any_time))
+        )[from..stops_made]
       and some(found.expected - taps) == day.head_count(from)
       and found.discrepancy == riders - found.expected
       and found.discrepancy == found.repaired.sum(entry => entry.correction)
@@ -76,8 +78,10 @@ pub proof fn preview_is_what_is_saved(day: Day, stops_made: Size, riders: Riders
   }
 
   if not (1 <= stops_made <= day.past.size + 1) { return }
-  (tried, kept) =
-    (after_saving(day, :count_heads(stops_made, riders, any_time)), after_saving(day, :count_heads(stops_made, riders, now)))
+  (tried, kept) = (
+    after_saving(day, :count_heads(stops_made, riders, any_time)),
+    after_saving(day, :count_heads(stops_made, riders, now)),
+  )
   entries_begin_alike(tried, kept, stops_made)
 }
 

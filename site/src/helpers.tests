@@ -37,7 +37,8 @@ pub fn worked_day() -> Day {
   ])
 }
 
-// One lap, whose count finds 4 more than the taps. Its fixes are +2 +1 +1, and its loads 16, 20, 16.
+// One lap, whose count finds 4 more than the taps. Its fixes are +2 +1 +1, and its loads 16,
+// 20, 16.
 pub fn counted_lap() -> Day {
   day_of([Visit { ons: 10 }, Visit { ons: 4, offs: 1 }, Visit { offs: 5, head_count: 16 }])
 }

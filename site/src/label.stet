@@ -7,6 +7,16 @@ import ./route { Route }
 pub data Label { name: Text, number: Int? }
 
 pub fn labels(on_route: Route) -> List<Label> {
+  spec names = on_route.stops
+  claim result.size == names.size
+  claim every stop, label in result {
+    is_shared = any other in 0..names.size {
+      other != stop and unicode.name_key(names[other]) == unicode.name_key(names[stop])
+    }
+
+    label.name == names[stop] and label.number == if is_shared { some(stop + 1) } else { none }
+  }
+
   keys = on_route.stops.map(name => unicode.name_key(name))
   List.filled_by(keys.size, stop => Label {
     name: on_route.stops[stop],

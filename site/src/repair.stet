@@ -64,3 +64,20 @@ pub proof fn every_stretch_is_settled(
     every_stretch_is_settled(riders, visits[first + 1..], from - first - 1, to - first - 1, start)
   }
 }
+
+// A stop that has no taps yet, straight after a head count, has just the riders who were counted.
+pub proof fn new_stop_keeps_the_count(opening: Riders, visits: [Visit], counted: Riders) {
+  require visits.last() == some(Visit {})
+  require if visits.size == 1 {
+    opening == counted
+  } else {
+    visits[visits.size - 2].head_count == some(counted)
+  }
+
+  decreases visits.size
+  claim corrected_loads(opening, visits)[visits.size - 1] == counted
+
+  if first_head_count(visits) is some((first, riders)) {
+    new_stop_keeps_the_count(riders, visits[first + 1..], counted)
+  }
+}

@@ -1,6 +1,7 @@
 import ./label { Label }
 
-// A stop's label, where there may not be room for it all. The name is cut short, and not the number.
+// A stop's label, where there may not be room for it all. The name is cut short, and not the
+// number.
 pub view StopLabel(label: Label) {
   if label.number is none {
     {label.name}
