@@ -1,5 +1,5 @@
 import test_tabs { css, open_tab }
-import ./helpers { day_of, long_day, open_on }
+import ./helpers { day_of, lap_figures, long_day, open_on }
 
 with test_tabs
 
@@ -8,6 +8,17 @@ test "the first screen is the sample day, with its advice" {
   expect tab.texts(css("h1, .blind h2, .load")) == ["Harbor Loop", "Ferry Pier", "37"]
   expect tab.texts(css(".headline"))
     == ["An extra bus would help most from Old Market, picking up 81 of the 91 left behind."]
+}
+
+test "a day that an earlier version saved opens with the same figures" {
+  tab = open_tab("/")
+  tab.store(
+    :unsent,
+    "day",
+    `{"route":{"name":"Town","stops":["Quay","Castle","Zoo"],"seats":20},"date":"2027-01-08","opening":4,"past":[{"ons":10,"offs":0,"left_behind":0,"departed":"09:00:00"},{"ons":4,"offs":1,"left_behind":0,"departed":"09:10:00"},{"ons":0,"offs":5,"left_behind":0,"head_count":16,"departed":"09:20:00"}],"current":{"ons":0,"offs":0,"left_behind":0}}`,
+  )
+  tab.reload()
+  expect lap_figures(tab, 1) == ["+2 +1 +1", "16 20 16"] and lap_figures(tab, 2) == ["0", "16"]
 }
 
 test "a saved day that can't be read is owned up to, and isn't destroyed" {
