@@ -20,7 +20,7 @@ MISTAKES = [
     ("curb_table", "50 * people / worst", "50 * worst / max(people, 1)", "extra_bus"),
     ("head_count", "100 * entry.visit.taps() /", "100 * Int(entry.visit.ons) /", "head_count"),
     ("finding", "day.past[..stops_made - 1]", "day.past[..min(stops_made, day.past.size)]", "head_count"),
-    ("state", "  @chosen_lap = none\n", "", "route_form"),
+    ("state", "  @history.record(before)\n  notice_change()", "  @history.record(before)", "route_form"),
     ("masthead", "{state.download()}", "{state.close_dialog()}", "spreadsheet"),
 
     # The repair.
@@ -52,11 +52,11 @@ MISTAKES = [
     ("day", "pub fn Day.change_route", "pub fn Day.tidy(edit self) { @opening = 0 }\n\npub fn Day.change_route", "prove"),
     ("state", "{ submit(:change_route(wanted)) }", "{ submit(:change_route(wanted)); @saved.set(sample_day()) }", "prove"),
     ("keys", "state.tap(:offs, 1)", "state.tap(:offs, 2)", "prove"),
-    ("finding", "Size(stops_made), riders, any_time)\n  previous", "Size(stops_made), min(riders, 99), any_time)\n  previous", "prove"),
+    ("finding", "riders, any_time))\n  previous", "min(riders, 99), any_time))\n  previous", "prove"),
 
     # The page's wiring, which no claim covers.
-    ("state", "{ @history.record(before) }", "{ @history.record(@today) }", "state"),
-    ("state", "if before != @today { @history.record(before) }", "@history.record(before)", "counter"),
+    ("state", "@history.record(before)", "@history.record(@today)", "state"),
+    ("state", "  if before == @today { return }\n", "", "counter"),
     ("state", "  @history.clear()\n", "", "state"),
     ("state", "area: :unsent", "area: :local", "app"),
     ("app", ", offline: site.Offline {}", "", "app"),
@@ -66,8 +66,8 @@ MISTAKES = [
     ("draft", "@stops.size >= max_stops", "@stops.size > max_stops", "route_form"),
     ("draft", "names.size <= max_stops", "names.size < max_stops", "route_form"),
     ("state", "max_steps: 200", "max_steps: 20", "counter"),
-    ("state", "some(:head_count(_) | :route)", "some(:head_count(_))", "route_form"),
-    ("state", "if not catch_up() { make(wanted) }", "make(wanted)", "state"),
+    ("state", " | :route)", ")", "route_form"),
+    ("state", "if is_current { make(wanted) }", "make(wanted)", "state"),
     ("state", "  if catch_up() { return }\n", "", "state"),
     ("state", "  @saved.read_again()\n  Files", "  Files", "state"),
     ("fingers", "not pointer.is_primary", "@have_overlapped and pointer.is_primary", "counter"),
@@ -75,6 +75,27 @@ MISTAKES = [
     ("spreadsheet", '"Tapped off", "Tapped on"', '"Tapped on", "Tapped off"', "spreadsheet"),
     ("lap_table", 'column("offs", "Off")', 'column("offs", "On")', "lap_table"),
     ("curb_table", '"Lap {lap}"', '"Lap {lap - 1}"', "extra_bus"),
+
+    # All that a head count changes, and the riders at the start.
+    ("effect", "@before != @after", "@before.load != @after.load", "prove"),
+    ("effect", ".filled_by(was.size,", ".filled_by(was.size - 1,", "prove"),
+    ("effect", "{ correction: entry.correction, load: entry.load }", "{ correction: entry.correction, load: entry.taps_alone }", "prove"),
+    ("head_count", "state.open_dialog(:removal(stops_made))", "state.remove_head_count(stops_made)", "prove"),
+    ("head_count", "{:remove_head_count(stops_made)}", "{:remove_head_count(1)}", "effect_table"),
+    ("effect_table", "max(@shifts.size, 1)", "100", "head_count"),
+    ("lap_table", ":head_count(0)", ":head_count(1)", "effect_table"),
+    ("state", " | :removal(_)", "", "head_count"),
+
+    # The picked lap, the two questions, shared names and the curb table.
+    ("state", "{ close_dialog() }\n  notice_change()", "{ close_dialog() }", "day_chart"),
+    ("pick", "Pick.of(day, @number) == self", "Pick.of(day, @number) is not none", "day_chart"),
+    ("state", "  @was_moved_on = false\n  if @picked", "  if @picked", "moved_on"),
+    ("state", "@was_moved_on and not catch_up()", "@was_moved_on", "moved_on"),
+    ("moved_on", "= 800ms", "= 8ms", "moved_on"),
+    ("label", "name => unicode.name_key(name)", "name => name.lower_ascii()", "label"),
+    ("label", "keys[..stop].has(keys[stop]) or ", "", "prove"),
+    ("route_form", ' or @typed_opening != "0"', "", "route_form"),
+    ("curb_table", '"pickups", "Join here", sortable: false),', '"pickups", "Join here", sortable: false), data_table.column("stop", "No."),', "extra_bus"),
 ]
 
 
