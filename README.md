@@ -12,9 +12,10 @@ The page opens on a sample day, which you can play with. **Start your own** sets
 
 1. At each stop, tap riders **Off** and **On**, and anyone **Left at the curb**. Two thumbs can count
    at once. Tap **Next stop** as you pull away.
-2. When traffic allows, make a **Head count**. You see how it will be spread before you save it.
+2. When traffic allows, make a **Head count**. You see how it will be spread, and every figure that it
+   would change, before you save it.
 3. Pick a lap on the chart to see its ring and its table. The table's last column adds, changes or
-   removes a head count after the event.
+   removes a head count after the event, and lap 1 has the riders **Aboard at the start**.
 4. The last panel says where an extra bus should join, on every lap or for just one run.
 
 The day is saved in the browser at every tap, and the page opens with no signal once it has been
@@ -55,7 +56,8 @@ Where the brief is silent:
   also changes the stops after it, up to the next count.
 - **A head count's preview** shows how it's spread, and then the Fix and Load, before and after,
   wherever either would change, or says that none would. Remove shows the same, and asks first.
-  Nothing changes that wasn't shown.
+  Nothing changes that wasn't shown. A stop that the count itself moves the counter on to isn't listed,
+  and begins with the riders who were counted.
 - **The riders aboard at the start** are the day's first count. Lap 1 shows them, and they can be
   changed at any time but not removed. Their preview lists every stop up to the next count, changed or
   not. Mending them changes no tap, nothing after that count, and never moves the counter.
@@ -107,6 +109,11 @@ is the stops after one head count, up to the next or to where the bus is now.
 | Adding, changing or removing a head count changes no tap, no other count, no earlier time of leaving and nothing in the route. It moves the counter on only if it comes after the current stop | day, change |
 | Nothing else changes a head count or makes one up. Next stop, a head count and a change of route are each carried out if they fit the day | day, change |
 | A head count's preview lists every stop since the count before, with the corrections that saving it gives, and they add up to its discrepancy. Saving changes no load or correction up to the count before | finding, sameness |
+| The table of changes has every stop whose Fix or Load would change, with its figures before and after, whether a count is added, changed or removed, the opening one included. Saving gives just those figures, and changes no others. Only the opening count's table lists a stop that wouldn't change | effect |
+| Mending the riders at the start changes no tap, doesn't move the counter, and changes no Fix or Load after the next head count | effect |
+| A head count is only saved from its own dialog, and only removed from the one that asks first | app |
+| A stop's label has its number exactly when another stop has the same name, by Stet's `unicode.name_key` | label |
+| Only a finished lap can be picked, and no tap, head count, Next stop or change of route makes it a different lap | pick |
 | No handler of the page saves anything but by a tap, a change that keeps every tap, a new day, Undo, Redo or a setting of the extra bus. A tap is of one rider, and only comes from a tally's buttons or the keys. Only the form for a new day starts one | app |
 
 | The extra bus | Where |
@@ -122,7 +129,8 @@ Where the proofs stop:
 - The claims in `app` say which functions may save, and rest on Stet's experimental model of a page.
   That those few functions in `state` and `planner` save what they should is only tested. So is that
   Undo and Redo bring back just an earlier day. A new day does replace the taps.
-- The preview is of the day that the tab has. That it can't be saved onto another is only tested.
+- The preview is of the day that the tab has. That it can't be saved onto another is only tested, and
+  so is that a dialog previews the same change that it saves.
 - They don't say that the bus *was* empty, or that no other loads would do as well. Several repairs
   can move equally few riders, and some of those may never show an empty bus.
 
@@ -130,30 +138,32 @@ Where the proofs stop:
 
 - All that the page shows: the counter, the head count's preview, the day's totals, both tables,
   the drawings and the spreadsheet. Page tests read them back against a day that was worked out by
-  hand.
+  hand, and compare each kind of preview with the laps' tables on random days.
+- When the chart lets go of a picked lap, when Next stop and Escape ask, and where a label is used.
 - Which tally each button adds to, however fingers overlap, and which leg a head count is put on.
 - Saving, Undo, two tabs at once, the forms and the keys. Shuffles of the guide's steps are compared
   with a plain tally sheet after each step.
 - That stops can't be moved once counting has begun, since to a day that's just a renaming.
-- Fitting a phone, and opening with no signal. That test is in a simulated browser, and the built site
-  has been tried by hand in Chromium, with its server stopped.
+- Fitting a phone, the curb table included, and opening with no signal. That last test is in a simulated
+  browser, and the built site has been tried by hand in Chromium, with its server stopped.
 
 A route's 2 to 60 stops, and the limits of 999, are checked at run time as a form or a saved day is
 read.
 
 The repair is also compared with a plain model of its rules. `slow/plant_mistakes.py` plants some
-fifty mistakes, one at a time, and fails unless a test or a claim catches each. It takes about ten
+seventy mistakes, one at a time, and fails unless a test or a claim catches each. It takes about ten
 minutes, so the gate doesn't run it.
 
 ## The code
 
 The rules are in files with no vars or views: `visit`, `route`, `day` and `change` are what's recorded,
-`shares`, `stretch` and `repair` correct it, and `report`, `finding`, `relief` and `advice` work out
-what's shown. `reckoning`, `fairness`, `emptying` and `sameness` are only for proofs. `state` and
-`planner` hold the page's state, `fingers` notices touches that overlap, and most of the rest are views,
-with their styles beside them.
+`shares`, `stretch` and `repair` correct it, and `report`, `finding`, `effect`, `label`, `pick`, `relief`
+and `advice` work out what's shown. `reckoning`, `fairness`, `emptying` and `sameness` are only for
+proofs. `state` and `planner` hold the page's state, `fingers` notices touches that overlap, and most of
+the rest are views, with their styles beside them.
 
 Of Stet's own parts, it uses the look, data_table, sortable, undo, dialog, tabs, shortcuts and icons.
 It leaves out toasts, since one would cover the counter's buttons and Undo is always in view. It also
 leaves out menus and tooltips, since the few buttons all fit and a phone has no hover. There's no part
-for charts, so those are drawn here.
+for charts, so those are drawn here. Escape's question is `dialog.confirm`, but Remove and Next stop
+have dialogs of their own, since it can't hold a table or keep a button out of use.
