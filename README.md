@@ -16,11 +16,14 @@ The page opens on a sample day, which you can play with. **Start your own** sets
    would change, before you save it.
 3. Pick a lap on the chart to see its ring and its table. The table's last column adds, changes or
    removes a head count after the event, and lap 1 has the riders **Aboard at the start**.
-4. The last panel says where an extra bus should join, on every lap or for just one run.
+4. The next panel says where an extra bus should join that day, on every lap or for just one run.
+5. **New day** keeps the day that it ends. **The plan** says which few runs are worth booking, from
+   today and the **Kept days** that you tick.
 
 The day is saved in the browser at every tap, and the page opens with no signal once it has been
-loaded. It keeps one day at a time, so **Download** a spreadsheet before you start the next. Undo goes
-back 200 steps, until the page is reloaded or another tab changes the day. `?` lists the keys.
+loaded. Days are kept only in this browser, and go if its site data is cleared, so **Download** any that
+you can't do without. Undo goes back 200 steps, until the page is reloaded, a kept day is deleted or
+another tab changes the day. `?` lists the keys.
 
     stet run --watch    # serves it at http://127.0.0.1:8080
     stet test           # runs the tests
@@ -84,6 +87,37 @@ Where the brief is silent:
   to be pressed again.
 - A route has 2 to 60 stops, and a count is at most 999. Once counting has begun, stops can be
   renamed, but not added, removed or moved.
+
+Kept days:
+
+- **No day is lost, doubled or altered by being kept,** whatever Undo, a reload or another tab does.
+  Only deleting it removes it.
+- **New day keeps the day that it ends,** unless that's the sample, or is at its first stop with no taps.
+  Undo makes it today again and takes it off the list, and Redo keeps it again. If the browser can't
+  store it, New day or Redo says so and changes nothing.
+- **The list is newest first,** by the order in which days were kept. They may share a date.
+- **An opened day** shows its charts, tables and own advice under a banner, from lap 1, and can't be
+  changed. Its advice is for the extra bus as that's set now. The counter, the buttons at the top and
+  the plan stay today's. It closes at a reload or New day, or once it's off the list.
+- **Deleting** asks first, and is final. Undo starts afresh, in every tab.
+
+The plan:
+
+- **A day can be ticked** only if it has as many stops as today's route. Until you choose, it's ticked
+  if its stops' names are today's too, in order and ignoring case. Today has a tick of its own. Your
+  choice stays with its day, even while that can't be ticked, and isn't a step of Undo.
+- **You can spare 1 to 12 runs a day,** at first 3. The extra bus's seats and stops served are today's.
+  They're set in the plan's panel whenever today's own advice isn't on the page.
+- **A run** joins empty at one stop on one lap, the same on every day, and picks up as it does in a
+  day's own advice. Nobody waits at a call that was never reached.
+- **Days are lined up by lap and stop, and not by the clock.** If one day began an hour late, its lap 2
+  is still planned with the others' lap 2. Each run's earliest and latest departure show how far apart
+  they were. Those are times of day, so one after midnight counts as early.
+- **The plan is the set of runs that picks up most,** with no more than you can spare, and no two that
+  serve the same call. A run serves all its stops, even once it's full. Ties go to fewer runs, then to
+  more people left at the joining calls, then to the earlier first run, second run and so on. It never
+  picks up more than were left.
+- **The plan uses today's names.** Its spreadsheet has each day's own rows and names, oldest first.
 
 ## What's proved
 
