@@ -7,10 +7,12 @@ import ./extra_bus { ExtraBusPanel, Headline }
 import ./fingers
 import ./head_count { HeadCountDialog, RemovalDialog }
 import ./help { HelpDialog }
+import ./kept_list { KeptList }
 import ./keys
 import ./loads { Loads }
 import ./masthead { Masthead }
 import ./moved_on { MovedOnDialog }
+import ./not_kept { NotKeptDialog }
 import ./planner
 import ./route_form { NewDayDialog, RouteDialog }
 import ./state
@@ -36,7 +38,7 @@ claim before state.tap(_, by) { by == 1 or by == -1 }
 claim never uses day.Day.tap except [state.tap]
 claim never uses state.tap except [counter.Pad, keys.run]
 
-// The day is only replaced from the form that warns of it, and only wound back or on by hand.
+// The day is only replaced from the form for a new one, and only wound back or on by hand.
 claim never uses state.start_day except [NewDayDialog]
 claim never uses day.Day.new except [state.start_day]
 claim never uses state.step_back except [Counter, keys.run]
@@ -73,6 +75,7 @@ view Page() {
         <Headline/>
         <Loads/>
         <ExtraBusPanel/>
+        <KeptList/>
       </div>
     </main>
     match state.dialog {
@@ -80,6 +83,7 @@ view Page() {
       some(:removal(stops_made)) => <RemovalDialog stops_made={stops_made}/>
       some(:moved_on) => <MovedOnDialog/>
       some(:new_day) => <NewDayDialog/>
+      some(:not_kept) => <NotKeptDialog/>
       some(:route) => <RouteDialog/>
       some(:help) => <HelpDialog/>
       none => {}

@@ -7,6 +7,8 @@ import ./visit { Riders, Visit }
 
 pub type Tally = ons | offs | left_behind
 
+pub type DayId = Text
+
 pub type Day {
   pub readonly route: Route,
   // The sample day has no date.
@@ -16,6 +18,8 @@ pub type Day {
   pub readonly past: List<Visit> = [],
   // The stop that the bus is at, or is coming to.
   pub readonly current: Visit = Visit {},
+  // The sample, and a day that an earlier version saved, have none until they need one.
+  pub readonly id: DayId? = none,
 }
   // A count made before the doors shut would swallow the taps that followed it.
   claim @current.head_count is none
@@ -23,6 +27,7 @@ pub type Day {
   claim every method { keeps_the_record(old self, self) }
   claim every method except [tap] { keeps_open_taps(old self, self) }
   claim every method except [count_heads, remove_head_count] { keeps_head_counts(old self, self) }
+  claim every method { old @id is none or @id == old @id }
 
 pub Day is Json
 
@@ -70,6 +75,15 @@ pub fn Day.position(self) -> Size { @past.size }
 pub fn Day.visits(self) -> List<Visit> { @past + [@current] }
 
 pub fn Day.has_begun(self) -> Bool { not @past.is_empty() or @current != Visit {} }
+
+pub fn Day.is_worth_keeping(self) -> Bool { @has_begun() and not @is_sample() }
+
+// Gives the day this id, unless it has one.
+pub fn Day.identify(edit self, id: DayId?) {
+  claim identical(self, Day { ..old self, id: if old @id is none { id } else { old @id } })
+
+  if @id is none { @id = id }
+}
 
 pub fn Day.tally(self, tally: Tally) -> Riders {
   match tally {

@@ -55,6 +55,16 @@ pub fn click_times(tab: BrowserTab, target: Str, times: Int) {
   for _ in 0..times { tab.click(target) }
 }
 
+pub fn start_new_day(tab: BrowserTab) {
+  tab.click("New day")
+  tab.click("Start counting")
+}
+
+// How many were tapped on and left behind, on each kept day that's listed.
+pub fn kept_totals(tab: BrowserTab) -> List<Text> {
+  tab.texts(css("#kept :is(.boarded, .stranded)")).chunks(2).map(cells => cells.join(" "))
+}
+
 // Each row of a preview's table of changes: its lap, stop, Fix and Load.
 pub fn changes_shown(tab: BrowserTab) -> List<Text> {
   tab.texts(css(".effect tbody td")).chunks(4).map(cells => cells.join(" | "))

@@ -3,6 +3,7 @@ import icons { Icon }
 import extra/sortable { Sortable }
 import widgets/dialog
 import ./draft { Draft, StopDraft, read_number }
+import ./not_kept { NotKept }
 import ./state
 import ./visit { Riders }
 
@@ -13,20 +14,12 @@ pub view NewDayDialog() {
   var typed_opening = "0"
   live opening = Riders.of(try read_number(@typed_opening))
   live is_changed = @typed != @at_first or @typed_opening != "0"
-  live replaces_counts = state.today.has_begun() and not state.today.is_sample()
 
   <FormDialog label="A new day" is_changed={@is_changed}>
-    <form on.submit={state.start_day(@typed.to_route() else return, @opening else return)}>
+    <form on.submit={await state.start_day(@typed.to_route() else return, @opening else return)}>
       <h2>"A new day"</h2>
-      if @replaces_counts {
-        <p class="alert warning">
-          <span>
-            "This replaces the counts that are on the page now. "
-            <button type="button" class="link" on.click={state.download()}>
-              "Download them first"
-            </button>
-          </span>
-        </p>
+      if state.today.is_worth_keeping() and not state.cannot_keep {
+        <p class="muted">"The day that this ends will be kept."</p>
       }
       <RouteName typed={edit @typed}/>
       <div class="pair">
@@ -36,6 +29,7 @@ pub view NewDayDialog() {
         </label>
       </div>
       <StopList typed={edit @typed}/>
+      if state.cannot_keep { <NotKept/> }
       <Buttons accept="Start counting" problem={problem_with(@typed, @opening)}/>
     </form>
   </FormDialog>

@@ -15,6 +15,7 @@ test "a visitor goes from the sample to a route of their own, and is told what's
   tab.click("Start your own")
   expect problem(tab) == "Say how many seats the bus has, from 1 to 999."
     and tab.count(css("dialog .alert")) == 0
+    and not tab.has_text(css("dialog"), "will be kept")
   tab.type("Seats on the bus", "30")
   tab.type("Stop 1", " Pier ")
   tab.type("Stop 2", "  ")
@@ -37,11 +38,11 @@ test "Enter goes down the stops and adds one, and doesn't start the day" {
   expect tab.is_focused("Stop 4") and tab.is_visible("Start counting")
 }
 
-test "a new day keeps the route, warns of what it replaces, and can be undone" {
+test "a new day keeps the route, says that the last will be kept, and can be undone" {
   tab = open_on(worked_day())
   tab.click(css("[role=tab] b", text: "Lap 2"))
   tab.click("New day")
-  expect tab.has_text(css("dialog .alert"), "This replaces the counts")
+  expect tab.has_text(css("dialog"), "will be kept") and tab.count(css("dialog .alert")) == 0
   tab.click("Remove stop 1")
   tab.click("Start counting")
   expect place(tab) == ["Town", "Lap 1 · Stop 1 of 2", "Castle", "0", "Zoo"]

@@ -1,11 +1,12 @@
 import test_tabs
-import ./helpers { day_of, open_on, town, worked_day }
+import ./helpers { day_of, open_on, start_new_day, town, worked_day }
 
 test "the download has every stop's taps and corrections" with test_tabs {
   tab = open_on(worked_day())
   tab.click("Download")
-  tab.click("New day")
-  tab.click("Download them first")
+  tab.set_storage_full(true)
+  start_new_day(tab)
+  tab.click("Download its counts")
   expect tab.downloads().size == 2 and tab.downloads()[0] == tab.downloads()[1]
   expect tab.downloads()[0].name == "bus-counts-2027-01-08.csv"
   expect tab.downloads()[0].body.starts_with([0xef, 0xbb, 0xbf])  // `text()` drops this mark.

@@ -1,16 +1,19 @@
 // The day as the page has it: saved after every change, and with each change one step of Undo.
 import browser
 import locale
+import page
 import storage
 import time { TimeOfDay }
 import extra/undo
 import ./change { Change, apply }
-import ./day { Day, Tally }
+import ./day { Day, DayId, Tally }
+import ./kept
 import ./label { Label, labels }
 import ./pick { Pick }
 import ./report
 import ./route { Route }
 import ./sample { sample_day }
+import ./shelf
 import ./spreadsheet
 import ./visit { Riders }
 
@@ -19,10 +22,14 @@ pub type Dialog =
   | removal(stops_made: Size)
   | moved_on
   | new_day
+  | not_kept
   | route
   | help
 
 pub var dialog: Dialog? = none
+
+// Whether the open form for a new day has found that the browser can't store this one.
+pub var cannot_keep = false
 
 // This is none while the page follows the lap that the bus is on.
 var picked: Pick? = none
@@ -41,6 +48,17 @@ pub live is_unreadable = @saved.is_unreadable
 pub live can_undo = @history.can_undo()
 pub live can_redo = @history.can_redo()
 live stop_labels = labels(@today.route)
+
+// The kept days depend on today only through this, so a tap doesn't work them out again.
+pub live today_id = @today.id
+pub live kept_days = kept.listed(shelf.days, @today_id)
+
+// A tab that slept through another's New day has missed the day that it kept, too.
+task read_kept_days {
+  restart on @today_id
+
+  shelf.load()
+}
 
 pub fn label_at(position: Size) -> Label { @stop_labels[@today.route.stop_at(position)] }
 
@@ -62,7 +80,10 @@ pub fn show_lap(number: Int) { @picked = Pick.of(@today, number) }
 
 pub fn open_dialog(wanted: Dialog) { @dialog = wanted }
 
-pub fn close_dialog() { @dialog = none }
+pub fn close_dialog() {
+  @dialog = none
+  @cannot_keep = false
+}
 
 fn make(wanted: Change) { remember(@saved.change(it => apply(edit it, wanted))) }
 
@@ -116,11 +137,64 @@ pub fn count_heads(stops_made: Size, riders: Riders) {
 pub fn remove_head_count(stops_made: Size) { submit(:remove_head_count(stops_made)) }
 
 pub fn start_day(on_route: Route, opening: Riders) {
-  // The form stays open, so that it can warn of counts that this tab hadn't seen.
+  // The form stays open, so that it doesn't end a day that this tab hasn't shown.
   if catch_up() { return }
+  if not await keep_today() { return }
+
+  // The form may have been canceled while the day was being stored.
+  if @dialog != :new_day { return }
   date = locale.local_date(Clock.now()) else panic("today has a date")
-  remember(@saved.change(it => replace(edit it, Day(on_route, date, opening))))
+  var next = Day(on_route, date, opening)
+  next.identify(page.uuid())
+  ended = copy @today
+  if not replace_today(next) { return }
+  remember(ended)
   close_dialog()
+}
+
+pub fn identify_today() -> ignorable DayId {
+  fresh: DayId = page.uuid()
+  @saved.change(it => it.identify(fresh))
+  @today_id else panic("it has just been given one")
+}
+
+// Stores today, if it's worth keeping, and returns whether another day may now take its place.
+fn keep_today() -> Bool {
+  identify_today()
+  ended = copy @today
+  if not ended.is_worth_keeping() { return true }
+
+  // If today's id weren't saved, a reload would take the stored copy for another day.
+  if @saved.has_failed or not await shelf.put(ended) {
+    say_not_kept()
+    return false
+  }
+
+  @saved.read_again()
+  @today == ended
+}
+
+fn say_not_kept() {
+  if @dialog == :new_day { @cannot_keep = true } else { open_dialog(:not_kept) }
+}
+
+// Counting goes on when a save fails. But a day isn't kept until the next one is saved, so there a
+// failure changes nothing, and this returns false.
+fn replace_today(next: Day) -> ignorable Bool {
+  ended = copy @today
+  is_ending = next.id != ended.id
+  if is_ending and not ended.is_worth_keeping() and not @saved.has_failed {
+    if ended.id is some(id) { shelf.drop_copy(id) }
+  }
+
+  @saved.set(next)
+  if is_ending and ended.is_worth_keeping() and @saved.has_failed {
+    @saved.set(ended)
+    say_not_kept()
+    return false
+  }
+
+  true
 }
 
 pub fn change_route(wanted: Route) { submit(:change_route(wanted)) }
@@ -134,16 +208,31 @@ pub fn step_back() {
   @saved.read_again()
   var restored = copy @today
   if not @history.undo(edit restored) { return }
-  @saved.set(restored)
+
+  // A step that has no id is from before today was given its own.
+  restored.identify(@today_id)
+  replace_today(restored)
   notice_change()
 }
 
-pub fn step_forward() {
+pub action step_forward() {
+  queue if running
+
   @saved.read_again()
+  if would_redo_new_day() and not await keep_today() { return }
   var restored = copy @today
   if not @history.redo(edit restored) { return }
-  @saved.set(restored)
-  notice_change()
+  restored.identify(@today_id)
+  if replace_today(restored) { notice_change() } else { @history.undo(edit restored) }
+}
+
+// A history only shows a step by taking it, so this takes it back.
+fn would_redo_new_day() -> Bool {
+  var next = copy @today
+  if not @history.redo(edit next) { return false }
+  is_another_day = next.id is not none and next.id != @today_id
+  @history.undo(edit next)
+  is_another_day
 }
 
 // Times are kept as the guide's clock showed them, so they read the same in any other time zone.

@@ -267,9 +267,9 @@ test "no form changes a day that its tab hasn't shown" {
   expect tab.stored(:unsent, "day") == json.encode(newest)
   expect tab.count(css("dialog")) == (if form == :day { 1 } else { 0 })
 
-  // A route that's been typed isn't thrown away, and the form now says what it would replace.
+  // A route that's been typed isn't thrown away, and the form now says that there's a day to keep.
   if form == :day {
-    expect tab.has_text(css("dialog .alert"), "This replaces the counts")
+    expect tab.has_text(css("dialog"), "will be kept")
     tab.click(form.saver)
     expect tab.texts(css(".blind h2")) == ["7"]
     tab.click("Undo")

@@ -1,0 +1,80 @@
+// The list of kept days, newest first.
+import fields
+import locale
+import time { Date, TimeOfDay }
+import extra/data_table
+import ./day { DayId }
+import ./kept { KeptDay }
+import ./shelf
+import ./state
+
+data Row {
+  key id: DayId,
+  date: Date?,
+  began: TimeOfDay?,
+  route: Text,
+  boarded: Int,
+  left_behind: Int,
+}
+
+Row is fields.Fields
+
+fn Row.of(record: KeptDay) -> Row {
+  visits = record.day.visits()
+  Row {
+    id: record.id,
+    date: record.day.date,
+    began: visits[0].departed,
+    route: record.day.route.name,
+    boarded: visits.sum(visit => Int(visit.ons)),
+    left_behind: visits.sum(visit => Int(visit.left_behind)),
+  }
+}
+
+const columns: List<data_table.Column> = [
+  data_table.column("day", "Day", has_data: false),
+  data_table.column("boarded", "Tapped on", sortable: false),
+  data_table.column("left_behind", "Left behind", sortable: false),
+]
+
+const days_a_page = 10
+
+pub view KeptList() {
+  var query = data_table.Query { page_size: days_a_page }
+  live rows = state.kept_days.map(record => Row.of(record)).reversed()
+  live table = data_table.table(@rows, row => row.id, columns, @query, on.query: @query = value)
+
+  <section class="panel" id="kept" aria-labelledby="kept-title">
+    <h2 id="kept-title" tabindex="-1">"Kept days"</h2>
+    if shelf.is_incomplete {
+      <p class="alert warning">"Some kept days can't be read, so they're left out."</p>
+    }
+    if not @rows.is_empty() {
+      <data_table.Table table={@table} label="Kept days" cards={false} class="compact-table">
+        view cell(row, field) { <Cell row={row} field={field}/> }
+      </data_table.Table>
+      if @rows.size > days_a_page {
+        <data_table.Footer table={@table} label="Pages of kept days"/>
+      }
+    } else if shelf.has_loaded and not shelf.is_incomplete {
+      <p class="muted">"No days are kept yet. New day keeps the one that it ends."</p>
+    }
+  </section>
+}
+
+view Cell(row: Row, field: Str) {
+  match field {
+    "day" => <div class="which">
+      <span class="when">{when(row.date, row.began)}</span>
+      <small class="route-name">{row.route}</small>
+    </div>
+    "boarded" => <span class="boarded">{row.boarded.with_commas()}</span>
+    else => <span class="stranded">{row.left_behind.with_commas()}</span>
+  }
+}
+
+// Days may share a date, so each goes by its first departure too.
+fn when(date: Date?, began: TimeOfDay?) -> Text {
+  on_date = date.map(known => locale.date(known)) else "Sample day"
+  "{on_date}, {began.map(known => locale.time(known)) else "no departure"}"
+}

@@ -1,0 +1,155 @@
+import json
+import test_tabs { BrowserTab, css, open_tab }
+import ./helpers {
+  click_times, counted_lap, day_of, kept_totals, lap_figures, open_on, start_new_day, worked_day,
+}
+
+with test_tabs
+
+fn expect_counted_lap(tab: BrowserTab) {
+  expect lap_figures(tab, 1) == ["+2 +1 +1", "16 20 16"]
+  expect tab.texts(css(".whereabouts, .load")) == ["Lap 2 · Stop 1 of 3", "16"]
+}
+
+test "New day keeps a day that was counted, but not the sample or one with no taps" {
+  tab = open_tab("/")
+  tab.click("Rider on")
+  tab.click("Start your own")
+  for (field, typed) in [("Seats on the bus", "20"), ("Stop 1", "Quay"), ("Stop 2", "Zoo")] {
+    tab.type(field, typed)
+  }
+
+  tab.click("Start counting")
+  expect tab.has_text(css("#kept"), "No days are kept yet")
+  (button, totals) = each(("Rider on", "1 0"), ("Left at the curb", "0 1"), ("Next stop", "0 0"))
+  tab.click(button)
+  start_new_day(tab)
+  expect kept_totals(tab) == [totals]
+  start_new_day(tab)
+  tab.reload()
+  expect kept_totals(tab) == [totals]
+}
+
+test "the list is newest first, and days that are just alike are each kept" {
+  tab = open_tab("/")
+  var unmoved = day_of([])
+  unmoved.tap(:ons, 1)
+  for ended in [counted_lap(), counted_lap(), worked_day(), unmoved] {
+    tab.store(:unsent, "day", json.encode(ended))
+    start_new_day(tab)
+  }
+
+  tab.reload()
+  expect kept_totals(tab) == ["1 0", "26 12", "14 0", "14 0"]
+  expect tab.texts(css("#kept :is(.when, .route-name)"))[..4]
+    == ["Jan 8, 2027, no departure", "Town", "Jan 8, 2027, 9:00 AM", "Town"]
+}
+
+test "Undo takes a day off the list, and it's kept again as it then is" {
+  tab = open_on(counted_lap())
+  other = open_tab("/")
+  start_new_day(tab)
+  tab.click("Undo")
+  expect_counted_lap(tab)
+  expect kept_totals(tab) == [] and kept_totals(other) == []
+  tab.click("Redo")
+  expect kept_totals(tab) == ["14 0"] and kept_totals(other) == ["14 0"]
+  tab.click("Undo")
+  click_times(tab, "Rider on", 2)
+  start_new_day(tab)
+  expect kept_totals(tab) == ["16 0"] and kept_totals(other) == ["16 0"]
+}
+
+test "Undo and Redo go through several days, and through taps from before the first was kept" {
+  tab = open_on(counted_lap())
+  for _ in 0..2 {
+    tab.click("Rider on")
+    start_new_day(tab)
+  }
+
+  lists: List<List<Text>> = [[], [], ["15 0"], ["15 0"], ["1 0", "15 0"]]
+  for step in reverse 0..4 {
+    tab.click("Undo")
+    expect kept_totals(tab) == lists[step]
+  }
+
+  expect kept_totals(open_tab("/")) == []
+  for step in 1..=4 {
+    tab.click("Redo")
+    expect kept_totals(tab) == lists[step]
+  }
+}
+
+test "a day that's brought back and emptied isn't kept by the next New day" {
+  tab = open_on(day_of([]))
+  tab.click("Rider on")
+  start_new_day(tab)
+  tab.click("Undo")
+  tab.reload()
+  tab.click("Take back one: Rider on")
+  start_new_day(tab)
+  expect kept_totals(tab) == [] and kept_totals(open_tab("/")) == []
+}
+
+test "with the storage full, New day says so and changes nothing" {
+  tab = open_on(counted_lap())
+  if each(false, true) {
+    start_new_day(tab)
+    tab.click("Undo")
+  }
+
+  tab.set_storage_full(true)
+  start_new_day(tab)
+  expect tab.has_text(css("dialog .alert"), "This day can't be kept")
+  tab.click("Cancel")
+  for _ in 0..2 {
+    expect_counted_lap(tab)
+    expect kept_totals(tab) == [] and tab.is_disabled("Undo")
+    tab.reload()
+  }
+}
+
+test "once there's room again, the same form keeps the day, with the taps that weren't saved" {
+  tab = open_on(counted_lap())
+  tab.set_storage_full(true)
+  tab.click("Rider on")
+  start_new_day(tab)
+  tab.set_storage_full(false)
+  tab.click("Start counting")
+  tab.reload()
+  expect kept_totals(tab) == ["15 0"] and tab.texts(css(".load")) == ["0"]
+}
+
+test "with the storage full, Redo says so and can be tried again, and Undo loses nothing" {
+  tab = open_on(counted_lap())
+  start_new_day(tab)
+  tab.click("Undo")
+  tab.set_storage_full(true)
+  tab.click("Redo")
+  expect tab.has_text(css("dialog .alert"), "This day can't be kept")
+  tab.click("Stay on this day")
+  expect_counted_lap(tab)
+  tab.set_storage_full(false)
+  tab.click("Redo")
+  expect kept_totals(tab) == ["14 0"]
+  tab.set_storage_full(true)
+  tab.click("Undo")
+  tab.reload()
+  expect kept_totals(tab) == ["14 0"] and tab.texts(css(".load")) == ["0"]
+}
+
+test "a kept day that can't be read is owned up to, and isn't destroyed" {
+  tab = open_on(counted_lap())
+  tab.store_file("kept/damaged", "not a day".bytes)
+  start_new_day(tab)
+  expect tab.has_text(css("#kept .alert"), "can't be read") and kept_totals(tab) == ["14 0"]
+  expect tab.stored_file("kept/damaged") is not none
+}
+
+test "kept days outlast a today that can't be read" {
+  tab = open_on(counted_lap())
+  start_new_day(tab)
+  tab.store(:unsent, "day", "not a day")
+  tab.reload()
+  expect kept_totals(tab) == ["14 0"]
+}

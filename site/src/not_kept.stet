@@ -1,0 +1,22 @@
+// What New day and Redo say when the browser won't store the day that they would end.
+import widgets/dialog
+import ./state
+
+pub view NotKept() {
+  <p class="alert danger" role="alert">
+    <span>
+      "This day can't be kept, since the browser's storage is full or turned off. Nothing has changed. "
+      <button type="button" class="link" on.click={state.download()}>"Download its counts"</button>
+    </span>
+  </p>
+}
+
+pub view NotKeptDialog() {
+  <dialog.AlertDialog aria-label="The day can't be kept" on.close={state.close_dialog()}>
+    <div class="stack">
+      <h2>"Redo can't start the new day"</h2>
+      <NotKept/>
+      <button class="primary" autofocus on.click={state.close_dialog()}>"Stay on this day"</button>
+    </div>
+  </dialog.AlertDialog>
+}
