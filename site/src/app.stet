@@ -15,6 +15,7 @@ import ./moved_on { MovedOnDialog }
 import ./not_kept { NotKeptDialog }
 import ./planner
 import ./route_form { NewDayDialog, RouteDialog }
+import ./shelf
 import ./state
 
 // A bus goes through places with no signal, so the page has to open without one.
@@ -22,13 +23,14 @@ const config = site.Config { base: "./", offline: site.Offline {} }
 
 // These cover every handler, including any that's added later. The day is only ever saved by a tap,
 // by a change that's proved to keep every tap, by starting a new day, or by Undo and Redo. The
-// planner saves just the extra bus's settings.
+// planner saves just the extra bus's settings, and a deletion is of a kept day.
 claim never uses Storage.set except [
   state.tap,
   state.make,
   state.start_day,
   state.step_back,
   state.step_forward,
+  state.delete_day,
   planner.set_reach,
   planner.set_seats,
 ]
@@ -43,6 +45,13 @@ claim never uses state.start_day except [NewDayDialog]
 claim never uses day.Day.new except [state.start_day]
 claim never uses state.step_back except [Counter, keys.run]
 claim never uses state.step_forward except [Counter, keys.run]
+
+// A kept day is only deleted after a yes.
+claim before state.delete_day(_) { dialog.confirm returned true }
+
+// A stored day is only written or removed by that, or as today gives way to another day.
+claim never uses shelf.put except [state.start_day, state.step_forward]
+claim never uses shelf.remove except [state.delete_day, state.replace_today]
 
 // A head count is only saved or removed from a dialog that shows what that would change.
 claim never uses state.count_heads except [HeadCountDialog]

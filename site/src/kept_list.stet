@@ -1,8 +1,10 @@
 // The list of kept days, newest first.
 import fields
+import icons { Icon }
 import locale
 import time { Date, TimeOfDay }
 import extra/data_table
+import widgets/dialog
 import ./day { DayId }
 import ./kept { KeptDay }
 import ./shelf
@@ -35,9 +37,13 @@ const columns: List<data_table.Column> = [
   data_table.column("day", "Day", has_data: false),
   data_table.column("boarded", "Tapped on", sortable: false),
   data_table.column("left_behind", "Left behind", sortable: false),
+  data_table.actions_column("Delete", width: 48),
 ]
 
 const days_a_page = 10
+
+// Whether the browser refused the latest deletion.
+var has_failed = false
 
 pub view KeptList() {
   var query = data_table.Query { page_size: days_a_page }
@@ -48,6 +54,9 @@ pub view KeptList() {
     <h2 id="kept-title" tabindex="-1">"Kept days"</h2>
     if shelf.is_incomplete {
       <p class="alert warning">"Some kept days can't be read, so they're left out."</p>
+    }
+    if @has_failed {
+      <p class="alert danger" role="alert">"The browser wouldn't delete that day."</p>
     }
     if not @rows.is_empty() {
       <data_table.Table table={@table} label="Kept days" cards={false} class="compact-table">
@@ -69,8 +78,29 @@ view Cell(row: Row, field: Str) {
       <small class="route-name">{row.route}</small>
     </div>
     "boarded" => <span class="boarded">{row.boarded.with_commas()}</span>
-    else => <span class="stranded">{row.left_behind.with_commas()}</span>
+    "left_behind" => <span class="stranded">{row.left_behind.with_commas()}</span>
+    else => <button
+      class="ghost icon delete"
+      aria-label="Delete {when(row.date, row.began)}"
+      on.click={ask_to_delete(row)}
+    >
+      <Icon name={icons.trash_2}/>
+    </button>
   }
+}
+
+action ask_to_delete(row: Row) {
+  skip if running
+
+  is_sure = await dialog.confirm(
+    "Delete this kept day?",
+    detail: "{when(row.date, row.began)}, {row.route}: {row.boarded} tapped on and {row.left_behind} left behind. This can't be undone.",
+    accept: "Delete day",
+    is_destructive: true,
+  )
+  if not is_sure { return }
+  @has_failed = not await state.delete_day(row.id)
+  Window.focus("kept-title")
 }
 
 // Days may share a date, so each goes by its first departure too.

@@ -153,3 +153,43 @@ test "kept days outlast a today that can't be read" {
   tab.reload()
   expect kept_totals(tab) == ["14 0"]
 }
+
+test "Delete asks first, and then neither Undo nor a reload brings the day back" {
+  tab = open_on(counted_lap())
+  start_new_day(tab)
+  other = open_tab("/")
+  deleter = [tab, other][each(0, 1)]
+  deleter.click("Delete Jan 8, 2027, 9:00 AM")
+  deleter.click("Cancel")
+  expect kept_totals(tab) == ["14 0"] and tab.is_enabled("Undo")
+  deleter.click("Delete Jan 8, 2027, 9:00 AM")
+  deleter.click("Delete day")
+  tab.press("ctrl+z")
+  for _ in 0..2 {
+    expect kept_totals(tab) == [] and kept_totals(other) == []
+    expect tab.texts(css(".load")) == ["0"]
+    tab.reload()
+  }
+}
+
+test "Delete removes just its own day, even with the storage full" {
+  tab = open_on(counted_lap())
+  for riders in 1..=3 {
+    start_new_day(tab)
+    click_times(tab, "Rider on", riders)
+  }
+
+  tab.set_storage_full(each(false, true))
+  tab.click(css("#kept tbody tr:nth-child(2) .delete"))
+  tab.click("Delete day")
+  tab.reload()
+  expect kept_totals(tab) == ["2 0", "14 0"] and tab.texts(css(".load")) == ["3"]
+}
+
+test "a tab that slept through a deletion can't undo its way back to that day" {
+  tab = open_on(counted_lap())
+  start_new_day(tab)
+  tab.store(:local, "deletions", "1", is_heard: false)
+  tab.click("Undo")
+  expect tab.texts(css(".load")) == ["0"] and tab.is_disabled("Undo")
+}

@@ -44,13 +44,19 @@ pub fn put(ended: Day) -> Bool {
   true
 }
 
+// Returns whether it has gone from the disk.
+pub fn remove(id: DayId) -> Bool {
+  is_gone = await Storage.set_file(folder + id, none)
+  if is_gone { forget(id) }
+  is_gone
+}
+
 // Removes the copy that was stored of a day which Undo has since brought back and emptied.
 pub action drop_copy(id: DayId) {
   overlap if running
 
   forget(id)
-  _ = await Storage.set_file(folder + id, none)
-  forget(id)
+  _ = await remove(id)
 }
 
 fn forget(id: DayId) {

@@ -40,6 +40,9 @@ var history = undo.History<Day>.new(max_steps: 200)
 
 live saved = storage.slot("day", sample_day(), area: :unsent, on.outside_change: follow_other_tab())
 
+// Undo mustn't bring back a deleted day. This count tells every tab of one, even if it was asleep.
+live deletions = storage.slot("deletions", 0, on.outside_change: @history.clear())
+
 pub live today = @saved.value
 pub live entries = report.entries(@today)
 pub live laps = report.laps(@today)
@@ -197,6 +200,14 @@ fn replace_today(next: Day) -> ignorable Bool {
   true
 }
 
+// Returns false if the browser wouldn't remove it.
+pub fn delete_day(id: DayId) -> Bool {
+  @history.clear()
+  if not await shelf.remove(id) { return false }
+  @deletions.change(it => it += 1)
+  true
+}
+
 pub fn change_route(wanted: Route) { submit(:change_route(wanted)) }
 
 pub fn download() {
@@ -205,6 +216,7 @@ pub fn download() {
 }
 
 pub fn step_back() {
+  @deletions.read_again()
   @saved.read_again()
   var restored = copy @today
   if not @history.undo(edit restored) { return }
