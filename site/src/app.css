@@ -4,6 +4,7 @@
 
 main { display: grid; grid-template-columns: 22rem minmax(0, 1fr); align-items: start; gap: 1.25rem; }
 .findings { display: grid; grid-template-columns: minmax(0, 1fr); gap: inherit; }
+#shown { outline: none; }
 
 @media (min-width: 60.01rem) and (min-height: 42rem) {
   .cab { position: sticky; top: 1rem; }

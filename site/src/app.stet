@@ -7,6 +7,7 @@ import ./extra_bus { ExtraBusPanel, Headline }
 import ./fingers
 import ./head_count { HeadCountDialog, RemovalDialog }
 import ./help { HelpDialog }
+import ./kept_banner { KeptBanner }
 import ./kept_list { KeptList }
 import ./keys
 import ./loads { Loads }
@@ -81,9 +82,12 @@ view Page() {
     <main>
       <div class="cab"><Counter/></div>
       <div class="findings">
-        <Headline/>
-        <Loads/>
-        <ExtraBusPanel/>
+        <div class="findings" id="shown" tabindex="-1">
+          if state.opened is some(opened) { <KeptBanner opened={opened}/> }
+          <Headline/>
+          <Loads/>
+          <ExtraBusPanel/>
+        </div>
         <KeptList/>
       </div>
     </main>

@@ -16,7 +16,7 @@ pub view CurbMap(best: Advice) {
   live stops = planner.demand.size
   live worst = planner.demand.map(demand => demand.left_behind).max() else 0
   live from = F64(best.stop) / F64(@stops)
-  live to = F64(best.stop + planner.bus.reach - 1) / F64(@stops)
+  live to = F64(best.stop + planner.shown_bus.reach - 1) / F64(@stops)
   live join = circle.point(@from, run_radius)
 
   <svg
@@ -57,7 +57,7 @@ view StopBlot(demand: StopDemand, stops: Int, worst: Int, is_joining: Bool) {
   live at = circle.point(@turn, road_radius)
   live beside = circle.point(@turn, road_radius + 27.0)
   live radius = blot_radius(demand.left_behind, worst, stops)
-  live suffix = state.label_at(demand.stop).suffix()
+  live suffix = state.shown_label_at(demand.stop).suffix()
 
   <g class="place-{demand.stop}">
     <circle

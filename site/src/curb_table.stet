@@ -20,7 +20,7 @@ fn columns_for(laps: Int) -> List<data_table.Column> {
 pub view CurbTable() {
   live columns = columns_for(state.laps.size)
   live table = data_table.table(planner.demand, demand => "{demand.stop}", @columns, one_page)
-  live worst = max(state.entries.map(entry => Int(entry.visit.left_behind)).max() else 0, 1)
+  live worst = max(state.shown_entries.map(entry => Int(entry.visit.left_behind)).max() else 0, 1)
 
   <div class="curb-table">
     <h3>"Left at the curb"</h3>

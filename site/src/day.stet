@@ -74,6 +74,8 @@ pub fn Day.position(self) -> Size { @past.size }
 
 pub fn Day.visits(self) -> List<Visit> { @past + [@current] }
 
+pub fn Day.first_departure(self) -> TimeOfDay? { try (try @past.first()).departed }
+
 pub fn Day.has_begun(self) -> Bool { not @past.is_empty() or @current != Visit {} }
 
 pub fn Day.is_worth_keeping(self) -> Bool { @has_begun() and not @is_sample() }

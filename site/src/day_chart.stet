@@ -6,8 +6,8 @@ import ./scale { Scale }
 import ./state
 
 pub view DayChart() {
-  live seats = state.today.route.seats
-  live range = Scale(state.entries, @seats)
+  live seats = state.shown.route.seats
+  live range = Scale(state.shown_entries, @seats)
 
   <div class="chart">
     <div class="axis" aria-hidden="true">
@@ -41,8 +41,8 @@ pub view DayChart() {
 
 // The drawing's units are stops across and riders up, and it's stretched to fit its box.
 view LapBars(lap: Lap, range: Scale) {
-  live stops = state.today.route.stops.size
-  live seats = state.today.route.seats
+  live stops = state.shown.route.stops.size
+  live seats = state.shown.route.seats
 
   <svg
     viewBox="0 {-range.high} {@stops} {range.span()}"

@@ -15,7 +15,7 @@ pub view Headline() {
       <Icon name={icons.bus_front}/>
       <span>
         "An extra bus would help most from "
-        <b>{state.label_at(best.stop).text()}</b>
+        <b>{state.shown_label_at(best.stop).text()}</b>
         ", picking up {best.daily_pickups} of the {best.left_behind} left behind."
       </span>
       <Icon name={icons.arrow_down}/>
@@ -31,10 +31,18 @@ pub view ExtraBusPanel() {
         <CurbMap best={best}/>
         <div class="reasons">
           <Recommendation best={best}/>
-          <Settings/>
+          if state.shows_today {
+            <Settings/>
+          } else {
+            <p class="muted assumed">
+              "That's for an extra bus that has {planner.shown_bus.seats.with_noun("seat", "seats")} and serves {words.stops(planner.shown_bus.reach)}."
+            </p>
+          }
         </div>
       </div>
       <CurbTable/>
+    } else if not state.shows_today {
+      <p class="muted">"Nobody was left behind on this day, so there was no call for one."</p>
     } else {
       <p class="muted">
         "Nobody has been left behind, so there's no call for one yet. When the bus can't take everyone, tap “Left at the curb” once for each person."
@@ -44,14 +52,14 @@ pub view ExtraBusPanel() {
 }
 
 view Recommendation(best: Advice) {
-  live route = state.today.route
-  live last_stop = state.label_at(best.stop + planner.bus.reach - 1).text()
+  live route = state.shown.route
+  live last_stop = state.shown_label_at(best.stop + planner.shown_bus.reach - 1).text()
 
   <div class="choice main">
     <small>"On every lap"</small>
-    <h3>"Join at {state.label_at(best.stop).text()}"</h3>
+    <h3>"Join at {state.shown_label_at(best.stop).text()}"</h3>
     <p>
-      if planner.bus.reach > 1 { "Following as far as {@last_stop}, it" } else { "It" }
+      if planner.shown_bus.reach > 1 { "Following as far as {@last_stop}, it" } else { "It" }
       " would have picked up "
       <b>"{best.daily_pickups} of the {best.left_behind}"</b>
       " left behind."
@@ -61,8 +69,10 @@ view Recommendation(best: Advice) {
     <small>"If you can spare only one run"</small>
     <p>
       "Join at "
-      <b>"{state.label_at(best.run).text()} on lap {@route.lap_at(best.run)}"</b>
-      if state.entries.get(best.run)?.visit.departed is some(time) { ", at {locale.time(time)}" }
+      <b>"{state.shown_label_at(best.run).text()} on lap {@route.lap_at(best.run)}"</b>
+      if state.shown_entries.get(best.run)?.visit.departed is some(time) {
+        ", at {locale.time(time)}"
+      }
       ", to pick up {best.run_pickups}."
     </p>
   </div>

@@ -1,7 +1,6 @@
 // The list of kept days, newest first.
 import fields
 import icons { Icon }
-import locale
 import time { Date, TimeOfDay }
 import extra/data_table
 import widgets/dialog
@@ -9,6 +8,7 @@ import ./day { DayId }
 import ./kept { KeptDay }
 import ./shelf
 import ./state
+import ./words
 
 data Row {
   key id: DayId,
@@ -26,7 +26,7 @@ fn Row.of(record: KeptDay) -> Row {
   Row {
     id: record.id,
     date: record.day.date,
-    began: visits[0].departed,
+    began: record.day.first_departure(),
     route: record.day.route.name,
     boarded: visits.sum(visit => Int(visit.ons)),
     left_behind: visits.sum(visit => Int(visit.left_behind)),
@@ -74,14 +74,20 @@ pub view KeptList() {
 view Cell(row: Row, field: Str) {
   match field {
     "day" => <div class="which">
-      <span class="when">{when(row.date, row.began)}</span>
+      <button
+        class="link when"
+        aria-label="Open {words.when(row.date, row.began)}"
+        on.click={open(row.id)}
+      >
+        {words.when(row.date, row.began)}
+      </button>
       <small class="route-name">{row.route}</small>
     </div>
     "boarded" => <span class="boarded">{row.boarded.with_commas()}</span>
     "left_behind" => <span class="stranded">{row.left_behind.with_commas()}</span>
     else => <button
       class="ghost icon delete"
-      aria-label="Delete {when(row.date, row.began)}"
+      aria-label="Delete {words.when(row.date, row.began)}"
       on.click={ask_to_delete(row)}
     >
       <Icon name={icons.trash_2}/>
@@ -89,22 +95,22 @@ view Cell(row: Row, field: Str) {
   }
 }
 
+fn open(id: DayId) {
+  state.open_day(id)
+  Window.focus("shown")
+  Window.scroll_to("shown")
+}
+
 action ask_to_delete(row: Row) {
   skip if running
 
   is_sure = await dialog.confirm(
     "Delete this kept day?",
-    detail: "{when(row.date, row.began)}, {row.route}: {row.boarded} tapped on and {row.left_behind} left behind. This can't be undone.",
+    detail: "{words.when(row.date, row.began)}, {row.route}: {row.boarded} tapped on and {row.left_behind} left behind. This can't be undone.",
     accept: "Delete day",
     is_destructive: true,
   )
   if not is_sure { return }
   @has_failed = not await state.delete_day(row.id)
   Window.focus("kept-title")
-}
-
-// Days may share a date, so each goes by its first departure too.
-fn when(date: Date?, began: TimeOfDay?) -> Text {
-  on_date = date.map(known => locale.date(known)) else "Sample day"
-  "{on_date}, {began.map(known => locale.time(known)) else "no departure"}"
 }

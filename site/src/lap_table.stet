@@ -45,13 +45,17 @@ pub view LapTable(lap: Lap) {
 view OpeningCount() {
   <div class="opening">
     "Aboard at the start"
-    <button
-      class="count made"
-      aria-label="Change the {state.today.opening} aboard at the start"
-      on.click={state.open_dialog(:head_count(0))}
-    >
-      "{state.today.opening}"
-    </button>
+    if state.shows_today {
+      <button
+        class="count made"
+        aria-label="Change the {state.today.opening} aboard at the start"
+        on.click={state.open_dialog(:head_count(0))}
+      >
+        "{state.today.opening}"
+      </button>
+    } else {
+      <b class="kept-count">"{state.shown.opening}"</b>
+    }
   </div>
 }
 
@@ -67,18 +71,28 @@ view Cell(entry: Entry, field: Str) {
     "left_behind" => <span class="waiting" class.zero={entry.visit.left_behind == 0}>
       "{entry.visit.left_behind}"
     </span>
-    else => if entry.position < state.today.position() { <CountButton entry={entry}/> }
+    else => if state.shows_today {
+      if entry.position < state.today.position() { <CountButton entry={entry}/> }
+    } else if entry.visit.head_count is some(riders) {
+      <b class="kept-count">"{riders}"</b>
+    }
   }
 }
 
 view StopName(entry: Entry) {
-  live route = state.today.route
+  live route = state.shown.route
 
   <span class="stop-name">
     <small class="stop-number">"{@route.stop_at(entry.position) + 1}"</small>
     <span>{@route.name_at(entry.position)}</span>
     <small class="departed">
-      if entry.visit.departed is some(time) { {locale.time(time)} } else { "now" }
+      if entry.visit.departed is some(time) {
+        {locale.time(time)}
+      } else if state.shows_today {
+        "now"
+      } else {
+        "end"
+      }
     </small>
   </span>
 }

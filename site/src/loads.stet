@@ -7,7 +7,7 @@ import ./ring { Ring }
 import ./state
 
 pub view Loads() {
-  live totals = report.totals(state.today)
+  live totals = report.totals(state.shown)
 
   <section class="panel" aria-labelledby="loads-title">
     <header>

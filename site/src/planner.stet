@@ -7,8 +7,11 @@ import ./state
 live assumptions = storage.slot("extra-bus", Assumptions {})
 
 pub live bus = @assumptions.value.bus_for(state.today.route)
-pub live demand = advice.demand_by_stop(state.today, @bus)
-pub live best = advice.advise(state.today, @bus)
+
+// A kept day may have had fewer stops than today, or a bus with other seats.
+pub live shown_bus = @assumptions.value.bus_for(state.shown.route)
+pub live demand = advice.demand_by_stop(state.shown, @shown_bus)
+pub live best = advice.advise(state.shown, @shown_bus)
 
 pub fn set_reach(stops: Int) {
   reach = Reach.of(stops) else return

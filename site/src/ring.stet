@@ -29,10 +29,10 @@ fn Layout.wedge(self, stop: Int, from_riders: Int, to_riders: Int) -> Text {
 }
 
 pub view Ring(lap: Lap) {
-  live route = state.today.route
+  live route = state.shown.route
   live layout = Layout {
     stops: @route.stops.size,
-    highest: scale.highest_demand(state.entries, @route.seats),
+    highest: scale.highest_demand(state.shown_entries, @route.seats),
   }
 
   <svg
@@ -51,7 +51,7 @@ pub view Ring(lap: Lap) {
       <StopMark
         stop={stop}
         layout={@layout}
-        is_here={lap.entries.get(stop)?.position == state.today.position()}
+        is_here={state.shows_today and lap.entries.get(stop)?.position == state.shown.position()}
       />
     }
     <text class="title" y="-8">"Lap {lap.number}"</text>

@@ -34,6 +34,10 @@ pub var cannot_keep = false
 // This is none while the page follows the lap that the bus is on.
 var picked: Pick? = none
 
+// The kept day that's shown in place of today, and which of its laps.
+var opened_id: DayId? = none
+var opened_lap = 1
+
 // This lasts from when a head count moves the counter on until the day's next change.
 var was_moved_on = false
 var history = undo.History<Day>.new(max_steps: 200)
@@ -45,8 +49,6 @@ live deletions = storage.slot("deletions", 0, on.outside_change: @history.clear(
 
 pub live today = @saved.value
 pub live entries = report.entries(@today)
-pub live laps = report.laps(@today)
-pub live shown_lap = @laps[min(@picked?.number else @laps.size, @laps.size) - 1]
 pub live is_unreadable = @saved.is_unreadable
 pub live can_undo = @history.can_undo()
 pub live can_redo = @history.can_redo()
@@ -56,6 +58,23 @@ live stop_labels = labels(@today.route)
 pub live today_id = @today.id
 pub live kept_days = kept.listed(shelf.days, @today_id)
 
+// The charts, the tables and a day's own advice are of the day that's shown. All else is of today.
+pub live opened: Day? = @kept_days.first_where(record => record.id == @opened_id)?.day
+pub live shows_today = @opened is none
+pub live shown = @opened else @today
+pub live shown_entries = if @shows_today { @entries } else { report.entries(@shown) }
+pub live laps = report.laps(@shown)
+live wanted_lap = if @shows_today { @picked?.number else @laps.size } else { @opened_lap }
+pub live shown_lap = @laps[min(@wanted_lap, @laps.size) - 1]
+live shown_labels = if @shows_today { @stop_labels } else { labels(@shown.route) }
+
+// A day that has left the list doesn't open again by itself if it comes back.
+task close_unlisted_day {
+  run while @opened_id is not none and @shows_today
+
+  show_today()
+}
+
 // A tab that slept through another's New day has missed the day that it kept, too.
 task read_kept_days {
   restart on @today_id
@@ -64,6 +83,8 @@ task read_kept_days {
 }
 
 pub fn label_at(position: Size) -> Label { @stop_labels[@today.route.stop_at(position)] }
+
+pub fn shown_label_at(position: Size) -> Label { @shown_labels[@shown.route.stop_at(position)] }
 
 // Undoing across another tab's change would erase that change, so the history starts over. A form
 // or a question may be about stops that have gone, so it's dropped.
@@ -79,7 +100,16 @@ fn notice_change() {
   if @picked is some(lap) and not lap.is_in(@today) { @picked = none }
 }
 
-pub fn show_lap(number: Int) { @picked = Pick.of(@today, number) }
+pub fn show_lap(number: Int) {
+  if @shows_today { @picked = Pick.of(@today, number) } else { @opened_lap = number }
+}
+
+pub fn open_day(id: DayId) {
+  @opened_id = id
+  @opened_lap = 1
+}
+
+pub fn show_today() { @opened_id = none }
 
 pub fn open_dialog(wanted: Dialog) { @dialog = wanted }
 
@@ -92,9 +122,9 @@ fn make(wanted: Change) { remember(@saved.change(it => apply(edit it, wanted))) 
 
 // A tab can miss another's write, as when it's asleep. This returns whether it had missed any.
 fn catch_up() -> Bool {
-  shown = copy @today
+  seen = copy @today
   @saved.read_again()
-  @today != shown
+  @today != seen
 }
 
 // A form's change is for the day that it was filled in beside, so it's dropped if that has changed.
@@ -152,6 +182,7 @@ pub fn start_day(on_route: Route, opening: Riders) {
   ended = copy @today
   if not replace_today(next) { return }
   remember(ended)
+  show_today()
   close_dialog()
 }
 
@@ -212,7 +243,11 @@ pub fn change_route(wanted: Route) { submit(:change_route(wanted)) }
 
 pub fn download() {
   @saved.read_again()
-  Files.download(File([spreadsheet.to_csv(@today)], spreadsheet.file_name(@today)))
+  download_day(@today)
+}
+
+pub fn download_day(counted: Day) {
+  Files.download(File([spreadsheet.to_csv(counted)], spreadsheet.file_name(counted)))
 }
 
 pub fn step_back() {

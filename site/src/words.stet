@@ -1,4 +1,6 @@
 // Figures as the page words them.
+import locale
+import time { Date, TimeOfDay }
 
 // A change, with its sign. The minus is the typographer's, which is as wide as the plus.
 pub fn signed(change: Int) -> Text {
@@ -8,5 +10,11 @@ pub fn signed(change: Int) -> Text {
 pub fn riders(count: Int) -> Text { count.with_noun("rider", "riders") }
 
 pub fn stops(count: Int) -> Text { count.with_noun("stop", "stops") }
+
+// Days may share a date, so each goes by its first departure too.
+pub fn when(date: Date?, began: TimeOfDay?) -> Text {
+  on_date = date.map(known => locale.date(known)) else "Sample day"
+  "{on_date}, {began.map(known => locale.time(known)) else "no departure"}"
+}
 
 expect [3, 0, -2].map(signed) == ["+3", "0", "−2"]
