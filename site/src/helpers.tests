@@ -43,6 +43,20 @@ pub fn counted_lap() -> Day {
   day_of([Visit { ons: 10 }, Visit { ons: 4, offs: 1 }, Visit { offs: 5, head_count: 16 }])
 }
 
+// A day that left this many at each call, and is still at the last. The bus pulled away every ten
+// minutes, from this many minutes past 9:00.
+pub fn day_leaving(left: [Int], on_route: Route = town, minutes_late: Int = 0) -> Day {
+  var made = day_of([], on_route)
+  for at, people in left {
+    for _ in 0..people { made.tap(:left_behind, 1) }
+    if at + 1 < left.size {
+      made.depart(TimeOfDay.from_ms_since_midnight((540 + minutes_late + 10 * at) * 60_000))
+    }
+  }
+
+  made
+}
+
 // Opens the page with this day already saved.
 pub fn open_on(saved: Day) -> BrowserTab {
   tab = open_tab("/")

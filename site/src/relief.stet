@@ -177,7 +177,7 @@ pub fn best_run(waiting: [Riders], bus: ExtraBus) -> Size? {
 
 // A tie goes to the choice with more people at its first stop, so that the bus doesn't set out
 // empty, and then to the earlier one.
-fn best_of(picked_up: [Int], at_first_stop: [Int]) -> Size? {
+pub fn best_of(picked_up: [Int], at_first_stop: [Int]) -> Size? {
   require picked_up.size == at_first_stop.size
   claim (result is none) == picked_up.all(people => people <= 0)
   claim if result is some(best) {

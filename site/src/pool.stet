@@ -1,0 +1,46 @@
+// Several days laid over each other, lap by lap and stop by stop.
+import time { TimeOfDay }
+import ./day { Day }
+import ./relief { ExtraBus }
+
+// One stop on one lap, on all of the days together.
+pub data Call {
+  left_behind: Int = 0,
+  // What a run that joins here picks up, and on how many of the days that's anybody.
+  pickups: Int = 0,
+  days_helped: Int = 0,
+  // This is none if the bus never pulled away from here.
+  departures: Span? = none,
+}
+
+pub data Span { earliest: TimeOfDay, latest: TimeOfDay }
+
+// There's a call for each position that any of the days reached.
+pub fn pooled(days: [Day], bus: ExtraBus) -> List<Call> {
+  var calls = List<Call>()
+  for counted in days { calls = with_day(calls, counted, bus) }
+  calls
+}
+
+// A tap only has to add today to the kept days' calls, however many of those days there are.
+pub fn with_day(calls: [Call], counted: Day, bus: ExtraBus) -> List<Call> {
+  visits = counted.visits()
+  waiting = visits.map(visit => visit.left_behind)
+  List.filled_by(max(calls.size, visits.size), at => {
+    call = calls.get(at) else Call {}
+    if at >= visits.size { return call }
+    taken = relief.pickups(waiting, bus, at)
+    Call {
+      left_behind: call.left_behind + waiting[at],
+      pickups: call.pickups + taken,
+      days_helped: call.days_helped + if taken > 0 { 1 } else { 0 },
+      departures: widened(call.departures, visits[at].departed),
+    }
+  })
+}
+
+fn widened(span: Span?, departed: TimeOfDay?) -> Span? {
+  time = departed else return span
+  was = span else Span { earliest: time, latest: time }
+  Span { earliest: min(was.earliest, time), latest: max(was.latest, time) }
+}
