@@ -14,6 +14,7 @@ import ./loads { Loads }
 import ./masthead { Masthead }
 import ./moved_on { MovedOnDialog }
 import ./not_kept { NotKeptDialog }
+import ./plan_panel { PlanPanel }
 import ./planner
 import ./route_form { NewDayDialog, RouteDialog }
 import ./shelf
@@ -23,17 +24,20 @@ import ./state
 const config = site.Config { base: "./", offline: site.Offline {} }
 
 // These cover every handler, including any that's added later. The day is only ever saved by a tap,
-// by a change that's proved to keep every tap, by starting a new day, or by Undo and Redo. The
-// planner saves just the extra bus's settings, and a deletion is of a kept day.
+// by a change that's proved to keep every tap, by starting a new day, by Undo and Redo, or to give it an id. The
+// planner saves just its settings and ticks, and a deletion is of a kept day.
 claim never uses Storage.set except [
   state.tap,
   state.make,
   state.start_day,
   state.step_back,
   state.step_forward,
+  state.identify_today,
   state.delete_day,
   planner.set_reach,
   planner.set_seats,
+  planner.set_spare,
+  planner.choose,
 ]
 
 // A tally changes by one at a time, and only from its own buttons or the keys.
@@ -88,6 +92,7 @@ view Page() {
           <Loads/>
           <ExtraBusPanel/>
         </div>
+        <PlanPanel/>
         <KeptList/>
       </div>
     </main>

@@ -78,7 +78,7 @@ view Recommendation(best: Advice) {
   </div>
 }
 
-view Settings() {
+pub view Settings() {
   <div class="settings">
     <label>
       <span>"It serves " <b>{words.stops(planner.bus.reach)}</b></span>

@@ -5,3 +5,6 @@
 .which small { color: var(--muted-foreground); }
 .when { font-weight: 600; }
 .stranded { color: var(--curb); font-weight: 700; }
+
+/* The whole cell takes a thumb. */
+.tick { display: grid; place-content: center; min-height: 2.5rem; margin: 0; }

@@ -6,6 +6,7 @@ import extra/data_table
 import widgets/dialog
 import ./day { DayId }
 import ./kept { KeptDay }
+import ./planner
 import ./shelf
 import ./state
 import ./words
@@ -15,6 +16,7 @@ data Row {
   date: Date?,
   began: TimeOfDay?,
   route: Text,
+  stops: Size,
   boarded: Int,
   left_behind: Int,
 }
@@ -28,12 +30,14 @@ fn Row.of(record: KeptDay) -> Row {
     date: record.day.date,
     began: record.day.first_departure(),
     route: record.day.route.name,
+    stops: record.day.route.stops.size,
     boarded: visits.sum(visit => Int(visit.ons)),
     left_behind: visits.sum(visit => Int(visit.left_behind)),
   }
 }
 
 const columns: List<data_table.Column> = [
+  data_table.column("tick", "Plan", width: 48, has_data: false),
   data_table.column("day", "Day", has_data: false),
   data_table.column("boarded", "Tapped on", sortable: false),
   data_table.column("left_behind", "Left behind", sortable: false),
@@ -72,7 +76,18 @@ pub view KeptList() {
 }
 
 view Cell(row: Row, field: Str) {
+  live tick = planner.ticks.get(row.id)
+
   match field {
+    "tick" => <label class="tick">
+      <input
+        type="checkbox"
+        aria-label="Plan from {words.when(row.date, row.began)}"
+        checked={@tick == :ticked}
+        disabled={@tick == :barred}
+        on.change={planner.choose(row.id, checked)}
+      />
+    </label>
     "day" => <div class="which">
       <button
         class="link when"
@@ -82,6 +97,11 @@ view Cell(row: Row, field: Str) {
         {words.when(row.date, row.began)}
       </button>
       <small class="route-name">{row.route}</small>
+      if @tick == :barred {
+        <small class="barred">
+          "Can't be ticked: it has {words.stops(row.stops)}, and today's route has {state.today.route.stops.size}."
+        </small>
+      }
     </div>
     "boarded" => <span class="boarded">{row.boarded.with_commas()}</span>
     "left_behind" => <span class="stranded">{row.left_behind.with_commas()}</span>

@@ -1,4 +1,5 @@
 // Which runs of the extra bus are worth booking, day after day.
+import fields
 import ./pool { Call }
 import ./relief
 import ./runs { best_runs }
@@ -8,6 +9,8 @@ pub const max_spare = 12
 pub type Spare = Int where 1 <= it <= max_spare
 
 pub data Run { key position: Size, call: Call }
+
+pub Run is fields.Fields
 
 pub data Plan {
   runs: List<Run>,

@@ -1,10 +1,20 @@
 // The extra bus that the guide has in mind, and the advice that follows from it.
+import json { Json }
 import storage
 import ./advice { Assumptions, Reach }
+import ./day { DayId }
+import ./plan { Spare }
+import ./pool
 import ./route { Seats }
 import ./state
+import ./tick { Choices, tick_for }
+
+data Budget { spare: Spare = 3 }
+Budget is Json
 
 live assumptions = storage.slot("extra-bus", Assumptions {})
+live budget = storage.slot("plan", Budget {})
+live choices = storage.slot("ticks", Choices {})
 
 pub live bus = @assumptions.value.bus_for(state.today.route)
 
@@ -12,6 +22,23 @@ pub live bus = @assumptions.value.bus_for(state.today.route)
 pub live shown_bus = @assumptions.value.bus_for(state.shown.route)
 pub live demand = advice.demand_by_stop(state.shown, @shown_bus)
 pub live best = advice.advise(state.shown, @shown_bus)
+
+// None of these changes at a tap, so the kept days aren't gone through again.
+live todays_stops = state.today.route.stops
+pub live ticks = Map.of(state.kept_days, record => (
+  record.id,
+  tick_for(record.day.route.stops, @todays_stops, @choices.value.by_day.get(record.id)),
+))
+live ticked_kept_days =
+  state.kept_days.filter(record => @ticks.get(record.id) == :ticked).map(record => record.day)
+live kept_calls = pool.pooled(@ticked_kept_days, @bus)
+
+pub live spare = @budget.value.spare
+live todays_choice = @choices.value.by_day.get(try state.today_id)
+pub live is_today_ticked = @todays_choice else true
+pub live ticked_count = @ticked_kept_days.size + if @is_today_ticked { 1 } else { 0 }
+live calls = if @is_today_ticked { pool.with_day(@kept_calls, state.today, @bus) } else { @kept_calls }
+pub live booking = plan.plan_for(@calls, @todays_stops.size, @bus.reach, @spare)
 
 pub fn set_reach(stops: Int) {
   reach = Reach.of(stops) else return
@@ -22,3 +49,9 @@ pub fn set_seats(count: Int) {
   seats = Seats.of(count) else return
   @assumptions.change(it => it.seats = seats)
 }
+
+pub fn set_spare(runs: Int) { @budget.set(Budget { spare: Spare.of(runs) else return }) }
+
+pub fn choose(id: DayId, is_ticked: Bool) { @choices.change(it => it.by_day[id] = is_ticked) }
+
+pub fn choose_today(is_ticked: Bool) { choose(state.today_id else state.identify_today(), is_ticked) }

@@ -1,4 +1,5 @@
 // Several days laid over each other, lap by lap and stop by stop.
+import fields
 import time { TimeOfDay }
 import ./day { Day }
 import ./relief { ExtraBus }
@@ -14,6 +15,9 @@ pub data Call {
 }
 
 pub data Span { earliest: TimeOfDay, latest: TimeOfDay }
+
+pub Call is fields.Fields
+pub Span is fields.Fields
 
 // There's a call for each position that any of the days reached.
 pub fn pooled(days: [Day], bus: ExtraBus) -> List<Call> {

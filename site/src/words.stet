@@ -11,6 +11,8 @@ pub fn riders(count: Int) -> Text { count.with_noun("rider", "riders") }
 
 pub fn stops(count: Int) -> Text { count.with_noun("stop", "stops") }
 
+pub fn days(count: Int) -> Text { count.with_noun("day", "days") }
+
 // Days may share a date, so each goes by its first departure too.
 pub fn when(date: Date?, began: TimeOfDay?) -> Text {
   on_date = date.map(known => locale.date(known)) else "Sample day"

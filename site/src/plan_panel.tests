@@ -1,0 +1,145 @@
+import json
+import test_tabs { BrowserTab, css, open_tab }
+import ./day { Day }
+import ./helpers { day_leaving, day_of, start_new_day, town }
+import ./route { Route }
+
+with test_tabs
+
+const spare = "Runs a day that we can spare"
+
+// Each of the days but the last is ended by New day. The extra bus has 10 seats.
+fn open_after(days: [Day], reach: Int) -> BrowserTab {
+  tab = open_tab("/")
+  for at, counted in days {
+    if at > 0 { start_new_day(tab) }
+    tab.store(:unsent, "day", json.encode(counted))
+  }
+
+  tab.type("Stops that the extra bus serves", "{reach}")
+  tab.type("Its seats", "10")
+  tab.press("enter")
+  tab
+}
+
+// Each run, then the total, and then the best stop for every lap.
+fn plan_shown(tab: BrowserTab) -> List<Text> {
+  runs = List.filled_by(tab.count(css("#plan tbody tr")), at => {
+    tab.texts(css("#plan tbody tr:nth-child({at + 1}) :is(b, small)")).join(" | ")
+  })
+
+  runs + tab.texts(css(".plan-total b")) + [tab.texts(css(".every-lap b")).join(" ")]
+}
+
+// Rows are numbered from 1, newest first.
+fn tick(row: Int) -> Text { css("#kept tbody tr:nth-child({row}) input") }
+
+test "with more runs to spare, the plan isn't just the best run and then the next best" {
+  tab = open_after([day_leaving([4, 5, 5, 4])], reach: 2)
+  two_runs: List<Text> = [
+    "Quay on lap 1 | at 9:00 AM | 9 | on 1 of the 1 day",
+    "Zoo on lap 1 | at 9:20 AM | 9 | on 1 of the 1 day",
+    "18 of the 18",
+    "Quay 13",
+  ]
+  expect tab.value(spare) == "3" and plan_shown(tab) == two_runs
+  tab.type(spare, "2")
+  expect plan_shown(tab) == two_runs
+  tab.type(spare, "1")
+  tab.reload()
+  expect plan_shown(tab)
+    == ["Castle on lap 1 | at 9:10 AM | 10 | on 1 of the 1 day", "10 of the 18", "Quay 13"]
+  expect tab.texts(css(".once p")) == ["Join at Castle on lap 1, at 9:10 AM, to pick up 10."]
+}
+
+fn open_after_coach_party() -> BrowserTab {
+  days = [
+    day_leaving([0, 0, 30]),
+    day_leaving([7, 0], minutes_late: 5),
+    day_leaving([7, 0], minutes_late: 20),
+  ]
+  tab = open_after(days, reach: 1)
+  tab.type(spare, "1")
+  tab
+}
+
+test "one coach party doesn't sway the plan, and a day that's unticked stays so" {
+  tab = open_after_coach_party()
+  expect plan_shown(tab) == [
+    "Quay on lap 1 | between 9:00 AM and 9:20 AM | 14 | on 2 of the 3 days",
+    "14 of the 44",
+    "Quay 14",
+  ]
+  tab.click(tick(1))
+  for _ in 0..2 {
+    expect plan_shown(tab) == ["Zoo on lap 1 | 10 | on 1 of the 2 days", "10 of the 37", "Zoo 10"]
+    tab.reload()
+  }
+}
+
+test "days are lined up by lap and stop, and nobody waits at a call that was never reached" {
+  tab = open_after([day_leaving([0, 0, 5, 0]), day_leaving([0, 0, 0, 0, 0, 5])], reach: 2)
+  first = "Zoo on lap 1 | at 9:20 AM | 5 | on 1 of the 2 days"
+  expect plan_shown(tab)
+    == [first, "Zoo on lap 2 | 5 | on 1 of the 2 days", "10 of the 10", "Zoo 10"]
+  tab.type(spare, "1")
+  expect plan_shown(tab) == [first, "5 of the 10", "Zoo 10"]
+}
+
+test "a day is ticked at first if it has today's names, and can't be if it has more stops" {
+  days = [
+    day_leaving([0, 3], Route { ..town, stops: ["QUAY", "castle", "Zoo"] }),
+    day_leaving([0, 4], Route { ..town, stops: ["Quay", "Fort", "Zoo"] }),
+    day_leaving([0, 0, 0, 9], Route { ..town, stops: ["Quay", "Castle", "Zoo", "Pier"] }),
+    day_of([]),
+  ]
+  tab = open_after(days, reach: 1)
+  expect [3, 2, 1].map(row => tab.is_checked(tick(row))) == [true, false, false]
+  expect tab.is_disabled(tick(1))
+  expect tab.texts(css(".barred")) == ["Can't be ticked: it has 4 stops, and today's route has 3."]
+  expect plan_shown(tab) == ["Castle on lap 1 | 3 | on 1 of the 2 days", "3 of the 3", "Castle 3"]
+  tab.click(tick(2))
+  tab.click(css("#kept tbody tr:nth-child(2) .when"))
+  expect tab.texts(css(".stop-name span")) == ["Quay", "Fort"]
+  expect plan_shown(tab) == ["Castle on lap 1 | 7 | on 2 of the 3 days", "7 of the 7", "Castle 7"]
+  for row in [2, 3] { tab.click(tick(row)) }
+  expect tab.has_text(css("#plan"), "Nobody was left behind on the 1 day ticked")
+  tab.click("Plan from today")
+  expect tab.has_text(css("#plan"), "No day is ticked")
+}
+
+test "ticks follow today's route, and a choice waits while its day can't be ticked" {
+  tab = open_after([day_leaving([1]), day_leaving([2]), day_of([])], reach: 1)
+  for _ in 0..2 { tab.click(tick(1)) }
+  tab.click("Route")
+  tab.type("Stop 1", "Zoo")
+  tab.click("Save route")
+  renamed: List<Text> = [
+    "Zoo (stop 1) on lap 1 | 2 | on 1 of the 2 days",
+    "2 of the 2",
+    "Zoo (stop 1) 2",
+  ]
+  expect plan_shown(tab) == renamed
+  for step in ["Route", "Remove stop 3", "Save route"] { tab.click(step) }
+  expect not tab.is_checked(tick(1)) and tab.has_text(css("#plan"), "Nobody was left behind")
+  tab.click("Undo")
+  expect plan_shown(tab) == renamed
+}
+
+test "a choice stays with its day through Undo, New day and a reload, in every tab" {
+  tab = open_after([day_leaving([4])], reach: 1)
+  for step in ["Rider on", "Plan from today", "Undo"] { tab.click(step) }
+  expect not tab.is_checked("Plan from today")
+  start_new_day(tab)
+  other = open_tab("/")
+  expect other.is_checked("Plan from today") and not other.is_checked(tick(1))
+  tab.click("Undo")
+  expect not other.is_checked("Plan from today")
+  tab.click("Redo")
+  other.click(tick(1))
+  tab.click("Undo")
+  tab.reload()
+  tab.click("Left at the curb")
+  expect tab.texts(css(".plan-total"))
+    == ["1 run a day would have picked up 5 of the 5 left behind on 1 day."]
+}
