@@ -24,8 +24,8 @@ import ./state
 const config = site.Config { base: "./", offline: site.Offline {} }
 
 // These cover every handler, including any that's added later. The day is only ever saved by a tap,
-// by a change that's proved to keep every tap, by starting a new day, by Undo and Redo, or to give it an id. The
-// planner saves just its settings and ticks, and a deletion is of a kept day.
+// by a change that's proved to keep every tap, by starting a new day, by Undo and Redo, or to give
+// it an id. The planner saves just its settings and ticks, and a deletion is of a kept day.
 claim never uses Storage.set except [
   state.tap,
   state.make,

@@ -18,7 +18,9 @@ pub view Masthead() {
     </button>
     <button class="ghost" on.click={state.download()}>
       <Icon name={icons.download}/>
-      <span>if state.shows_today { "Download" } else { "Download today" }</span>
+      <span>
+        if state.shows_today { "Download" } else { "Download today" }
+      </span>
     </button>
     <button class="ghost" on.click={state.open_dialog(:help)}>
       <Icon name={icons.circle_question_mark}/>

@@ -4,6 +4,7 @@
 .result { flex: 3 1 22rem; overflow-wrap: anywhere; }
 .result :global(.compact-table) { padding: 0; }
 
+button { justify-self: start; }
 label { margin: 0; }
 input[type="range"] { width: 100%; --primary: var(--extra); }
 

@@ -1,4 +1,5 @@
 // The runs that are worth booking, going by the ticked days.
+import icons { Icon }
 import locale
 import extra/data_table
 import ./extra_bus { Settings }
@@ -52,6 +53,10 @@ pub view PlanPanel() {
             "Nobody was left behind on the {words.days(planner.ticked_count)} ticked, so there are no runs to book."
           </p>
         }
+        <button disabled={planner.ticked_count == 0} on.click={await planner.download()}>
+          <Icon name={icons.download}/>
+          "Download the ticked days"
+        </button>
       </div>
     </div>
   </section>

@@ -143,3 +143,36 @@ test "a choice stays with its day through Undo, New day and a reload, in every t
   expect tab.texts(css(".plan-total"))
     == ["1 run a day would have picked up 5 of the 5 left behind on 1 day."]
 }
+
+fn download(tab: BrowserTab) -> List<Text> {
+  tab.click("Download the ticked days")
+  file = tab.downloads().last() else panic("it has just been downloaded")
+  file.text().lines().map(line => Text(line))
+}
+
+test "the download has the ticked days, oldest first, and numbers just those" {
+  tab = open_after_coach_party()
+  expect download(tab).filter(row => row.contains("Quay")).map(row => Text(row.first_bytes(25)))
+    == ["1,2027-01-08,1,Quay,09:00", "2,2027-01-08,1,Quay,09:05", "3,2027-01-08,1,Quay,09:20"]
+  tab.click(tick(1))
+  rows: List<Text> = [
+    "Day,Date,Lap,Stop,Departed,Tapped off,Tapped on,Correction,Corrected load,Head count,Left behind,Load by taps alone",
+    "1,2027-01-08,1,Quay,09:00,0,0,0,4,,0,4",
+    "1,2027-01-08,1,Castle,09:10,0,0,0,4,,0,4",
+    "1,2027-01-08,1,Zoo,,0,0,0,4,,30,4",
+    "2,2027-01-08,1,Quay,09:20,0,0,0,4,,7,4",
+    "2,2027-01-08,1,Castle,,0,0,0,4,,0,4",
+  ]
+  expect download(tab) == rows
+  tab.click("Plan from today")
+  expect download(tab) == rows[..4]
+  tab.click(tick(2))
+  expect tab.is_disabled("Download the ticked days")
+}
+
+test "a tab that slept through a change still downloads the days as they are" {
+  tab = open_after([day_leaving([1]), day_leaving([2])], reach: 1)
+  tab.store(:unsent, "day", json.encode(day_leaving([3])), is_heard: false)
+  expect download(tab)[1..]
+    == ["1,2027-01-08,1,Quay,,0,0,0,4,,1,4", "2,2027-01-08,1,Quay,,0,0,0,4,,3,4"]
+}

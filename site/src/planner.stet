@@ -1,4 +1,5 @@
 // The extra bus that the guide has in mind, and the advice that follows from it.
+import browser
 import json { Json }
 import storage
 import ./advice { Assumptions, Reach }
@@ -6,6 +7,7 @@ import ./day { DayId }
 import ./plan { Spare }
 import ./pool
 import ./route { Seats }
+import ./spreadsheet
 import ./state
 import ./tick { Choices, tick_for }
 
@@ -25,19 +27,31 @@ pub live best = advice.advise(state.shown, @shown_bus)
 
 // None of these changes at a tap, so the kept days aren't gone through again.
 live todays_stops = state.today.route.stops
-pub live ticks = Map.of(state.kept_days, record => (
-  record.id,
-  tick_for(record.day.route.stops, @todays_stops, @choices.value.by_day.get(record.id)),
-))
+
+pub live ticks = Map.of(
+  state.kept_days,
+  record => (
+    record.id,
+    tick_for(record.day.route.stops, @todays_stops, @choices.value.by_day.get(record.id)),
+  ),
+)
+
 live ticked_kept_days =
   state.kept_days.filter(record => @ticks.get(record.id) == :ticked).map(record => record.day)
+
 live kept_calls = pool.pooled(@ticked_kept_days, @bus)
 
 pub live spare = @budget.value.spare
 live todays_choice = @choices.value.by_day.get(try state.today_id)
 pub live is_today_ticked = @todays_choice else true
 pub live ticked_count = @ticked_kept_days.size + if @is_today_ticked { 1 } else { 0 }
-live calls = if @is_today_ticked { pool.with_day(@kept_calls, state.today, @bus) } else { @kept_calls }
+
+live calls = if @is_today_ticked {
+  pool.with_day(@kept_calls, state.today, @bus)
+} else {
+  @kept_calls
+}
+
 pub live booking = plan.plan_for(@calls, @todays_stops.size, @bus.reach, @spare)
 
 pub fn set_reach(stops: Int) {
@@ -54,4 +68,13 @@ pub fn set_spare(runs: Int) { @budget.set(Budget { spare: Spare.of(runs) else re
 
 pub fn choose(id: DayId, is_ticked: Bool) { @choices.change(it => it.by_day[id] = is_ticked) }
 
-pub fn choose_today(is_ticked: Bool) { choose(state.today_id else state.identify_today(), is_ticked) }
+pub fn choose_today(is_ticked: Bool) {
+  choose(state.today_id else state.identify_today(), is_ticked)
+}
+
+pub fn download() {
+  await state.catch_up_on_every_day()
+  @choices.read_again()
+  days = if @is_today_ticked { @ticked_kept_days + [state.today] } else { @ticked_kept_days }
+  Files.download(File([spreadsheet.days_to_csv(days)], "bus-counts-ticked-days.csv"))
+}

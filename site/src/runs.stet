@@ -1,5 +1,5 @@
-// Chooses the few runs that pick up most. Taking the best run first won't do, since it may be in the
-// way of two that are better together.
+// Chooses the few runs that pick up most. Taking the best run first won't do, since it may be in
+// the way of two that are better together.
 import ./pool { Call }
 
 // Some runs, each known by the position where it joins, with their totals.
@@ -15,7 +15,8 @@ pub fn best_runs(calls: [Call], reach: Size, spare: Size) -> List<Size> {
   best[0].runs
 }
 
-// `fewer` has the best choice from each position on. This gives the same with one more run to spare.
+// `fewer` has the best choice from each position on. This gives the same with one more run to
+// spare.
 fn with_another_run(calls: [Call], reach: Size, fewer: [Choice]) -> List<Choice> {
   var best = List.filled(calls.size + 1, Choice {})
   for at in reverse 0..calls.size {

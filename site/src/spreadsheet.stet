@@ -1,4 +1,4 @@
-// A day as a CSV file, with a row for each call at a stop.
+// A day, or several, as a CSV file, with a row for each call at a stop.
 import csv
 import ./day { Day }
 import ./label { Label, labels }
@@ -10,6 +10,9 @@ const headings: List<Text> = [
   "Head count", "Left behind", "Load by taps alone",
 ]
 
+// Excel needs this to read names that aren't ASCII.
+const byte_order_mark = "\u{feff}"
+
 pub fn file_name(counted: Day) -> Text {
   if counted.date is some(date) { "bus-counts-{date}.csv" } else { "bus-counts-sample.csv" }
 }
@@ -19,9 +22,23 @@ pub fn to_csv(counted: Day) -> Text {
   writer.write_row(headings)
   named = labels(counted.route)
   for entry in report.entries(counted) { writer.write_row(cells(counted.route, named, entry)) }
+  byte_order_mark + writer.take_text()
+}
 
-  // Excel needs this mark to read names that aren't ASCII.
-  "\u{feff}{writer.take_text()}"
+// The days are numbered in the order that they're given.
+pub fn days_to_csv(days: [Day]) -> Text {
+  var writer = csv.Writer.for_people(',', [:general, :general, :general, :words])
+  first_headings: List<Text> = ["Day", "Date"]
+  writer.write_row(first_headings + headings)
+  for at, counted in days {
+    which: List<Text> = ["{at + 1}", counted.date.map(date => "{date}") else ""]
+    named = labels(counted.route)
+    for entry in report.entries(counted) {
+      writer.write_row(copy which + cells(counted.route, named, entry))
+    }
+  }
+
+  byte_order_mark + writer.take_text()
 }
 
 fn cells(on_route: Route, named: [Label], entry: Entry) -> List<Text> {

@@ -24,6 +24,7 @@ test "the download has every stop's taps and corrections" with test_tabs {
 }
 
 test "a stop's name can't run as a formula, or break its row" {
-  written = to_csv(day_of([], Route { ..town, stops: ["=1+1, North", "Zoo"] }))
+  counted = day_of([], Route { ..town, stops: ["=1+1, North", "Zoo"] })
+  written = each(to_csv(counted), days_to_csv([counted]))
   expect written.contains("\"'=1+1, North\"")
 }

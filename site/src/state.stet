@@ -45,7 +45,7 @@ var history = undo.History<Day>.new(max_steps: 200)
 live saved = storage.slot("day", sample_day(), area: :unsent, on.outside_change: follow_other_tab())
 
 // Undo mustn't bring back a deleted day. This count tells every tab of one, even if it was asleep.
-live deletions = storage.slot("deletions", 0, on.outside_change: @history.clear())
+live deletions = storage.slot("deletions", 0, on.outside_change: follow_deletion())
 
 pub live today = @saved.value
 pub live entries = report.entries(@today)
@@ -94,6 +94,11 @@ fn follow_other_tab() {
   notice_change()
 }
 
+fn follow_deletion() {
+  @history.clear()
+  shelf.load()
+}
+
 // This follows every change to the day, whichever tab made it.
 fn notice_change() {
   @was_moved_on = false
@@ -125,6 +130,12 @@ fn catch_up() -> Bool {
   seen = copy @today
   @saved.read_again()
   @today != seen
+}
+
+pub fn catch_up_on_every_day() {
+  @deletions.read_again()
+  if catch_up() { shelf.load() }
+  await until not shelf.load.running
 }
 
 // A form's change is for the day that it was filled in beside, so it's dropped if that has changed.
