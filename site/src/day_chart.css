@@ -46,3 +46,6 @@ svg * { vector-effect: non-scaling-stroke; }
 .legend .key-count { border-radius: 50%; background: var(--counted); }
 .legend .key-taps { width: 1rem; height: 2px; background: var(--foreground); }
 .legend .key-seats { width: 1rem; height: 0; border-top: 2px dotted; }
+
+/* A kept day opens at its first lap. */
+.scroller.from-start { flex-direction: row; }

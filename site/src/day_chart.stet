@@ -15,7 +15,7 @@ pub view DayChart() {
         <span style.top="{@range.percent_down(tick)}%">"{tick}"</span>
       }
     </div>
-    <div class="scroller">
+    <div class="scroller" class.from-start={not state.shows_today}>
       <tabs.Tabs
         id="laps"
         class="strip"

@@ -13,6 +13,7 @@
 .headline :global(svg) { flex: none; color: var(--extra); }
 
 #extra-bus { scroll-margin-top: 1rem; }
+#extra-bus.under-banner { scroll-margin-top: 7.5rem; }
 .answer { display: flex; flex-wrap: wrap; align-items: center; gap: 1rem 1.5rem; }
 .answer > :global(svg) { flex: 3 1 22rem; }
 .reasons { display: grid; flex: 2 1 18rem; gap: 0.75rem; min-width: 0; }

@@ -4,6 +4,7 @@
 .which { display: grid; justify-items: start; padding-block: 0.25rem; overflow-wrap: anywhere; white-space: normal; }
 .which small { color: var(--muted-foreground); }
 .when { font-weight: 600; }
+.barred { font-style: italic; }
 .stranded { color: var(--curb); font-weight: 700; }
 
 /* The whole cell takes a thumb. */

@@ -1,7 +1,8 @@
 import json
 import test_tabs { BrowserTab, css, open_tab }
 import ./helpers {
-  click_times, counted_lap, day_of, kept_totals, lap_figures, open_on, start_new_day, worked_day,
+  click_times, counted_lap, day_of, kept_totals, lap_figures, long_day, open_on, start_new_day,
+  worked_day,
 }
 
 with test_tabs
@@ -192,4 +193,15 @@ test "a tab that slept through a deletion can't undo its way back to that day" {
   tab.store(:local, "deletions", "1", is_heard: false)
   tab.click("Undo")
   expect tab.texts(css(".load")) == ["0"] and tab.is_disabled("Undo")
+}
+
+test "on a phone, a long route's form shows that the day can't be kept without being scrolled" {
+  set_time_limit(120s)
+  tab = open_on(long_day(stops: 20, laps: 1))
+  tab.resize(360, 780)
+  tab.set_storage_full(true)
+  tab.click("New day")
+  tab.press_in("Aboard at the start", "enter")
+  alert = tab.bounding_box(css("dialog .alert"))
+  expect 0.0 <= alert.y and alert.y + alert.height <= min(tab.bounding_box("Cancel").y, 780.0)
 }

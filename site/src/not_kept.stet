@@ -3,7 +3,10 @@ import widgets/dialog
 import ./state
 
 pub view NotKept() {
-  <p class="alert danger" role="alert">
+  // A long route's form may be scrolled anywhere.
+  task come_into_view { Window.scroll_to("not-kept") }
+
+  <p class="alert danger" id="not-kept" role="alert">
     <span>
       "This day can't be kept, since the browser's storage is full or turned off. Nothing has changed. "
       <button type="button" class="link" on.click={state.download()}>"Download its counts"</button>

@@ -1,8 +1,10 @@
 import json
-import test_tabs { BrowserTab, css, open_tab }
+import test_tabs { BrowserTab, becomes_true, css, open_tab }
 import ./day { Day }
 import ./helpers { day_leaving, day_of, start_new_day, town }
+import ./kept { KeptDay }
 import ./route { Route }
+import ./visit { Visit }
 
 with test_tabs
 
@@ -175,4 +177,42 @@ test "a tab that slept through a change still downloads the days as they are" {
   tab.store(:unsent, "day", json.encode(day_leaving([3])), is_heard: false)
   expect download(tab)[1..]
     == ["1,2027-01-08,1,Quay,,0,0,0,4,,1,4", "2,2027-01-08,1,Quay,,0,0,0,4,,3,4"]
+}
+
+test "a year of days with long names fits the window, and the plan comes before them" {
+  set_time_limit(960s)
+  names = List.filled_by(12, stop => "W".repeat(38) + stop.zero_pad(2))
+  visits = List.filled_by(96, at => Visit { ons: 20, offs: 20, left_behind: 11 + at % 9 })
+  counted = day_of(visits, Route { name: "W".repeat(40), stops: names, seats: 50 })
+  tab = open_tab("/")
+  tab.resize(360, 780)
+  expect not tab.overflows_horizontally(css("html"))
+  tab.store(:unsent, "day", json.encode(counted))
+
+  // This is the slow part, since the page reads all the days again as each is stored.
+  for rank in 0..365 {
+    tab.store_file("kept/{rank}", json.encode(KeptDay { id: "{rank}", rank, day: counted }).bytes)
+  }
+
+  for width in [360, 1280] {
+    tab.resize(width, 780)
+    tab.reload()
+    expect becomes_true(60s, () => tab.count(css(".plan-total")) == 1)
+    tab.type(spare, "12")
+    expect tab.count(css(".run-place")) == 12 and tab.has_text(css(".plan-total"), "on 366 days")
+    expect tab.bounding_box(css("#plan")).y < tab.bounding_box(css("#kept")).y
+    tab.click(css("#kept nav button", text: "37"))
+    expect tab.count(css("#kept .when")) == 5
+    for part in ["html", "#plan .compact-table", "#kept .compact-table"] {
+      expect not tab.overflows_horizontally(css(part))
+    }
+
+    tab.click(css("#kept tbody tr:last-child .delete"))
+    expect not tab.overflows_horizontally(css("dialog"))
+    tab.click("Cancel")
+    tab.click(css("#kept tbody tr:last-child .when"))
+    expect not tab.overflows_horizontally(css("html"))
+    expect 0.0 <= tab.bounding_box("Back to today").y <= 200.0
+    expect 0.0 <= tab.bounding_box(css("[role=tab][aria-selected=true]")).x < F64(width)
+  }
 }
