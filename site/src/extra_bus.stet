@@ -24,7 +24,12 @@ pub view Headline() {
 }
 
 pub view ExtraBusPanel() {
-  <section class="panel" class.under-banner={not state.shows_today} id="extra-bus" aria-labelledby="extra-bus-title">
+  <section
+    class="panel"
+    class.under-banner={not state.shows_today}
+    id="extra-bus"
+    aria-labelledby="extra-bus-title"
+  >
     <h2 id="extra-bus-title">"Where an extra bus should join"</h2>
     if planner.best is some(best) {
       <div class="answer">
