@@ -2,6 +2,7 @@
 import fields
 import time { TimeOfDay }
 import ./day { Day }
+import ./pooling { adding_a_day, is_pool, left_all_day, left_on, taken_on }
 import ./relief { ExtraBus }
 
 // One stop on one lap, on all of the days together.
@@ -21,13 +22,29 @@ pub Span is fields.Fields
 
 // There's a call for each position that any of the days reached.
 pub fn pooled(days: [Day], bus: ExtraBus) -> List<Call> {
+  claim is_pool(result, days, bus)
+
   var calls = List<Call>()
-  for counted in days { calls = with_day(calls, counted, bus) }
+  for done, counted in days {
+    invariant is_pool(calls, days[..done], bus)
+
+    proof adding_a_day(calls, days[..done], counted, bus)
+    calls = with_day(calls, counted, bus)
+  }
+
   calls
 }
 
 // A tap only has to add today to the kept days' calls, however many of those days there are.
 pub fn with_day(calls: [Call], counted: Day, bus: ExtraBus) -> List<Call> {
+  claim result.size == max(calls.size, counted.past.size + 1)
+  claim every at, call in result {
+    was = calls.get(at) else Call {}
+    call.left_behind == was.left_behind + left_on(counted, at)
+      and call.pickups == was.pickups + taken_on(counted, bus, at)
+      and call.days_helped == was.days_helped + if taken_on(counted, bus, at) > 0 { 1 } else { 0 }
+  }
+
   visits = counted.visits()
   waiting = visits.map(visit => visit.left_behind)
   List.filled_by(max(calls.size, visits.size), at => {

@@ -20,7 +20,7 @@ pub spec fn aboard_after(waiting: [Riders], seats: Int, position: Int, stops_ser
   aboard + min(at_the_curb, seats - aboard)
 }
 
-proof fn driving_adds_up(waiting: [Riders], seats: Int, position: Int, stops_served: Int) {
+pub proof fn driving_adds_up(waiting: [Riders], seats: Int, position: Int, stops_served: Int) {
   require 0 <= position < waiting.size and stops_served >= 0 and seats >= 0
   decreases stops_served
 
