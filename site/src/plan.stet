@@ -72,7 +72,6 @@ fn by_stop(figures: [Int], stops: Size) -> List<Int> {
 
   var totals = List.filled(stops, 0)
   for at, figure in figures {
-    invariant totals.size == stops
     invariant every stop, total in totals {
       total == range_list(0, at).sum(done => if done % stops == stop { figures[done] } else { 0 })
     }

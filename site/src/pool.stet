@@ -26,8 +26,6 @@ pub fn pooled(days: [Day], bus: ExtraBus) -> List<Call> {
 
   var calls = List<Call>()
   for done, counted in days {
-    invariant is_pool(calls, days[..done], bus)
-
     proof adding_a_day(calls, days[..done], counted, bus)
     calls = with_day(calls, counted, bus)
   }

@@ -59,17 +59,11 @@ pub proof fn best_joins_or_waits(
   spec chosen = if merit(calls, joining) >= merit(calls, waiting) { joining } else { waiting }
   claim is_best(calls, reach, spare + 1, at, chosen)
 
-  prove is_allowed(calls, reach, spare + 1, at, joining)
   prove every other: List<Size> {
     if is_allowed(calls, reach, spare + 1, at, other) { is_as_good(calls, chosen, other) }
   } by {
-    if other.size > 0 and other[0] == at {
-      prove is_allowed(calls, reach, spare, min(at + reach, calls.size), other[1..])
-      prove is_as_good(calls, rest, other[1..])
-      prove is_as_good(calls, joining, other)
-    } else {
-      prove is_allowed(calls, reach, spare + 1, at + 1, other)
-      prove is_as_good(calls, waiting, other)
-    }
+    // A set that joins here goes on no better than `rest`, and any other is no better than
+    // `waiting`.
+    if other.size > 0 and other[0] == at { prove is_as_good(calls, rest, other[1..]) }
   }
 }

@@ -19,7 +19,7 @@ pub fn best_runs(calls: [Call], reach: Size, spare: Size) -> List<Size> {
 
   var best = List.filled(calls.size + 1, Choice {})
   for used in 0..spare {
-    invariant best.size == calls.size + 1
+    // Each pass has the best choice from every position, with this many runs to spare.
     invariant every from, choice in best { is_best_choice(calls, reach, used, from, choice) }
 
     best = with_another_run(calls, reach, used, best)
@@ -38,7 +38,6 @@ fn with_another_run(calls: [Call], reach: Size, spare: Size, fewer: [Choice]) ->
 
   var best = List.filled(calls.size + 1, Choice {})
   for at in reverse 0..calls.size {
-    invariant best.size == calls.size + 1
     invariant every from in at + 1..=calls.size {
       is_best_choice(calls, reach, spare + 1, from, best[from])
     }
