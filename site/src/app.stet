@@ -52,7 +52,7 @@ claim never uses state.step_back except [Counter, keys.run]
 claim never uses state.step_forward except [Counter, keys.run]
 
 // A kept day is only deleted after a yes.
-claim before state.delete_day(_) { dialog.confirm returned true }
+claim before state.delete_day(_, _) { dialog.confirm returned true }
 
 // A stored day is only written or removed by that, or as today gives way to another day.
 claim never uses shelf.put except [state.start_day, state.step_forward]

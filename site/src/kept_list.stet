@@ -13,6 +13,7 @@ import ./words
 
 data Row {
   key id: DayId,
+  rank: Int,
   date: Date?,
   began: TimeOfDay?,
   route: Text,
@@ -27,6 +28,7 @@ fn Row.of(record: KeptDay) -> Row {
   visits = record.day.visits()
   Row {
     id: record.id,
+    rank: record.rank,
     date: record.day.date,
     began: record.day.first_departure(),
     route: record.day.route.name,
@@ -46,7 +48,7 @@ const columns: List<data_table.Column> = [
 
 const days_a_page = 10
 
-// Whether the browser refused the latest deletion.
+// Whether the latest deletion wasn't carried out.
 var has_failed = false
 
 pub view KeptList() {
@@ -60,7 +62,9 @@ pub view KeptList() {
       <p class="alert warning">"Some kept days can't be read, so they're left out."</p>
     }
     if @has_failed {
-      <p class="alert danger" role="alert">"The browser wouldn't delete that day."</p>
+      <p class="alert danger" role="alert">
+        "Nothing was deleted. Another tab had changed that day, or the browser refused."
+      </p>
     }
     if not @rows.is_empty() {
       <data_table.Table table={@table} label="Kept days" cards={false} class="compact-table">
@@ -131,6 +135,6 @@ action ask_to_delete(row: Row) {
     is_destructive: true,
   )
   if not is_sure { return }
-  @has_failed = not await state.delete_day(row.id)
+  @has_failed = not await state.delete_day(row.id, row.rank)
   Window.focus("kept-title")
 }

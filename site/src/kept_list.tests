@@ -205,3 +205,15 @@ test "on a phone, a long route's form shows that the day can't be kept without b
   alert = tab.bounding_box(css("dialog .alert"))
   expect 0.0 <= alert.y and alert.y + alert.height <= min(tab.bounding_box("Cancel").y, 780.0)
 }
+
+test "a yes to Delete doesn't cover a day that another tab has added to since" {
+  tab = open_on(counted_lap())
+  start_new_day(tab)
+  other = open_tab("/")
+  other.click("Delete Jan 8, 2027, 9:00 AM")
+  for step in ["Undo", "Rider on"] { tab.click(step) }
+  start_new_day(tab)
+  other.click("Delete day")
+  expect kept_totals(other) == ["15 0"]
+    and other.has_text(css("#kept .alert"), "Nothing was deleted")
+}

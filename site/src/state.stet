@@ -242,8 +242,11 @@ fn replace_today(next: Day) -> ignorable Bool {
   true
 }
 
-// Returns false if the browser wouldn't remove it.
-pub fn delete_day(id: DayId) -> Bool {
+// Returns whether it was deleted. It isn't if another tab has brought it back since it was asked
+// about, even if it has been kept again, since it may then have other counts.
+pub fn delete_day(id: DayId, rank: Int) -> Bool {
+  await catch_up_on_every_day()
+  if not @kept_days.any(record => record.id == id and record.rank == rank) { return false }
   @history.clear()
   if not await shelf.remove(id) { return false }
   @deletions.change(it => it += 1)
