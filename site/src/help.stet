@@ -19,6 +19,10 @@ pub view HelpDialog() {
         <b>"A load never goes below zero. "</b>
         "If it would, the bus is taken to have been empty there, and the stops on each side are put right by themselves."
       </p>
+      <p>
+        <b>"New day keeps the day that it ends. "</b>
+        "The plan, near the foot of the page, says which runs of an extra bus would help most over the days that you tick."
+      </p>
       <p class="muted">"Everything stays in this browser, and is saved at every tap."</p>
       <shortcuts.Sheet class="wide-only" commands={keys.commands}/>
       <button class="primary" on.click={state.close_dialog()}>"Got it"</button>
