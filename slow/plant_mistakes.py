@@ -57,7 +57,7 @@ MISTAKES = [
     # The page's wiring, which no claim covers.
     ("state", "@history.record(before)", "@history.record(@today)", "state"),
     ("state", "  if before == @today { return }\n", "", "counter"),
-    ("state", "  @history.clear()\n", "", "state"),
+    ("state", "  @history.clear()\n  if @dialog", "  if @dialog", "state"),
     ("state", "area: :unsent", "area: :local", "app"),
     ("app", ", offline: site.Offline {}", "", "app"),
     ("head_count", "state.count_heads(stops_made,", "state.count_heads(state.today.stops_made(),", "state"),
@@ -69,7 +69,7 @@ MISTAKES = [
     ("state", " | :route)", ")", "route_form"),
     ("state", "if is_current { make(wanted) }", "make(wanted)", "state"),
     ("state", "  if catch_up() { return }\n", "", "state"),
-    ("state", "  @saved.read_again()\n  Files", "  Files", "state"),
+    ("state", "  @saved.read_again()\n  download_day", "  download_day", "state"),
     ("fingers", "not pointer.is_primary", "@have_overlapped and pointer.is_primary", "counter"),
     ("counter", "(event) { state.tap(tally, -1) }", "(event) { state.tap(tally, 1) }", "counter"),
     ("spreadsheet", '"Tapped off", "Tapped on"', '"Tapped on", "Tapped off"', "spreadsheet"),
@@ -96,6 +96,30 @@ MISTAKES = [
     ("label", "keys[..stop].has(keys[stop]) or ", "", "prove"),
     ("route_form", ' or @typed_opening != "0"', "", "route_form"),
     ("curb_table", '"pickups", "Join here", sortable: false),', '"pickups", "Join here", sortable: false), data_table.column("stop", "No."),', "extra_bus"),
+
+    # Kept days.
+    ("day", "@has_begun() and not @is_sample()", "@has_begun()", "kept_list"),
+    ("day", "@has_begun() and not @is_sample()", "not @is_sample()", "kept_list"),
+    ("kept", "else 0) + 1)", "else 0))", "prove"),
+    ("kept", "stored.filter(record => record.id != today).sorted_by", "stored.sorted_by", "prove"),
+    ("state", "{ shelf.drop_copy(id) }", '{ shelf.drop_copy("not {id}") }', "kept_list"),
+    ("state", "  restored.identify(@today_id)\n  replace_today", "  replace_today", "kept_list"),
+    ("state", "next.id != @today_id", "next.id == @today_id", "kept_list"),
+    ("state", "  @deletions.read_again()\n  @saved", "  @saved", "kept_list"),
+    ("state", "record.rank == rank", "record.rank >= rank", "kept_list"),
+    ("kept_list", "if not is_sure { return }", "if is_sure { return }", "prove"),
+    ("planner", "bus_for(state.shown.route)", "bus_for(state.today.route)", "kept_banner"),
+    ("ring", "live route = state.shown.route", "live route = state.today.route", "kept_banner"),
+    ("day_chart", "state.shown.route.stops", "state.today.route.stops", "kept_banner"),
+
+    # The plan.
+    ("runs", "joining.merit() >= best", "joining.merit() > best", "prove"),
+    ("runs", "min(at + reach, calls.size)", "min(at + 1, calls.size)", "plan"),
+    ("runs", "-@runs.size", "@runs.size", "plan"),
+    ("pool", "latest: max(was.latest, time)", "latest: time", "plan"),
+    ("pool", "earliest: min(was.earliest, time)", "earliest: was.earliest", "plan"),
+    ("tick", "names.map(name => unicode.name_key(name))", "names.map(name => name.lower_ascii())", "prove"),
+    ("planner", "== :ticked", "!= :unticked", "plan_panel"),
 ]
 
 

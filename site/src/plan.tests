@@ -29,6 +29,14 @@ test "a run that's full still serves its stops, so no other can join there" {
   expect joins([9, 9], seats: 5, reach: 2, spare: 2) == [0]
 }
 
+test "a run's departures are the earliest and latest, in whatever order the days come" {
+  days = each([20, 0, 5], [0, 20, 5]).map(late => day_leaving([1, 0], minutes_late: late))
+  found = plan_of(days + [day_leaving([1])], ExtraBus { seats: 9, reach: 1 }, 1)
+    else panic("some were left")
+  span = found.runs[0].call.departures else panic("three of the days departed")
+  expect (span.earliest.minute, span.latest.minute) == (0, 20)
+}
+
 expect plan_for([], 3, 1, 1) is none
 
 // The rest is a plain model of the ticket's words, which tries every set of runs.
