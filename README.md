@@ -148,7 +148,7 @@ is the stops after one head count, up to the next or to where the bus is now.
 | A head count is only saved from its own dialog, and only removed from the one that asks first | app |
 | A stop's label has its number exactly when another stop has the same name, by Stet's `unicode.name_key` | label |
 | Only a finished lap can be picked, and no tap, head count, Next stop or change of route makes it a different lap | pick |
-| No handler of the page saves anything but by a tap, a change that keeps every tap, a new day, Undo, Redo or a setting of the extra bus. A tap is of one rider, and only comes from a tally's buttons or the keys. Only the form for a new day starts one | app |
+| No handler of the page saves anything but by a tap, a change that keeps every tap, a new day, Undo, Redo, giving today an id, deleting a kept day, a tick or a setting of the extra bus or the plan. A tap is of one rider, and only comes from a tally's buttons or the keys. Only the form for a new day starts one | app |
 
 | The extra bus | Where |
 |-|-|
@@ -156,6 +156,17 @@ is the stops after one head count, up to the next or to where the bus is now.
 | There's advice exactly when someone was left behind. No other stop or single run has more pickups than the one that's advised, and ties go as is said above | relief, advice |
 | The advice's total is everyone who was left, and it picks up at least one of them. It never picks up more than all of them if a run is at most a lap, and the settings always give such a run | advice |
 | The table has one figure for each call at a stop, which is that call's own. Its rows add up to their totals, and those to the day's | advice |
+
+| Kept days and the plan | Where |
+|-|-|
+| The record that's made of a day holds just that day, and ranks after the others that the tab has. No method of a day changes its id once it has one | kept, day |
+| Of the stored days that have been read, the list has each once, in order of rank, apart from the one that's today | kept |
+| Delete is only carried out after a yes. Only New day and Redo store a day, and only Delete or a change of today removes one | app |
+| A day can be ticked exactly when it has as many stops as today. It's then ticked as you chose, or else if its names match by `unicode.name_key` | tick |
+| At each call, the people left, a run's pickups and the days on which it picks up anybody are the sums of each day's own, with nobody at a call that wasn't reached | pool, pooling |
+| The plan's runs are in order, are no more than you can spare, and share no call. No other such set of runs, joining at calls that were reached, picks up more, and ties go as is said above | runs, run_sets, plan |
+| The plan's total is the sum of its runs, out of everyone who was left on those days, and is never more than that | plan, pooling |
+| There's a plan exactly when joining at some stop would pick somebody up. No stop picks up more on every lap than the one that it names, and ties go as in a day's advice | plan |
 
 Where the proofs stop:
 
@@ -177,27 +188,38 @@ Where the proofs stop:
 - Which tally each button adds to, however fingers overlap, and which leg a head count is put on.
 - Saving, Undo, two tabs at once, the forms and the keys. Shuffles of the guide's steps are compared
   with a plain tally sheet after each step.
+- That no day is lost, doubled or altered by being kept. Random steps in two tabs, with the storage
+  full at times, are compared with a plain ledger. A real full quota, and two real tabs that press within
+  milliseconds, were tried by hand. Such a tap in another tab can cancel New day, and the day goes on.
+- Which days the page gives to the plan, each run's departures, an opened day and the spreadsheet of
+  the ticked days. The plan is also compared with a model that tries every set of runs.
 - That stops can't be moved once counting has begun, since to a day that's just a renaming.
-- Fitting a phone, the curb table included, and opening with no signal. That last test is in a simulated
+- Fitting a phone, the curb table and a year of kept days included, and opening with no signal. That last test is in a simulated
   browser, and the built site has been tried by hand in Chromium, with its server stopped.
 
 A route's 2 to 60 stops, and the limits of 999, are checked at run time as a form or a saved day is
 read.
 
 The repair is also compared with a plain model of its rules. `slow/plant_mistakes.py` plants some
-seventy mistakes, one at a time, and fails unless a test or a claim catches each. It takes about ten
+ninety mistakes, one at a time, and fails unless a test or a claim catches each. It takes about twenty
 minutes, so the gate doesn't run it.
 
 ## The code
 
 The rules are in files with no vars or views: `visit`, `route`, `day` and `change` are what's recorded,
 `shares`, `stretch` and `repair` correct it, and `report`, `finding`, `effect`, `label`, `pick`, `relief`
-and `advice` work out what's shown. `reckoning`, `fairness`, `emptying` and `sameness` are only for
-proofs. `state` and `planner` hold the page's state, `fingers` notices touches that overlap, and most of
-the rest are views, with their styles beside them.
+and `advice` work out what's shown. `kept` orders the kept days, and `tick`, `pool`, `runs` and `plan`
+plan from them. `reckoning`, `fairness`, `emptying`, `sameness`, `pooling` and `run_sets` are only for
+proofs. `state`, `shelf` and `planner` hold the page's state, `fingers` notices touches that overlap, and
+most of the rest are views, with their styles beside them.
+
+Each kept day is a file of its own in the browser, named by the day's id. New day stores that file first,
+and then saves the new day. A stored day only counts as kept while it isn't today, so a reload between
+the two changes nothing.
 
 Of Stet's own parts, it uses the look, data_table, sortable, undo, dialog, tabs, shortcuts and icons.
 It leaves out toasts, since one would cover the counter's buttons and Undo is always in view. It also
 leaves out menus and tooltips, since the few buttons all fit and a phone has no hover. There's no part
-for charts, so those are drawn here. Escape's question is `dialog.confirm`, but Remove and Next stop
-have dialogs of their own, since it can't hold a table or keep a button out of use.
+for charts, so those are drawn here. Escape and Delete ask by `dialog.confirm`, but Remove and Next stop
+have dialogs of their own, since it can't hold a table or keep a button out of use. Kept days don't use
+`storage.records`, which shows a change before it's on disk.
