@@ -11,7 +11,8 @@ been tried in Chromium.
 The page opens on a sample day, which you can play with. **Start your own** sets up your route.
 
 1. At each stop, tap riders **Off** and **On**, and anyone **Left at the curb**. Two thumbs can count
-   at once. Tap **Next stop** as you pull away.
+   at once. Tap **Next stop** as you pull away. If the route has **We only leave people when full**
+   ticked, a stop where you left anyone then corrects the loads, and is marked **Full**.
 2. When traffic allows, make a **Head count**. You see how it will be spread, and every figure that it
    would change, before you save it.
 3. Pick a lap on the chart to see its ring and its table. The table's last column adds, changes or
@@ -88,6 +89,26 @@ Where the brief is silent:
 - A route has 2 to 60 stops, and a count is at most 999. Once counting has begun, stops can be
   renamed, but not added, removed or moved.
 
+Full stops:
+
+- **We only leave people when full** is a box in the forms for the route and for a new day. It's off at
+  first, in the sample, and in every day that was saved or kept before there was a box. New day carries
+  it on, as it does the seats, and each kept day goes by its own box and seats.
+- **With it ticked, a stop where anyone was left is a full stop,** once the bus has pulled away. The bus
+  is taken to have left it with as many riders as it has seats. The stop that the bus is still at doesn't
+  count yet, and nor does the one that a kept day ended at.
+- **The difference from the taps, up or down, is spread as a head count's is,** over the stops since the
+  last head count or full stop, and counting goes on from there. So wherever the rules above have a
+  spread, a repair or a preview begin or end at a count, it does so at a full stop too.
+- **A head count at a full stop is believed over the seats,** since loads match every head count. If
+  you remove it, the stop goes by the seats again.
+- **The lap's table marks a full stop Full,** unless your head count there found a free seat.
+- **A full stop isn't a count that you made.** The spreadsheet's Head count column, the charts' head
+  count marks and "stops since the last" leave it out. The spreadsheet has no column for it.
+- **Changing the box or the seats** reworks all of today's figures, and is one step of Undo.
+- **With the box off,** people left at the curb make no difference to a load. On or off, it changes no
+  tap, and nothing in the advice or the plan.
+
 Kept days:
 
 - **No day is lost, doubled or altered by being kept,** whatever Undo, a reload or another tab does.
@@ -104,8 +125,8 @@ Kept days:
 The plan:
 
 - **A day can be ticked** only if it has as many stops as today's route. Until you choose, it's ticked
-  if its stops' names are today's too, in order and ignoring case. Today has a tick of its own. Your
-  choice stays with its day, even while that can't be ticked, and isn't a step of Undo.
+  if its stops' names are today's too, in order and ignoring case. Today's tick is **Include today**.
+  Your choice stays with its day, even while that can't be ticked, and isn't a step of Undo.
 - **You can spare 1 to 12 runs a day,** at first 3. The extra bus's seats and stops served are today's.
   They're set in the plan's panel whenever today's own advice isn't on the page.
 - **A run** joins empty at one stop on one lap, the same on every day, and picks up as it does in a
