@@ -38,7 +38,7 @@ pub view PlanPanel() {
             checked={planner.is_today_ticked}
             on.change={planner.choose_today(checked)}
           />
-          "Plan from today"
+          "Include today"
         </label>
       </div>
       <div class="result">

@@ -106,7 +106,7 @@ test "a day is ticked at first if it has today's names, and can't be if it has m
   expect plan_shown(tab) == ["Castle on lap 1 | 7 | on 2 of the 3 days", "7 of the 7", "Castle 7"]
   for row in [2, 3] { tab.click(tick(row)) }
   expect tab.has_text(css("#plan"), "Nobody was left behind on the 1 day ticked")
-  tab.click("Plan from today")
+  tab.click("Include today")
   expect tab.has_text(css("#plan"), "No day is ticked")
 }
 
@@ -130,13 +130,13 @@ test "ticks follow today's route, and a choice waits while its day can't be tick
 
 test "a choice stays with its day through Undo, New day and a reload, in every tab" {
   tab = open_after([day_leaving([4])], reach: 1)
-  for step in ["Rider on", "Plan from today", "Undo"] { tab.click(step) }
-  expect not tab.is_checked("Plan from today")
+  for step in ["Rider on", "Include today", "Undo"] { tab.click(step) }
+  expect not tab.is_checked("Include today")
   start_new_day(tab)
   other = open_tab("/")
-  expect other.is_checked("Plan from today") and not other.is_checked(tick(1))
+  expect other.is_checked("Include today") and not other.is_checked(tick(1))
   tab.click("Undo")
-  expect not other.is_checked("Plan from today")
+  expect not other.is_checked("Include today")
   tab.click("Redo")
   other.click(tick(1))
   tab.click("Undo")
@@ -166,7 +166,7 @@ test "the download has the ticked days, oldest first, and numbers just those" {
     "2,2027-01-08,1,Castle,,0,0,0,4,,0,4",
   ]
   expect download(tab) == rows
-  tab.click("Plan from today")
+  tab.click("Include today")
   expect download(tab) == rows[..4]
   tab.click(tick(2))
   expect tab.is_disabled("Download the ticked days")

@@ -57,7 +57,7 @@ test "whatever two tabs do, no day is lost, doubled or altered" {
         _ = ledger.kept.remove(row)
         (earlier, undone) = ([], [])
       }
-      :tick => tab.click("Plan from today")
+      :tick => tab.click("Include today")
       :reload => {
         tab.reload()
         (earlier, undone) = ([], [])
