@@ -30,5 +30,8 @@ body { background: light-dark(#f7f2e9, #11100e); }
 .compact-table { --background: var(--card); --row-background: var(--card); margin-inline: 0; }
 .compact-table :is(th, td) { height: 2rem; padding: 0.125rem clamp(0.25rem, 1vw, 0.5rem); }
 
+/* A time stays on one line with its AM or PM. */
+.time { white-space: nowrap; }
+
 /* A question may name a route. */
 dialog.confirm { overflow-wrap: anywhere; }

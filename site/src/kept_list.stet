@@ -98,7 +98,9 @@ view Cell(row: Row, field: Str) {
         aria-label="Open {words.when(row.date, row.began)}"
         on.click={open(row.id)}
       >
-        {words.when(row.date, row.began)}
+        <span>
+          "{words.day_date(row.date)}, " <span class="time">{words.departure(row.began)}</span>
+        </span>
       </button>
       <small class="route-name">{row.route}</small>
       if @tick == :barred {

@@ -93,7 +93,7 @@ view Cell(run: Run, field: Str) {
       <b class="run-place">
         "{state.label_at(run.position).text()} on lap {state.today.route.lap_at(run.position)}"
       </b>
-      if run.call.departures is some(span) { <small>{describe(span)}</small> }
+      if run.call.departures is some(span) { <Departures span={span}/> }
     } else {
       <b class="run-pickups">{run.call.pickups.with_commas()}</b>
       <small>"on {run.call.days_helped} of the {words.days(planner.ticked_count)}"</small>
@@ -101,7 +101,11 @@ view Cell(run: Run, field: Str) {
   </div>
 }
 
-fn describe(span: Span) -> Text {
+view Departures(span: Span) {
   (from, to) = (locale.time(span.earliest), locale.time(span.latest))
-  if from == to { "at {from}" } else { "between {from} and {to}" }
+
+  <small>
+    if from == to { "at " } else { "between " <span class="time">{from}</span> " and " }
+    <span class="time">{to}</span>
+  </small>
 }

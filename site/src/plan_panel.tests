@@ -216,3 +216,18 @@ test "a year of days with long names fits the window, and the plan comes before 
     expect 0.0 <= tab.bounding_box(css("[role=tab][aria-selected=true]")).x < F64(width)
   }
 }
+
+test "on a phone, no time in the plan or the list of kept days is parted from its AM or PM" {
+  set_time_limit(120s)
+  tab = open_after([110, 200].map(late => day_leaving([7, 0], minutes_late: late)), reach: 1)
+  start_new_day(tab)
+  times = css(":is(#plan, #kept) .time")
+  expect tab.texts(times) == ["10:50 AM", "12:20 PM", "12:20 PM", "10:50 AM"]
+  tab.resize(1280, 780)
+  on_one_line = tab.bounding_boxes(times).map(box => box.height)
+  for width in 360..=440 by 10 {
+    tab.resize(width, 780)
+    for at, box in tab.bounding_boxes(times) { expect box.height < 1.5 * on_one_line[at] }
+    expect not tab.overflows_horizontally(css("html, :is(#plan, #kept) .compact-table"))
+  }
+}
