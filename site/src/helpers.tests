@@ -7,6 +7,9 @@ import ./visit { Visit }
 
 pub const town = Route { name: "Town", stops: ["Quay", "Castle", "Zoo"], seats: 20 }
 
+// The same, with "We only leave people when full" ticked.
+pub const full_town = Route { ..town, only_leaves_when_full: true }
+
 // A day on which the bus has made these visits and left them, at ten-minute intervals from 9:00.
 pub fn day_of(visits: [Visit], on_route: Route = town) -> Day {
   var made = Day(on_route, Date.of(2027, 1, 8), 4)

@@ -1,3 +1,7 @@
+import ./helpers { day_of, town }
+import ./report
+import ./route { Route }
+
 fn tapped(ons: Riders, offs: Riders) -> Visit { Visit { ons, offs } }
 
 fn counted(ons: Riders, offs: Riders, riders: Riders) -> Visit {
@@ -87,8 +91,15 @@ test "it's the rounded spread that decides where the bus is empty" {
 
 // README.md's rules, carried out as plainly as they can be, with none of the code's helpers. An
 // empty bus is written down as one more head count, and the whole day is then worked out again.
-fn plain_loads(opening: Int, visits: [Visit]) -> List<Int> {
+//
+// `full_at` is the seats, if people are only left when they're all taken. The bus is still at the
+// last stop.
+fn plain_loads(opening: Int, visits: [Visit], full_at: Int? = none) -> List<Int> {
   var counts = visits.map(visit => visit.head_count.map(riders => Int(riders)))
+  for at in 0..visits.size - 1 {
+    if visits[at].left_behind > 0 and counts[at] is none { counts[at] = full_at }
+  }
+
   var loads = List<Int>()
   while loads.size < visits.size {
     from = loads.size
@@ -136,6 +147,25 @@ test "any day is repaired as the plain rules say" (
   })
 
   expect corrected_loads(opening, visits) == plain_loads(opening, visits)
+}
+
+test "any day with people left at the curb is repaired as the plain rules say" (
+  is_ticked: Bool,
+  seats: Few,
+  stops: List<(Few, Few, Few, Few, Few)>,
+  is_anyone_waiting: Bool,
+) {
+  visits = stops.map(((ons, offs, left, dice, riders)) => Visit {
+    ons,
+    offs,
+    left_behind: if left % 3 == 1 { left } else { 0 },
+    head_count: if dice % 4 == 3 { riders } else { none },
+  })
+
+  var made = day_of(visits, Route { ..town, seats: seats + 1, only_leaves_when_full: is_ticked })
+  if is_anyone_waiting { made.tap(:left_behind, 1) }
+  expect report.entries(made).map(entry => entry.load)
+    == plain_loads(4, made.visits(), full_at: if is_ticked { seats + 1 } else { none })
 }
 
 test "every small stretch is repaired as the plain rules say" {

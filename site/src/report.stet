@@ -1,6 +1,7 @@
 // The figures that the page shows for a day.
 import fields
 import ./day { Day }
+import ./full { as_counted, is_full_stop }
 import ./reckoning { counting_on }
 import ./repair { corrected_loads }
 import ./stretch
@@ -15,6 +16,8 @@ pub data Entry {
   load: Int,
   // What that would be by adding up the day's taps, with no head counts.
   taps_alone: Int,
+  // Whether it's a full stop, and no head count there found a free seat.
+  is_full: Bool,
 }
 
 pub Entry is fields.Fields
@@ -23,9 +26,28 @@ pub fn entries(day: Day) -> List<Entry> {
   spec visits = day.past + [day.current]
   claim result.size == visits.size
   claim every at, entry in result { entry.position == at and entry.visit == visits[at] }
-  claim every at, entry in result { entry.load == corrected_loads(day.opening, visits)[at] }
+  claim every at, entry in result {
+    entry.load == corrected_loads(day.opening, as_counted(day))[at]
+  }
+
   claim every entry in result {
     entry.load >= 0 and entry.load == (entry.visit.head_count else entry.load)
+  }
+
+  // With the box off, the loads go by the taps and the head counts alone.
+  claim if not day.route.only_leaves_when_full {
+    every at, entry in result {
+      entry.load == corrected_loads(day.opening, visits)[at] and not entry.is_full
+    }
+  }
+
+  // With it on, the bus has pulled away from anyone it left with as many riders as it has seats,
+  // unless they were counted. Just those stops are marked, if they have no free seat.
+  claim every at, entry in result {
+    left_people =
+      day.route.only_leaves_when_full and at < day.past.size and entry.visit.left_behind > 0
+    (not left_people or entry.load == (entry.visit.head_count else day.route.seats))
+      and entry.is_full == (left_people and entry.load >= day.route.seats)
   }
 
   // Nobody appears or vanishes without a tap or a correction to show for it, even between laps.
@@ -37,7 +59,7 @@ pub fn entries(day: Day) -> List<Entry> {
   claim every at, entry in result { entry.taps_alone == counting_on(day.opening, visits, at) }
 
   made = day.visits()
-  loads = corrected_loads(day.opening, made)
+  loads = corrected_loads(day.opening, as_counted(day))
   uncorrected = stretch.add_up(day.opening, made, List.filled(made.size, 0))
   List.filled_by(made.size, at => Entry {
     position: at,
@@ -45,6 +67,7 @@ pub fn entries(day: Day) -> List<Entry> {
     correction: stretch.correction(day.opening, made, loads, at),
     load: loads[at],
     taps_alone: uncorrected[at],
+    is_full: is_full_stop(day, at) and loads[at] >= day.route.seats,
   })
 }
 

@@ -8,7 +8,7 @@ pub const max_stops = 60
 
 pub type Seats = Int where 1 <= it <= 999, "Give a whole number from 1 to 999."
 
-pub data Route { name: Text, stops: List<Text>, seats: Seats }
+pub data Route { name: Text, stops: List<Text>, seats: Seats, only_leaves_when_full: Bool = false }
   where min_stops <= stops.size <= max_stops
 
 pub Route is Json
