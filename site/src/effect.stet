@@ -3,6 +3,7 @@ import fields
 import time { TimeOfDay }
 import ./change { Change, apply }
 import ./day { Day }
+import ./full { as_counted }
 import ./repair { first_head_count, head_count_cuts_the_day, new_stop_keeps_the_count }
 import ./report { Entry, entries }
 import ./sameness { entries_begin_alike }
@@ -43,9 +44,10 @@ pub fn shifts(day: Day, wanted: Change) -> List<Shift> {
     .filter(shift => shift.is_change() or shift.position < listed)
 }
 
-// Mending the opening count spreads the next count afresh, so all of that stretch is listed.
+// Mending the opening count spreads the next count or full stop afresh, so all of that stretch is
+// listed.
 fn stops_listed_anyway(day: Day, wanted: Change) -> Int {
-  if wanted is :count_heads(0, _, _) and first_head_count(day.past) is some((at, _)) {
+  if wanted is :count_heads(0, _, _) and first_head_count(as_counted(day)) is some((at, _)) {
     at + 1
   } else {
     0

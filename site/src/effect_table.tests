@@ -1,6 +1,6 @@
 import random
 import test_tabs { BrowserTab, css }
-import ./helpers { changes_shown, click_times, day_of, lap_figures, open_on, town }
+import ./helpers { changes_shown, click_times, day_of, full_town, lap_figures, open_on, town }
 import ./visit { Riders, Visit }
 
 with test_tabs
@@ -26,7 +26,8 @@ fn wording(before: Str, after: Str) -> Text {
 test "any count's preview has just the figures that saving it changes in the tables" {
   set_time_limit(120s)
   kind = each(Kind.all)
-  var rng = random.new(each(1, 2, 3) + 10 * Int(kind))
+  (seed, is_ticked) = each((1, false), (2, false), (3, false), (4, true), (5, true))
+  var rng = random.new(seed + 10 * Int(kind))
 
   // The counts are small beside the taps, so that the bus often runs empty.
   chosen = rng.below(7)
@@ -37,11 +38,13 @@ test "any count's preview has just the figures that saving it changes in the tab
       visit.head_count = Riders(rng.below(9))
     }
 
+    if is_ticked { visit.left_behind = Riders(rng.below(2)) }
     visits.push(visit)
   }
 
-  tab = open_on(day_of(visits))
+  tab = open_on(day_of(visits, if is_ticked { full_town } else { town }))
   click_times(tab, "Rider off", 1 + rng.below(3))
+  if is_ticked { tab.click("Left at the curb") }
   before = all_figures(tab)
   tab.click(css("[role=tab] b", text: "Lap {if kind == :opening { 1 } else { chosen / 3 + 1 }}"))
   tab.click(match kind {
@@ -56,7 +59,7 @@ test "any count's preview has just the figures that saving it changes in the tab
 
   after = all_figures(tab)
   next_count = if kind == :opening {
-    visits.find_where(it => it.head_count is not none)
+    visits.find_where(it => it.head_count is not none or it.left_behind > 0)
   } else {
     none
   }

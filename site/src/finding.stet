@@ -2,30 +2,33 @@
 import time { TimeOfDay }
 import ./day { Day }
 import ./effect { after_saving }
+import ./full { as_counted }
 import ./reckoning { net_taps }
 import ./report { Entry }
 import ./sameness { entries_begin_alike }
-import ./visit { Riders }
+import ./visit { Riders, Visit }
 
 // A view can't read the clock, and the time makes no difference to a load.
 pub const any_time = TimeOfDay.from_ms_since_midnight(0)
 
 pub data Finding {
-  // The previous head count, plus the taps since.
+  // The load at the previous head count or full stop, plus the taps since.
   expected: Int,
   discrepancy: Int,
-  // The stops since the previous head count, as this one would leave them.
+  // The stops since then, as this count would leave them.
   repaired: List<Entry>,
+  // Whether that was a full stop with no head count of its own.
+  follows_full_stop: Bool,
 }
 
 // The opening count is always there to fall back on.
-pub fn previous_head_count(day: Day, stops_made: Int) -> Int {
-  require 1 <= stops_made <= day.past.size + 1
+pub fn previous_head_count(visits: [Visit], stops_made: Int) -> Int {
+  require 1 <= stops_made <= visits.size + 1
   claim 0 <= result < stops_made
-  claim result == 0 or day.past[result - 1].head_count is not none
-  claim every at in result..stops_made - 1 { day.past[at].head_count is none }
+  claim result == 0 or visits[result - 1].head_count is not none
+  claim every at in result..stops_made - 1 { visits[at].head_count is none }
 
-  day.past[..stops_made - 1]
+  visits[..stops_made - 1]
       .find_last_where(visit => visit.head_count is not none)
       .map(position => position + 1)
     else 0
@@ -33,34 +36,37 @@ pub fn previous_head_count(day: Day, stops_made: Int) -> Int {
 
 // How many stops the bus has left since anyone counted heads.
 pub fn stops_unchecked(day: Day) -> Int {
-  day.position() - previous_head_count(day, day.position() + 1)
+  day.position() - previous_head_count(day.past, day.position() + 1)
 }
 
 // There's nothing to find before the first stop, or at one that the bus hasn't reached.
 pub fn try_head_count(day: Day, stops_made: Int, riders: Riders) -> Finding? {
   claim (result is none) == not (1 <= stops_made <= day.past.size + 1)
 
-  // It lists every stop since the previous head count, and their corrections add up to the gap.
+  // It lists every stop since the previous head count or full stop, and their corrections add up to
+  // the gap.
   claim if result is some(found) and 1 <= stops_made <= day.past.size + 1 {
-    from = previous_head_count(day, stops_made)
+    from = previous_head_count(as_counted(day), stops_made)
     taps = net_taps((day.past + [day.current])[from..stops_made])
     found.repaired
         == report.entries(
           after_saving(day, :count_heads(Size(stops_made), riders, any_time))
         )[from..stops_made]
-      and some(found.expected - taps) == day.head_count(from)
+      and found.expected - taps == (day.head_count(from) else day.route.seats)
+      and found.follows_full_stop == (day.head_count(from) is none)
       and found.discrepancy == riders - found.expected
       and found.discrepancy == found.repaired.sum(entry => entry.correction)
   }
 
   if not (1 <= stops_made <= day.position() + 1) { return none }
   tried = after_saving(day, :count_heads(Size(stops_made), riders, any_time))
-  previous = previous_head_count(day, stops_made)
-  start = day.head_count(previous) else panic("that stop was found by its head count")
+  previous = previous_head_count(as_counted(day), stops_made)
+  follows_full_stop = day.head_count(previous) is none
+  start = day.head_count(previous) else day.route.seats
   repaired = report.entries(tried)[previous..stops_made].list()
   expected = start + repaired.sum(entry => entry.visit.net())
   proof corrections_add_up(start, repaired)
-  Finding { expected, discrepancy: riders - expected, repaired }
+  Finding { expected, discrepancy: riders - expected, repaired, follows_full_stop }
 }
 
 // Whenever the count is saved, each stop in its preview gets just the load and correction that were
@@ -85,7 +91,7 @@ pub proof fn preview_is_what_is_saved(day: Day, stops_made: Size, riders: Riders
   entries_begin_alike(tried, kept, stops_made)
 }
 
-// And no stop up to the previous head count has its load or its correction changed.
+// And no stop up to the previous head count or full stop has its load or its correction changed.
 pub proof fn saving_spares_earlier_stops(
   day: Day,
   stops_made: Size,
@@ -94,7 +100,7 @@ pub proof fn saving_spares_earlier_stops(
 ) {
   require 1 <= stops_made <= day.past.size + 1
 
-  spec from = previous_head_count(day, stops_made)
+  spec from = previous_head_count(as_counted(day), stops_made)
   spec (was, saved) =
     (report.entries(day), report.entries(after_saving(day, :count_heads(stops_made, riders, now))))
   claim every at in 0..from {

@@ -113,9 +113,7 @@ fn verdict(found: Finding) -> Text {
   if found.discrepancy == 0 { return "That's just what the taps say." }
   direction = if found.discrepancy > 0 { "more" } else { "fewer" }
   gap = "That's {found.discrepancy.abs()} {direction} than the {found.expected} that the taps say."
-  if found.repaired.size == 1 {
-    return "{gap} It all goes on the one stop since the count before."
-  }
-
-  "{gap} It's spread over the {words.stops(found.repaired.size)} since the count before."
+  since = if found.follows_full_stop { "the last Full stop" } else { "the count before" }
+  if found.repaired.size == 1 { return "{gap} It all goes on the one stop since {since}." }
+  "{gap} It's spread over the {words.stops(found.repaired.size)} since {since}."
 }

@@ -1,7 +1,8 @@
 import json
 import test_tabs { BrowserTab, css, open_tab }
 import ./helpers {
-  changes_shown, click_times, counted_lap, day_of, lap_figures, long_day, open_on, worked_day,
+  changes_shown, click_times, counted_lap, day_of, full_town, lap_figures, left_at_castle, long_day,
+  open_on, worked_day,
 }
 import ./visit { Visit }
 
@@ -251,4 +252,45 @@ test "mending the riders at the start leaves the counter at a stop that has taps
   expect changes_shown(tab) == ["1 | Quay | still 0 | 7 → 23"]
   tab.click("Save count")
   expect tab.texts(css(".blind h2, .load, #tally-ons")) == ["Quay", "23", "3"]
+}
+
+test "a count after a full stop is only spread over the stops since then" {
+  tab = open_on(left_at_castle(full_town))
+  click_times(tab, "Rider off", 5)
+  tab.click("Head count")
+  tab.type("Riders aboard", "13")
+  expect tab.texts(css(".verdict")) == [
+    "That's 2 fewer than the 15 that the taps say. It all goes on the one stop since the last Full stop.",
+  ]
+  expect tab.texts(css("dialog li :is(.name, b)")) == ["Zoo", "−2"]
+  expect changes_shown(tab) == ["1 | Zoo | 0 → −2 | 15 → 13"]
+  tab.click("Save count")
+  expect lap_figures(tab, 1) == ["+2 +1 −2", "16 20 13"]
+}
+
+test "a count at a full stop takes the place of the seats, until it's removed" {
+  tab = open_on(left_at_castle(full_town))
+  tab.click("Head count")
+  tab.type("Riders aboard", "18")
+  expect tab.texts(css(".verdict")) == [
+    "That's 1 more than the 17 that the taps say. It's spread over the 2 stops since the count before.",
+  ]
+  tab.click("Save count")
+  expect lap_figures(tab, 1) == ["+1 0 0", "15 18 18"]
+  tab.click("Head count")
+  tab.click("Remove")
+  expect changes_shown(tab) == [
+    "1 | Quay | +1 → +2 | 15 → 16",
+    "1 | Castle | 0 → +1 | 18 → 20",
+    "1 | Zoo | still 0 | 18 → 20",
+  ]
+  tab.click("Remove count")
+  expect lap_figures(tab, 1) == ["+2 +1 0", "16 20 20"]
+}
+
+test "mending the riders at the start goes no further than the first full stop" {
+  tab = open_on(left_at_castle(full_town))
+  tab.click("Change the 4 aboard at the start")
+  tab.type("Riders aboard", "5")
+  expect changes_shown(tab) == ["1 | Quay | +2 → +1 | still 16", "1 | Castle | still +1 | still 20"]
 }

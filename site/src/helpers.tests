@@ -46,6 +46,12 @@ pub fn counted_lap() -> Day {
   day_of([Visit { ons: 10 }, Visit { ons: 4, offs: 1 }, Visit { offs: 5, head_count: 16 }])
 }
 
+// Three were left at the Castle, and the bus is now at the Zoo. The taps give 14 and 17. On
+// `full_town`, the fixes are +2 +1, and the loads 16 and 20.
+pub fn left_at_castle(on_route: Route) -> Day {
+  day_of([Visit { ons: 10 }, Visit { ons: 4, offs: 1, left_behind: 3 }], on_route)
+}
+
 // A day that left this many at each call, and is still at the last. The bus pulled away every ten
 // minutes, from this many minutes past 9:00.
 pub fn day_leaving(left: [Int], on_route: Route = town, minutes_late: Int = 0) -> Day {
