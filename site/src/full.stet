@@ -16,11 +16,12 @@ pub fn as_counted(day: Day) -> List<Visit> {
   spec visits = day.past + [day.current]
   claim result.size == visits.size
   claim every at, visit in visits {
-    result[at] == if is_full_stop(day, at) and visit.head_count is none {
-      Visit { ..visit, head_count: day.route.seats }
-    } else {
-      visit
-    }
+    result[at]
+      == if is_full_stop(day, at) and visit.head_count is none {
+        Visit { ..visit, head_count: day.route.seats }
+      } else {
+        visit
+      }
   }
 
   claim day.route.only_leaves_when_full or result == visits

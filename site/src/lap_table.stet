@@ -38,6 +38,9 @@ pub view LapTable(lap: Lap) {
     </data_table.Table>
     <p class="muted">
       "Off and On are the taps, just as they were made. Fix is the riders added or taken off to match the head counts, and to keep the load from going below zero."
+      if state.shown.route.only_leaves_when_full {
+        " It also matches the seats where people were left and no heads were counted, since the bus was Full."
+      }
     </p>
   </div>
 }
@@ -67,7 +70,10 @@ view Cell(entry: Entry, field: Str) {
     "correction" => <span class="fix" class.zero={entry.correction == 0}>
       {words.signed(entry.correction)}
     </span>
-    "load" => <b class="leaving">"{entry.load}"</b>
+    "load" => <span class="load-cell">
+      if entry.is_full { <small class="full-mark">"Full"</small> }
+      <b class="leaving">"{entry.load}"</b>
+    </span>
     "left_behind" => <span class="waiting" class.zero={entry.visit.left_behind == 0}>
       "{entry.visit.left_behind}"
     </span>

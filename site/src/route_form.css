@@ -1,6 +1,6 @@
 h2, p { margin: 0; }
 .pair { display: grid; grid-template-columns: 1fr 1fr; align-items: end; gap: 1rem; }
-input { width: 100%; min-width: 0; }
+input:not([type="checkbox"]) { width: 100%; min-width: 0; }
 
 fieldset { display: grid; gap: 0.375rem; min-width: 0; margin: 0; padding: 0; border: 0; }
 fieldset :global(li) { padding: 0; border: 0; background: none; box-shadow: none; }

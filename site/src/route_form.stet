@@ -28,6 +28,7 @@ pub view NewDayDialog() {
           "Aboard at the start" <input inputmode="numeric" required value={edit @typed_opening}/>
         </label>
       </div>
+      <FullBox typed={edit @typed}/>
       <StopList typed={edit @typed}/>
       if state.cannot_keep { <NotKept/> }
       <Buttons accept="Start counting" problem={problem_with(@typed, @opening)}/>
@@ -49,6 +50,7 @@ pub view RouteDialog() {
       <h2>"The route"</h2>
       <RouteName typed={edit @typed}/>
       <SeatsField typed={edit @typed}/>
+      <FullBox typed={edit @typed}/>
       if @is_fixed { <FixedStops typed={edit @typed}/> } else { <StopList typed={edit @typed}/> }
       <Buttons accept="Save route" problem={@problem}/>
     </form>
@@ -96,6 +98,13 @@ view RouteName(edit typed: Draft) {
 
 view SeatsField(edit typed: Draft) {
   <label>"Seats on the bus" <input inputmode="numeric" required value={edit @typed.seats}/></label>
+}
+
+view FullBox(edit typed: Draft) {
+  <label>
+    <input type="checkbox" checked={edit @typed.only_leaves_when_full}/>
+    "We only leave people when full"
+  </label>
 }
 
 view StopList(edit typed: Draft) {

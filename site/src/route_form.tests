@@ -146,8 +146,9 @@ test "any change to a form is enough for Escape to ask" {
     "Stop 3",
     "Add a stop",
     "Remove stop 1",
+    "We only leave people when full",
   )
-  if control is "Add a stop" | "Remove stop 1" {
+  if control is "Add a stop" | "Remove stop 1" | "We only leave people when full" {
     tab.click(control)
   } else {
     tab.type(control, each("7", "1000"))
