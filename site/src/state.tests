@@ -24,6 +24,7 @@ type Step =
   | remove_count(stop: Few)
   | cancel_count(riders: Few)
   | rename_route
+  | flip_box
   | set_extra_bus(seats: Few)
   | new_day
   | undo
@@ -33,7 +34,7 @@ type Step =
 
 // The guide's paper tally sheet. Its last row is the stop that the bus is at.
 data Row { taps: List<Int> = [0, 0, 0], count: Int? = none }
-data Sheet { route: Text, opening: Int, rows: List<Row> }
+data Sheet { route: Text, opening: Int, rows: List<Row>, is_ticked: Bool = false }
 
 fn worked_sheet() -> Sheet {
   Sheet {
@@ -112,6 +113,10 @@ fn take_step(tab: BrowserTab, edit sheet: Sheet, step: Step) {
       tab.type("Route name", sheet.route)
       tab.click("Save route")
     }
+    :flip_box => {
+      for button in ["Route", "We only leave people when full", "Save route"] { tab.click(button) }
+      sheet.is_ticked = not sheet.is_ticked
+    }
     :set_extra_bus(seats) => if tab.is_visible("Its seats") {
       tab.type("Its seats", "{seats + 1}")
       tab.press("enter")
@@ -120,7 +125,7 @@ fn take_step(tab: BrowserTab, edit sheet: Sheet, step: Step) {
     :new_day => {
       tab.click("New day")
       tab.click("Start counting")
-      sheet = Sheet { route: sheet.route, opening: 0, rows: [Row {}] }
+      sheet = Sheet { ..sheet, opening: 0, rows: [Row {}] }
     }
     :undo | :redo | :reload => {}
   }
@@ -141,7 +146,9 @@ fn expect_shown(tab: BrowserTab, sheet: Sheet) {
     expect [off, on, curb] == row.taps.map(taps => "{taps}")
     expect count == (row.count.map(riders => "{riders}") else "")
     load += row.taps[1] - row.taps[0] + (fix.replace("−", "-").to_int() else panic("it's a number"))
-    expect shown_load == "{load}" and load >= 0 and load == (row.count else load)
+    is_full_stop = sheet.is_ticked and at < sheet.rows.size - 1 and row.taps[2] > 0
+    expect load >= 0 and load == (row.count else if is_full_stop { 20 } else { load })
+    expect shown_load == if is_full_stop and load >= 20 { "Full {load}" } else { "{load}" }
   }
 
   expect tab.texts(css(".load")) == ["{load}"]
@@ -202,7 +209,7 @@ test "whatever the guide does, the tables show just the taps and counts that wer
   set_time_limit(120s)
   var rng = random.new(each(1, 2, 3, 4))
   var steps: List<Step> = [
-    :next_stop, :rename_route, :new_day, :reload, :undo, :undo, :undo, :redo, :redo,
+    :next_stop, :rename_route, :flip_box, :new_day, :reload, :undo, :undo, :undo, :redo, :redo,
   ]
   for button in Button.all {
     (a, b) = (Few(rng.below(10)), Few(rng.below(10)))
@@ -230,11 +237,11 @@ test "every kind of step can be undone and done again" {
   set_time_limit(120s)
   steps: List<Step> = [
     :press(:on), :press_key(:off), :press(:curb), :take_back(:on), :count_now(3), :next_stop,
-    :count_after(4, 0), :remove_count(0), :cancel_count(7), :rename_route, :set_extra_bus(2),
-    :new_day, :count_now(5),
+    :count_after(4, 0), :remove_count(0), :cancel_count(7), :rename_route, :flip_box,
+    :set_extra_bus(2), :new_day, :count_now(5),
   ]
 
-  play(steps + List.filled(11, Step.undo) + List.filled(11, Step.redo) + [:reload])
+  play(steps + List.filled(12, Step.undo) + List.filled(12, Step.redo) + [:reload])
 }
 
 // These are what another tab might turn a day into.
