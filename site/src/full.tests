@@ -95,6 +95,15 @@ test "the box is off in the sample, and in the form that it leads to" {
   expect not tab.is_checked(box) and tab.count(css(".full-mark")) == 0
 }
 
+test "the help mentions the box, and the table's note does once it's ticked" {
+  tab = open_on(left_at_castle(town))
+  expect not tab.has_text(css(".lap-table p"), "match the seats")
+  flip_box(tab)
+  expect tab.has_text(css(".lap-table p"), "match the seats")
+  tab.click("How it works")
+  expect tab.has_text(css("dialog"), "only leave people when full")
+}
+
 // As the version before the box saved it.
 const earlier_day = `{"route":{"name":"Town","stops":["Quay","Castle","Zoo"],"seats":20},"date":"2027-01-08","opening":4,"past":[{"ons":10,"offs":0,"left_behind":0,"departed":"09:00:00"},{"ons":4,"offs":1,"left_behind":3,"departed":"09:10:00"}],"current":{"ons":0,"offs":0,"left_behind":0},"id":"earlier"}`
 

@@ -16,6 +16,10 @@ pub view HelpDialog() {
         "Any difference from the taps is spread over the stops since the count before, with more on the busy ones. Earlier stops never change, and nor do your taps."
       </p>
       <p>
+        <b>"If you only leave people when full, "</b>
+        "tick that box under Route. Once you pull away from a stop where you left anyone, it's marked Full, and the seats correct the loads as a head count would. A count of your own there is believed instead."
+      </p>
+      <p>
         <b>"A load never goes below zero. "</b>
         "If it would, the bus is taken to have been empty there, and the stops on each side are put right by themselves."
       </p>

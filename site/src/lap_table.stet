@@ -39,7 +39,7 @@ pub view LapTable(lap: Lap) {
     <p class="muted">
       "Off and On are the taps, just as they were made. Fix is the riders added or taken off to match the head counts, and to keep the load from going below zero."
       if state.shown.route.only_leaves_when_full {
-        " It also matches the seats where people were left and no heads were counted, since the bus was Full."
+        " Where people were left, it makes the load match the seats, unless you counted heads there."
       }
     </p>
   </div>
