@@ -182,3 +182,11 @@ test "on a phone, every Full mark is in view beside the longest names" {
     expect frame.x <= mark.x and mark.x + mark.width <= min(frame.x + frame.width, 360.0)
   }
 }
+
+test "counting goes on however many full stops a day has" {
+  set_time_limit(120s)
+  stops = List.filled_by(60, stop => "Stop {stop}")
+  tab = open_on(day_of(List.filled(9000, Visit { left_behind: 1 }), Route { ..full_town, stops }))
+  tab.click("Rider off")
+  expect tab.texts(css(".whereabouts, .load")) == ["Lap 151 · Stop 1 of 60", "19"]
+}

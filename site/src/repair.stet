@@ -5,6 +5,31 @@ import ./visit { Riders, Visit }
 // The laps run on from one another in `visits`, so riders still aboard carry into the next lap.
 pub fn corrected_loads(opening: Riders, visits: [Visit]) -> List<Int> {
   claim terminates
+  claim result == stretch_by_stretch(opening, visits)
+  claim result.size == visits.size
+  claim every load in result { load >= 0 }
+  claim every at, visit in visits {
+    if visit.head_count is some(counted) { result[at] == counted }
+  }
+
+  var loads = List<Int>(), start = opening
+  while first_head_count(visits[loads.size..]) is some((at, counted)) {
+    invariant loads.size <= visits.size
+    invariant loads + stretch_by_stretch(start, visits[loads.size..])
+      == stretch_by_stretch(opening, visits)
+    decreases visits.size - loads.size
+
+    from = loads.size
+    loads.append(settle(start, visits[from..from + at + 1], counted))
+    start = counted
+  }
+
+  loads + settle(start, visits[loads.size..], none)
+}
+
+// The same, for the proofs. Run on a day with thousands of full stops, it would use up the stack.
+pub fn stretch_by_stretch(opening: Riders, visits: [Visit]) -> List<Int> {
+  claim terminates
   claim result.size == visits.size
   claim every load in result { load >= 0 }
   claim every at, visit in visits {
@@ -12,7 +37,7 @@ pub fn corrected_loads(opening: Riders, visits: [Visit]) -> List<Int> {
   }
 
   (at, counted) = first_head_count(visits) else return settle(opening, visits, none)
-  settle(opening, visits[..at + 1], counted) + corrected_loads(counted, visits[at + 1..])
+  settle(opening, visits[..at + 1], counted) + stretch_by_stretch(counted, visits[at + 1..])
 }
 
 pub fn first_head_count(visits: [Visit]) -> (Int, Riders)? {
