@@ -5,7 +5,12 @@ import ./route { Route, Seats, max_stops, min_stops }
 // The id lets a row keep its field and the focus while it's moved.
 pub data StopDraft { key id: Int, name: Text }
 
-pub data Draft { name: Text, stops: List<StopDraft>, seats: Text, only_leaves_when_full: Bool = false }
+pub data Draft {
+  name: Text,
+  stops: List<StopDraft>,
+  seats: Text,
+  only_leaves_when_full: Bool = false,
+}
 
 pub fn Draft.blank() -> Draft {
   Draft { name: "", stops: List.filled_by(4, id => StopDraft { id, name: "" }), seats: "" }
@@ -13,7 +18,12 @@ pub fn Draft.blank() -> Draft {
 
 pub fn Draft.of(original: Route) -> Draft {
   stops = List.filled_by(original.stops.size, id => StopDraft { id, name: original.stops[id] })
-  Draft { name: original.name, stops, seats: "{original.seats}", only_leaves_when_full: original.only_leaves_when_full }
+  Draft {
+    name: original.name,
+    stops,
+    seats: "{original.seats}",
+    only_leaves_when_full: original.only_leaves_when_full,
+  }
 }
 
 pub fn Draft.is_full(self) -> Bool { @stops.size >= max_stops }

@@ -3,8 +3,8 @@ import fields
 import time { TimeOfDay }
 import ./change { Change, apply }
 import ./day { Day }
-import ./full { as_counted }
-import ./repair { first_head_count, head_count_cuts_the_day, new_stop_keeps_the_count }
+import ./full { as_counted, known_load }
+import ./repair { first_head_count, new_stop_keeps_the_count, opening_stops_at_a_count }
 import ./report { Entry, entries }
 import ./sameness { entries_begin_alike }
 import ./visit { Riders }
@@ -87,13 +87,13 @@ pub proof fn saving_does_just_what_was_shown(
   kept = after_saving(day, :count_heads(stops_made, riders, saved_at))
   if stops_made == day.past.size + 1 {
     entries_begin_alike(tried, kept, stops_made)
-    new_stop_keeps_the_count(day.opening, tried.visits(), riders)
-    new_stop_keeps_the_count(day.opening, kept.visits(), riders)
+    new_stop_keeps_the_count(day.opening, as_counted(tried), riders)
+    new_stop_keeps_the_count(day.opening, as_counted(kept), riders)
   }
 }
 
 // Mending the riders at the start changes no tap, and doesn't move the counter. Nor does it change
-// a load or a correction after any head count.
+// a load or a correction after any head count or full stop.
 pub proof fn mending_the_opening_stops_at_a_count(
   day: Day,
   riders: Riders,
@@ -103,14 +103,14 @@ pub proof fn mending_the_opening_stops_at_a_count(
   spec mended = after_saving(day, :count_heads(0, riders, now))
   spec (was, saved) = (entries(day), entries(mended))
   claim mended.opening == riders and mended.past == day.past and mended.current == day.current
-  claim if day.past.get(counted_at)?.head_count is not none {
+  claim if day.past.get(counted_at) is some(visit) and known_load(day.route, visit) is not none {
     every at in counted_at + 1..was.size {
       saved[at].load == was[at].load and saved[at].correction == was[at].correction
     }
   }
 
-  if day.past.get(counted_at)?.head_count is some(counted) {
-    head_count_cuts_the_day(day.opening, day.visits(), counted_at, counted)
-    head_count_cuts_the_day(riders, day.visits(), counted_at, counted)
+  if day.past.get(counted_at) is some(visit) and known_load(day.route, visit) is not none {
+    prove as_counted(mended) == as_counted(day)
+    opening_stops_at_a_count(day.opening, riders, as_counted(day), counted_at)
   }
 }

@@ -2,11 +2,11 @@
 import time { TimeOfDay }
 import ./day { Day }
 import ./effect { after_saving }
-import ./full { as_counted }
+import ./full { known_load }
 import ./reckoning { net_taps }
 import ./report { Entry }
 import ./sameness { entries_begin_alike }
-import ./visit { Riders, Visit }
+import ./visit { Riders }
 
 // A view can't read the clock, and the time makes no difference to a load.
 pub const any_time = TimeOfDay.from_ms_since_midnight(0)
@@ -21,22 +21,30 @@ pub data Finding {
   follows_full_stop: Bool,
 }
 
-// The opening count is always there to fall back on.
-pub fn previous_head_count(visits: [Visit], stops_made: Int) -> Int {
-  require 1 <= stops_made <= visits.size + 1
+// How many stops had been made at the previous head count or full stop. The opening count is always
+// there to fall back on.
+pub fn stretch_start(day: Day, stops_made: Int) -> Int {
+  require 1 <= stops_made <= day.past.size + 1
   claim 0 <= result < stops_made
-  claim result == 0 or visits[result - 1].head_count is not none
-  claim every at in result..stops_made - 1 { visits[at].head_count is none }
+  claim result == 0 or known_load(day.route, day.past[result - 1]) is not none
+  claim every at in result..stops_made - 1 { known_load(day.route, day.past[at]) is none }
 
-  visits[..stops_made - 1]
-      .find_last_where(visit => visit.head_count is not none)
+  day.past[..stops_made - 1]
+      .find_last_where(visit => known_load(day.route, visit) is not none)
       .map(position => position + 1)
     else 0
 }
 
-// How many stops the bus has left since anyone counted heads.
+// How many stops the bus has left since anyone counted heads. A full stop isn't a count.
 pub fn stops_unchecked(day: Day) -> Int {
-  day.position() - previous_head_count(day.past, day.position() + 1)
+  spec counted_at = day.past.size - result
+  claim 0 <= counted_at <= day.past.size
+  claim counted_at == 0 or day.past[counted_at - 1].head_count is not none
+  claim every at in counted_at..day.past.size { day.past[at].head_count is none }
+
+  latest =
+    day.past.find_last_where(visit => visit.head_count is not none) else return day.position()
+  day.position() - latest - 1
 }
 
 // There's nothing to find before the first stop, or at one that the bus hasn't reached.
@@ -46,7 +54,7 @@ pub fn try_head_count(day: Day, stops_made: Int, riders: Riders) -> Finding? {
   // It lists every stop since the previous head count or full stop, and their corrections add up to
   // the gap.
   claim if result is some(found) and 1 <= stops_made <= day.past.size + 1 {
-    from = previous_head_count(as_counted(day), stops_made)
+    from = stretch_start(day, stops_made)
     taps = net_taps((day.past + [day.current])[from..stops_made])
     found.repaired
         == report.entries(
@@ -60,7 +68,7 @@ pub fn try_head_count(day: Day, stops_made: Int, riders: Riders) -> Finding? {
 
   if not (1 <= stops_made <= day.position() + 1) { return none }
   tried = after_saving(day, :count_heads(Size(stops_made), riders, any_time))
-  previous = previous_head_count(as_counted(day), stops_made)
+  previous = stretch_start(day, stops_made)
   follows_full_stop = day.head_count(previous) is none
   start = day.head_count(previous) else day.route.seats
   repaired = report.entries(tried)[previous..stops_made].list()
@@ -100,7 +108,7 @@ pub proof fn saving_spares_earlier_stops(
 ) {
   require 1 <= stops_made <= day.past.size + 1
 
-  spec from = previous_head_count(as_counted(day), stops_made)
+  spec from = stretch_start(day, stops_made)
   spec (was, saved) =
     (report.entries(day), report.entries(after_saving(day, :count_heads(stops_made, riders, now))))
   claim every at in 0..from {

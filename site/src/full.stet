@@ -1,37 +1,49 @@
 // On a route that only leaves people when the bus is full, a stop where any were left tells the
 // load, just as a head count does.
+import ./advice { Assumptions, advise, demand_by_stop }
 import ./day { Day }
-import ./visit { Visit }
+import ./pool { Call, with_day }
+import ./route { Route }
+import ./visit { Riders, Visit }
 
-// The stop that the bus is still at doesn't count yet.
-pub fn is_full_stop(day: Day, position: Size) -> Bool {
-  day.route.only_leaves_when_full
-    and position < day.past.size
-    and day.past[position].left_behind > 0
+// These two are only for a stop that the bus has left. The one that it's still at doesn't count
+// yet.
+pub fn is_full_stop(on_route: Route, visit: Visit) -> Bool {
+  on_route.only_leaves_when_full and visit.left_behind > 0
+}
+
+// A head count is believed over the seats.
+pub fn known_load(on_route: Route, visit: Visit) -> Riders? {
+  if visit.head_count is none and is_full_stop(on_route, visit) {
+    on_route.seats
+  } else {
+    visit.head_count
+  }
 }
 
 // The day's visits as the repair takes them, with the seats standing in for a head count at each
 // full stop that has none. These are never saved or shown, so they can't pass for the guide's own.
 pub fn as_counted(day: Day) -> List<Visit> {
-  spec visits = day.past + [day.current]
-  claim result.size == visits.size
-  claim every at, visit in visits {
-    result[at]
-      == if is_full_stop(day, at) and visit.head_count is none {
-        Visit { ..visit, head_count: day.route.seats }
-      } else {
-        visit
-      }
+  claim result.size == day.past.size + 1 and result[day.past.size] == day.current
+  claim every at, visit in day.past {
+    result[at] == Visit { ..visit, head_count: known_load(day.route, visit) }
   }
 
-  claim day.route.only_leaves_when_full or result == visits
+  claim day.route.only_leaves_when_full or result == day.past + [day.current]
 
-  var counted = day.visits()
-  for at, visit in day.past {
-    if is_full_stop(day, at) and visit.head_count is none {
-      counted[at].head_count = day.route.seats
-    }
-  }
+  day.past.map(visit => Visit { ..visit, head_count: known_load(day.route, visit) }) + [day.current]
+}
 
-  counted
+// Two days that differ only in the box have the same extra bus and the same advice, and add the
+// same to the calls that the plan is made from.
+pub proof fn box_changes_no_advice(one: Day, other: Day, assumed: Assumptions, calls: [Call]) {
+  require other.past == one.past and other.current == one.current
+  require other.route
+    == Route { ..one.route, only_leaves_when_full: other.route.only_leaves_when_full }
+
+  spec bus = assumed.bus_for(one.route)
+  claim assumed.bus_for(other.route) == bus
+  claim advise(other, bus) == advise(one, bus)
+  claim demand_by_stop(other, bus) == demand_by_stop(one, bus)
+  claim with_day(calls, other, bus) == with_day(calls, one, bus)
 }

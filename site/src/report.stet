@@ -67,7 +67,9 @@ pub fn entries(day: Day) -> List<Entry> {
     correction: stretch.correction(day.opening, made, loads, at),
     load: loads[at],
     taps_alone: uncorrected[at],
-    is_full: is_full_stop(day, at) and loads[at] >= day.route.seats,
+    is_full: at < day.position()
+      and is_full_stop(day.route, made[at])
+      and loads[at] >= day.route.seats,
   })
 }
 

@@ -1,8 +1,10 @@
-// The loads up to a head count depend on nothing but the taps and counts up to it. In particular,
-// they don't depend on the time, so a count can be tried before it's saved. There's no code here.
+// The loads up to a head count or a full stop depend on nothing but the taps, counts and full stops
+// up to it. In particular, they don't depend on the time, so a count can be tried before it's
+// saved. There's no code here.
 import ./day { Day }
+import ./full { as_counted, known_load }
 import ./reckoning { counting_on }
-import ./repair { corrected_loads, first_head_count }
+import ./repair { corrected_loads, count_before, every_stretch_is_settled, stretch_around }
 import ./report { entries }
 import ./stretch { discrepancy, first_try, lowest_position, settle, spread }
 import ./visit { Riders, Visit }
@@ -16,7 +18,12 @@ pub spec fn begin_alike(a: [Visit], b: [Visit], stops: Int) -> Bool {
 
 pub proof fn entries_begin_alike(a: Day, b: Day, stops: Int) {
   require begin_alike(a.past, b.past, stops)
-  require stops == 0 or (a.opening == b.opening and a.past[stops - 1].head_count is not none)
+  require every at in 0..stops {
+    known_load(a.route, a.past[at]) == known_load(b.route, b.past[at])
+  }
+
+  require stops == 0
+    or (a.opening == b.opening and known_load(a.route, a.past[stops - 1]) is not none)
 
   spec (mine, theirs) = (entries(a), entries(b))
   claim mine.size > stops and theirs.size > stops and every at in 0..stops {
@@ -25,7 +32,7 @@ pub proof fn entries_begin_alike(a: Day, b: Day, stops: Int) {
 
   prove entries(a).size == a.past.size + 1 and entries(b).size == b.past.size + 1
   if stops > 0 {
-    loads_begin_alike(a.opening, a.past + [a.current], b.past + [b.current], stops)
+    loads_begin_alike(a.opening, as_counted(a), as_counted(b), stops)
   }
 }
 
@@ -36,11 +43,12 @@ proof fn loads_begin_alike(opening: Riders, a: [Visit], b: [Visit], stops: Int) 
   claim corrected_loads(opening, a)[..stops] == corrected_loads(opening, b)[..stops]
 
   if stops == 0 { return }
-  if first_head_count(a) is some((first, riders)) {
-    prove first_head_count(b) == some((first, riders))
-    settles_alike(opening, a[..first + 1], b[..first + 1], riders)
-    loads_begin_alike(riders, a[first + 1..], b[first + 1..], stops - first - 1)
-  }
+  (from, _) = stretch_around(a, stops - 1)
+  start = count_before(opening, a, from) else 0
+  loads_begin_alike(opening, a, b, from)
+  every_stretch_is_settled(opening, a, from, stops, start)
+  every_stretch_is_settled(opening, b, from, stops, start)
+  settles_alike(start, a[from..stops], b[from..stops], a[stops - 1].head_count)
 }
 
 proof fn settles_alike(start: Riders, a: [Visit], b: [Visit], end: Riders?) {
