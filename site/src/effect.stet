@@ -110,7 +110,6 @@ pub proof fn mending_the_opening_stops_at_a_count(
   }
 
   if day.past.get(counted_at) is some(visit) and known_load(day.route, visit) is not none {
-    prove as_counted(mended) == as_counted(day)
     opening_stops_at_a_count(day.opening, riders, as_counted(day), counted_at)
   }
 }

@@ -16,11 +16,9 @@ pub fn corrected_loads(opening: Riders, visits: [Visit]) -> List<Int> {
 
   var loads = List<Int>(), start = opening
   for at, visit in visits {
-    invariant loads.size <= at and (at < visits.size or loads.size == at)
+    // The loads so far are those of whole stretches, and `start` begins the one that's under way.
     invariant loads.size == visits.size or count_before(opening, visits, loads.size) == some(start)
     invariant every between in loads.size..at { visits[between].head_count is none }
-    invariant every load in loads { load >= 0 }
-    invariant every i, load in loads { load == (visits[i].head_count else load) }
     invariant are_settled(opening, visits, loads)
 
     if visit.head_count is none and at + 1 < visits.size { continue }
@@ -80,6 +78,7 @@ pub proof fn head_count_cuts_the_day(opening: Riders, visits: [Visit], at: Int, 
   claim corrected_loads(opening, visits)
     == corrected_loads(opening, visits[..at + 1]) + corrected_loads(counted, visits[at + 1..])
 
+  // Each stop is in the same stretch of the whole day as of its own part.
   prove every stop in 0..at + 1 {
     corrected_loads(opening, visits)[stop] == corrected_loads(opening, visits[..at + 1])[stop]
   } by {
@@ -106,6 +105,7 @@ pub proof fn opening_stops_at_a_count(one: Riders, other: Riders, visits: [Visit
   claim every stop in at..visits.size {
     corrected_loads(one, visits)[stop] == corrected_loads(other, visits)[stop]
   } by {
+    // A later stop's stretch begins at a head count, which is the same for both.
     if stop > at {
       (from, to) = stretch_around(visits, stop)
       start = count_before(one, visits, from) else 0
@@ -150,6 +150,4 @@ pub proof fn new_stop_keeps_the_count(opening: Riders, visits: [Visit], counted:
   }
 
   claim corrected_loads(opening, visits)[visits.size - 1] == counted
-
-  every_stretch_is_settled(opening, visits, visits.size - 1, visits.size, counted)
 }
