@@ -71,7 +71,8 @@ Where the brief is silent:
   count as changes, and a reload forgets to ask.
 - **Stops that share a name,** ignoring case, are each named with their number, as in "Central
   (stop 4)", except where the number is already beside the name. The route's form has them as typed.
-- **The seats don't limit a load,** since a head count is believed even if people are standing.
+- **The seats don't limit a load,** except at a full stop, since a head count is believed even if people
+  are standing.
 - **The extra bus** joins empty just behind this one, serves a number of stops that you choose, and
   takes whoever was left until it's full. Nobody is assumed to get off it. In a tie, it joins where
   more people were left, whether or not they'd all fit, and then at the earlier stop. Someone who's
@@ -143,12 +144,15 @@ The plan:
 ## What's proved
 
 These hold for every input, whenever the calculation returns. The files are in site/src. A *stretch*
-is the stops after one head count, up to the next or to where the bus is now.
+is the stops after one head count or full stop, up to the next or to where the bus is now. In what's
+said of a stretch, a full stop with no head count goes for a count of the seats.
 
 | The loads | Where |
 |-|-|
 | Every load is a whole number, is at least zero, and equals the head count wherever there's one | repair, report |
-| Nothing after a head count changes a load up to it, and nothing before it changes a load after it | repair |
+| With the box ticked, a stop where anyone was left has as many riders as seats once the bus has pulled away, unless it has a head count. The mark is on just those stops, and not where a count found a free seat | full, report |
+| With the box off, the loads are the repair of the taps and head counts alone, and no stop has the mark | full, report |
+| Each stretch is repaired by itself. No tap or count after a head count or a full stop changes a load up to it, and none before it changes a load after it | repair, report |
 | Each load is the one before, plus the stop's own taps and its correction, and a lap begins with the load that ended the last. The taps-alone figure is the opening load plus the taps | report |
 | The figure "at the fullest" is the most that were ever aboard, at the start or on leaving a stop | report |
 | Each stop's correction is its exact share of the discrepancy, rounded by largest remainder with ties to the later stop, unless that would take a load below zero. With no taps at all, the exact shares are even | shares, stretch |
@@ -162,10 +166,11 @@ is the stops after one head count, up to the next or to where the bus is now.
 | No method of a day, even one that's added later, changes the taps or the time of a stop that the bus has left, or moves the counter on by more than one stop. Once a stop has been left, the number of stops is fixed | day |
 | Only a tap changes a tally, and it changes just its own, at the current stop | day, change |
 | Adding, changing or removing a head count changes no tap, no other count, no earlier time of leaving and nothing in the route. It moves the counter on only if it comes after the current stop | day, change |
-| Nothing else changes a head count or makes one up. Next stop, a head count and a change of route are each carried out if they fit the day | day, change |
-| A head count's preview lists every stop since the count before, with the corrections that saving it gives, and they add up to its discrepancy. Saving changes no load or correction up to the count before | finding, sameness |
+| Nothing else changes a head count or makes one up. Next stop, a head count and a change of route are each carried out if they fit the day. A change of route, as of its box or seats, changes no tap | day, change |
+| A head count's preview lists every stop since the count or full stop before, with the corrections that saving it gives, and they add up to its discrepancy. Saving changes no load or correction before those | finding, sameness |
+| "Stops since the last" goes back to your own last head count, past any full stop | finding |
 | The table of changes has every stop whose Fix or Load would change, with its figures before and after, whether a count is added, changed or removed, the opening one included. Saving gives just those figures, and changes no others. Only the opening count's table lists a stop that wouldn't change | effect |
-| Mending the riders at the start changes no tap, doesn't move the counter, and changes no Fix or Load after the next head count | effect |
+| Mending the riders at the start changes no tap, doesn't move the counter, and changes no Fix or Load after the next head count or full stop | effect |
 | A head count is only saved from its own dialog, and only removed from the one that asks first | app |
 | A stop's label has its number exactly when another stop has the same name, by Stet's `unicode.name_key` | label |
 | Only a finished lap can be picked, and no tap, head count, Next stop or change of route makes it a different lap | pick |
@@ -176,6 +181,7 @@ is the stops after one head count, up to the next or to where the bus is now.
 | One run picks up just what a bus that's driven a stop at a time would, and a day's pickups are the sum of its runs | relief |
 | There's advice exactly when someone was left behind. No other stop or single run has more pickups than the one that's advised, and ties go as is said above | relief, advice |
 | The advice's total is everyone who was left, and it picks up at least one of them. It never picks up more than all of them if a run is at most a lap, and the settings always give such a run | advice |
+| The box makes no difference to the extra bus, to a day's advice and its table, or to what the day adds to the calls that the plan is made from | full |
 | The table has one figure for each call at a stop, which is that call's own. Its rows add up to their totals, and those to the day's | advice |
 
 | Kept days and the plan | Where |
@@ -205,6 +211,9 @@ Where the proofs stop:
 - All that the page shows: the counter, the head count's preview, the day's totals, both tables,
   the drawings and the spreadsheet. Page tests read them back against a day that was worked out by
   hand, and compare each kind of preview with the laps' tables on random days.
+- That the forms save the box, that New day carries it on, and that it's off in a day that was saved or
+  kept before. Also that the table draws each Full mark, and that the spreadsheet and the charts show only
+  your own head counts.
 - When the chart lets go of a picked lap, when Next stop and Escape ask, and where a label is used.
 - Which tally each button adds to, however fingers overlap, and which leg a head count is put on.
 - Saving, Undo, two tabs at once, the forms and the keys. Shuffles of the guide's steps are compared
@@ -215,20 +224,21 @@ Where the proofs stop:
 - Which days the page gives to the plan, each run's departures, an opened day and the spreadsheet of
   the ticked days. The plan is also compared with a model that tries every set of runs.
 - That stops can't be moved once counting has begun, since to a day that's just a renaming.
-- Fitting a phone, the curb table and a year of kept days included, and opening with no signal. That last test is in a simulated
-  browser, and the built site has been tried by hand in Chromium, with its server stopped.
+- Fitting a phone, which takes in the curb table, the Full marks, a year of kept days and keeping times
+  on one line, and opening with no signal. That last test is in a simulated browser, and the built site
+  has been tried by hand in Chromium, with its server stopped.
 
 A route's 2 to 60 stops, and the limits of 999, are checked at run time as a form or a saved day is
 read.
 
-The repair is also compared with a plain model of its rules. `slow/plant_mistakes.py` plants some
-ninety mistakes, one at a time, and fails unless a test or a claim catches each. It takes about twenty
+The repair is also compared with a plain model of its rules. `slow/plant_mistakes.py` plants about a
+hundred mistakes, one at a time, and fails unless a test or a claim catches each. It takes about twenty
 minutes, so the gate doesn't run it.
 
 ## The code
 
 The rules are in files with no vars or views: `visit`, `route`, `day` and `change` are what's recorded,
-`shares`, `stretch` and `repair` correct it, and `report`, `finding`, `effect`, `label`, `pick`, `relief`
+`full`, `shares`, `stretch` and `repair` correct it, and `report`, `finding`, `effect`, `label`, `pick`, `relief`
 and `advice` work out what's shown. `kept` orders the kept days, and `tick`, `pool`, `runs` and `plan`
 plan from them. `reckoning`, `fairness`, `emptying`, `sameness`, `pooling` and `run_sets` are only for
 proofs. `state`, `shelf` and `planner` hold the page's state, `fingers` notices touches that overlap, and
