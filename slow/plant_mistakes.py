@@ -120,6 +120,17 @@ MISTAKES = [
     ("pool", "earliest: min(was.earliest, time)", "earliest: was.earliest", "plan"),
     ("tick", "names.map(name => unicode.name_key(name))", "names.map(name => name.lower_ascii())", "prove"),
     ("planner", "== :ticked", "!= :unticked", "plan_panel"),
+
+    # Full stops.
+    ("full", "visit.left_behind > 0", "visit.left_behind > 1", "prove"),
+    ("full", "on_route.only_leaves_when_full and ", "", "prove"),
+    ("full", "visit.head_count is none and ", "", "prove"),
+    ("report", "at < day.position()", "at <= day.position()", "prove"),
+    ("report", "loads[at] >= day.route.seats", "loads[at] == day.route.seats", "prove"),
+    ("report", "visit: made[at]", "visit: as_counted(day)[at]", "full"),
+    ("finding", "visit => visit.head_count is not none", "visit => known_load(day.route, visit) is not none", "prove"),
+    ("effect", "first_head_count(as_counted(day))", "first_head_count(day.past)", "head_count"),
+    ("draft", "original.only_leaves_when_full", "false", "full"),
 ]
 
 
