@@ -143,68 +143,82 @@ The plan:
 
 ## What's proved
 
-These hold for every input, whenever the calculation returns. The files are in site/src. A *stretch*
-is the stops after one head count or full stop, up to the next or to where the bus is now. In what's
-said of a stretch, a full stop with no head count goes for a count of the seats.
+These rules hold for every input, whenever the calculation finishes. They're about the figures that are
+worked out and the changes that can be made to a day. Showing and saving them is only tested: see
+"Where the proofs stop", below the tables. The last column names files in site/src.
+
+A *stretch* is the stops after one head count, up to the next or to where the bus is now. Here a full
+stop with no head count is treated as a head count of the seats. A stop's *correction* is its Fix.
 
 | The loads | Where |
 |-|-|
 | Every load is a whole number, is at least zero, and equals the head count wherever there's one | repair, report |
-| With the box ticked, a stop where anyone was left has as many riders as seats once the bus has pulled away, unless it has a head count. The mark is on just those stops, and not where a count found a free seat | full, report |
-| With the box off, the loads are the repair of the taps and head counts alone, and no stop has the mark | full, report |
-| Each stretch is repaired by itself. No tap or count after a head count or a full stop changes a load up to it, and none before it changes a load after it | repair, report |
-| Each load is the one before, plus the stop's own taps and its correction, and a lap begins with the load that ended the last. The taps-alone figure is the opening load plus the taps | report |
-| The figure "at the fullest" is the most that were ever aboard, at the start or on leaving a stop | report |
-| Each stop's correction is its exact share of the discrepancy, rounded by largest remainder with ties to the later stop, unless that would take a load below zero. With no taps at all, the exact shares are even | shares, stretch |
-| If it would, the bus is empty at the first lowest point, and each side is repaired in the same way | emptying |
-| No other way of matching the head count, with no load below zero, adds and takes off fewer riders in all. Taps that match it and never go below zero are left alone | emptying |
-| The taps give two reckonings of a load: counting on from the last head count, and counting back from the next. No load is below both, so the bus is only shown as empty where one of them is zero or less | stretch, reckoning |
-| In a stretch, two stops' corrections go the same way, the busier one's is at least as large, and they're in the ratio of their taps, give or take a rider each. That's waived only if, between the two, the bus is empty at a stop where one of the reckonings is below zero | stretch, fairness |
+| With the box ticked, the bus leaves a full stop with as many riders as seats, unless you counted heads there. Just those stops are marked Full, apart from any where your count found a free seat | full, report |
+| With the box off, the loads go by the taps and head counts alone, and no stop is marked Full | full, report |
+| Each stretch is repaired by itself. Taps and counts after a head count change no load up to it, and those before it change no load after it | repair, report |
+| Each load is the one before, plus the stop's own taps and its correction. A lap begins with the load that ended the last | report |
+| "Taps alone" is the riders at the start, plus the taps since | report |
+| "At the fullest" is the highest corrected load, or the riders at the start if that's more | report |
+| Each stop's correction is its share of the discrepancy, by its taps, rounded as is said above. With no taps at all, the stops share alike | shares, stretch |
+| The exception is when that would take a load below zero. The bus is then taken to be empty at the first lowest point, and each side is repaired in the same way | emptying |
+| The repair adds and takes off as few riders as it can, while matching the head count with no load below zero. Taps that already do that are left alone | emptying |
+| The bus is only shown as empty where the taps give zero or less, counting on from the last head count or back from the next | stretch, reckoning |
+| Any two corrections in a stretch go the same way, the busier stop's is at least as large, and they're in the ratio of the stops' taps, give or take a rider each. That's waived only if the bus was taken to be empty between the two, where the taps, counted on or back, give less than zero | stretch, fairness |
 
 | The record | Where |
 |-|-|
-| No method of a day, even one that's added later, changes the taps or the time of a stop that the bus has left, or moves the counter on by more than one stop. Once a stop has been left, the number of stops is fixed | day |
-| Only a tap changes a tally, and it changes just its own, at the current stop | day, change |
+| No tap, Next stop, head count or change of route alters the taps or the time of a stop that the bus has left, or moves the counter on by more than one stop | day |
+| Once the bus has left a stop, the number of stops is fixed | day |
+| Of those four, only a tap changes a tally. It changes just its own, at the current stop | day, change |
 | Adding, changing or removing a head count changes no tap, no other count, no earlier time of leaving and nothing in the route. It moves the counter on only if it comes after the current stop | day, change |
-| Nothing else changes a head count or makes one up. Next stop, a head count and a change of route are each carried out if they fit the day. A change of route, as of its box or seats, changes no tap | day, change |
-| A head count's preview lists every stop since the count or full stop before, with the corrections that saving it gives, and they add up to its discrepancy. Saving changes no load or correction before those | finding, sameness |
-| "Stops since the last" goes back to your own last head count, past any full stop | finding |
-| The table of changes has every stop whose Fix or Load would change, with its figures before and after, whether a count is added, changed or removed, the opening one included. Saving gives just those figures, and changes no others. Only the opening count's table lists a stop that wouldn't change | effect |
+| No tap, Next stop or change of route alters a head count or makes one up. The box and the seats are part of the route | day, change |
+| Next stop, a head count and a change of route are each carried out if they fit the day | change |
+| A head count's preview lists every stop of its stretch, with the corrections that saving it gives, and they add up to its discrepancy. Saving changes no load or correction before that stretch | finding, sameness |
+| When a count is added, changed or removed, the table of changes has every stop whose Fix or Load would change, before and after. Saving gives just those figures. Only the table for the riders at the start lists a stop that wouldn't change | effect |
 | Mending the riders at the start changes no tap, doesn't move the counter, and changes no Fix or Load after the next head count or full stop | effect |
-| A head count is only saved from its own dialog, and only removed from the one that asks first | app |
-| A stop's label has its number exactly when another stop has the same name, by Stet's `unicode.name_key` | label |
-| Only a finished lap can be picked, and no tap, head count, Next stop or change of route makes it a different lap | pick |
-| No handler of the page saves anything but by a tap, a change that keeps every tap, a new day, Undo, Redo, giving today an id, deleting a kept day, a tick or a setting of the extra bus or the plan. A tap is of one rider, and only comes from a tally's buttons or the keys. Only the form for a new day starts one | app |
+| "Stops since the last" goes back to your own last head count, past any full stop | finding |
+| A stop is named with its number exactly when another stop has the same name, ignoring case | label |
+| A lap that you pick on today's chart is a finished one, and stays the same lap as counting goes on | pick |
 
 | The extra bus | Where |
 |-|-|
-| One run picks up just what a bus that's driven a stop at a time would, and a day's pickups are the sum of its runs | relief |
+| A run picks up just what a bus would that took whoever was left, stop by stop, until it was full. A day's pickups are the sum of its runs | relief |
 | There's advice exactly when someone was left behind. No other stop or single run has more pickups than the one that's advised, and ties go as is said above | relief, advice |
-| The advice's total is everyone who was left, and it picks up at least one of them. It never picks up more than all of them if a run is at most a lap, and the settings always give such a run | advice |
-| The box makes no difference to the extra bus, to a day's advice and its table, or to what the day adds to the calls that the plan is made from | full |
-| The table has one figure for each call at a stop, which is that call's own. Its rows add up to their totals, and those to the day's | advice |
+| The advice's total is everyone who was left. The extra bus picks up at least one of them, and never more than all of them | advice |
+| The box makes no difference to the extra bus, to a day's advice and its table, or to what the day adds to the plan | full |
+| The curb table has the people left at each stop on each lap that reached it. Its rows add up to their totals, and those to the day's | advice |
 
 | Kept days and the plan | Where |
 |-|-|
-| The record that's made of a day holds just that day, and ranks after the others that the tab has. No method of a day changes its id once it has one | kept, day |
-| Of the stored days that have been read, the list has each once, in order of rank, apart from the one that's today | kept |
-| Delete is only carried out after a yes. Only New day and Redo store a day, and only Delete or a change of today removes one | app |
-| A day can be ticked exactly when it has as many stops as today. It's then ticked as you chose, or else if its names match by `unicode.name_key` | tick |
-| At each call, the people left, a run's pickups and the days on which it picks up anybody are the sums of each day's own, with nobody at a call that wasn't reached | pool, pooling |
-| The plan's runs are in order, are no more than you can spare, and share no call. No other such set of runs, joining at calls that were reached, picks up more, and ties go as is said above | runs, run_sets, plan |
+| The copy that's made to keep a day is exactly that day, and counts as newer than the others that the tab has read | kept |
+| The list has each stored day that the tab has read, once and in the order that they were kept, apart from the one that's today | kept |
+| A kept day can be ticked exactly when it has as many stops as today. It's then ticked as you chose, or else if its stops' names are today's, ignoring case | tick |
+| At each stop on each lap, the people left, a run's pickups and the days on which it picks up anybody are the sums of each day's own. Nobody waits where a day never got to | pool, pooling |
+| The plan's runs are in order, are no more than you can spare, and never serve the same stop on the same lap. No other such set of runs picks up more, and ties go as is said above | runs, run_sets, plan |
 | The plan's total is the sum of its runs, out of everyone who was left on those days, and is never more than that | plan, pooling |
 | There's a plan exactly when joining at some stop would pick somebody up. No stop picks up more on every lap than the one that it names, and ties go as in a day's advice | plan |
 
+| What can save | Where |
+|-|-|
+| Nothing is saved but by a tap, Next stop, a head count, a change of route, New day, Undo, Redo, Delete, a day's tick, a setting of the extra bus or the plan, or giving today its hidden id | app |
+| A tap is of one rider, and only comes from a tally's buttons or the keys | app |
+| Of the page's controls, only a head count's dialog can ask to save one, and only Remove's question can ask to remove one | app |
+| Only the form for a new day starts a day, and only New day and Redo store a kept day | app |
+| A kept day is only removed by Delete, after a yes, or when today is replaced, as by New day, Undo or Redo | app |
+
 Where the proofs stop:
 
-- They end at the figures. No claim says what a view draws, or which figures it passes on.
-- The claims in `app` say which functions may save, and rest on Stet's experimental model of a page.
-  That those few functions in `state` and `planner` save what they should is only tested. So is that
-  Undo and Redo bring back just an earlier day. A new day does replace the taps.
-- The preview is of the day that the tab has. That it can't be saved onto another is only tested, and
-  so is that a dialog previews the same change that it saves.
-- They don't say that the bus *was* empty, or that no other loads would do as well. Several repairs
-  can move equally few riders, and some of those may never show an empty bus.
+- **That the page shows these figures is only tested.** No claim says what's drawn, or which day and
+  settings the page hands to a calculation.
+- **That each action saves the right thing is only tested.** The last table says which actions can
+  save, and rests on Stet's experimental model of a page. It doesn't say which change an action makes,
+  or which kept day it stores or removes. So it's only tested that no kept day is lost, that Undo and
+  Redo bring back the day just as it was, and that a head count changes only as its dialog showed, even
+  if another tab has changed the day meanwhile.
+- **A day's date and times** are read from the device's clock, and no claim says that they're right.
+- **A corrected load is an estimate.** Nothing proves how many were really aboard between counts, or
+  that the bus really was empty. Several repairs can move equally few riders, and some of those may
+  never show an empty bus.
 
 ## What's only tested
 
