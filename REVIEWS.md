@@ -65,3 +65,82 @@ All of it was on the built site, in Chromium.
 - Days saved by the version before the box, which open with it off. A tap in a tab that still had that
   version said that it couldn't be saved, and left the box ticked.
 - 60 stops by 24 laps, with every stop full or the taps far below zero. A tap took about 50 ms at worst.
+
+## 2027-01-09, a second review, at 08bf73a
+
+This one looked where the first didn't. The code is the same, so the first one's bug is still open.
+Unless it says otherwise, a case is on Quay, Castle, Zoo, with 20 seats, 4 aboard at the start and the
+box off.
+
+### Two bugs
+
+Both are rare, since each needs two tabs and a spell of full storage. Here a script filled the site's
+`localStorage` to its real quota, and later took out what it had put in.
+
+**1. A tab can stop saving though there's room again, and a reload then loses all that it has counted
+since.**
+
+- **Input:** Tap 10 on and press Next stop. Fill the storage. Count a stop of 5 on and one of 6 on, and
+  dismiss "Your changes couldn't be saved". Free the storage. Open a second tab, tap 1 on there, and
+  close it. In the first tab, count six stops of 2 on each, and reload.
+- **Right answer:** The six stops are saved, since there was room for them and README.md says that the
+  day is saved at every tap. If the two tabs' days can't both stand, the first tab should say so before
+  the guide counts on.
+- **What it did:** The first tab counted on to lap 4, with 33 tapped on and no warning. The reload went
+  back to Castle on lap 1, with 16 tapped on. In another try, New day said that the storage was "full or
+  turned off", when it was neither. Without the second tab's tap, saving starts again and nothing is
+  lost, so this is more than the first review's question about the notice.
+
+**2. A day that's deleted while the storage is full can be brought back from another tab.**
+
+- **Input:** Tap 10 on and 2 left at the curb, press Next stop, and start a new day. Open a second tab,
+  fill the storage, and delete the kept day there. Free the storage, and press Undo in the first tab.
+- **Right answer:** The day has gone from both tabs' lists, and Undo is out of use, as happens when
+  there's room. README.md says that deleting is final, and that Undo starts afresh in every tab.
+- **What it did:** The second tab said "No days are kept yet", beside "Your changes couldn't be saved".
+  The first still listed the day. Its Undo made the deleted day today, with all of its taps. That
+  outlasted a reload, and New day kept it again.
+
+### For the owner to decide
+
+None of these is counted as a bug, but each was seen, and could hurt.
+
+1. **A double tap on Next stop skips a stop, with no question.** Tap Next stop twice at Quay, 120 ms
+   apart, and leave 6 at Castle. The page says that the extra bus should join at Zoo. Undo is the only
+   cure, and it goes at a reload. The dialogs' buttons don't take a second tap that quick.
+2. **Unticking and reticking Include today ticks that day for other routes too.** Do so on a day that
+   left 9 at Quay, and start a day on Airport, Museum, Beach. The plan says to join at Airport and pick
+   up 9, though nobody was ever left there. Without those two taps, the day is left out.
+3. **The extra bus's seats outlast the sample, and can't go back to following the route's.** Set "Its
+   seats" to 12 on the sample, start your own day with 70 seats, and leave 40 at Quay. The top of the
+   page says "picking up 12 of the 40". The 12 is shown further down, and emptying the field doesn't
+   clear it.
+4. **A head count's verdict can seem to contradict the counter.** With 0 aboard at the start, tap 5 off
+   at Quay and 5 on at Castle. The counter shows 5 aboard. A count of 5 is "5 more than the 0 that the
+   taps say", and a count of 0 is "just what the taps say". The figures under it are right.
+5. **A day that hasn't begun counts in the plan.** Straight after New day, a run that helped on the only
+   day counted helps "on 1 of the 2 days", and the ticked days' spreadsheet has a row for the empty day.
+6. **A run near midnight gets a span of almost a day,** as README.md says. Departures at 11:55 PM and
+   12:05 AM are given as "between 12:05 AM and 11:55 PM".
+7. **Two small things at a width of 360.** A day's own advice can still break a time from its AM or PM,
+   which the ticket only mended in the plan and the list. And with long names, the lap's table has to be
+   scrolled sideways to reach Count.
+
+### What was tried, and held
+
+All of it was on the built site, in Chromium. Touches were emulated.
+
+- About 950 random steps, with routes that change from day to day, opened days, late head counts, and
+  runs of up to 60 Undos or Redos. After each, the chart's bars, the ring, the totals and the lap's table
+  matched the day's spreadsheet. Its taps, the curb table, the advice, the ticks and each of the plan's
+  runs matched a separate model.
+- The keys, with the focus on nothing, a slider, a tick box or in a dialog. Escape pressed again and
+  again, and the browser's Back, with a route half typed. Odd text in a head count and in "Its seats".
+- Double taps on a day's Delete, Remove, Stay at this stop and other dialogs' buttons. Forty quick taps,
+  a long press, a second thumb on a button that's out of use, and dragging a stop in the route's form.
+- Six locales, in zones from −11 to +14. Plain HTTP, storage turned off, a saved day cut short, coming
+  back by Back after another tab's New day, and opening with no signal from a folder, with a query or
+  with a fragment.
+- 365 and 1,100 kept days of 25 stops by 8 laps, with the processor slowed four times. They were read in
+  4 and 12 seconds, a tap took at most 150 ms, and 221,000 rows downloaded in 4 seconds.
+- Widths of 320 to 1,280, a phone on its side, and dark mode.
