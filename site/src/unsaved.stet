@@ -1,0 +1,1 @@
+// What the page says of counts that a reload would lose.
