@@ -1,5 +1,6 @@
-import test_tabs { BrowserTab, css, open_tab }
-import ./helpers { click_times, day_of, kept_totals, open_on, start_new_day }
+import random
+import test_tabs { BrowserTab, css, open_tab, wait }
+import ./helpers { click_times, counted_lap, day_of, kept_totals, open_on, start_new_day }
 
 with test_tabs
 
@@ -70,4 +71,117 @@ test "if another tab saves while this one can't, it says so, and every tap is sa
   expect counter(tab) == shown
   start_new_day(tab)
   expect kept_totals(tab) == ["23 0"] and tab.count(css("dialog")) == 0
+}
+
+type Step = tap | take_back | next_stop | head_count | seats | new_day | undo | redo | tick | reload
+
+fn take_step(tab: BrowserTab, step: Step, number: Int) {
+  match step {
+    :tap => tab.press("i")
+    :take_back => if tab.is_enabled("Take back one: Rider on") {
+      tab.click("Take back one: Rider on")
+    }
+    :next_stop => {
+      tab.press("n")
+      if tab.is_visible("Stay at this stop") { tab.click("Stay at this stop") }
+    }
+    :head_count => {
+      tab.click("Head count")
+      tab.type("Riders aboard", "{number}")
+      tab.click("Save count")
+    }
+    :seats => {
+      tab.click("Route")
+      tab.type("Seats on the bus", "{number + 1}")
+      tab.click("Save route")
+    }
+    :new_day => start_new_day(tab)
+    :undo => tab.press("ctrl+z")
+    :redo => tab.press("ctrl+shift+z")
+    :tick => tab.click("Include today")
+    :reload => tab.reload()
+  }
+
+  // These are for a day that couldn't be kept.
+  for way_out in ["Cancel", "Stay on this day"] {
+    if tab.is_visible(way_out) { tab.click(way_out) }
+  }
+}
+
+fn counts_shown(tab: BrowserTab) -> List<Text> {
+  counter(tab) + tab.texts(css(".room, .totals dd, .lap-table td"))
+}
+
+test "whatever two tabs do, full or not, counts that a reload would lose are owned up to" {
+  set_time_limit(240s)
+  var rng = random.new(each(1, 2, 3, 4))
+  tabs = [open_on(counted_lap()), open_tab("/")]
+  reloaded = open_tab("/")
+  steps = Step.all[..] + [:tap, :tap, :tap, :undo, :undo]
+  var actor = 0, is_full = false
+  for turn in 0..60 {
+    if rng.below(3) == 0 { actor = 1 - actor }
+    if rng.below(3) == 0 { is_full = not is_full }
+    (tab, other, step) = (tabs[actor], tabs[1 - actor], steps[rng.below(steps.size)])
+    (own, others) = (counts_shown(tab), counts_shown(other))
+    at_risk = if others == counts_shown(reloaded) {
+      none
+    } else {
+      some(downloaded_ons(other, "Download today's counts"))
+    }
+
+    wait(1s)
+    tab.set_storage_full(is_full)
+    take_step(tab, step, turn)
+    tab.set_storage_full(false)
+    reloaded.reload()
+    for shown in tabs {
+      expect counts_shown(shown) == counts_shown(reloaded) or warns_of_unsaved_day(shown)
+    }
+
+    // With room, any change saves it all.
+    if not is_full and counts_shown(tab) != own { expect not warns_of_unsaved_day(tab) }
+
+    // A tab's unsaved counts only leave its screen if they're offered, or are what was saved.
+    if at_risk is some(ons) and counts_shown(other) != others {
+      expect downloaded_ons(other, "Download this tab's counts") == ons
+    }
+
+    if other.is_visible("Drop them") { other.click("Drop them") }
+  }
+}
+
+const sliders: List<Text> = ["Stops that the extra bus serves", "Runs a day that we can spare"]
+
+test "a setting or a tick is saved again too, after another tab has saved over a failed one" {
+  tab = open_on(counted_lap())
+  other = open_tab("/")
+  for (actor, number, is_full) in [(tab, 2, true), (other, 2, false), (tab, 1, false)] {
+    actor.set_storage_full(is_full)
+    for slider in sliders { actor.type(slider, "{number}") }
+    actor.click("Include today")
+    actor.set_storage_full(false)
+  }
+
+  tab.reload()
+  expect sliders.map(slider => tab.value(slider)) == ["1", "1"] and tab.is_checked("Include today")
+}
+
+test "a tab whose storage was full as it deleted a day still hears of another's deletion" {
+  tab = open_on(counted_lap())
+  for _ in 0..2 {
+    start_new_day(tab)
+    tab.click("Rider on")
+  }
+
+  other = open_tab("/")
+  for (deleter, is_full) in [(tab, true), (other, false)] {
+    start_new_day(tab)
+    deleter.set_storage_full(is_full)
+    deleter.click(css("#kept tbody tr:first-child .delete"))
+    deleter.click("Delete day")
+    deleter.set_storage_full(false)
+    expect tab.is_disabled("Undo")
+    tab.click("Rider on")
+  }
 }
