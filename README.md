@@ -21,10 +21,10 @@ The page opens on a sample day, which you can play with. **Start your own** sets
 5. **New day** keeps the day that it ends. **The plan** says which few runs are worth booking, from
    today and the **Kept days** that you tick.
 
-The day is saved in the browser at every tap, and the page opens with no signal once it has been
-loaded. Days are kept only in this browser, and go if its site data is cleared, so **Download** any that
-you can't do without. Undo goes back 200 steps, until the page is reloaded, a kept day is deleted or
-another tab changes the day. `?` lists the keys.
+The day is saved in the browser at every tap, or else a warning stays by the counter. The page opens
+with no signal once it has been loaded. Days are kept only in this browser, and go if its site data is
+cleared, so **Download** any that you can't do without. Undo goes back 200 steps, until the page is
+reloaded, a kept day is deleted or another tab changes the day. `?` lists the keys.
 
     stet run --watch    # serves it at http://127.0.0.1:8080
     stet test           # runs the tests
@@ -89,6 +89,19 @@ Where the brief is silent:
   to be pressed again.
 - A route has 2 to 60 stops, and a count is at most 999. Once counting has begun, stops can be
   renamed, but not added, removed or moved.
+
+Saving:
+
+- **The page never shows counts that a reload would lose without saying so.** While today isn't saved,
+  a warning below the counter offers its download, and a sign covers the picture of the bus. No button
+  moves. The warning can't be dismissed, and goes once the day is saved, or once what wasn't saved has
+  been undone. When there's room, your next change saves everything.
+- **If another tab changes the day while this one has unsaved counts, the day that's saved stands.**
+  This tab takes it up at once, or at your next press if it was asleep, and every tap is then saved
+  again. It says so, and offers its own counts as a download until you drop them or reload. If the
+  storage has just been cleared, there's no other day, and this tab's is saved.
+- **The ticks and the extra bus's settings** give way to another tab's in the same way. A failure to save
+  them only gets a notice at the foot of the window.
 
 Full stops:
 
@@ -200,7 +213,7 @@ stop with no head count is treated as a head count of the seats. A stop's *corre
 
 | What can save | Where |
 |-|-|
-| Nothing is saved but by a tap, Next stop, a head count, a change of route, New day, Undo, Redo, Delete, a day's tick, a setting of the extra bus or the plan, or giving today its hidden id | app |
+| Nothing is saved but by a tap, Next stop, a head count, a change of route, New day, Undo, Redo, Delete, a day's tick, a setting of the extra bus or the plan, giving today its hidden id, or catching up with another tab after a failed save | app |
 | A tap is of one rider, and only comes from a tally's buttons or the keys | app |
 | Of the page's controls, only a head count's dialog can ask to save one, and only Remove's question can ask to remove one | app |
 | Only the form for a new day starts a day, and only New day and Redo store a kept day | app |
@@ -232,6 +245,8 @@ Where the proofs stop:
 - Which tally each button adds to, however fingers overlap, and which leg a head count is put on.
 - Saving, Undo, two tabs at once, the forms and the keys. Shuffles of the guide's steps are compared
   with a plain tally sheet after each step.
+- That counts which a reload would lose are owned up to. Random steps in two tabs, with the storage full
+  at times, compare each tab with what's saved.
 - That no day is lost, doubled or altered by being kept. Random steps in two tabs, with the storage
   full at times, are compared with a plain ledger. A real full quota, and two real tabs that press within
   milliseconds, were tried by hand. Such a tap in another tab can cancel New day, and the day goes on.
@@ -255,7 +270,7 @@ The rules are in files with no vars or views: `visit`, `route`, `day` and `chang
 `full`, `shares`, `stretch` and `repair` correct it, and `report`, `finding`, `effect`, `label`, `pick`, `relief`
 and `advice` work out what's shown. `kept` orders the kept days, and `tick`, `pool`, `runs` and `plan`
 plan from them. `reckoning`, `fairness`, `emptying`, `sameness`, `pooling` and `run_sets` are only for
-proofs. `state`, `shelf` and `planner` hold the page's state, `fingers` notices touches that overlap, and
+proofs. `state`, `shelf` and `planner` hold the page's state, `saving` recovers from a failed save, `fingers` notices touches that overlap, and
 most of the rest are views, with their styles beside them.
 
 Each kept day is a file of its own in the browser, named by the day's id. New day stores that file first,

@@ -17,15 +17,18 @@ import ./not_kept { NotKeptDialog }
 import ./plan_panel { PlanPanel }
 import ./planner
 import ./route_form { NewDayDialog, RouteDialog }
+import ./saving
 import ./shelf
 import ./state
+import ./unsaved { UnsavedWarnings }
 
 // A bus goes through places with no signal, so the page has to open without one.
 const config = site.Config { base: "./", offline: site.Offline {} }
 
 // These cover every handler, including any that's added later. The day is only ever saved by a tap,
 // by a change that's proved to keep every tap, by starting a new day, by Undo and Redo, or to give
-// it an id. The planner saves just its settings and ticks, and a deletion is of a kept day.
+// it an id. The planner saves just its settings and ticks, and a deletion is of a kept day. A tab
+// that has failed to save also writes when it catches up with another's save.
 claim never uses Storage.set except [
   state.tap,
   state.make,
@@ -38,6 +41,7 @@ claim never uses Storage.set except [
   planner.set_seats,
   planner.set_spare,
   planner.choose,
+  saving.start_afresh,
 ]
 
 // A tally changes by one at a time, and only from its own buttons or the keys.
@@ -84,7 +88,7 @@ view Page() {
       </p>
     }
     <main>
-      <div class="cab"><Counter/></div>
+      <div class="cab"><Counter/><UnsavedWarnings/></div>
       <div class="findings">
         <div class="findings" id="shown" tabindex="-1">
           if state.opened is some(opened) { <KeptBanner opened={opened}/> }

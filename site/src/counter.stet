@@ -77,7 +77,16 @@ view Aboard() {
   live seats = state.today.route.seats
 
   <div class="aboard">
-    <Bus load={@load} seats={@seats}/>
+    <div class="picture">
+      <Bus load={@load} seats={@seats}/>
+      // The warnings are below the counter, which may be off a short screen.
+      if state.is_unsaved or not state.set_aside.is_empty() {
+        <div class="sign">
+          <b>if state.is_unsaved { "Not saved" } else { "Changed in another tab" }</b>
+          <small>"See below"</small>
+        </div>
+      }
+    </div>
     <p role="status">
       <span><b class="load">"{@load}"</b> " aboard"</span>
       <small class="room" class.full={@load >= @seats}>{describe_room(@seats - @load)}</small>

@@ -7,6 +7,7 @@ import ./day { DayId }
 import ./plan { Spare }
 import ./pool
 import ./route { Seats }
+import ./saving { saver }
 import ./spreadsheet
 import ./state
 import ./tick { Choices, tick_for }
@@ -17,6 +18,8 @@ Budget is Json
 live assumptions = storage.slot("extra-bus", Assumptions {})
 live budget = storage.slot("plan", Budget {})
 live choices = storage.slot("ticks", Choices {})
+live assumptions_saver = saver(@assumptions, :local, "extra-bus")
+live choices_saver = saver(@choices, :local, "ticks")
 
 pub live bus = @assumptions.value.bus_for(state.today.route)
 
@@ -56,17 +59,17 @@ pub live booking = plan.plan_for(@calls, @todays_stops.size, @bus.reach, @spare)
 
 pub fn set_reach(stops: Int) {
   reach = Reach.of(stops) else return
-  @assumptions.change(it => it.reach = reach)
+  @assumptions_saver.change(it => it.reach = reach)
 }
 
 pub fn set_seats(count: Int) {
   seats = Seats.of(count) else return
-  @assumptions.change(it => it.seats = seats)
+  @assumptions_saver.change(it => it.seats = seats)
 }
 
 pub fn set_spare(runs: Int) { @budget.set(Budget { spare: Spare.of(runs) else return }) }
 
-pub fn choose(id: DayId, is_ticked: Bool) { @choices.change(it => it.by_day[id] = is_ticked) }
+pub fn choose(id: DayId, is_ticked: Bool) { @choices_saver.change(it => it.by_day[id] = is_ticked) }
 
 pub fn choose_today(is_ticked: Bool) {
   choose(state.today_id else state.identify_today(), is_ticked)
@@ -74,7 +77,7 @@ pub fn choose_today(is_ticked: Bool) {
 
 pub fn download() {
   await state.catch_up_on_every_day()
-  @choices.read_again()
+  @choices_saver.catch_up()
   days = if @is_today_ticked { @ticked_kept_days + [state.today] } else { @ticked_kept_days }
   Files.download(File([spreadsheet.days_to_csv(days)], "bus-counts-ticked-days.csv"))
 }

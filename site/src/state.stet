@@ -13,6 +13,7 @@ import ./pick { Pick }
 import ./report
 import ./route { Route }
 import ./sample { sample_day }
+import ./saving { saver }
 import ./shelf
 import ./spreadsheet
 import ./visit { Riders }
@@ -42,14 +43,28 @@ var opened_lap = 1
 var was_moved_on = false
 var history = undo.History<Day>.new(max_steps: 200)
 
-live saved = storage.slot("day", sample_day(), area: :unsent, on.outside_change: follow_other_tab())
+// The page has its own warning of a failed save, which can't be dismissed.
+live stored = storage.slot(
+  "day",
+  sample_day(),
+  area: :unsent,
+  shows_notice: false,
+  on.outside_change: follow_other_tab(),
+)
+
+live saved = saver(@stored, :unsent, "day", on.give_way: give_way(value))
+
+// What this tab had counted and not saved, each time that another tab's day took its place.
+pub var set_aside = List<Day>()
 
 // Undo mustn't bring back a deleted day. This count tells every tab of one, even if it was asleep.
-live deletions = storage.slot("deletions", 0, on.outside_change: follow_deletion())
+live stored_deletions = storage.slot("deletions", 0, on.outside_change: follow_deletion())
+live deletions = saver(@stored_deletions, :local, "deletions", on.give_way: follow_deletion())
 
-pub live today = @saved.value
+pub live today = @stored.value
 pub live entries = report.entries(@today)
-pub live is_unreadable = @saved.is_unreadable
+pub live is_unreadable = @stored.is_unreadable
+pub live is_unsaved = @saved.is_unsaved
 pub live can_undo = @history.can_undo()
 pub live can_redo = @history.can_redo()
 live stop_labels = labels(@today.route)
@@ -94,6 +109,13 @@ fn follow_other_tab() {
   notice_change()
 }
 
+fn give_way(unsaved: Day?) {
+  if unsaved is some(lost) { @set_aside.push(lost) }
+  follow_other_tab()
+}
+
+pub fn drop_set_aside() { _ = @set_aside.remove(0) }
+
 fn follow_deletion() {
   @history.clear()
   shelf.load()
@@ -125,15 +147,15 @@ pub fn close_dialog() {
 
 fn make(wanted: Change) { remember(@saved.change(it => apply(edit it, wanted))) }
 
-// A tab can miss another's write, as when it's asleep. This returns whether it had missed any.
+// Returns whether this tab had missed another's change.
 fn catch_up() -> Bool {
   seen = copy @today
-  @saved.read_again()
+  @saved.catch_up()
   @today != seen
 }
 
 pub fn catch_up_on_every_day() {
-  @deletions.read_again()
+  @deletions.catch_up()
   if catch_up() { shelf.load() }
   await until not shelf.load.running
 }
@@ -210,12 +232,12 @@ fn keep_today() -> Bool {
   if not ended.is_worth_keeping() { return true }
 
   // If today's id weren't saved, a reload would take the stored copy for another day.
-  if @saved.has_failed or not await shelf.put(ended) {
+  if @stored.has_failed or not await shelf.put(ended) {
     say_not_kept()
     return false
   }
 
-  @saved.read_again()
+  @saved.catch_up()
   @today == ended
 }
 
@@ -228,12 +250,12 @@ fn say_not_kept() {
 fn replace_today(next: Day) -> ignorable Bool {
   ended = copy @today
   is_ending = next.id != ended.id
-  if is_ending and not ended.is_worth_keeping() and not @saved.has_failed {
+  if is_ending and not ended.is_worth_keeping() and not @stored.has_failed {
     if ended.id is some(id) { shelf.drop_copy(id) }
   }
 
   @saved.set(next)
-  if is_ending and ended.is_worth_keeping() and @saved.has_failed {
+  if is_ending and ended.is_worth_keeping() and @stored.has_failed {
     @saved.set(ended)
     say_not_kept()
     return false
@@ -256,7 +278,7 @@ pub fn delete_day(id: DayId, rank: Int) -> Bool {
 pub fn change_route(wanted: Route) { submit(:change_route(wanted)) }
 
 pub fn download() {
-  @saved.read_again()
+  @saved.catch_up()
   download_day(@today)
 }
 
@@ -265,8 +287,8 @@ pub fn download_day(counted: Day) {
 }
 
 pub fn step_back() {
-  @deletions.read_again()
-  @saved.read_again()
+  @deletions.catch_up()
+  @saved.catch_up()
   var restored = copy @today
   if not @history.undo(edit restored) { return }
 
@@ -279,7 +301,7 @@ pub fn step_back() {
 pub action step_forward() {
   queue if running
 
-  @saved.read_again()
+  @saved.catch_up()
   if would_redo_new_day() and not await keep_today() { return }
   var restored = copy @today
   if not @history.redo(edit restored) { return }

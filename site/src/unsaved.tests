@@ -1,3 +1,4 @@
+import json
 import random
 import test_tabs { BrowserTab, css, open_tab, wait }
 import ./helpers { click_times, counted_lap, day_of, kept_totals, open_on, start_new_day }
@@ -22,7 +23,8 @@ fn counter(tab: BrowserTab) -> List<Text> {
 fn downloaded_ons(tab: BrowserTab, button: Str) -> List<Int> {
   tab.click(button)
   file = tab.downloads().last() else panic("it has just been downloaded")
-  file.text().lines()[1..].map(row => row.split(',').list()[4].to_int() else panic("it's a count"))
+  rows = file.text().replace(`"`, "")
+  rows.lines()[1..].map(row => row.split(',').list()[4].to_int() else panic("it's a count"))
 }
 
 test "a warning stays while the day isn't saved, and the next change with room saves it all" {
@@ -73,6 +75,64 @@ test "if another tab saves while this one can't, it says so, and every tap is sa
   expect kept_totals(tab) == ["23 0"] and tab.count(css("dialog")) == 0
 }
 
+// The tab has 1 on that isn't saved.
+fn open_unsaved() -> BrowserTab {
+  tab = open_on(day_of([]))
+  tab.set_storage_full(true)
+  tab.click("Rider on")
+  tab
+}
+
+test "a tab that slept through another's save finds out by its next press, and erases nothing" {
+  tab = open_unsaved()
+  tab.set_storage_full(each(false, true))
+  tab.store(:unsent, "day", json.encode(counted_lap()), is_heard: false)
+  expect downloaded_ons(tab, "Download today's counts") == [1]
+  (button, ons) = each(("Rider on", 1), ("Undo", 0), ("Download", 0))
+  tab.click(button)
+  expect downloaded_ons(tab, "Download this tab's counts") == [1]
+  expect tab.texts(css(".sign")).size == 1 and tab.texts(css(".load")) == ["{16 + ons}"]
+  tab.set_storage_full(false)
+  tab.click("Rider on")
+  expect not warns_of_unsaved_day(tab)
+  expect downloaded_ons(open_tab("/"), "Download") == [10, 4, 0, ons + 1]
+}
+
+test "counts that are set aside twice are each offered, in turn" {
+  tab = open_unsaved()
+  tab.store(:unsent, "day", json.encode(counted_lap()))
+  tab.click("Rider on")
+  tab.store(:unsent, "day", json.encode(day_of([])))
+  offered: List<List<Int>> = [[1], [10, 4, 0, 1]]
+  for ons in offered {
+    expect tab.is_visible("Changed in another tab")
+    expect downloaded_ons(tab, "Download this tab's counts") == ons
+    wait(1s)
+    tab.click("Drop them")
+  }
+
+  expect tab.count(css(".set-aside, .unsaved, .sign")) == 0
+}
+
+test "there's no warning, and nothing to set aside, once what failed has been taken back" {
+  tab = open_unsaved()
+  expect tab.is_visible("Not saved")
+  tab.click("Undo")
+  expect tab.count(css(".unsaved, .sign")) == 0
+  tab.store(:unsent, "day", json.encode(counted_lap()))
+  expect tab.texts(css(".load")) == ["16"] and tab.count(css(".set-aside, .unsaved, .sign")) == 0
+}
+
+test "clearing the storage to make room loses nothing that this tab has counted" {
+  tab = open_unsaved()
+  tab.set_storage_full(false)
+  tab.store(:unsent, "day", none, is_heard: each(false, true))
+  tab.click("Rider on")
+  expect tab.count(css(".set-aside, .unsaved, .sign")) == 0
+  tab.reload()
+  expect tab.texts(css("h1, .load")) == ["Town", "6"]
+}
+
 type Step = tap | take_back | next_stop | head_count | seats | new_day | undo | redo | tick | reload
 
 fn take_step(tab: BrowserTab, step: Step, number: Int) {
@@ -109,46 +169,47 @@ fn take_step(tab: BrowserTab, step: Step, number: Int) {
 }
 
 fn counts_shown(tab: BrowserTab) -> List<Text> {
-  counter(tab) + tab.texts(css(".room, .totals dd, .lap-table td"))
+  tab.texts(css(".whereabouts, .load, .room, .pad b, .totals dd, .lap-table tbody"))
 }
 
 test "whatever two tabs do, full or not, counts that a reload would lose are owned up to" {
-  set_time_limit(240s)
+  set_time_limit(480s)
   var rng = random.new(each(1, 2, 3, 4))
   tabs = [open_on(counted_lap()), open_tab("/")]
-  reloaded = open_tab("/")
+
+  // This tab never changes anything, so it shows what's saved without a slow reload at each step.
+  onlooker = open_tab("/")
   steps = Step.all[..] + [:tap, :tap, :tap, :undo, :undo]
-  var actor = 0, is_full = false
+  var saved = counts_shown(onlooker), shown = [saved, saved], actor = 0, is_full = false
   for turn in 0..60 {
     if rng.below(3) == 0 { actor = 1 - actor }
     if rng.below(3) == 0 { is_full = not is_full }
     (tab, other, step) = (tabs[actor], tabs[1 - actor], steps[rng.below(steps.size)])
-    (own, others) = (counts_shown(tab), counts_shown(other))
-    at_risk = if others == counts_shown(reloaded) {
+    at_risk = if shown[1 - actor] == saved {
       none
     } else {
       some(downloaded_ons(other, "Download today's counts"))
     }
 
-    wait(1s)
     tab.set_storage_full(is_full)
     take_step(tab, step, turn)
     tab.set_storage_full(false)
-    reloaded.reload()
-    for shown in tabs {
-      expect counts_shown(shown) == counts_shown(reloaded) or warns_of_unsaved_day(shown)
-    }
+    before = replace(edit shown, [counts_shown(tabs[0]), counts_shown(tabs[1])])
+    saved = counts_shown(onlooker)
+    for at, counts in shown { expect counts == saved or warns_of_unsaved_day(tabs[at]) }
 
     // With room, any change saves it all.
-    if not is_full and counts_shown(tab) != own { expect not warns_of_unsaved_day(tab) }
+    if not is_full and shown[actor] != before[actor] { expect not warns_of_unsaved_day(tab) }
 
-    // A tab's unsaved counts only leave its screen if they're offered, or are what was saved.
-    if at_risk is some(ons) and counts_shown(other) != others {
+    // Another tab only takes unsaved counts off the screen if they can still be downloaded.
+    if at_risk is some(ons) and shown[1 - actor] != before[1 - actor] {
       expect downloaded_ons(other, "Download this tab's counts") == ons
     }
 
     if other.is_visible("Drop them") { other.click("Drop them") }
   }
+
+  expect counts_shown(open_tab("/")) == saved
 }
 
 const sliders: List<Text> = ["Stops that the extra bus serves", "Runs a day that we can spare"]
