@@ -1,0 +1,53 @@
+import clock { FakeClock }
+import test_tabs { BrowserTab, css, open_tab, wait }
+import time
+import ./helpers { click_times, day_of, open_on, start_new_day }
+
+with test_tabs
+
+fn date_shown(tab: BrowserTab) -> Text { tab.texts(css(".title .date")).join("") }
+
+const evening = time.parse("2027-01-11T18:00:00Z") else panic("it's a moment")
+
+test "a day that's started the evening before takes the date of its first departure"
+    with Clock = FakeClock { ms: evening.ms() } {
+  tab = open_on(day_of([]))
+  start_new_day(tab)
+  wait(15h)
+  tab.reload()
+  click_times(tab, "Rider on", 10)
+  expect date_shown(tab) == "Jan 11, 2027"
+  if each(true, false) {
+    tab.click("Next stop")
+  } else {
+    tab.click("Head count")
+    tab.type("Riders aboard", "14")
+    tab.click("Save count")
+  }
+
+  tab.click("Download")
+  expect date_shown(tab) == "Jan 12, 2027"
+    and tab.downloads()[0].name == "bus-counts-2027-01-12.csv"
+  tab.click("Undo")
+  expect date_shown(tab) == "Jan 11, 2027"
+  tab.click("Redo")
+  expect date_shown(tab) == "Jan 12, 2027"
+  wait(15h + 10m)
+  tab.click("Next stop")
+  expect date_shown(tab) == "Jan 12, 2027"
+  start_new_day(tab)
+  expect tab.texts(css("#kept .when")) == ["Jan 12, 2027, 9:00 AM"]
+  tab.click("Open Jan 12, 2027, 9:00 AM")
+  expect tab.is_visible("Kept day: Jan 12, 2027, 9:00 AM")
+  tab.click("Download the ticked days")
+  expect tab.downloads()[1]
+      .text()
+      .lines()[1..]
+      .map(row => Text(row.split(',').list()[..5].join(" ")))
+    == [
+      "1 2027-01-12 1 Quay 09:00",
+      "1 2027-01-12 1 Castle 00:10",
+      "1 2027-01-12 1 Zoo ",
+      "2 2027-01-13 1 Quay ",
+    ]
+}
