@@ -1,13 +1,14 @@
 // What the page can do to the day under way, other than tap. It's data, so that one claim covers it
 // all.
-import time { TimeOfDay }
-import ./day { Day, keeps_open_taps, keeps_the_record, only_head_count_differs }
+import ./day {
+  Day, LocalTime, is_dated, keeps_open_taps, keeps_the_record, only_head_count_differs,
+}
 import ./route { Route }
 import ./visit { Riders, Visit }
 
 pub type Change =
-  | depart(now: TimeOfDay)
-  | count_heads(stops_made: Size, riders: Riders, now: TimeOfDay)
+  | depart(now: LocalTime)
+  | count_heads(stops_made: Size, riders: Riders, now: LocalTime)
   | remove_head_count(stops_made: Size)
   | change_route(wanted: Route)
 
@@ -20,7 +21,7 @@ pub fn apply(edit day: Day, change: Change) -> Day {
   // A change that fits is made, and does nothing else.
   spec before = old day
   claim match change {
-    :depart(now) => day.past == before.past + [Visit { ..before.current, departed: now }]
+    :depart(now) => day.past == before.past + [Visit { ..before.current, departed: now.time }]
       and day.opening == before.opening
     :count_heads(stops_made, riders, _) => if stops_made <= before.past.size + 1 {
       day.head_count(stops_made) == some(riders)
@@ -37,6 +38,11 @@ pub fn apply(edit day: Day, change: Change) -> Day {
       identical(day, before)
     }
     :change_route(_) => day.past == before.past and day.opening == before.opening
+  }
+
+  claim match change {
+    :depart(now) | :count_heads(_, _, now) => is_dated(before, day, now)
+    :remove_head_count(_) | :change_route(_) => day.date == before.date
   }
 
   claim day.route

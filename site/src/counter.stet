@@ -82,7 +82,9 @@ view Aboard() {
       // The warnings are below the counter, which may be off a short screen.
       if state.is_unsaved or not state.set_aside.is_empty() {
         <div class="sign">
-          <b>if state.is_unsaved { "Not saved" } else { "Changed in another tab" }</b>
+          <b>
+            if state.is_unsaved { "Not saved" } else { "Changed in another tab" }
+          </b>
           <small>"See below"</small>
         </div>
       }

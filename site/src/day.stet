@@ -9,9 +9,12 @@ pub type Tally = ons | offs | left_behind
 
 pub type DayId = Text
 
+// A moment as the guide's clock showed it, so that it reads the same in any other time zone.
+pub data LocalTime { date: Date, time: TimeOfDay }
+
 pub type Day {
   pub readonly route: Route,
-  // The sample day has no date.
+  // When the bus first pulled away, or until then when the day was started. The sample has none.
   pub readonly date: Date?,
   // The riders aboard before the first stop, which is the day's first head count.
   pub readonly opening: Riders,
@@ -32,14 +35,25 @@ pub type Day {
 pub Day is Json
 
 // Every stop that the bus has left keeps its taps, its time and its place in the laps, and the
-// counter moves on by one stop at most.
+// counter moves on by one stop at most. Only the first departure can change the date.
 pub spec fn keeps_the_record(before: Day, after: Day) -> Bool {
   before.past.size <= after.past.size <= before.past.size + 1
-    and after.date == before.date
+    and (after.date == before.date or is_first_departure(before, after))
+    and after.is_sample() == before.is_sample()
     and (before.past.is_empty() or after.route.stops.size == before.route.stops.size)
     and every at, visit in before.past {
       after.past[at] == Visit { ..visit, head_count: after.past[at].head_count }
     }
+}
+
+spec fn is_first_departure(before: Day, after: Day) -> Bool {
+  before.past.is_empty() and not after.past.is_empty()
+}
+
+// The date is right after a change that was made at `now`.
+pub spec fn is_dated(before: Day, after: Day, now: LocalTime) -> Bool {
+  takes_date = is_first_departure(before, after) and not before.is_sample()
+  after.date == if takes_date { some(now.date) } else { before.date }
 }
 
 // The stop that the bus was at keeps its taps, and if the bus has moved on, the next has none yet.
@@ -114,11 +128,12 @@ pub fn Day.tap(edit self, tally: Tally, change: i8) {
   }
 }
 
-pub fn Day.depart(edit self, now: TimeOfDay) {
-  claim @past == old @past + [Visit { ..old @current, departed: now }] and @current == Visit {}
-  claim identical(self, Day { ..old self, past: @past, current: @current })
+pub fn Day.depart(edit self, now: LocalTime) {
+  claim @past == old @past + [Visit { ..old @current, departed: now.time }] and @current == Visit {}
+  claim is_dated(old self, self, now)
+  claim identical(self, Day { ..old self, date: @date, past: @past, current: @current })
 
-  @past.push(Visit { ..@current, departed: now })
+  @past.push(Visit { ..@current, departed: now.time })
   @current = Visit {}
 }
 
@@ -138,15 +153,15 @@ pub fn Day.head_count(self, stops_made: Int) -> Riders? {
 }
 
 // A count that comes after the current stop also closes that stop.
-pub fn Day.count_heads(edit self, stops_made: Int, riders: Riders, now: TimeOfDay) {
+pub fn Day.count_heads(edit self, stops_made: Int, riders: Riders, now: LocalTime) {
   require 0 <= stops_made <= @past.size + 1
   claim @head_count(stops_made) == some(riders)
   claim only_head_count_differs(old self, self, stops_made)
-  claim @route == old @route
+  claim @route == old @route and is_dated(old self, self, now)
   claim if stops_made <= old @past.size {
     @past.size == old @past.size
   } else {
-    @past == old @past + [Visit { ..old @current, head_count: riders, departed: now }]
+    @past == old @past + [Visit { ..old @current, head_count: riders, departed: now.time }]
   }
 
   if stops_made > @past.size { @depart(now) }

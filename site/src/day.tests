@@ -1,5 +1,9 @@
 const town = Route { name: "Town", stops: ["Quay", "Castle", "Zoo"], seats: 40 }
-const noon = TimeOfDay { hour: 12, minute: 0, second: 0, ms: 0 }
+
+const noon = LocalTime {
+  date: Date { year: 2027, month: 1, day: 8 },
+  time: TimeOfDay { hour: 12, minute: 0, second: 0, ms: 0 },
+}
 
 test "positions run on round the laps" {
   expect [0, 2, 3, 7].map(at => (town.lap_at(at), town.name_at(at)))
@@ -24,16 +28,16 @@ test "a count after taps closes the stop, so later taps go to the next one" {
   day.tap(:ons, 1)
   day.count_heads(day.stops_made(), 7, noon)
   day.tap(:ons, 1)
-  expect day.visits() == [Visit { ons: 1, head_count: 7, departed: noon }, Visit { ons: 1 }]
+  expect day.visits() == [Visit { ons: 1, head_count: 7, departed: noon.time }, Visit { ons: 1 }]
 }
 
 test "a count on the way to a stop belongs to the stop before" {
   var day = Day(town, none, 0)
   day.depart(noon)
   day.count_heads(day.stops_made(), 7, noon)
-  expect day.visits() == [Visit { head_count: 7, departed: noon }, Visit {}]
+  expect day.visits() == [Visit { head_count: 7, departed: noon.time }, Visit {}]
   day.remove_head_count(1)
-  expect day.visits() == [Visit { departed: noon }, Visit {}]
+  expect day.visits() == [Visit { departed: noon.time }, Visit {}]
 }
 
 test "the number of stops is fixed by the first tap" {

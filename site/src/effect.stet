@@ -1,8 +1,7 @@
 // All that a change to a head count would do to the figures, so that none of it is a surprise.
 import fields
-import time { TimeOfDay }
 import ./change { Change, apply }
-import ./day { Day }
+import ./day { Day, LocalTime }
 import ./full { as_counted, known_load }
 import ./repair { first_head_count, new_stop_keeps_the_count, opening_stops_at_a_count }
 import ./report { Entry, entries }
@@ -75,8 +74,8 @@ pub proof fn saving_does_just_what_was_shown(
   day: Day,
   stops_made: Size,
   riders: Riders,
-  shown_at: TimeOfDay,
-  saved_at: TimeOfDay,
+  shown_at: LocalTime,
+  saved_at: LocalTime,
 ) {
   spec (was, saved) =
     (entries(day), entries(after_saving(day, :count_heads(stops_made, riders, saved_at))))
@@ -97,7 +96,7 @@ pub proof fn saving_does_just_what_was_shown(
 pub proof fn mending_the_opening_stops_at_a_count(
   day: Day,
   riders: Riders,
-  now: TimeOfDay,
+  now: LocalTime,
   counted_at: Size,
 ) {
   spec mended = after_saving(day, :count_heads(0, riders, now))

@@ -1,6 +1,6 @@
 // What a head count finds, so that the guide can see its effect before saving it.
-import time { TimeOfDay }
-import ./day { Day }
+import time { Date, TimeOfDay }
+import ./day { Day, LocalTime }
 import ./effect { after_saving }
 import ./full { known_load }
 import ./reckoning { net_taps }
@@ -9,7 +9,10 @@ import ./sameness { entries_begin_alike }
 import ./visit { Riders }
 
 // A view can't read the clock, and the time makes no difference to a load.
-pub const any_time = TimeOfDay.from_ms_since_midnight(0)
+pub const any_time = LocalTime {
+  date: Date.from_day_number(0),
+  time: TimeOfDay.from_ms_since_midnight(0),
+}
 
 pub data Finding {
   // The load at the previous head count or full stop, plus the taps since.
@@ -79,7 +82,7 @@ pub fn try_head_count(day: Day, stops_made: Int, riders: Riders) -> Finding? {
 
 // Whenever the count is saved, each stop in its preview gets just the load and correction that were
 // shown.
-pub proof fn preview_is_what_is_saved(day: Day, stops_made: Size, riders: Riders, now: TimeOfDay) {
+pub proof fn preview_is_what_is_saved(day: Day, stops_made: Size, riders: Riders, now: LocalTime) {
   spec saved = report.entries(after_saving(day, :count_heads(stops_made, riders, now)))
   claim if try_head_count(day, stops_made, riders) is some(found) {
     every shown in found.repaired {
@@ -104,7 +107,7 @@ pub proof fn saving_spares_earlier_stops(
   day: Day,
   stops_made: Size,
   riders: Riders,
-  now: TimeOfDay,
+  now: LocalTime,
 ) {
   require 1 <= stops_made <= day.past.size + 1
 

@@ -1,7 +1,7 @@
 import json
 import test_tabs { BrowserTab, css, open_tab }
 import time { Date, TimeOfDay }
-import ./day { Day }
+import ./day { Day, LocalTime }
 import ./route { Route }
 import ./visit { Visit }
 
@@ -10,14 +10,21 @@ pub const town = Route { name: "Town", stops: ["Quay", "Castle", "Zoo"], seats: 
 // The same, with "We only leave people when full" ticked.
 pub const full_town = Route { ..town, only_leaves_when_full: true }
 
+const january_8 = Date { year: 2027, month: 1, day: 8 }
+
+// A time of day, in minutes, on the date that the tests' days have.
+pub fn at_minute(minute: Int) -> LocalTime {
+  LocalTime { date: january_8, time: TimeOfDay.from_ms_since_midnight(minute % 1440 * 60_000) }
+}
+
 // A day on which the bus has made these visits and left them, at ten-minute intervals from 9:00.
 pub fn day_of(visits: [Visit], on_route: Route = town) -> Day {
-  var made = Day(on_route, Date.of(2027, 1, 8), 4)
+  var made = Day(on_route, january_8, 4)
   for at, call in visits {
     for _ in 0..call.ons { made.tap(:ons, 1) }
     for _ in 0..call.offs { made.tap(:offs, 1) }
     for _ in 0..call.left_behind { made.tap(:left_behind, 1) }
-    now = TimeOfDay.from_ms_since_midnight((540 + 10 * at) % 1440 * 60_000)
+    now = at_minute(540 + 10 * at)
     made.depart(now)
     if call.head_count is some(riders) { made.count_heads(at + 1, riders, now) }
   }
@@ -58,9 +65,7 @@ pub fn day_leaving(left: [Int], on_route: Route = town, minutes_late: Int = 0) -
   var made = day_of([], on_route)
   for at, people in left {
     for _ in 0..people { made.tap(:left_behind, 1) }
-    if at + 1 < left.size {
-      made.depart(TimeOfDay.from_ms_since_midnight((540 + minutes_late + 10 * at) * 60_000))
-    }
+    if at + 1 < left.size { made.depart(at_minute(540 + minutes_late + 10 * at)) }
   }
 
   made

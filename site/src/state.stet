@@ -3,10 +3,10 @@ import browser
 import locale
 import page
 import storage
-import time { TimeOfDay }
+import time
 import extra/undo
 import ./change { Change, apply }
-import ./day { Day, DayId, Tally }
+import ./day { Day, DayId, LocalTime, Tally }
 import ./kept
 import ./label { Label, labels }
 import ./pick { Pick }
@@ -209,8 +209,7 @@ pub fn start_day(on_route: Route, opening: Riders) {
 
   // The form may have been canceled while the day was being stored.
   if @dialog != :new_day { return }
-  date = locale.local_date(Clock.now()) else panic("today has a date")
-  var next = Day(on_route, date, opening)
+  var next = Day(on_route, wall_clock().date, opening)
   next.identify(page.uuid())
   ended = copy @today
   if not replace_today(next) { return }
@@ -318,9 +317,8 @@ fn would_redo_new_day() -> Bool {
   is_another_day
 }
 
-// Times are kept as the guide's clock showed them, so they read the same in any other time zone.
-fn wall_clock() -> TimeOfDay {
+fn wall_clock() -> LocalTime {
   now = Clock.now()
   local = now + (locale.utc_offset(now) else 0s)
-  TimeOfDay.from_ms_since_midnight(local.ms().floor_mod(24h.ms()))
+  LocalTime { date: time.date(local), time: time.time_of_day(local) }
 }

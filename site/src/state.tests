@@ -1,7 +1,7 @@
 import json
 import random
 import test_tabs { BrowserTab, css, open_tab, wait }
-import ./helpers { day_of, open_on, town, worked_day }
+import ./helpers { at_minute, day_of, open_on, town, worked_day }
 import ./visit { Visit }
 
 with test_tabs
@@ -248,7 +248,7 @@ test "every kind of step can be undone and done again" {
 fn other_days(seen: Day) -> List<Day> {
   var tapped = copy seen, moved_on = copy seen
   tapped.tap(:ons, 1)
-  moved_on.depart(TimeOfDay.from_ms_since_midnight(0))
+  moved_on.depart(at_minute(0))
   [tapped, moved_on, day_of(List.filled(9, Visit { ons: 2, head_count: 5 }), town)]
 }
 
