@@ -55,6 +55,9 @@ Where the brief is silent:
   with fewer than nobody: more were tapped off there than arrived aboard and were tapped on together.
   With 4 aboard and 3 tapped on, 6 off leaves 1 and 7 off leaves 0, with no Fix. 8 off leaves 0, and
   one rider is added.
+- **A day takes the date on which the bus first pulls away,** by Next stop or a head count. Until then it
+  has the date on which it was started. After that its date never changes, even past midnight, unless
+  you undo that departure. The sample has none.
 - **A head count is made between stops.** If the current stop has taps, the count comes after it and
   moves the counter on. Otherwise it comes before it. A count that's added, changed or removed later
   also changes the stops after it, up to the next count.
@@ -182,6 +185,7 @@ stop with no head count is treated as a head count of the seats. A stop's *corre
 |-|-|
 | No tap, Next stop, head count or change of route alters the taps or the time of a stop that the bus has left, or moves the counter on by more than one stop | day |
 | Once the bus has left a stop, the number of stops is fixed | day |
+| The first departure, by Next stop or a head count, gives the day that moment's date, unless it's the sample. No other tap, Next stop, head count or change of route alters the date | day, change |
 | Of those four, only a tap changes a tally. It changes just its own, at the current stop | day, change |
 | Adding, changing or removing a head count changes no tap, no other count, no earlier time of leaving and nothing in the route. It moves the counter on only if it comes after the current stop | day, change |
 | No tap, Next stop or change of route alters a head count or makes one up. The box and the seats are part of the route | day, change |
@@ -229,6 +233,7 @@ Where the proofs stop:
   Redo bring back the day just as it was, and that a head count changes only as its dialog showed, even
   if another tab has changed the day meanwhile.
 - **A day's date and times** are read from the device's clock, and no claim says that they're right.
+  That Undo and Redo take the date back and on is only tested.
 - **A corrected load is an estimate.** Nothing proves how many were really aboard between counts, or
   that the bus really was empty. Several repairs can move equally few riders, and some of those may
   never show an empty bus.

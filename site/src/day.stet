@@ -133,6 +133,7 @@ pub fn Day.depart(edit self, now: LocalTime) {
   claim is_dated(old self, self, now)
   claim identical(self, Day { ..old self, date: @date, past: @past, current: @current })
 
+  if @past.is_empty() and not @is_sample() { @date = now.date }
   @past.push(Visit { ..@current, departed: now.time })
   @current = Visit {}
 }

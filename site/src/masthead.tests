@@ -1,7 +1,8 @@
 import clock { FakeClock }
-import test_tabs { BrowserTab, css, open_tab, wait }
+import json
+import test_tabs { BrowserTab, css, open_blank_tab, wait }
 import time
-import ./helpers { click_times, day_of, open_on, start_new_day }
+import ./helpers { click_times, counted_lap, day_of, open_on, start_new_day }
 
 with test_tabs
 
@@ -50,4 +51,32 @@ test "a day that's started the evening before takes the date of its first depart
       "1 2027-01-12 1 Zoo ",
       "2 2027-01-13 1 Quay ",
     ]
+}
+
+test "the date is by the guide's own clock, and the sample never has one"
+    with Clock = FakeClock { ms: evening.ms() } {
+  set_time_limit(120s)
+  tab = open_blank_tab()
+  tab.set_time_zone("Asia/Tokyo")
+  tab.visit("/")
+  tab.click("Next stop")
+  expect date_shown(tab) == ""
+
+  // It's 3 AM there.
+  tab.store(:unsent, "day", json.encode(day_of([])))
+  tab.click("Next stop")
+  expect date_shown(tab) == "Jan 12, 2027"
+  start_new_day(tab)
+  expect date_shown(tab) == "Jan 12, 2027"
+}
+
+test "a day that's under way keeps its date, and so does one that's kept before it pulls away" {
+  tab = open_on(counted_lap())
+  tab.click("Next stop")
+  expect date_shown(tab) == "Jan 8, 2027"
+  start_new_day(tab)
+  wait(24h)
+  tab.click("Rider on")
+  start_new_day(tab)
+  expect tab.texts(css("#kept .when")) == ["Mar 1, 2027, no departure", "Jan 8, 2027, 9:00 AM"]
 }
