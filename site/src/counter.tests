@@ -1,5 +1,5 @@
 import random
-import test_tabs { BrowserTab, css, open_tab }
+import test_tabs { BrowserTab, css, open_tab, wait }
 import ./day { Tally }
 import ./helpers { click_times, day_of, open_on, worked_day }
 import ./visit { Visit }
@@ -49,17 +49,41 @@ test "the counter says when the bus is full" {
   expect tab.texts(css(".room")) == ["1 without a seat"]
 }
 
-test "Undo takes back a stop that was skipped by a double tap" {
+fn press_next_stop(tab: BrowserTab, by_key: Bool) {
+  if by_key { tab.press("n") } else { tab.click("Next stop") }
+}
+
+test "a double tap on Next stop moves on by one stop, as one step of Undo" {
+  by_key = each(false, true)
   tab = open_on(day_of([]))
   expect tab.is_disabled("Undo")
-  tab.click("Rider on")
-  tab.double_click("Next stop")
-  tab.click("Undo")
+  click_times(tab, "Rider on", 10)
+  press_next_stop(tab, by_key)
+  wait(120ms)
+  press_next_stop(tab, by_key)
   expect place(tab)[1] == "Castle"
   tab.click("Undo")
-  expect place(tab)[1] == "Quay" and figures(tab) == ["0", "1", "0", "5"]
+  expect place(tab)[1] == "Quay" and figures(tab) == ["0", "10", "0", "14"]
   tab.click("Redo")
-  expect place(tab)[1] == "Castle"
+  click_times(tab, "Left at the curb", 6)
+  expect tab.texts(css(".headline"))
+    == ["An extra bus would help most from Castle, picking up 6 of the 6 left behind."]
+}
+
+test "Next stop moves on again after half a second, or after a tap" {
+  by_key = each(false, true)
+  tab = open_on(day_of([]))
+  press_next_stop(tab, by_key)
+  if each(false, true) {
+    wait(600ms)
+  } else {
+    wait(100ms)
+    tab.click("Rider on")
+    wait(100ms)
+  }
+
+  press_next_stop(tab, by_key)
+  expect place(tab)[1] == "Zoo"
 }
 
 test "saving the same count again isn't a step to undo" {
