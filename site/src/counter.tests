@@ -1,7 +1,9 @@
+import json
 import random
 import test_tabs { BrowserTab, css, open_tab, wait }
 import ./day { Tally }
-import ./helpers { click_times, day_of, open_on, worked_day }
+import ./helpers { click_times, day_of, open_on, town, worked_day }
+import ./route { Route, Seats }
 import ./visit { Visit }
 
 with test_tabs
@@ -84,6 +86,55 @@ test "Next stop moves on again after half a second, or after a tap" {
 
   press_next_stop(tab, by_key)
   expect place(tab)[1] == "Zoo"
+}
+
+type Press = button | key | tap | undo | other_tab | unheard_tab | tick | download
+
+test "however presses are timed, Next stop ignores just those that repeat a move of its own" {
+  set_time_limit(120s)
+  var rng = random.new(each(1, 2, 3))
+  (tab, other) = (open_on(day_of([])), open_tab("/"))
+  presses = Press.all[..] + List.filled(4, Press.button) + List.filled(4, Press.key)
+  gaps = [0ms, 0ms, 120ms, 120ms, 250ms, 480ms, 520ms]
+
+  // How long it is since Next stop moved the counter, if the day hasn't changed since.
+  var since_move: Duration? = none, position = 0, earlier = List<Int>()
+  for turn in 0..60 {
+    (gap, press) = (gaps[rng.below(gaps.size)], presses[rng.below(presses.size)])
+    wait(gap)
+    since_move = since_move.map(time => time + gap)
+    match press {
+      :button | :key => {
+        press_next_stop(tab, press == :key)
+        if not (since_move is some(time) and time < 500ms) {
+          earlier.push(position)
+          (since_move, position) = (0ms, position + 1)
+        }
+      }
+      :tap => {
+        tab.press("i")
+        earlier.push(position)
+        since_move = none
+      }
+      :undo => {
+        tab.press("ctrl+z")
+        if earlier.pop() is some(restored) { (since_move, position) = (none, restored) }
+      }
+      :other_tab => {
+        other.press("o")
+        (since_move, earlier) = (none, [])
+      }
+      :unheard_tab => {
+        changed = day_of(List.filled(position, Visit {}), Route { ..town, seats: Seats(turn + 21) })
+        tab.store(:unsent, "day", json.encode(changed), is_heard: false)
+        (since_move, earlier) = (none, [])
+      }
+      :tick => tab.click("Include today")
+      :download => tab.click("Download")
+    }
+
+    expect place(tab)[0] == "Lap {position / 3 + 1} · Stop {position % 3 + 1} of 3"
+  }
 }
 
 test "saving the same count again isn't a step to undo" {

@@ -64,6 +64,16 @@ test "nor can a double tap, even if Leave comes up under the thumb" {
   expect stop(tab) == "Castle" and is_asking(tab)
 }
 
+test "a double tap on Leave can't skip a stop, even if Next stop comes up under the thumb" {
+  tab = open_moved_on()
+  tab.click("Next stop")
+  wait(1s)
+  tab.click("Leave with no taps")
+  wait(120ms)
+  tab.click("Next stop")
+  expect stop(tab) == "Zoo" and not is_asking(tab)
+}
+
 // What may come between the count and Next stop, and whether the page then still asks.
 table Between    | presses: List<Str>                       | asks: Bool {
   tap            | ["Rider on"]                             | false
