@@ -72,6 +72,8 @@ Where the brief is silent:
   the page asks once whether to stay or leave with no taps. Staying is the default, and Leave can't be
   pressed for the first moment, so a double press can't choose it. Undo, Redo and another tab's change
   count as changes, and a reload forgets to ask.
+- **Next stop does nothing if it moved the counter less than half a second ago,** and the day hasn't
+  changed since. That goes for its button and its key, and after Leave in its question too.
 - **Stops that share a name,** ignoring case, are each named with their number, as in "Central
   (stop 4)", except where the number is already beside the name. The route's form has them as typed.
 - **The seats don't limit a load,** except at a full stop, since a head count is believed even if people
@@ -246,6 +248,7 @@ Where the proofs stop:
 - That the forms save the box, that New day carries it on, and that it's off in a day that was saved or
   kept before. Also that the table draws each Full mark, and that the spreadsheet and the charts show only
   your own head counts.
+- Which presses Next stop ignores. Presses at random intervals are compared with the rule.
 - When the chart lets go of a picked lap, when Next stop and Escape ask, and where a label is used.
 - Which tally each button adds to, however fingers overlap, and which leg a head count is put on.
 - Saving, Undo, two tabs at once, the forms and the keys. Shuffles of the guide's steps are compared

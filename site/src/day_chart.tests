@@ -1,7 +1,7 @@
 import json
 import random
-import test_tabs { BrowserTab, css, open_tab, role }
-import ./helpers { attributes, click_times, counted_lap, day_of, open_on, worked_day }
+import test_tabs { BrowserTab, css, open_tab, role, wait }
+import ./helpers { attributes, click_times, counted_lap, day_of, open_on, pull_away, worked_day }
 import ./visit { Visit }
 
 with test_tabs
@@ -43,13 +43,13 @@ test "the day's totals, and when each lap began" {
 test "the chart follows the bus, unless an earlier lap was chosen" {
   tab = open_on(worked_day())
   selected = css("[aria-selected=true] b")
-  click_times(tab, "Next stop", 2)
+  pull_away(tab, times: 2)
   expect tab.texts(selected) == ["Lap 4"]
   tab.click(css("[role=tab] b", text: "Lap 3"))
-  click_times(tab, "Next stop", 3)
+  pull_away(tab, times: 3)
   expect tab.texts(selected) == ["Lap 3"]
   tab.click(css("[role=tab] b", text: "Lap 5"))
-  click_times(tab, "Next stop", 3)
+  pull_away(tab, times: 3)
   expect tab.texts(selected) == ["Lap 6"]
 }
 
@@ -73,7 +73,7 @@ test "the chart follows the bus again once another tab has started a new day" {
   other = open_tab("/")
   other.click("New day")
   other.click("Start counting")
-  click_times(tab, "Next stop", 4)
+  pull_away(tab, times: 4)
   expect tab.texts(css(".whereabouts, .blind h2")) == ["Lap 2 · Stop 2 of 3", "Castle"]
   expect_lap(tab, 2)
   pick(tab, 1)
@@ -103,7 +103,10 @@ test "whatever either tab does, a pick lasts just until its lap has gone or is t
         pick(tab, lap)
         picked = lap
       }
-      :next_stop => actor.press("n")
+      :next_stop => {
+        wait(500ms)
+        actor.press("n")
+      }
       :tap => actor.press("i")
       :undo => for _ in 0..2 { actor.press("ctrl+z") }
       :redo => actor.press("ctrl+shift+z")
@@ -130,7 +133,7 @@ test "whatever either tab does, a pick lasts just until its lap has gone or is t
 
 test "Undo lets go of a pick that it makes the latest lap, and Redo doesn't bring it back" {
   tab = open_on(counted_lap())
-  click_times(tab, "Next stop", 3)
+  pull_away(tab, times: 3)
   pick(tab, 2)
   tab.click("Undo")
   tab.click("Redo")

@@ -1,5 +1,5 @@
 import json
-import test_tabs { BrowserTab, css, open_tab }
+import test_tabs { BrowserTab, css, open_tab, wait }
 import time { Date, TimeOfDay }
 import ./day { Day, LocalTime }
 import ./route { Route }
@@ -81,6 +81,14 @@ pub fn open_on(saved: Day) -> BrowserTab {
 
 pub fn click_times(tab: BrowserTab, target: Str, times: Int) {
   for _ in 0..times { tab.click(target) }
+}
+
+// Presses Next stop, slowly enough that no press is taken for a double tap.
+pub fn pull_away(tab: BrowserTab, times: Int = 1) {
+  for _ in 0..times {
+    wait(500ms)
+    tab.click("Next stop")
+  }
 }
 
 pub fn start_new_day(tab: BrowserTab) {

@@ -27,6 +27,8 @@ pub type Dialog =
   | route
   | help
 
+const double_tap_time = 500ms
+
 pub var dialog: Dialog? = none
 
 // Whether the open form for a new day has found that the browser can't store this one.
@@ -39,8 +41,10 @@ var picked: Pick? = none
 var opened_id: DayId? = none
 var opened_lap = 1
 
-// This lasts from when a head count moves the counter on until the day's next change.
-var was_moved_on = false
+type Move = by_head_count | by_next_stop(at: MonotonicTime)
+
+// What moved the counter on. This lasts until the day's next change.
+var last_move: Move? = none
 var history = undo.History<Day>.new(max_steps: 200)
 
 // The page has its own warning of a failed save, which can't be dismissed.
@@ -123,7 +127,7 @@ fn follow_deletion() {
 
 // This follows every change to the day, whichever tab made it.
 fn notice_change() {
-  @was_moved_on = false
+  @last_move = none
   if @picked is some(lap) and not lap.is_in(@today) { @picked = none }
 }
 
@@ -183,21 +187,32 @@ pub fn tap(tally: Tally, by: i8) {
   }))
 }
 
-// Next stop is often pressed from habit after a head count, and would then skip a stop.
+// Next stop is often pressed from habit after a head count, or twice as the bus jolts. Either would
+// skip a stop.
 pub fn depart() {
-  if @was_moved_on and not catch_up() {
-    @was_moved_on = false
-    open_dialog(:moved_on)
-  } else {
-    make(:depart(wall_clock()))
+  @saved.catch_up()
+  match @last_move {
+    some(:by_head_count) => {
+      @last_move = none
+      open_dialog(:moved_on)
+    }
+    some(:by_next_stop(at)) if Clock.monotonic() - at < double_tap_time => {}
+    else => {
+      make(:depart(wall_clock()))
+      @last_move = :by_next_stop(Clock.monotonic())
+    }
   }
 }
 
-pub fn depart_anyway() { submit(:depart(wall_clock())) }
+pub fn depart_anyway() {
+  if submit(:depart(wall_clock())) { @last_move = :by_next_stop(Clock.monotonic()) }
+}
 
 pub fn count_heads(stops_made: Size, riders: Riders) {
   closes_stop = stops_made > @today.position()
-  if submit(:count_heads(stops_made, riders, wall_clock())) and closes_stop { @was_moved_on = true }
+  if submit(:count_heads(stops_made, riders, wall_clock())) and closes_stop {
+    @last_move = :by_head_count
+  }
 }
 
 pub fn remove_head_count(stops_made: Size) { submit(:remove_head_count(stops_made)) }

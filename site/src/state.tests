@@ -1,7 +1,7 @@
 import json
 import random
 import test_tabs { BrowserTab, css, open_tab, wait }
-import ./helpers { at_minute, day_of, open_on, town, worked_day }
+import ./helpers { at_minute, day_of, open_on, pull_away, town, worked_day }
 import ./visit { Visit }
 
 with test_tabs
@@ -79,7 +79,7 @@ fn take_step(tab: BrowserTab, edit sheet: Sheet, step: Step) {
       sheet.rows[here].taps[Int(button)] -= 1
     }
     :next_stop => {
-      tab.click("Next stop")
+      pull_away(tab)
       sheet.rows.push(Row {})
     }
     :count_now(riders) => {
