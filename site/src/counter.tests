@@ -179,6 +179,35 @@ test "a rider is counted by each thumb, when both are down at once" {
   expect figures(tab) == ["1", "1", "0", "4"]
 }
 
+// Puts a thumb on each of these, and lifts them in this order.
+fn press_together(tab: BrowserTab, targets: [Str], lands_first: Int) {
+  for at in [lands_first, 1 - lands_first] {
+    tab.finger_down(targets[at], 10.0, 10.0, finger: at + 1)
+  }
+
+  for finger in [1, 2] { tab.finger_up(finger: finger) }
+}
+
+test "Next stop and a tally that are pressed together act in the order that the thumbs lift" {
+  set_time_limit(120s)
+  tab = open_on(day_of([]))
+  (targets, at_quay, at_castle) =
+    each((["Rider on", "Next stop"], "1", "0"), (["Next stop", "Rider on"], "0", "1"))
+  press_together(tab, targets, lands_first: each(0, 1))
+  expect place(tab)[1] == "Castle" and figures(tab) == ["0", at_castle, "0", "5"]
+  expect tab.texts(css(".lap-table tbody td:nth-child(3)")) == [at_quay, at_castle]
+}
+
+test "so do Undo and a tally" {
+  set_time_limit(120s)
+  tab = open_on(day_of([]))
+  click_times(tab, "Rider on", 3)
+  press_together(tab, ["Rider on", "Undo"], lands_first: each(0, 1))
+  expect figures(tab)[1] == "3"
+  tab.click("Redo")
+  expect figures(tab)[1] == "4"
+}
+
 // Where a finger can land, and what it does to which of the three tallies.
 table Spot  | selector: Str                 | tally: Size | change: Int {
   off       | ".pad-offs .add"              | 0           | 1
