@@ -245,6 +245,63 @@ test "however fingers overlap, each that's lifted from a tally's button counts j
   }
 }
 
+table Thumbed | selector: Str {
+  on          | ".pad-ons .add"
+  less_on     | ".pad-ons .take-back"
+  next_stop   | ".counter .next"
+  undo        | ".counter header button:nth-of-type(1)"
+  redo        | ".counter header button:nth-of-type(2)"
+}
+
+// Where the bus is and how many have been tapped on there, with the steps before and after that.
+data Steps {
+  now: (Int, Int) = (0, 0),
+  earlier: List<(Int, Int)> = [],
+  undone: List<(Int, Int)> = [],
+}
+
+fn Steps.press(edit self, button: Thumbed) {
+  (position, ons) = copy @now
+  match button {
+    :on => @go_to((position, ons + 1))
+    :less_on => if ons > 0 { @go_to((position, ons - 1)) }
+    :next_stop => @go_to((position + 1, 0))
+    :undo => if @earlier.pop() is some(step) { @undone.push(replace(edit @now, step)) }
+    :redo => if @undone.pop() is some(step) { @earlier.push(replace(edit @now, step)) }
+  }
+}
+
+fn Steps.go_to(edit self, next: (Int, Int)) {
+  @earlier.push(replace(edit @now, next))
+  @undone.clear()
+}
+
+test "however thumbs overlap, Next stop, Undo and Redo act once each, as they're lifted" {
+  set_time_limit(120s)
+  var rng = random.new(each(1, 2, 3))
+  tab = open_on(day_of([]))
+  buttons = Thumbed.all[..] + [:on, :undo, :undo, :redo]
+  var steps = Steps {}, thumbs: List<Thumbed?> = [none, none]
+  for _ in 0..80 {
+    (thumb, button) = (rng.below(thumbs.size), buttons[rng.below(buttons.size)])
+    if thumbs[thumb].take() is some(pressed) {
+      if pressed == :next_stop { wait(500ms) }
+      tab.finger_up(finger: thumb + 1)
+      steps.press(pressed)
+    } else {
+      // A button that's out of use lets a touch through, so this goes by where it is.
+      (spot, frame) = (tab.bounding_box(css(button.selector)), tab.bounding_box(css(".counter")))
+      (x, y) = (spot.x - frame.x + 8.0 + 10.0 * F64(thumb), spot.y - frame.y + 10.0)
+      tab.finger_down(css(".counter"), x, y, finger: thumb + 1)
+      thumbs[thumb] = button
+    }
+
+    (position, ons) = steps.now
+    expect tab.texts(css(".whereabouts, #tally-ons"))
+      == ["Lap {position / 3 + 1} · Stop {position % 3 + 1} of 3", "{ons}"]
+  }
+}
+
 test "a scroll, a pinch or an interrupted touch counts nobody" {
   set_time_limit(120s)
   tab = open_on(day_of([]))
@@ -261,4 +318,23 @@ test "a scroll, a pinch or an interrupted touch counts nobody" {
   }
 
   expect figures(tab) == ["0", "0", "0", "4"]
+}
+
+test "nor does one move the counter, undo or redo" {
+  set_time_limit(240s)
+  tab = open_on(day_of([]))
+  tab.resize(390, 800)
+  for key in ["i", "i", "ctrl+z"] { tab.press(key) }
+  (button, gesture) = (each("Next stop", "Undo", "Redo"), each("scroll", "pinch", "interruption"))
+  tab.finger_down(button, 10.0, 10.0, finger: 1)
+  if gesture != "scroll" { tab.finger_down("Rider off", 20.0, 80.0, finger: 2) }
+  if gesture == "interruption" {
+    tab.cancel_touch()
+  } else {
+    tab.finger_move(button, 10.0, if button == "Next stop" { 130.0 } else { -55.0 }, finger: 1)
+    tab.finger_up(finger: 1)
+    if gesture == "pinch" { tab.finger_up(finger: 2) }
+  }
+
+  expect place(tab)[1] == "Quay" and figures(tab) == ["0", "1", "0", "5"]
 }
