@@ -74,6 +74,8 @@ Where the brief is silent:
   count as changes, and a reload forgets to ask.
 - **Next stop does nothing if it moved the counter less than half a second ago,** and the day hasn't
   changed since. That goes for its button and its key, and after Leave in its question too.
+- **Two thumbs can be down at once** on the tallies, Next stop, Undo and Redo. Each acts once, in the
+  order in which they lift. Scrolling and pinching do nothing.
 - **Stops that share a name,** ignoring case, are each named with their number, as in "Central
   (stop 4)", except where the number is already beside the name. The route's form has them as typed.
 - **The seats don't limit a load,** except at a full stop, since a head count is believed even if people
@@ -250,7 +252,8 @@ Where the proofs stop:
   your own head counts.
 - Which presses Next stop ignores. Presses at random intervals are compared with the rule.
 - When the chart lets go of a picked lap, when Next stop and Escape ask, and where a label is used.
-- Which tally each button adds to, however fingers overlap, and which leg a head count is put on.
+- What each tally, Next stop, Undo and Redo does, however fingers overlap, and which leg a head count is
+  put on. The touches are emulated.
 - Saving, Undo, two tabs at once, the forms and the keys. Shuffles of the guide's steps are compared
   with a plain tally sheet after each step.
 - That counts which a reload would lose are owned up to. Random steps in two tabs, with the storage full

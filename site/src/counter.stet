@@ -12,23 +12,28 @@ pub view Counter() {
   live route = state.today.route
   live position = state.today.position()
 
-  <section class="counter dark" aria-label="Counter">
+  // A touch that acts as it lifts has its default prevented, so no browser can add a click.
+  <section
+    class="counter dark"
+    aria-label="Counter"
+    on.touchend={if fingers.have_overlapped { event.prevent_default() }}
+  >
     <header>
       <p class="whereabouts">
         "Lap {@route.lap_at(@position)} · Stop {@route.stop_at(@position) + 1} of {@route.stops.size}"
       </p>
-      <button class="ghost small" disabled={not state.can_undo} on.click={state.step_back()}>
+      <ThumbButton class="ghost small" disabled={not state.can_undo} on.press={state.step_back()}>
         <Icon name={icons.undo_2}/>
         "Undo"
-      </button>
-      <button
+      </ThumbButton>
+      <ThumbButton
         class="ghost small icon"
         aria-label="Redo"
         disabled={not state.can_redo}
-        on.click={state.step_forward()}
+        on.press={state.step_forward()}
       >
         <Icon name={icons.redo_2}/>
-      </button>
+      </ThumbButton>
     </header>
     <div class="blind">
       <h2 aria-live="polite" class.long={state.label_at(@position).text().char_count() > 16}>
@@ -55,11 +60,11 @@ pub view Counter() {
       />
     </div>
     <HeadCountButton/>
-    <button
+    <ThumbButton
       class="next"
       aria-label="Next stop"
       aria-describedby="next-name"
-      on.click={state.depart()}
+      on.press={state.depart()}
     >
       <span>
         <small>
@@ -68,8 +73,15 @@ pub view Counter() {
         <b id="next-name"><StopLabel label={state.label_at(@position + 1)}/></b>
       </span>
       <Icon name={icons.arrow_right}/>
-    </button>
+    </ThumbButton>
   </section>
+}
+
+// A button that still acts, once, while the other thumb is down.
+view ThumbButton(children: view(), on.press, ...button) {
+  <button on.click={on.press()} on.pointerup={if fingers.gets_no_click(event) { on.press() }} ...>
+    children()
+  </button>
 }
 
 view Aboard() {
@@ -104,30 +116,24 @@ fn describe_room(free: Int) -> Text {
 view Pad(tally: Tally, title: Str, label: Str, icon: icons.Drawing) {
   live count = state.today.tally(tally)
 
-  // A touch that's counted as it lifts has its default prevented, so no browser can add a click.
-  <div
-    class="pad pad-{tally.name}"
-    on.touchend={if fingers.have_overlapped { event.prevent_default() }}
-  >
-    <button
+  <div class="pad pad-{tally.name}">
+    <ThumbButton
       class="add"
       aria-label={label}
       aria-describedby="tally-{tally.name}"
-      on.click={state.tap(tally, 1)}
-      on.pointerup={if fingers.gets_no_click(event) { state.tap(tally, 1) }}
+      on.press={state.tap(tally, 1)}
     >
       <span><Icon name={icon}/>{title}</span>
       <b id="tally-{tally.name}">"{@count}"</b>
-    </button>
-    <button
+    </ThumbButton>
+    <ThumbButton
       class="take-back"
       aria-label="Take back one: {label}"
       disabled={@count == 0}
-      on.click={state.tap(tally, -1)}
-      on.pointerup={if fingers.gets_no_click(event) { state.tap(tally, -1) }}
+      on.press={state.tap(tally, -1)}
     >
       "−1"
-    </button>
+    </ThumbButton>
   </div>
 }
 

@@ -1,5 +1,5 @@
 // A browser sends no click for a touch that overlapped another, and a guide may well count with two
-// thumbs. This tells the counter which touches it has to count for itself.
+// thumbs. This tells the counter which touches it has to act on by itself.
 import browser
 
 // This lasts from when a second finger lands until the next touch or click that begins alone.

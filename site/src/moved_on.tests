@@ -74,6 +74,17 @@ test "a double tap on Leave can't skip a stop, even if Next stop comes up under 
   expect stop(tab) == "Zoo" and not is_asking(tab)
 }
 
+test "with the other thumb on a tally it still asks, and that rider is counted" {
+  set_time_limit(120s)
+  tab = open_moved_on()
+  tab.finger_down("Next stop", 10.0, 10.0, finger: 1)
+  tab.finger_down("Rider on", 10.0, 10.0, finger: 2)
+  for finger in [1, 2] { tab.finger_up(finger: finger) }
+  expect is_asking(tab)
+  tab.click("Stay at this stop")
+  expect stop(tab) == "Castle" and tab.texts(css("#tally-ons")) == ["1"]
+}
+
 // What may come between the count and Next stop, and whether the page then still asks.
 table Between    | presses: List<Str>                       | asks: Bool {
   tap            | ["Rider on"]                             | false
