@@ -128,6 +128,56 @@ test "ticks follow today's route, and a choice waits while its day can't be tick
   expect plan_shown(tab) == renamed
 }
 
+fn start_day_on(tab: BrowserTab, stops: [Str]) {
+  tab.click("New day")
+  for at, name in stops { tab.type("Stop {at + 1}", name) }
+  tab.click("Start counting")
+}
+
+test "a tick by hand holds only on the route that it was made on, and an untick on every route" {
+  set_time_limit(120s)
+  (quay, airport, mill) =
+    (["Quay", "Castle", "Zoo"], ["Airport", "Museum", "Beach"], ["Mill", "Bridge", "Park"])
+  tab = open_after([day_leaving([9, 0])], reach: 1)
+  for _ in 0..2 { tab.click("Include today") }
+  start_day_on(tab, airport)
+  expect not tab.is_checked(tick(1)) and tab.has_text(css("#plan"), "there are no runs to book")
+  tab.click(tick(1))
+  for _ in 0..2 {
+    expect tab.texts(css(".run-place, .run-pickups")) == ["Airport on lap 1", "9"]
+    tab.reload()
+  }
+
+  for (stops, is_ticked) in [(mill, false), (["airport", "museum", "beach"], true), (quay, true)] {
+    start_day_on(tab, stops)
+    expect tab.is_checked(tick(1)) == is_ticked
+  }
+
+  tab.click(tick(1))
+  for stops in [airport, mill, quay] {
+    start_day_on(tab, stops)
+    expect not tab.is_checked(tick(1))
+  }
+}
+
+test "of the choices that an earlier version saved, only the unticks are kept" {
+  tab = open_after([day_leaving([1])], reach: 1)
+  other_route = Route { ..town, stops: ["Mill", "Bridge", "Park"] }
+  for rank, on_route in [town, other_route, town] {
+    record = KeptDay { id: "{rank}", rank, day: day_leaving([2], on_route) }
+    tab.store_file("kept/{rank}", json.encode(record).bytes)
+  }
+
+  tab.store(:local, "ticks", `{"by_day":{"0":false,"1":true,"2":true}}`)
+  for _ in 0..2 {
+    tab.reload()
+    expect [3, 2, 1].map(row => tab.is_checked(tick(row))) == [false, false, true]
+
+    // This saves them again, as this version does.
+    tab.click("Include today")
+  }
+}
+
 test "a choice stays with its day through Undo, New day and a reload, in every tab" {
   tab = open_after([day_leaving([4])], reach: 1)
   for step in ["Rider on", "Include today", "Undo"] { tab.click(step) }
