@@ -10,7 +10,7 @@ import ./route { Seats }
 import ./saving { saver }
 import ./spreadsheet
 import ./state
-import ./tick { Choices, tick_for }
+import ./tick { Choice, Choices, tick_for }
 
 data Budget { spare: Spare = 3 }
 Budget is Json
@@ -46,7 +46,7 @@ live kept_calls = pool.pooled(@ticked_kept_days, @bus)
 
 pub live spare = @budget.value.spare
 live todays_choice = @choices.value.by_day.get(try state.today_id)
-pub live is_today_ticked = @todays_choice else true
+pub live is_today_ticked = @todays_choice != :unticked
 pub live ticked_count = @ticked_kept_days.size + if @is_today_ticked { 1 } else { 0 }
 
 live calls = if @is_today_ticked {
@@ -69,7 +69,10 @@ pub fn set_seats(count: Int) {
 
 pub fn set_spare(runs: Int) { @budget.set(Budget { spare: Spare.of(runs) else return }) }
 
-pub fn choose(id: DayId, is_ticked: Bool) { @choices_saver.change(it => it.by_day[id] = is_ticked) }
+pub fn choose(id: DayId, is_ticked: Bool) {
+  choice: Choice = if is_ticked { :ticked(@todays_stops) } else { :unticked }
+  @choices_saver.change(it => it.by_day[id] = copy choice)
+}
 
 pub fn choose_today(is_ticked: Bool) {
   choose(state.today_id else state.identify_today(), is_ticked)

@@ -6,20 +6,62 @@ import ./day { DayId }
 // A day is barred if it can't be lined up with today.
 pub type Tick = ticked | unticked | barred
 
-// The days that the guide has ticked or unticked by hand.
-pub data Choices { by_day: Map<DayId, Bool> = Map() }
-pub Choices is Json
+// A tick is for the stops that today's route had when it was put on.
+pub type Choice = ticked(for_stops: List<Text>) | unticked
+pub Choice is Json
 
-pub fn tick_for(stops: [Text], todays_stops: [Text], choice: Bool?) -> Tick {
+// The latest choice for each day that the guide has ticked or unticked by hand.
+pub data Choices { by_day: Map<DayId, Choice> = Map() }
+
+pub Choices is Json {
+  is_saved = true
+  version = 2
+
+  // An old tick doesn't say which stops it was for, so its day goes by its names.
+  fn upgrade(take old: ChoicesV1) -> Choices {
+    var by_day = Map<DayId, Choice>()
+    for id, is_ticked in old.by_day {
+      if not is_ticked { by_day[id] = :unticked }
+    }
+
+    Choices { by_day }
+  }
+}
+
+data ChoicesV1 { by_day: Map<DayId, Bool> = Map() }
+pub ChoicesV1 is Json
+
+spec fn are_same_stops(these: [Text], those: [Text]) -> Bool {
+  these.size == those.size
+    and every at, name in these { unicode.name_key(name) == unicode.name_key(those[at]) }
+}
+
+pub fn tick_for(stops: [Text], todays_stops: [Text], choice: Choice?) -> Tick {
   spec lines_up = stops.size == todays_stops.size
-  spec has_same_names = lines_up
-    and every at, name in stops { unicode.name_key(name) == unicode.name_key(todays_stops[at]) }
+  spec has_same_names = are_same_stops(stops, todays_stops)
+  spec is_vouched_for =
+    choice is some(:ticked(for_stops)) and are_same_stops(for_stops, todays_stops)
 
   claim (result == :barred) == not lines_up
-  claim (result == :ticked) == (lines_up and (choice else has_same_names))
+  claim (result == :ticked)
+    == (lines_up and choice != :unticked and (has_same_names or is_vouched_for))
+
+  // People are never put down to a stop of another name, unless the guide ticked their day for it.
+  claim if result == :ticked {
+    every at, name in todays_stops {
+      unicode.name_key(stops[at]) == unicode.name_key(name)
+        or (choice is some(:ticked(for_stops))
+          and unicode.name_key(for_stops[at]) == unicode.name_key(name))
+    }
+  }
 
   if stops.size != todays_stops.size { return :barred }
-  is_wanted = choice else (keys_of(stops) == keys_of(todays_stops))
+  is_wanted = match choice {
+    some(:unticked) => false
+    some(:ticked(_)) => true
+    none => keys_of(stops) == keys_of(todays_stops)
+  }
+
   if is_wanted { :ticked } else { :unticked }
 }
 
