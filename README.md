@@ -147,7 +147,12 @@ The plan:
 
 - **A day can be ticked** only if it has as many stops as today's route. Until you choose, it's ticked
   if its stops' names are today's too, in order and ignoring case. Today's tick is **Include today**.
-  Your choice stays with its day, even while that can't be ticked, and isn't a step of Undo.
+- **A tick that you put on by hand** holds only while today's stops have the names that they had then, in
+  order and ignoring case. On any other route, that day goes by its own names. A day that you untick
+  stays unticked on every route.
+- **Only your latest choice for a day counts.** It stays with its day, even while that can't be ticked,
+  and isn't a step of Undo. Of the choices that were saved before ticks had a route, only the unticks
+  are kept.
 - **You can spare 1 to 12 runs a day,** at first 3. The extra bus's seats and stops served are today's.
   They're set in the plan's panel whenever today's own advice isn't on the page.
 - **A run** joins empty at one stop on one lap, the same on every day, and picks up as it does in a
@@ -213,7 +218,7 @@ stop with no head count is treated as a head count of the seats. A stop's *corre
 |-|-|
 | The copy that's made to keep a day is exactly that day, and counts as newer than the others that the tab has read | kept |
 | The list has each stored day that the tab has read, once and in the order that they were kept, apart from the one that's today | kept |
-| A kept day can be ticked exactly when it has as many stops as today. It's then ticked as you chose, or else if its stops' names are today's, ignoring case | tick |
+| A kept day can be ticked exactly when it has as many stops as today. Unless you unticked it, it's then ticked exactly when today's stops have its names, or the names that you ticked it for, in order and ignoring case | tick |
 | At each stop on each lap, the people left, a run's pickups and the days on which it picks up anybody are the sums of each day's own. Nobody waits where a day never got to | pool, pooling |
 | The plan's runs are in order, are no more than you can spare, and never serve the same stop on the same lap. No other such set of runs picks up more, and ties go as is said above | runs, run_sets, plan |
 | The plan's total is the sum of its runs, out of everyone who was left on those days, and is never more than that | plan, pooling |
@@ -261,6 +266,8 @@ Where the proofs stop:
 - That no day is lost, doubled or altered by being kept. Random steps in two tabs, with the storage
   full at times, are compared with a plain ledger. A real full quota, and two real tabs that press within
   milliseconds, were tried by hand. Such a tap in another tab can cancel New day, and the day goes on.
+- That a tick is saved with today's names and replaces the choice before it, and that an earlier version's
+  unticks are kept.
 - Which days the page gives to the plan, each run's departures, an opened day and the spreadsheet of
   the ticked days. The plan is also compared with a model that tries every set of runs.
 - That stops can't be moved once counting has begun, since to a day that's just a renaming.

@@ -116,6 +116,8 @@ test "ticks follow today's route, and a choice waits while its day can't be tick
   tab.click("Route")
   tab.type("Stop 1", "Zoo")
   tab.click("Save route")
+  expect not tab.is_checked(tick(1))
+  tab.click(tick(1))
   renamed: List<Text> = [
     "Zoo (stop 1) on lap 1 | 2 | on 1 of the 2 days",
     "2 of the 2",

@@ -56,13 +56,10 @@ pub fn tick_for(stops: [Text], todays_stops: [Text], choice: Choice?) -> Tick {
   }
 
   if stops.size != todays_stops.size { return :barred }
-  is_wanted = match choice {
-    some(:unticked) => false
-    some(:ticked(_)) => true
-    none => keys_of(stops) == keys_of(todays_stops)
-  }
-
-  if is_wanted { :ticked } else { :unticked }
+  if choice == :unticked { return :unticked }
+  todays_keys = keys_of(todays_stops)
+  if choice is some(:ticked(for_stops)) and keys_of(for_stops) == todays_keys { return :ticked }
+  if keys_of(stops) == todays_keys { :ticked } else { :unticked }
 }
 
 fn keys_of(names: [Text]) -> List<Text> { names.map(name => unicode.name_key(name)) }
