@@ -45,8 +45,8 @@ p { margin: 0; }
 
 .aboard { display: grid; grid-template-columns: minmax(0, 9.5rem) minmax(9.5rem, 1fr); align-items: center; gap: 1rem; }
 .aboard p { display: grid; white-space: nowrap; color: #b7c5d2; }
-.picture { position: relative; }
-.sign { position: absolute; inset: 0; display: grid; align-content: center; padding-inline: 0.5rem; border-radius: 0.75rem; background: #c62f22; font-size: 0.9375rem; line-height: 1.2; text-align: center; }
+.picture { position: relative; align-self: stretch; align-content: center; }
+.sign { position: absolute; inset: 0; display: grid; align-content: center; border-radius: 0.75rem; background: #c62f22; font-size: 0.9375rem; line-height: 1.2; text-align: center; }
 .sign small { color: inherit; }
 .load { color: #fff; font-size: 3rem; font-weight: 800; line-height: 1; }
 .room { color: inherit; font-size: 0.9375rem; }
