@@ -123,7 +123,8 @@ Full stops:
   spread, a repair or a preview begin or end at a count, it does so at a full stop too.
 - **A head count at a full stop is believed over the seats,** since loads match every head count. If
   you remove it, the stop goes by the seats again.
-- **The lap's table marks a full stop Full,** unless your head count there found a free seat.
+- **The lap's table marks a full stop Full.** If you counted heads there, it does so only if the count is
+  at least the seats.
 - **A full stop isn't a count that you made.** The spreadsheet's Head count column, the charts' head
   count marks and "stops since the last" leave it out. The spreadsheet has no column for it.
 - **Changing the box or the seats** reworks all of today's figures, and is one step of Undo.
@@ -262,7 +263,8 @@ Where the proofs stop:
 - Saving, Undo, two tabs at once, the forms and the keys. Shuffles of the guide's steps are compared
   with a plain tally sheet after each step.
 - That counts which a reload would lose are owned up to. Random steps in two tabs, with the storage full
-  at times, compare each tab with what's saved.
+  at times, compare each tab with what's saved. A real full quota and a real second tab were tried by
+  hand.
 - That no day is lost, doubled or altered by being kept. Random steps in two tabs, with the storage
   full at times, are compared with a plain ledger. A real full quota, and two real tabs that press within
   milliseconds, were tried by hand. Such a tap in another tab can cancel New day, and the day goes on.
@@ -288,15 +290,16 @@ The rules are in files with no vars or views: `visit`, `route`, `day` and `chang
 `full`, `shares`, `stretch` and `repair` correct it, and `report`, `finding`, `effect`, `label`, `pick`, `relief`
 and `advice` work out what's shown. `kept` orders the kept days, and `tick`, `pool`, `runs` and `plan`
 plan from them. `reckoning`, `fairness`, `emptying`, `sameness`, `pooling` and `run_sets` are only for
-proofs. `state`, `shelf` and `planner` hold the page's state, `saving` recovers from a failed save, `fingers` notices touches that overlap, and
-most of the rest are views, with their styles beside them.
+proofs. `state`, `shelf` and `planner` hold the page's state, `saving` recovers from a failed save,
+`fingers` notices touches that overlap, and most of the rest are views, with their styles beside them.
 
 Each kept day is a file of its own in the browser, named by the day's id. New day stores that file first,
 and then saves the new day. A stored day only counts as kept while it isn't today, so a reload between
 the two changes nothing.
 
 Of Stet's own parts, it uses the look, data_table, sortable, undo, dialog, tabs, shortcuts and icons.
-It leaves out toasts, since one would cover the counter's buttons and Undo is always in view. It also
+It leaves out toasts, since one would cover the counter's buttons and Undo is always in view. Today
+doesn't use the storage's own notice of a failed save, since that can be dismissed. It also
 leaves out menus and tooltips, since the few buttons all fit and a phone has no hover. There's no part
 for charts, so those are drawn here. Escape and Delete ask by `dialog.confirm`, but Remove and Next stop
 have dialogs of their own, since it can't hold a table or keep a button out of use. Kept days don't use
