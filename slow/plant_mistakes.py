@@ -69,9 +69,9 @@ MISTAKES = [
     ("state", " | :route)", ")", "route_form"),
     ("state", "if is_current { make(wanted) }", "make(wanted)", "state"),
     ("state", "  if catch_up() { return }\n", "", "state"),
-    ("state", "  @saved.read_again()\n  download_day", "  download_day", "state"),
+    ("state", "  @saved.catch_up()\n  download_day", "  download_day", "state"),
     ("fingers", "not pointer.is_primary", "@have_overlapped and pointer.is_primary", "counter"),
-    ("counter", "(event) { state.tap(tally, -1) }", "(event) { state.tap(tally, 1) }", "counter"),
+    ("counter", "state.tap(tally, -1)", "state.tap(tally, 1)", "counter"),
     ("spreadsheet", '"Tapped off", "Tapped on"', '"Tapped on", "Tapped off"', "spreadsheet"),
     ("lap_table", 'column("offs", "Off")', 'column("offs", "On")', "lap_table"),
     ("curb_table", '"Lap {lap}"', '"Lap {lap - 1}"', "extra_bus"),
@@ -89,8 +89,8 @@ MISTAKES = [
     # The picked lap, the two questions, shared names and the curb table.
     ("state", "{ close_dialog() }\n  notice_change()", "{ close_dialog() }", "day_chart"),
     ("pick", "Pick.of(day, @number) == self", "Pick.of(day, @number) is not none", "day_chart"),
-    ("state", "  @was_moved_on = false\n  if @picked", "  if @picked", "moved_on"),
-    ("state", "@was_moved_on and not catch_up()", "@was_moved_on", "moved_on"),
+    ("state", "  @last_move = none\n  if @picked", "  if @picked", "moved_on"),
+    ("state", "  @saved.catch_up()\n  match", "  match", "moved_on"),
     ("moved_on", "= 800ms", "= 8ms", "moved_on"),
     ("label", "name => unicode.name_key(name)", "name => name.lower_ascii()", "label"),
     ("label", "keys[..stop].has(keys[stop]) or ", "", "prove"),
@@ -105,7 +105,7 @@ MISTAKES = [
     ("state", "{ shelf.drop_copy(id) }", '{ shelf.drop_copy("not {id}") }', "kept_list"),
     ("state", "  restored.identify(@today_id)\n  replace_today", "  replace_today", "kept_list"),
     ("state", "next.id != @today_id", "next.id == @today_id", "kept_list"),
-    ("state", "  @deletions.read_again()\n  @saved", "  @saved", "kept_list"),
+    ("state", "  @deletions.catch_up()\n  @saved", "  @saved", "kept_list"),
     ("state", "record.rank == rank", "record.rank >= rank", "kept_list"),
     ("kept_list", "if not is_sure { return }", "if is_sure { return }", "prove"),
     ("planner", "bus_for(state.shown.route)", "bus_for(state.today.route)", "kept_banner"),
@@ -131,6 +131,17 @@ MISTAKES = [
     ("finding", "visit => visit.head_count is not none", "visit => known_load(day.route, visit) is not none", "prove"),
     ("effect", "first_head_count(as_counted(day))", "first_head_count(day.past)", "head_count"),
     ("draft", "original.only_leaves_when_full", "false", "full"),
+
+    # Failed saves, the date, quick or overlapping presses, and a tick's route.
+    ("saving", "@seen = stored", "@seen = none", "unsaved"),
+    ("saving", "start_afresh(slot, theirs)", "start_afresh(slot, copy slot.value)", "unsaved"),
+    ("state", "{ @set_aside.push(lost) }", "{ @set_aside = [lost] }", "unsaved"),
+    ("planner", "@choices_saver.change", "@choices.change", "unsaved"),
+    ("day", "@past.is_empty() and not @is_sample() {", "not @is_sample() {", "prove"),
+    ("state", "time.date(local)", "time.date(now)", "masthead"),
+    ("state", "= 500ms", "= 400ms", "counter"),
+    ("counter", "on.press={state.step_forward()}", "on.press={} on.click={state.step_forward()}", "counter"),
+    ("tick", " and keys_of(for_stops) == todays_keys", " and for_stops.size == stops.size", "prove"),
 ]
 
 

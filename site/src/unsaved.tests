@@ -228,6 +228,19 @@ test "a setting or a tick is saved again too, after another tab has saved over a
   expect sliders.map(slider => tab.value(slider)) == ["1", "1"] and tab.is_checked("Include today")
 }
 
+test "so is a tick in a tab that slept through the other's save" {
+  tab = open_on(counted_lap())
+  tab.click("Include today")
+  tab.set_storage_full(true)
+  tab.click("Include today")
+  tab.set_storage_full(false)
+  tab.store(:local, "ticks", `{"by_day":{"another":false}}`, is_heard: false)
+  tab.click("Include today")
+  tab.reload()
+  expect not tab.is_checked("Include today")
+  expect (tab.stored(:local, "ticks") else "").contains("another")
+}
+
 test "a tab whose storage was full as it deleted a day still hears of another's deletion" {
   tab = open_on(counted_lap())
   for _ in 0..2 {
