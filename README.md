@@ -107,8 +107,8 @@ Saving:
   This tab takes it up at once, or at your next press if it was asleep, and every tap is then saved
   again. It says so, and offers its own counts as a download until you drop them or reload. If the
   storage has just been cleared, there's no other day, and this tab's is saved.
-- **The ticks and the extra bus's settings** give way to another tab's in the same way. A failure to save
-  them only gets a notice at the foot of the window.
+- **The ticks and the extra bus's settings** only get a notice at the foot of the window if they can't be
+  saved. If another tab then saves its own, those stand, and nothing more is said.
 
 Full stops:
 
