@@ -75,7 +75,7 @@ Where the brief is silent:
 - **Next stop does nothing if it moved the counter less than half a second ago,** and the day hasn't
   changed since. That goes for its button and its key, and after Leave in its question too.
 - **Two thumbs can be down at once** on the tallies, Next stop, Undo and Redo. Each acts once, in the
-  order in which they lift. Scrolling and pinching do nothing.
+  order in which they lift, so long as neither slides. Scrolling and pinching do nothing.
 - **Stops that share a name,** ignoring case, are each named with their number, as in "Central
   (stop 4)", except where the number is already beside the name. The route's form has them as typed.
 - **The seats don't limit a load,** except at a full stop, since a head count is believed even if people
@@ -140,9 +140,11 @@ Kept days:
   store it, New day or Redo says so and changes nothing.
 - **The list is newest first,** by the order in which days were kept. They may share a date.
 - **An opened day** shows its charts, tables and own advice under a banner, from lap 1, and can't be
-  changed. Its advice is for the extra bus as that's set now. The counter, the buttons at the top and
+  changed. Its advice goes by the extra bus's settings, and by that day's seats until you set Its seats.
+  The counter, the buttons at the top and
   the plan stay today's. It closes at a reload or New day, or once it's off the list.
-- **Deleting** asks first, and is final. Undo starts afresh, in every tab.
+- **Deleting** asks first. Undo then starts afresh, and does so in every other tab unless the storage is
+  full.
 
 The plan:
 
@@ -166,6 +168,19 @@ The plan:
   more people left at the joining calls, then to the earlier first run, second run and so on. It never
   picks up more than were left.
 - **The plan uses today's names.** Its spreadsheet has each day's own rows and names, oldest first.
+
+## Its limits
+
+- A day that's deleted while the storage is full stays listed in another tab, where Undo can bring it
+  back.
+- Once "Its seats" is set, even on the sample, it can't go back to following the route's. Until then, an
+  opened day's advice uses that day's seats.
+- A day that hasn't begun counts in the plan, unless Include today is unticked.
+- A head count's verdict goes by the taps alone, so it can differ from the counter.
+- A full stop's spread can put an earlier stop over the seats.
+- Head count does nothing while the other thumb is down. If one of two thumbs slides, neither is counted.
+- Only Undo mends the taps of a stop that's been left. A forgotten Next stop shifts every later stop.
+- A download can't be read back in.
 
 ## What's proved
 
