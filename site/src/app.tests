@@ -1,5 +1,5 @@
 import test_tabs { css, open_tab }
-import ./helpers { day_of, lap_figures, long_day, open_on }
+import ./helpers { day_of, lap_figures, long_day, make_head_count, open_on }
 
 with test_tabs
 
@@ -46,9 +46,7 @@ test "a form still works when the browser can't save" {
   tab = open_on(day_of([]))
   tab.set_storage_full(true)
   tab.click("Rider on")
-  tab.click("Head count")
-  tab.type("Riders aboard", "9")
-  tab.click("Save count")
+  make_head_count(tab, 9)
   tab.click("Download")
   expect tab.texts(css(".blind h2, .load")) == ["Castle", "9"]
   expect tab.downloads()[0].text().lines().size == 3

@@ -2,7 +2,7 @@ import json
 import random
 import test_tabs { BrowserTab, css, open_tab, wait }
 import ./day { Tally }
-import ./helpers { click_times, day_of, open_on, town, worked_day }
+import ./helpers { click_times, day_of, make_head_count, open_on, town, worked_day }
 import ./route { Route, Seats }
 import ./visit { Visit }
 
@@ -139,9 +139,7 @@ test "however presses are timed, Next stop ignores just those that repeat a move
 
 test "saving the same count again isn't a step to undo" {
   tab = open_on(worked_day())
-  tab.click("Head count")
-  tab.type("Riders aboard", "11")
-  tab.click("Save count")
+  make_head_count(tab, 11)
   expect tab.is_disabled("Undo")
 }
 

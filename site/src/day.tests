@@ -1,9 +1,6 @@
-const town = Route { name: "Town", stops: ["Quay", "Castle", "Zoo"], seats: 40 }
+import ./helpers { at_minute, town }
 
-const noon = LocalTime {
-  date: Date { year: 2027, month: 1, day: 8 },
-  time: TimeOfDay { hour: 12, minute: 0, second: 0, ms: 0 },
-}
+const noon = at_minute(12 * 60)
 
 test "positions run on round the laps" {
   expect [0, 2, 3, 7].map(at => (town.lap_at(at), town.name_at(at)))

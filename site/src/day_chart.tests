@@ -1,7 +1,10 @@
 import json
 import random
 import test_tabs { BrowserTab, css, open_tab, role, wait }
-import ./helpers { attributes, click_times, counted_lap, day_of, open_on, pull_away, worked_day }
+import ./helpers {
+  attributes, click_times, counted_lap, day_of, open_on, pick_lap, pull_away, save_count,
+  start_new_day, worked_day,
+}
 import ./visit { Visit }
 
 with test_tabs
@@ -45,10 +48,10 @@ test "the chart follows the bus, unless an earlier lap was chosen" {
   selected = css("[aria-selected=true] b")
   pull_away(tab, times: 2)
   expect tab.texts(selected) == ["Lap 4"]
-  tab.click(css("[role=tab] b", text: "Lap 3"))
+  pick_lap(tab, 3)
   pull_away(tab, times: 3)
   expect tab.texts(selected) == ["Lap 3"]
-  tab.click(css("[role=tab] b", text: "Lap 5"))
+  pick_lap(tab, 5)
   pull_away(tab, times: 3)
   expect tab.texts(selected) == ["Lap 6"]
 }
@@ -60,8 +63,6 @@ test "a bus that begins the day at its fullest is said to have been that full" {
   expect tab.texts(css(".totals dd")) == ["0", "4", "0", "0"]
 }
 
-fn pick(tab: BrowserTab, lap: Int) { tab.click(css("[role=tab] b", text: "Lap {lap}")) }
-
 fn expect_lap(tab: BrowserTab, lap: Int) {
   expect tab.texts(css("[aria-selected=true] b, .ring .title")) == ["Lap {lap}", "Lap {lap}"]
   expect tab.count(role(:table, "Lap {lap}, stop by stop")) == 1
@@ -69,14 +70,13 @@ fn expect_lap(tab: BrowserTab, lap: Int) {
 
 test "the chart follows the bus again once another tab has started a new day" {
   tab = open_on(counted_lap())
-  pick(tab, 1)
+  pick_lap(tab, 1)
   other = open_tab("/")
-  other.click("New day")
-  other.click("Start counting")
+  start_new_day(other)
   pull_away(tab, times: 4)
   expect tab.texts(css(".whereabouts, .blind h2")) == ["Lap 2 · Stop 2 of 3", "Castle"]
   expect_lap(tab, 2)
-  pick(tab, 1)
+  pick_lap(tab, 1)
   other.click("Rider on")
   expect_lap(tab, 1)
 }
@@ -100,7 +100,7 @@ test "whatever either tab does, a pick lasts just until its lap has gone or is t
     match step {
       :pick => {
         lap = max(lap_of_bus(tab) - rng.below(3), 1)
-        pick(tab, lap)
+        pick_lap(tab, lap)
         picked = lap
       }
       :next_stop => {
@@ -112,13 +112,9 @@ test "whatever either tab does, a pick lasts just until its lap has gone or is t
       :redo => actor.press("ctrl+shift+z")
       :count => if actor.count(css(".lap-table tbody .count")) > 0 {
         actor.click(css(".lap-table tbody tr:first-child .count"))
-        actor.type("Riders aboard", "{turn}")
-        actor.click("Save count")
+        save_count(actor, turn)
       }
-      :new_day => {
-        actor.click("New day")
-        actor.click("Start counting")
-      }
+      :new_day => { start_new_day(actor) }
       // A tab that was asleep never sees the new day's first lap as the latest.
       :sleep_into_another_day => {
         tab.store(:unsent, "day", json.encode(day_of(List.filled(6, Visit { offs: turn }))))
@@ -134,7 +130,7 @@ test "whatever either tab does, a pick lasts just until its lap has gone or is t
 test "Undo lets go of a pick that it makes the latest lap, and Redo doesn't bring it back" {
   tab = open_on(counted_lap())
   pull_away(tab, times: 3)
-  pick(tab, 2)
+  pick_lap(tab, 2)
   tab.click("Undo")
   tab.click("Redo")
   expect_lap(tab, 3)

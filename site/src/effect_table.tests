@@ -1,6 +1,8 @@
 import random
 import test_tabs { BrowserTab, css }
-import ./helpers { changes_shown, click_times, day_of, full_town, lap_figures, open_on, town }
+import ./helpers {
+  changes_shown, click_times, day_of, full_town, lap_figures, open_on, pick_lap, town,
+}
 import ./visit { Riders, Visit }
 
 with test_tabs
@@ -46,7 +48,7 @@ test "any count's preview has just the figures that saving it changes in the tab
   click_times(tab, "Rider off", 1 + rng.below(3))
   if is_ticked { tab.click("Left at the curb") }
   before = all_figures(tab)
-  tab.click(css("[role=tab] b", text: "Lap {if kind == :opening { 1 } else { chosen / 3 + 1 }}"))
+  pick_lap(tab, if kind == :opening { 1 } else { chosen / 3 + 1 })
   tab.click(match kind {
     :late | :removal => css(".lap-table tbody tr:nth-child({chosen % 3 + 1}) .count")
     :now => "Head count"

@@ -1,7 +1,8 @@
 import json
 import test_tabs { BrowserTab, css, open_tab }
 import ./helpers {
-  click_times, day_of, full_town, lap_figures, left_at_castle, open_on, start_new_day, town,
+  count_stop, day_of, flip_box, full_town, lap_figures, left_at_castle, make_head_count, open_on,
+  start_new_day, town,
 }
 import ./route { Route }
 
@@ -9,27 +10,11 @@ with test_tabs
 
 const box = "We only leave people when full"
 
-fn count_stop(tab: BrowserTab, ons: Int = 0, offs: Int = 0, left: Int = 0) {
-  click_times(tab, "Rider on", ons)
-  click_times(tab, "Rider off", offs)
-  click_times(tab, "Left at the curb", left)
-}
-
 fn count_as_far_as_the_zoo(tab: BrowserTab) {
   count_stop(tab, ons: 10)
   tab.click("Next stop")
   count_stop(tab, ons: 4, offs: 1, left: 3)
   tab.click("Next stop")
-}
-
-fn count_heads(tab: BrowserTab, riders: Int) {
-  tab.click("Head count")
-  tab.type("Riders aboard", "{riders}")
-  tab.click("Save count")
-}
-
-fn flip_box(tab: BrowserTab) {
-  for step in ["Route", box, "Save route"] { tab.click(step) }
 }
 
 // A lap's fixes, its loads, and the stops that are marked Full.
@@ -50,14 +35,14 @@ test "a stop where people were left is full once the bus pulls away, and isn't a
   expect lap_shown(tab, 1) == ["0 0", "14 17", ""] and tab.texts(css(".load")) == ["17"]
 
   // A count of the guide's own does get its three marks.
-  count_heads(tab, 20)
+  make_head_count(tab, 20)
   expect tab.count(css(".count-dot, .ring .counted, td .count.made")) == 3
 }
 
 test "unticking the box reworks the figures, as one step of Undo" {
   tab = open_on(left_at_castle(full_town))
   count_stop(tab, offs: 5)
-  count_heads(tab, 13)
+  make_head_count(tab, 13)
   flip_box(tab)
   expect lap_shown(tab, 1) == ["+1 0 0", "15 18 13", ""]
   tab.click("Undo")

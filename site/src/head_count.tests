@@ -2,7 +2,7 @@ import json
 import test_tabs { BrowserTab, css, open_tab }
 import ./helpers {
   changes_shown, click_times, counted_lap, day_of, full_town, lap_figures, left_at_castle, long_day,
-  open_on, worked_day,
+  open_on, pick_lap, save_count, worked_day,
 }
 import ./visit { Visit }
 
@@ -45,7 +45,7 @@ test "the preview is what the table gets, even if the bus has to run empty" {
   expect tab.has_text(css(".verdict"), "That's 3 fewer than the 3 that")
   expect tab.texts(css("dialog li b")) == ["0", "+2", "−5"]
   tab.click("Save count")
-  tab.click(css("[role=tab] b", text: "Lap 1"))
+  pick_lap(tab, 1)
   expect tab.texts(css(".lap-table .fix")) == ["0", "+2", "−5"]
 }
 
@@ -98,15 +98,13 @@ test "a count before the first stop sets the opening load" {
   tab = open_on(day_of([]))
   tab.click("Head count")
   expect tab.is_visible("Before the day's first stop, Quay") and not tab.is_visible("Remove")
-  tab.type("Riders aboard", "9")
-  tab.click("Save count")
+  save_count(tab, 9)
   expect tab.texts(css(".blind h2, .load")) == ["Quay", "9"]
 }
 
 test "one Undo takes back a count, and the move to the next stop that came with it" {
   tab = open_dialog()
-  tab.type("Riders aboard", "13")
-  tab.click("Save count")
+  save_count(tab, 13)
   tab.click("Undo")
   expect tab.texts(css(".blind h2, .load")) == ["Quay", "18"]
 }
@@ -129,7 +127,7 @@ test "a count isn't put on another day, by a tab that didn't hear of that day" {
 
 test "a late count that agrees with the taps shows the fixes that it moves" {
   tab = open_on(counted_lap())
-  tab.click(css("[role=tab] b", text: "Lap 1"))
+  pick_lap(tab, 1)
   tab.click("Add a head count after Quay")
   tab.type("Riders aboard", "14")
   expect tab.is_visible("That's just what the taps say.")
@@ -154,7 +152,7 @@ test "a count's preview has the current stop, if that would change" {
 test "a preview leaves out no stop, however many would change" {
   set_time_limit(120s)
   tab = open_on(day_of(List.filled(150, Visit { ons: 1, offs: 1 })))
-  tab.click(css("[role=tab] b", text: "Lap 1"))
+  pick_lap(tab, 1)
   tab.click("Add a head count after Quay")
   tab.type("Riders aboard", "9")
   rows = changes_shown(tab)
@@ -204,7 +202,7 @@ test "a removal that would change nothing says so, and is dropped if another tab
 fn open_opening_count() -> BrowserTab {
   tab = open_on(counted_lap())
   expect tab.count(css(".opening")) == 0
-  tab.click(css("[role=tab] b", text: "Lap 1"))
+  pick_lap(tab, 1)
   tab.click("Change the 4 aboard at the start")
   tab
 }

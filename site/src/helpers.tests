@@ -83,12 +83,36 @@ pub fn click_times(tab: BrowserTab, target: Str, times: Int) {
   for _ in 0..times { tab.click(target) }
 }
 
+// Taps these at the current stop, and stays there.
+pub fn count_stop(tab: BrowserTab, ons: Int = 0, offs: Int = 0, left: Int = 0) {
+  click_times(tab, "Rider on", ons)
+  click_times(tab, "Rider off", offs)
+  click_times(tab, "Left at the curb", left)
+}
+
 // Presses Next stop, slowly enough that no press is taken for a double tap.
 pub fn pull_away(tab: BrowserTab, times: Int = 1) {
   for _ in 0..times {
     wait(500ms)
     tab.click("Next stop")
   }
+}
+
+// Fills in a head count's dialog that's already open.
+pub fn save_count(tab: BrowserTab, riders: Int) {
+  tab.type("Riders aboard", "{riders}")
+  tab.click("Save count")
+}
+
+pub fn make_head_count(tab: BrowserTab, riders: Int) {
+  tab.click("Head count")
+  save_count(tab, riders)
+}
+
+pub fn pick_lap(tab: BrowserTab, lap: Int) { tab.click(css("[role=tab] b", text: "Lap {lap}")) }
+
+pub fn flip_box(tab: BrowserTab) {
+  for step in ["Route", "We only leave people when full", "Save route"] { tab.click(step) }
 }
 
 pub fn start_new_day(tab: BrowserTab) {
@@ -108,7 +132,7 @@ pub fn changes_shown(tab: BrowserTab) -> List<Text> {
 
 // A lap's fixes, and then its loads.
 pub fn lap_figures(tab: BrowserTab, lap: Int) -> List<Text> {
-  tab.click(css("[role=tab] b", text: "Lap {lap}"))
+  pick_lap(tab, lap)
   [".lap-table .fix", ".lap-table .leaving"].map(cells => tab.texts(css(cells)).join(" "))
 }
 

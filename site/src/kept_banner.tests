@@ -1,7 +1,8 @@
 import json
 import test_tabs { BrowserTab, css, open_tab }
 import ./helpers {
-  attributes, counted_lap, kept_totals, lap_figures, long_day, open_on, start_new_day, worked_day,
+  attributes, counted_lap, kept_totals, lap_figures, long_day, open_on, save_count, start_new_day,
+  worked_day,
 }
 
 with test_tabs
@@ -54,8 +55,7 @@ test "whatever is counted while a kept day is open goes to today" {
   tab.click(opener)
   tab.click("Rider on")
   for key in ["i", "h"] { tab.press(key) }
-  tab.type("Riders aboard", "3")
-  tab.click("Save count")
+  save_count(tab, 3)
   expect lap_figures(tab, 1) == ["+2 +1 +1", "16 20 16"] and kept_totals(tab) == ["14 0"]
   tab.click("Back to today")
   expect lap_figures(tab, 1) == ["+1 0", "3 3"]

@@ -1,5 +1,5 @@
 import test_tabs { css }
-import ./helpers { day_of, open_on }
+import ./helpers { day_of, open_on, save_count }
 
 with test_tabs
 
@@ -30,8 +30,7 @@ test "Undo's key can't move the bus from under a head count" {
   tab.press("n")
   tab.press("h")
   tab.press_in("Cancel", "ctrl+z")
-  tab.type("Riders aboard", "9")
-  tab.click("Save count")
+  save_count(tab, 9)
   expect tab.texts(css(".blind h2, .load")) == ["Castle", "9"]
   tab.click("Undo")
   expect tab.texts(css(".blind h2, .load")) == ["Castle", "4"]

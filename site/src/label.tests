@@ -1,5 +1,5 @@
 import test_tabs { BrowserTab, css }
-import ./helpers { changes_shown, day_of, open_on, town }
+import ./helpers { changes_shown, day_of, open_on, pick_lap, town }
 import ./visit { Visit }
 
 fn texts_for(stops: List<Text>) -> List<Text> {
@@ -63,7 +63,7 @@ test "the counter and head counts say which call" with test_tabs {
   tab.click("Next stop")
   expect tab.is_visible("The head count has already moved you on to Central (stop 2).")
   tab.click("Stay at this stop")
-  tab.click(css("[role=tab] b", text: "Lap 1"))
+  pick_lap(tab, 1)
   tab.click("Add a head count after Central (stop 4)")
   expect tab.is_visible("Lap 1, between Central (stop 4) and Quay")
 }

@@ -1,11 +1,11 @@
 import test_tabs { BrowserTab, css, open_blank_tab }
-import ./helpers { click_times, day_of, open_on, worked_day }
+import ./helpers { click_times, day_of, open_on, pick_lap, save_count, worked_day }
 
 with test_tabs
 
 // Each row's cells after the stop's name: off, on, fix, load, left and count.
 fn rows(tab: BrowserTab, lap: Int) -> List<Text> {
-  tab.click(css("[role=tab] b", text: "Lap {lap}"))
+  pick_lap(tab, lap)
   tab.texts(css(".lap-table td:not(:has(.stop-name))"))
     .chunks(6)
     .map(cells => Text(cells.join(" ").trim()))
@@ -37,8 +37,7 @@ test "with no head count, there's a fix only if the bus would leave with fewer t
 test "mending a count changes no tap, and nothing up to the count before" {
   tab = open_on(worked_day())
   tab.click("Change the head count of 11 after Quay")
-  tab.type("Riders aboard", "27")
-  tab.click("Save count")
+  save_count(tab, 27)
   expect rows(tab, 1) == ["0 10 +2 16 0", "1 4 +1 20 3", "5 0 +1 16 0 16"]
   expect rows(tab, 2) == ["2 6 +4 24 2", "1 1 +1 25 7", "10 2 +6 23 0"]
   expect rows(tab, 3) == ["1 3 +2 27 0 27", "0 0 0 27 0"]
@@ -46,10 +45,9 @@ test "mending a count changes no tap, and nothing up to the count before" {
 
 test "a count that's added late splits its stretch in two" {
   tab = open_on(worked_day())
-  tab.click(css("[role=tab] b", text: "Lap 2"))
+  pick_lap(tab, 2)
   tab.click("Add a head count after Castle")
-  tab.type("Riders aboard", "25")
-  tab.click("Save count")
+  save_count(tab, 25)
   expect rows(tab, 2) == ["2 6 +4 24 2", "1 1 +1 25 7 25", "10 2 −6 11 0"]
   expect rows(tab, 3) == ["1 3 −2 11 0 11", "0 0 0 11 0"]
 }
@@ -62,6 +60,6 @@ test "the time of leaving is by the guide's own clock" {
   tab.set_time_zone("Asia/Kolkata")
   tab.visit("/")
   tab.click("Next stop")
-  tab.click(css("[role=tab] b", text: "Lap 3"))
+  pick_lap(tab, 3)
   expect tab.texts(css(".departed")) == ["10:00 AM", "9:00 AM", "2:30 PM"]
 }

@@ -2,7 +2,7 @@ import clock { FakeClock }
 import json
 import test_tabs { BrowserTab, css, open_blank_tab, wait }
 import time
-import ./helpers { click_times, counted_lap, day_of, open_on, start_new_day }
+import ./helpers { click_times, counted_lap, day_of, make_head_count, open_on, start_new_day }
 
 with test_tabs
 
@@ -18,13 +18,7 @@ test "a day that's started the evening before takes the date of its first depart
   tab.reload()
   click_times(tab, "Rider on", 10)
   expect date_shown(tab) == "Jan 11, 2027"
-  if each(true, false) {
-    tab.click("Next stop")
-  } else {
-    tab.click("Head count")
-    tab.type("Riders aboard", "14")
-    tab.click("Save count")
-  }
+  if each(true, false) { tab.click("Next stop") } else { make_head_count(tab, 14) }
 
   tab.click("Download")
   expect date_shown(tab) == "Jan 12, 2027"

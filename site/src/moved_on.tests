@@ -1,6 +1,6 @@
 import json
-import test_tabs { BrowserTab, css, open_tab, wait }
-import ./helpers { click_times, day_of, open_on }
+import test_tabs { BrowserTab, css, wait }
+import ./helpers { click_times, day_of, make_head_count, open_on }
 import ./visit { Visit }
 
 with test_tabs
@@ -9,17 +9,11 @@ fn stop(tab: BrowserTab) -> Text { tab.texts(css(".blind h2")).join("") }
 
 fn is_asking(tab: BrowserTab) -> Bool { tab.is_visible("Stay at this stop") }
 
-fn count_seven(tab: BrowserTab) {
-  tab.click("Head count")
-  tab.type("Riders aboard", "7")
-  tab.click("Save count")
-}
-
 // A head count has just moved the counter on from the Quay to the Castle.
 fn open_moved_on() -> BrowserTab {
   tab = open_on(day_of([]))
   click_times(tab, "Rider on", 3)
-  count_seven(tab)
+  make_head_count(tab, 7)
   tab
 }
 
@@ -112,7 +106,7 @@ test "it doesn't ask after a count that left the counter where it was" {
   tab = open_on(day_of([]))
   click_times(tab, "Rider on", 3)
   tab.click("Next stop")
-  count_seven(tab)
+  make_head_count(tab, 7)
   tab.click("Next stop")
   expect stop(tab) == "Zoo" and not is_asking(tab)
 }
@@ -128,7 +122,7 @@ test "it doesn't ask after a count that was dropped" {
   tab = open_on(day_of([]))
   tab.click("Rider on")
   tab.store(:unsent, "day", json.encode(day_of([Visit {}])), is_heard: false)
-  count_seven(tab)
+  make_head_count(tab, 7)
   tab.click("Next stop")
   expect stop(tab) == "Zoo" and not is_asking(tab)
 }

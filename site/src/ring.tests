@@ -1,5 +1,5 @@
 import test_tabs { BrowserTab, css }
-import ./helpers { open_on, worked_day }
+import ./helpers { open_on, pick_lap, worked_day }
 
 with test_tabs
 
@@ -12,7 +12,7 @@ fn radii(tab: BrowserTab, selector: Str) -> List<Text> {
 test "a lap's wedges are as deep as its loads" {
   // The day's highest demand is 26, so each rider is 3 units deep, from a radius of 80.
   tab = open_on(worked_day())
-  tab.click(css("[role=tab] b", text: "Lap 2"))
+  pick_lap(tab, 2)
   expect tab.texts(css(".ring .figure")) == ["19", "19", "10"]
   expect radii(tab, ".leg-1 .load-wedge") == ["137.0", "80.0"]
   expect radii(tab, ".leg-1 .curb-wedge") == ["158.0", "137.0"]

@@ -1,6 +1,6 @@
 import json
 import test_tabs { BrowserTab, css, open_tab }
-import ./helpers { day_of, long_day, open_on, worked_day }
+import ./helpers { day_of, long_day, open_on, pick_lap, worked_day }
 
 with test_tabs
 
@@ -40,7 +40,7 @@ test "Enter goes down the stops and adds one, and doesn't start the day" {
 
 test "a new day keeps the route, says that the last will be kept, and can be undone" {
   tab = open_on(worked_day())
-  tab.click(css("[role=tab] b", text: "Lap 2"))
+  pick_lap(tab, 2)
   tab.click("New day")
   expect tab.has_text(css("dialog"), "will be kept") and tab.count(css("dialog .alert")) == 0
   tab.click("Remove stop 1")

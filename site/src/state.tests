@@ -1,7 +1,10 @@
 import json
 import random
 import test_tabs { BrowserTab, css, open_tab, wait }
-import ./helpers { at_minute, day_of, open_on, pull_away, town, worked_day }
+import ./helpers {
+  at_minute, day_of, flip_box, make_head_count, open_on, pick_lap, pull_away, save_count,
+  start_new_day, town, worked_day,
+}
 import ./visit { Visit }
 
 with test_tabs
@@ -48,18 +51,9 @@ fn worked_sheet() -> Sheet {
   }
 }
 
-fn show_lap_of(tab: BrowserTab, position: Int) {
-  tab.click(css("[role=tab] b", text: "Lap {position / 3 + 1}"))
-}
-
 fn open_count_after(tab: BrowserTab, position: Int) {
-  show_lap_of(tab, position)
+  pick_lap(tab, position / 3 + 1)
   tab.click(css(".lap-table tbody tr:nth-child({position % 3 + 1}) .count"))
-}
-
-fn save_count(tab: BrowserTab, riders: Int) {
-  tab.type("Riders aboard", "{riders}")
-  tab.click("Save count")
 }
 
 // Takes a step that the guide could undo, both on the page and on the sheet.
@@ -83,8 +77,7 @@ fn take_step(tab: BrowserTab, edit sheet: Sheet, step: Step) {
       sheet.rows.push(Row {})
     }
     :count_now(riders) => {
-      tab.click("Head count")
-      save_count(tab, riders)
+      make_head_count(tab, riders)
       if sheet.rows[here].taps.sum() > 0 { sheet.rows.push(Row {}) }
       made = sheet.rows.size - 1
       if made == 0 { sheet.opening = riders } else { sheet.rows[made - 1].count = riders }
@@ -114,7 +107,7 @@ fn take_step(tab: BrowserTab, edit sheet: Sheet, step: Step) {
       tab.click("Save route")
     }
     :flip_box => {
-      for button in ["Route", "We only leave people when full", "Save route"] { tab.click(button) }
+      flip_box(tab)
       sheet.is_ticked = not sheet.is_ticked
     }
     :set_extra_bus(seats) => if tab.is_visible("Its seats") {
@@ -123,8 +116,7 @@ fn take_step(tab: BrowserTab, edit sheet: Sheet, step: Step) {
       tab.focus("Download")
     }
     :new_day => {
-      tab.click("New day")
-      tab.click("Start counting")
+      start_new_day(tab)
       sheet = Sheet { ..sheet, opening: 0, rows: [Row {}] }
     }
     :undo | :redo | :reload => {}
@@ -135,7 +127,7 @@ fn take_step(tab: BrowserTab, edit sheet: Sheet, step: Step) {
 fn expect_shown(tab: BrowserTab, sheet: Sheet) {
   var cells = List<Text>()
   for position in 0..sheet.rows.size by 3 {
-    show_lap_of(tab, position)
+    pick_lap(tab, position / 3 + 1)
     cells.append(tab.texts(css(".lap-table td:not(:has(.stop-name))")))
   }
 

@@ -1,7 +1,9 @@
 import json
 import random
 import test_tabs { BrowserTab, css, open_tab, wait }
-import ./helpers { click_times, counted_lap, day_of, kept_totals, open_on, start_new_day }
+import ./helpers {
+  click_times, counted_lap, day_of, kept_totals, make_head_count, open_on, start_new_day,
+}
 
 with test_tabs
 
@@ -145,11 +147,7 @@ fn take_step(tab: BrowserTab, step: Step, number: Int) {
       tab.press("n")
       if tab.is_visible("Stay at this stop") { tab.click("Stay at this stop") }
     }
-    :head_count => {
-      tab.click("Head count")
-      tab.type("Riders aboard", "{number}")
-      tab.click("Save count")
-    }
+    :head_count => { make_head_count(tab, number) }
     :seats => {
       tab.click("Route")
       tab.type("Seats on the bus", "{number + 1}")
