@@ -1,5 +1,7 @@
 import test_tabs { css, open_tab }
-import ./helpers { day_of, lap_figures, long_day, make_head_count, open_on }
+import ./helpers {
+  Reading, counter_shown, day_of, downloaded_rows, lap_figures, long_day, make_head_count, open_on,
+}
 
 with test_tabs
 
@@ -35,11 +37,11 @@ test "counting goes on when the browser can't save, and the guide is told" {
   tab.set_storage_full(true)
   tab.click("Rider on")
   tab.click("Rider on")
-  expect tab.texts(css(".load")) == ["6"] and tab.screen().contains("saved")
+  expect counter_shown(tab).aboard == "6" and tab.screen().contains("saved")
   tab.set_storage_full(false)
   tab.click("Rider on")
   tab.reload()
-  expect tab.texts(css(".load")) == ["7"]
+  expect counter_shown(tab).aboard == "7"
 }
 
 test "a form still works when the browser can't save" {
@@ -47,9 +49,8 @@ test "a form still works when the browser can't save" {
   tab.set_storage_full(true)
   tab.click("Rider on")
   make_head_count(tab, 9)
-  tab.click("Download")
-  expect tab.texts(css(".blind h2, .load")) == ["Castle", "9"]
-  expect tab.downloads()[0].text().lines().size == 3
+  expect downloaded_rows(tab, "Download").size == 3
+  expect counter_shown(tab) is Reading { stop: "Castle", aboard: "9", .. }
 }
 
 test "with no signal, the page opens again and counting goes on" {
@@ -58,7 +59,7 @@ test "with no signal, the page opens again and counting goes on" {
   tab.set_network(:offline)
   tab.reload()
   tab.click("Rider on")
-  expect tab.texts(css(".load")) == ["6"]
+  expect counter_shown(tab).aboard == "6"
 }
 
 test "the longest route fits a phone, with the counter and the latest lap in view" {

@@ -2,36 +2,36 @@ import json
 import random
 import test_tabs { BrowserTab, css, open_tab, wait }
 import ./day { Tally }
-import ./helpers { click_times, day_of, make_head_count, open_on, town, worked_day }
+import ./helpers {
+  Reading, click_times, counter_shown, day_of, make_head_count, open_on, town, worked_day,
+}
 import ./route { Route, Seats }
 import ./visit { Visit }
 
 with test_tabs
-
-// The tallies of off, on and left at the curb, and then the riders aboard.
-fn figures(tab: BrowserTab) -> List<Text> { tab.texts(css(".pad b")) + tab.texts(css(".load")) }
-
-fn place(tab: BrowserTab) -> List<Text> { tab.texts(css(".whereabouts, .blind h2, #next-name")) }
 
 test "taps change their own tally, and only on and off change the load" {
   tab = open_on(day_of([]))
   click_times(tab, "Rider on", 5)
   click_times(tab, "Rider off", 2)
   click_times(tab, "Left at the curb", 4)
-  expect figures(tab) == ["2", "5", "4", "7"] and tab.is_visible("13 seats free")
+  expect counter_shown(tab) is Reading { offs: "2", ons: "5", left: "4", aboard: "7", .. }
+  expect tab.is_visible("13 seats free")
   tab.click("Take back one: Rider on")
   tab.click("Take back one: Left at the curb")
-  expect figures(tab) == ["2", "4", "3", "6"]
+  expect counter_shown(tab) is Reading { offs: "2", ons: "4", left: "3", aboard: "6", .. }
 }
 
 test "the last stop leads into a new lap, with the riders still aboard" {
   tab = open_on(day_of([Visit { ons: 3 }, Visit {}]))
-  expect place(tab) == ["Lap 1 · Stop 3 of 3", "Zoo", "Quay"]
+  expect counter_shown(tab)
+    is Reading { whereabouts: "Lap 1 · Stop 3 of 3", stop: "Zoo", next_stop: "Quay", .. }
   expect tab.is_visible("Next stop, on a new lap")
   tab.click("Rider on")
   tab.click("Next stop")
-  expect place(tab) == ["Lap 2 · Stop 1 of 3", "Quay", "Castle"]
-  expect figures(tab) == ["0", "0", "0", "8"]
+  expect counter_shown(tab)
+    is Reading { whereabouts: "Lap 2 · Stop 1 of 3", stop: "Quay", next_stop: "Castle", .. }
+  expect counter_shown(tab) is Reading { offs: "0", ons: "0", left: "0", aboard: "8", .. }
   expect tab.count(css(".line .here:first-child")) == 1 and tab.count(css(".line .passed")) == 0
   expect tab.is_disabled("Take back one: Rider on")
 }
@@ -39,7 +39,7 @@ test "the last stop leads into a new lap, with the riders still aboard" {
 test "tapping off more riders than are aboard keeps the taps, and shows an empty bus" {
   tab = open_on(day_of([]))
   click_times(tab, "Rider off", 6)
-  expect figures(tab) == ["6", "0", "0", "0"]
+  expect counter_shown(tab) is Reading { offs: "6", ons: "0", left: "0", aboard: "0", .. }
 }
 
 test "the counter says when the bus is full" {
@@ -63,9 +63,10 @@ test "a double tap on Next stop moves on by one stop, as one step of Undo" {
   press_next_stop(tab, by_key)
   wait(120ms)
   press_next_stop(tab, by_key)
-  expect place(tab)[1] == "Castle"
+  expect counter_shown(tab).stop == "Castle"
   tab.click("Undo")
-  expect place(tab)[1] == "Quay" and figures(tab) == ["0", "10", "0", "14"]
+  expect counter_shown(tab)
+    is Reading { stop: "Quay", offs: "0", ons: "10", left: "0", aboard: "14", .. }
   tab.click("Redo")
   click_times(tab, "Left at the curb", 6)
   expect tab.texts(css(".headline"))
@@ -85,7 +86,7 @@ test "Next stop moves on again after half a second, or after a tap" {
   }
 
   press_next_stop(tab, by_key)
-  expect place(tab)[1] == "Zoo"
+  expect counter_shown(tab).stop == "Zoo"
 }
 
 type Press = button | key | tap | undo | other_tab | unheard_tab | tick | download
@@ -133,7 +134,7 @@ test "however presses are timed, Next stop ignores just those that repeat a move
       :download => tab.click("Download")
     }
 
-    expect place(tab)[0] == "Lap {position / 3 + 1} · Stop {position % 3 + 1} of 3"
+    expect counter_shown(tab).whereabouts == "Lap {position / 3 + 1} · Stop {position % 3 + 1} of 3"
   }
 }
 
@@ -148,14 +149,22 @@ test "Undo goes back 200 steps" {
   tab = open_on(day_of([]))
   for _ in 0..201 { tab.press("i") }
   for _ in 0..201 { tab.press("ctrl+z") }
-  expect figures(tab) == ["0", "1", "0", "5"] and tab.is_disabled("Undo")
+  expect counter_shown(tab) is Reading { offs: "0", ons: "1", left: "0", aboard: "5", .. }
+  expect tab.is_disabled("Undo")
 }
 
 test "a reload in the middle of a stop loses nothing" {
   tab = open_on(worked_day())
   click_times(tab, "Rider on", 2)
   tab.reload()
-  expect place(tab)[0] == "Lap 3 · Stop 2 of 3" and figures(tab) == ["0", "2", "0", "13"]
+  expect counter_shown(tab) is Reading {
+    whereabouts: "Lap 3 · Stop 2 of 3",
+    offs: "0",
+    ons: "2",
+    left: "0",
+    aboard: "13",
+    ..,
+  }
 }
 
 test "two tabs add to the same tally, and Undo never erases the other's taps" {
@@ -163,9 +172,10 @@ test "two tabs add to the same tally, and Undo never erases the other's taps" {
   second = open_tab("/")
   first.click("Rider on")
   second.click("Rider on")
-  expect figures(first) == ["0", "2", "0", "6"] and first.is_disabled("Undo")
+  expect counter_shown(first) is Reading { offs: "0", ons: "2", left: "0", aboard: "6", .. }
+  expect first.is_disabled("Undo")
   second.click("Undo")
-  expect figures(first) == ["0", "1", "0", "5"]
+  expect counter_shown(first) is Reading { offs: "0", ons: "1", left: "0", aboard: "5", .. }
 }
 
 test "a rider is counted by each thumb, when both are down at once" {
@@ -174,7 +184,7 @@ test "a rider is counted by each thumb, when both are down at once" {
   tab.finger_down("Rider off", 20.0, 20.0, finger: 2)
   tab.finger_up(finger: 1)
   tab.finger_up(finger: 2)
-  expect figures(tab) == ["1", "1", "0", "4"]
+  expect counter_shown(tab) is Reading { offs: "1", ons: "1", left: "0", aboard: "4", .. }
 }
 
 // Puts a thumb on each of these, and lifts them in this order.
@@ -192,7 +202,8 @@ test "Next stop and a tally that are pressed together act in the order that the 
   (targets, at_quay, at_castle) =
     each((["Rider on", "Next stop"], "1", "0"), (["Next stop", "Rider on"], "0", "1"))
   press_together(tab, targets, lands_first: each(0, 1))
-  expect place(tab)[1] == "Castle" and figures(tab) == ["0", at_castle, "0", "5"]
+  expect counter_shown(tab) is Reading { stop: "Castle", offs: "0", left: "0", aboard: "5", .. }
+  expect counter_shown(tab).ons == at_castle
   expect tab.texts(css(".lap-table tbody td:nth-child(3)")) == [at_quay, at_castle]
 }
 
@@ -201,9 +212,9 @@ test "so do Undo and a tally" {
   tab = open_on(day_of([]))
   click_times(tab, "Rider on", 3)
   press_together(tab, ["Rider on", "Undo"], lands_first: each(0, 1))
-  expect figures(tab)[1] == "3"
+  expect counter_shown(tab).ons == "3"
   tab.click("Redo")
-  expect figures(tab)[1] == "4"
+  expect counter_shown(tab).ons == "4"
 }
 
 // Where a finger can land, and what it does to which of the three tallies.
@@ -315,7 +326,7 @@ test "a scroll, a pinch or an interrupted touch counts nobody" {
     if gesture == "pinch" { tab.finger_up(finger: 2) }
   }
 
-  expect figures(tab) == ["0", "0", "0", "4"]
+  expect counter_shown(tab) is Reading { offs: "0", ons: "0", left: "0", aboard: "4", .. }
 }
 
 test "nor does one move the counter, undo or redo" {
@@ -334,5 +345,6 @@ test "nor does one move the counter, undo or redo" {
     if gesture == "pinch" { tab.finger_up(finger: 2) }
   }
 
-  expect place(tab)[1] == "Quay" and figures(tab) == ["0", "1", "0", "5"]
+  expect counter_shown(tab)
+    is Reading { stop: "Quay", offs: "0", ons: "1", left: "0", aboard: "5", .. }
 }

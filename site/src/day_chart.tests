@@ -2,8 +2,8 @@ import json
 import random
 import test_tabs { BrowserTab, css, open_tab, role, wait }
 import ./helpers {
-  attributes, click_times, counted_lap, day_of, open_on, pick_lap, pull_away, save_count,
-  start_new_day, worked_day,
+  Reading, attributes, click_times, counted_lap, counter_shown, day_of, open_on, pick_lap,
+  pull_away, save_count, start_new_day, worked_day,
 }
 import ./visit { Visit }
 
@@ -74,7 +74,7 @@ test "the chart follows the bus again once another tab has started a new day" {
   other = open_tab("/")
   start_new_day(other)
   pull_away(tab, times: 4)
-  expect tab.texts(css(".whereabouts, .blind h2")) == ["Lap 2 · Stop 2 of 3", "Castle"]
+  expect counter_shown(tab) is Reading { whereabouts: "Lap 2 · Stop 2 of 3", stop: "Castle", .. }
   expect_lap(tab, 2)
   pick_lap(tab, 1)
   other.click("Rider on")
@@ -84,7 +84,7 @@ test "the chart follows the bus again once another tab has started a new day" {
 type Step = pick | next_stop | tap | undo | redo | count | new_day | sleep_into_another_day
 
 fn lap_of_bus(tab: BrowserTab) -> Int {
-  tab.texts(css(".whereabouts"))[0].words().list()[1].to_int() else panic("it begins with the lap")
+  counter_shown(tab).whereabouts.words().list()[1].to_int() else panic("it begins with the lap")
 }
 
 test "whatever either tab does, a pick lasts just until its lap has gone or is the latest" {

@@ -1,8 +1,8 @@
 import json
 import test_tabs { BrowserTab, css, open_tab }
 import ./helpers {
-  count_stop, day_of, flip_box, full_town, lap_figures, left_at_castle, make_head_count, open_on,
-  start_new_day, town,
+  Reading, count_stop, counter_shown, day_of, downloaded_rows, flip_box, full_town, lap_figures,
+  left_at_castle, make_head_count, open_on, start_new_day, town,
 }
 import ./route { Route }
 
@@ -29,10 +29,9 @@ test "a stop where people were left is full once the bus pulls away, and isn't a
   expect lap_shown(tab, 1) == ["+2 +1 0", "16 20 20", "Castle"] and tab.is_visible("Full")
   expect tab.texts(css(".load, #last-count")) == ["20", "2 stops since the last"]
   expect tab.count(css(".count-dot, .ring .counted, td .count.made")) == 0
-  tab.click("Download")
-  expect tab.downloads()[0].text().lines()[2] == "1,Castle,09:00,1,4,1,20,,3,17"
+  expect downloaded_rows(tab, "Download")[2] == "1,Castle,09:00,1,4,1,20,,3,17"
   tab.click("Undo")
-  expect lap_shown(tab, 1) == ["0 0", "14 17", ""] and tab.texts(css(".load")) == ["17"]
+  expect lap_shown(tab, 1) == ["0 0", "14 17", ""] and counter_shown(tab).aboard == "17"
 
   // A count of the guide's own does get its three marks.
   make_head_count(tab, 20)
@@ -111,8 +110,7 @@ test "a day that was saved before has the box off, and each kept day goes by its
   open_kept_day(tab, 1)
   expect lap_shown(tab, 1) == ["0 0 0", "14 17 17", ""]
   expect tab.texts(css(".run-place, .plan-total b")) == ["6 of the 6", "Castle on lap 1"]
-  tab.click("Download the ticked days")
-  expect tab.downloads()[0].text().lines().filter(row => row.contains("Castle"))
+  expect downloaded_rows(tab, "Download the ticked days").filter(row => row.contains("Castle"))
     == ["1,2027-01-08,1,Castle,09:10,1,4,0,17,,3,17", "2,2027-03-01,1,Castle,09:00,1,4,1,20,,3,17"]
 
   tab.click("New day")
@@ -149,7 +147,7 @@ test "the box changes no tap, and nothing in the advice or the plan" {
   flip_box(tab)
   expect tab.texts(unaffected) == before and before.size == 12
   expect tab.stored(:unsent, "day") == json.encode(left_at_castle(full_town))
-  expect tab.texts(css(".load")) == ["20"]
+  expect counter_shown(tab).aboard == "20"
 }
 
 test "on a phone, every Full mark is in view beside the longest names" {
@@ -173,5 +171,5 @@ test "counting goes on however many full stops a day has" {
   stops = List.filled_by(60, stop => "Stop {stop}")
   tab = open_on(day_of(List.filled(9000, Visit { left_behind: 1 }), Route { ..full_town, stops }))
   tab.click("Rider off")
-  expect tab.texts(css(".whereabouts, .load")) == ["Lap 151 · Stop 1 of 60", "19"]
+  expect counter_shown(tab) is Reading { whereabouts: "Lap 151 · Stop 1 of 60", aboard: "19", .. }
 }

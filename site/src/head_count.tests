@@ -1,8 +1,8 @@
 import json
 import test_tabs { BrowserTab, css, open_tab }
 import ./helpers {
-  changes_shown, click_times, counted_lap, day_of, full_town, lap_figures, left_at_castle, long_day,
-  open_on, pick_lap, save_count, worked_day,
+  Reading, changes_shown, click_times, counted_lap, counter_shown, day_of, full_town, lap_figures,
+  left_at_castle, long_day, open_on, pick_lap, save_count, worked_day,
 }
 import ./visit { Visit }
 
@@ -72,7 +72,7 @@ test "a count of more than the seats is questioned, but still believed" {
   tab.type("Riders aboard", "21")
   expect tab.is_visible("That's more than the 20 seats. Is it right?")
   tab.press("enter")
-  expect tab.texts(css(".load")) == ["21"]
+  expect counter_shown(tab).aboard == "21"
 }
 
 test "a second count on the same leg replaces the first, and skips no stop" {
@@ -82,7 +82,7 @@ test "a second count on the same leg replaces the first, and skips no stop" {
   tab.type("Riders aboard", "0")
   expect tab.has_text(css(".verdict"), "14 fewer than the 14") and tab.count(css("dialog li")) == 4
   tab.click("Save count")
-  expect tab.texts(css(".blind h2, .load")) == ["Castle", "0"]
+  expect counter_shown(tab) is Reading { stop: "Castle", aboard: "0", .. }
 }
 
 test "removing a count goes back to the taps" {
@@ -99,14 +99,14 @@ test "a count before the first stop sets the opening load" {
   tab.click("Head count")
   expect tab.is_visible("Before the day's first stop, Quay") and not tab.is_visible("Remove")
   save_count(tab, 9)
-  expect tab.texts(css(".blind h2, .load")) == ["Quay", "9"]
+  expect counter_shown(tab) is Reading { stop: "Quay", aboard: "9", .. }
 }
 
 test "one Undo takes back a count, and the move to the next stop that came with it" {
   tab = open_dialog()
   save_count(tab, 13)
   tab.click("Undo")
-  expect tab.texts(css(".blind h2, .load")) == ["Quay", "18"]
+  expect counter_shown(tab) is Reading { stop: "Quay", aboard: "18", .. }
 }
 
 test "a half-typed count is dropped when another tab moves the bus on" {
@@ -224,7 +224,8 @@ test "the riders at the start can be mended, with a preview, as one step of Undo
   expect tab.texts(css(".lap-table :is(.offs, .ons)")) == ["0", "10", "1", "4", "5", "0"]
   expect tab.attribute(css("[aria-selected=true] .taps"), "points")
     == "0,-16 1,-16 1,-19 2,-19 2,-14 3,-14"
-  expect tab.texts(css(".whereabouts, .blind h2, .load")) == ["Lap 2 · Stop 1 of 3", "Quay", "16"]
+  expect counter_shown(tab)
+    is Reading { whereabouts: "Lap 2 · Stop 1 of 3", stop: "Quay", aboard: "16", .. }
   tab.click("Undo")
   expect tab.texts(css(".opening .count")) == ["4"] and tab.is_disabled("Undo")
 }
@@ -249,7 +250,7 @@ test "mending the riders at the start leaves the counter at a stop that has taps
   tab.type("Riders aboard", "20")
   expect changes_shown(tab) == ["1 | Quay | still 0 | 7 → 23"]
   tab.click("Save count")
-  expect tab.texts(css(".blind h2, .load, #tally-ons")) == ["Quay", "23", "3"]
+  expect counter_shown(tab) is Reading { stop: "Quay", aboard: "23", ons: "3", .. }
 }
 
 test "a count after a full stop is only spread over the stops since then" {

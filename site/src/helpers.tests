@@ -1,5 +1,6 @@
+import csv
 import json
-import test_tabs { BrowserTab, css, open_tab, wait }
+import test_tabs { BrowserTab, TestFile, becomes_true, css, open_tab, wait }
 import time { Date, TimeOfDay }
 import ./day { Day, LocalTime }
 import ./route { Route }
@@ -118,6 +119,42 @@ pub fn flip_box(tab: BrowserTab) {
 pub fn start_new_day(tab: BrowserTab) {
   tab.click("New day")
   tab.click("Start counting")
+}
+
+// What the counter says, from top to bottom.
+pub data Reading {
+  whereabouts: Text,
+  stop: Text,
+  aboard: Text,
+  offs: Text,
+  ons: Text,
+  left: Text,
+  next_stop: Text,
+}
+
+pub fn counter_shown(tab: BrowserTab) -> Reading {
+  [whereabouts, stop, aboard, offs, ons, left, next_stop] =
+    tab.texts(css(".whereabouts, .blind h2, .load, .pad b, #next-name")) else panic("it has seven")
+  Reading { whereabouts, stop, aboard, offs, ons, left, next_stop }
+}
+
+// Presses a button and waits for its file, since only ten downloads can begin in 1.2 seconds.
+pub fn downloaded_file(tab: BrowserTab, button: Str) -> TestFile {
+  earlier = tab.downloads().size
+  tab.click(button)
+  expect becomes_true(2s, () => tab.downloads().size == earlier + 1)
+  tab.downloads()[earlier]
+}
+
+// The first row has the headings.
+pub fn downloaded_rows(tab: BrowserTab, button: Str) -> List<Text> {
+  downloaded_file(tab, button).text().lines().map(line => Text(line))
+}
+
+pub fn downloaded_column(tab: BrowserTab, button: Str, heading: Str) -> List<Text> {
+  rows = csv.rows(downloaded_file(tab, button).text(), ',')
+  column = rows[0].find(heading) else panic("it's one of the headings")
+  rows[1..].map(row => row[column])
 }
 
 // How many were tapped on and left behind, on each kept day that's listed.

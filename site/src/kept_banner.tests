@@ -1,8 +1,8 @@
 import json
 import test_tabs { BrowserTab, css, open_tab }
 import ./helpers {
-  attributes, counted_lap, kept_totals, lap_figures, long_day, open_on, save_count, start_new_day,
-  worked_day,
+  Reading, attributes, counted_lap, counter_shown, kept_totals, lap_figures, long_day, open_on,
+  save_count, start_new_day, worked_day,
 }
 
 with test_tabs
@@ -26,7 +26,8 @@ test "a kept day opens with its figures and its spreadsheet, and can't be change
   expect tab.downloads()[1] == tab.downloads()[0] and tab.downloads()[2].text().lines().size == 2
   tab.click("Back to today")
   expect tab.count(css(".kept-banner")) == 0 and lap_figures(tab, 1) == ["0", "0"]
-  expect tab.texts(css(".whereabouts, .blind h2, .load")) == ["Lap 1 · Stop 1 of 3", "Quay", "0"]
+  expect counter_shown(tab)
+    is Reading { whereabouts: "Lap 1 · Stop 1 of 3", stop: "Quay", aboard: "0", .. }
 }
 
 fn all_shown(tab: BrowserTab) -> List<Text> {

@@ -1,15 +1,15 @@
 import json
 import test_tabs { BrowserTab, css, open_tab }
 import ./helpers {
-  click_times, counted_lap, day_of, kept_totals, lap_figures, long_day, open_on, start_new_day,
-  worked_day,
+  Reading, click_times, counted_lap, counter_shown, day_of, kept_totals, lap_figures, long_day,
+  open_on, start_new_day, worked_day,
 }
 
 with test_tabs
 
 fn expect_counted_lap(tab: BrowserTab) {
   expect lap_figures(tab, 1) == ["+2 +1 +1", "16 20 16"]
-  expect tab.texts(css(".whereabouts, .load")) == ["Lap 2 · Stop 1 of 3", "16"]
+  expect counter_shown(tab) is Reading { whereabouts: "Lap 2 · Stop 1 of 3", aboard: "16", .. }
 }
 
 test "New day keeps a day that was counted, but not the sample or one with no taps" {
@@ -118,7 +118,7 @@ test "once there's room again, the same form keeps the day, with the taps that w
   tab.set_storage_full(false)
   tab.click("Start counting")
   tab.reload()
-  expect kept_totals(tab) == ["15 0"] and tab.texts(css(".load")) == ["0"]
+  expect kept_totals(tab) == ["15 0"] and counter_shown(tab).aboard == "0"
 }
 
 test "with the storage full, Redo says so and can be tried again, and Undo loses nothing" {
@@ -136,7 +136,7 @@ test "with the storage full, Redo says so and can be tried again, and Undo loses
   tab.set_storage_full(true)
   tab.click("Undo")
   tab.reload()
-  expect kept_totals(tab) == ["14 0"] and tab.texts(css(".load")) == ["0"]
+  expect kept_totals(tab) == ["14 0"] and counter_shown(tab).aboard == "0"
 }
 
 test "a kept day that can't be read is owned up to, and isn't destroyed" {
@@ -168,7 +168,7 @@ test "Delete asks first, and then neither Undo nor a reload brings the day back"
   tab.press("ctrl+z")
   for _ in 0..2 {
     expect kept_totals(tab) == [] and kept_totals(other) == []
-    expect tab.texts(css(".load")) == ["0"]
+    expect counter_shown(tab).aboard == "0"
     tab.reload()
   }
 }
@@ -184,7 +184,7 @@ test "Delete removes just its own day, even with the storage full" {
   tab.click(css("#kept tbody tr:nth-child(2) .delete"))
   tab.click("Delete day")
   tab.reload()
-  expect kept_totals(tab) == ["2 0", "14 0"] and tab.texts(css(".load")) == ["3"]
+  expect kept_totals(tab) == ["2 0", "14 0"] and counter_shown(tab).aboard == "3"
 }
 
 test "a tab that slept through a deletion can't undo its way back to that day" {
@@ -192,7 +192,7 @@ test "a tab that slept through a deletion can't undo its way back to that day" {
   start_new_day(tab)
   tab.store(:local, "deletions", "1", is_heard: false)
   tab.click("Undo")
-  expect tab.texts(css(".load")) == ["0"] and tab.is_disabled("Undo")
+  expect counter_shown(tab).aboard == "0" and tab.is_disabled("Undo")
 }
 
 test "on a phone, a long route's form shows that the day can't be kept without being scrolled" {

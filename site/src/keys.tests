@@ -1,16 +1,16 @@
-import test_tabs { css }
-import ./helpers { day_of, open_on, save_count }
+import test_tabs
+import ./helpers { Reading, counter_shown, day_of, open_on, save_count }
 
 with test_tabs
 
 test "a stop can be counted from the keyboard" {
   tab = open_on(day_of([]))
   for key in ["i", "i", "i", "o", "l", "l"] { tab.press(key) }
-  expect tab.texts(css(".pad b")) == ["1", "3", "2"]
+  expect counter_shown(tab) is Reading { offs: "1", ons: "3", left: "2", .. }
   tab.press("n")
-  expect tab.texts(css(".blind h2, .load")) == ["Castle", "6"]
+  expect counter_shown(tab) is Reading { stop: "Castle", aboard: "6", .. }
   tab.press("ctrl+z")
-  expect tab.texts(css(".blind h2")) == ["Quay"]
+  expect counter_shown(tab).stop == "Quay"
   tab.press("ctrl+shift+z")
   tab.press("h")
   expect tab.is_focused("Riders aboard") and tab.value("Riders aboard") == ""
@@ -22,7 +22,7 @@ test "holding a key down counts one rider" {
   tab.key_down("i")
   tab.key_repeat("i")
   tab.key_up("i")
-  expect tab.texts(css(".load")) == ["5"]
+  expect counter_shown(tab).aboard == "5"
 }
 
 test "Undo's key can't move the bus from under a head count" {
@@ -31,9 +31,9 @@ test "Undo's key can't move the bus from under a head count" {
   tab.press("h")
   tab.press_in("Cancel", "ctrl+z")
   save_count(tab, 9)
-  expect tab.texts(css(".blind h2, .load")) == ["Castle", "9"]
+  expect counter_shown(tab) is Reading { stop: "Castle", aboard: "9", .. }
   tab.click("Undo")
-  expect tab.texts(css(".blind h2, .load")) == ["Castle", "4"]
+  expect counter_shown(tab) is Reading { stop: "Castle", aboard: "4", .. }
 }
 
 test "keys count nobody while a dialog is open" {
@@ -41,5 +41,5 @@ test "keys count nobody while a dialog is open" {
   tab.press("?")
   tab.press("i")
   tab.click("Got it")
-  expect tab.texts(css(".load")) == ["4"]
+  expect counter_shown(tab).aboard == "4"
 }

@@ -1,5 +1,7 @@
 import test_tabs { BrowserTab, css }
-import ./helpers { changes_shown, day_of, open_on, pick_lap, town }
+import ./helpers {
+  Reading, changes_shown, counter_shown, day_of, downloaded_column, open_on, pick_lap, town,
+}
 import ./visit { Visit }
 
 fn texts_for(stops: List<Text>) -> List<Text> {
@@ -21,12 +23,6 @@ fn open_twice_round(name: Str = "Central") -> BrowserTab {
   }))
 }
 
-fn downloaded_stops(tab: BrowserTab) -> List<Text> {
-  tab.click("Download")
-  file = tab.downloads().last() else panic("one was just downloaded")
-  file.text().replace("\"", "").lines()[1..5].map(line => Text(line.split(',').list()[1]))
-}
-
 test "the advice and the spreadsheet say which call, until one is renamed" with test_tabs {
   tab = open_twice_round()
   expect tab.texts(css(".headline, .choice :is(h3, p)")) == [
@@ -36,7 +32,8 @@ test "the advice and the spreadsheet say which call, until one is renamed" with 
     "Join at Central (stop 4) on lap 1, at 9:30 AM, to pick up 6.",
   ]
   named: List<Text> = ["Quay", "Central (stop 2)", "Zoo", "Central (stop 4)"]
-  expect tab.texts(css(".map .name")) == named and downloaded_stops(tab) == named
+  expect tab.texts(css(".map .name")) == named
+  expect downloaded_column(tab, "Download", "Stop")[..4] == named
   expect tab.texts(css(".curb-table .name span")) == ["Quay", "Central", "Zoo", "Central"]
 
   tab.click("Route")
@@ -44,12 +41,12 @@ test "the advice and the spreadsheet say which call, until one is renamed" with 
   tab.type("Stop 2", "Market")
   tab.click("Save route")
   expect tab.is_visible("Join at Central")
-  expect downloaded_stops(tab) == ["Quay", "Market", "Zoo", "Central"]
+  expect downloaded_column(tab, "Download", "Stop")[..4] == ["Quay", "Market", "Zoo", "Central"]
 }
 
 test "the counter and head counts say which call" with test_tabs {
   tab = open_twice_round()
-  expect tab.texts(css(".blind h2, #next-name")) == ["Quay", "Central (stop 2)"]
+  expect counter_shown(tab) is Reading { stop: "Quay", next_stop: "Central (stop 2)", .. }
   tab.click("Rider on")
   tab.click("Head count")
   tab.type("Riders aboard", "10")
@@ -59,7 +56,7 @@ test "the counter and head counts say which call" with test_tabs {
     == ["Quay", "Central (stop 2)", "Zoo", "Central (stop 4)", "Quay"]
   expect changes_shown(tab)[2] == "1 | Central (stop 4) | 0 → +1 | 6 → 8"
   tab.click("Save count")
-  expect tab.texts(css(".blind h2")) == ["Central (stop 2)"]
+  expect counter_shown(tab).stop == "Central (stop 2)"
   tab.click("Next stop")
   expect tab.is_visible("The head count has already moved you on to Central (stop 2).")
   tab.click("Stay at this stop")

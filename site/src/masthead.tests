@@ -2,7 +2,10 @@ import clock { FakeClock }
 import json
 import test_tabs { BrowserTab, css, open_blank_tab, wait }
 import time
-import ./helpers { click_times, counted_lap, day_of, make_head_count, open_on, start_new_day }
+import ./helpers {
+  click_times, counted_lap, day_of, downloaded_file, downloaded_rows, make_head_count, open_on,
+  start_new_day,
+}
 
 with test_tabs
 
@@ -20,9 +23,8 @@ test "a day that's started the evening before takes the date of its first depart
   expect date_shown(tab) == "Jan 11, 2027"
   if each(true, false) { tab.click("Next stop") } else { make_head_count(tab, 14) }
 
-  tab.click("Download")
+  expect downloaded_file(tab, "Download").name == "bus-counts-2027-01-12.csv"
   expect date_shown(tab) == "Jan 12, 2027"
-    and tab.downloads()[0].name == "bus-counts-2027-01-12.csv"
   tab.click("Undo")
   expect date_shown(tab) == "Jan 11, 2027"
   tab.click("Redo")
@@ -34,10 +36,7 @@ test "a day that's started the evening before takes the date of its first depart
   expect tab.texts(css("#kept .when")) == ["Jan 12, 2027, 9:00 AM"]
   tab.click("Open Jan 12, 2027, 9:00 AM")
   expect tab.is_visible("Kept day: Jan 12, 2027, 9:00 AM")
-  tab.click("Download the ticked days")
-  expect tab.downloads()[1]
-      .text()
-      .lines()[1..]
+  expect downloaded_rows(tab, "Download the ticked days")[1..]
       .map(row => Text(row.split(',').list()[..5].join(" ")))
     == [
       "1 2027-01-12 1 Quay 09:00",

@@ -1,11 +1,9 @@
 import json
 import test_tabs { BrowserTab, css, wait }
-import ./helpers { click_times, day_of, make_head_count, open_on }
+import ./helpers { Reading, click_times, counter_shown, day_of, make_head_count, open_on }
 import ./visit { Visit }
 
 with test_tabs
-
-fn stop(tab: BrowserTab) -> Text { tab.texts(css(".blind h2")).join("") }
 
 fn is_asking(tab: BrowserTab) -> Bool { tab.is_visible("Stay at this stop") }
 
@@ -24,9 +22,9 @@ test "Next stop asks once after a count has moved the counter on, and staying ch
   expect tab.is_visible("The head count has already moved you on to Castle.")
   answer = each("button", "enter", "escape")
   if answer == "button" { tab.click("Stay at this stop") } else { tab.press(answer) }
-  expect stop(tab) == "Castle" and tab.stored(:unsent, "day") == saved
+  expect counter_shown(tab).stop == "Castle" and tab.stored(:unsent, "day") == saved
   tab.click("Next stop")
-  expect stop(tab) == "Zoo" and not is_asking(tab)
+  expect counter_shown(tab).stop == "Zoo" and not is_asking(tab)
 }
 
 test "leaving moves on at once, as one step of Undo" {
@@ -34,9 +32,9 @@ test "leaving moves on at once, as one step of Undo" {
   tab.click("Next stop")
   wait(1s)
   tab.click("Leave with no taps")
-  expect stop(tab) == "Zoo" and not is_asking(tab)
+  expect counter_shown(tab).stop == "Zoo" and not is_asking(tab)
   tab.click("Undo")
-  expect stop(tab) == "Castle"
+  expect counter_shown(tab).stop == "Castle"
 }
 
 test "a double press of a key can't answer leave" {
@@ -44,7 +42,7 @@ test "a double press of a key can't answer leave" {
   key = each("n", "enter", "space")
   tab.press_in("Next stop", key)
   tab.press(key)
-  expect stop(tab) == "Castle"
+  expect counter_shown(tab).stop == "Castle"
 }
 
 test "nor can a double tap, even if Leave comes up under the thumb" {
@@ -55,7 +53,7 @@ test "nor can a double tap, even if Leave comes up under the thumb" {
   (leave, frame) = (tab.bounding_box("Leave with no taps"), tab.bounding_box(css("dialog")))
   tab.finger_down(css("dialog"), leave.x - frame.x + 20.0, leave.y - frame.y + 20.0)
   tab.finger_up()
-  expect stop(tab) == "Castle" and is_asking(tab)
+  expect counter_shown(tab).stop == "Castle" and is_asking(tab)
 }
 
 test "a double tap on Leave can't skip a stop, even if Next stop comes up under the thumb" {
@@ -65,7 +63,7 @@ test "a double tap on Leave can't skip a stop, even if Next stop comes up under 
   tab.click("Leave with no taps")
   wait(120ms)
   tab.click("Next stop")
-  expect stop(tab) == "Zoo" and not is_asking(tab)
+  expect counter_shown(tab).stop == "Zoo" and not is_asking(tab)
 }
 
 test "with the other thumb on a tally it still asks, and that rider is counted" {
@@ -76,7 +74,7 @@ test "with the other thumb on a tally it still asks, and that rider is counted" 
   for finger in [1, 2] { tab.finger_up(finger: finger) }
   expect is_asking(tab)
   tab.click("Stay at this stop")
-  expect stop(tab) == "Castle" and tab.texts(css("#tally-ons")) == ["1"]
+  expect counter_shown(tab) is Reading { stop: "Castle", ons: "1", .. }
 }
 
 // What may come between the count and Next stop, and whether the page then still asks.
@@ -97,9 +95,9 @@ test "it asks only if Next stop is the very next change to the day" {
   between = each(Between.all)
   tab = open_moved_on()
   for button in between.presses { tab.click(button) }
-  was_at = stop(tab)
+  was_at = counter_shown(tab).stop
   tab.click("Next stop")
-  expect is_asking(tab) == between.asks and (stop(tab) == was_at) == between.asks
+  expect is_asking(tab) == between.asks and (counter_shown(tab).stop == was_at) == between.asks
 }
 
 test "it doesn't ask after a count that left the counter where it was" {
@@ -108,14 +106,14 @@ test "it doesn't ask after a count that left the counter where it was" {
   tab.click("Next stop")
   make_head_count(tab, 7)
   tab.click("Next stop")
-  expect stop(tab) == "Zoo" and not is_asking(tab)
+  expect counter_shown(tab).stop == "Zoo" and not is_asking(tab)
 }
 
 test "it doesn't ask once another tab has changed the day, heard or not" {
   tab = open_moved_on()
   tab.store(:unsent, "day", json.encode(day_of([Visit {}])), is_heard: each(true, false))
   tab.click("Next stop")
-  expect stop(tab) == "Zoo" and not is_asking(tab)
+  expect counter_shown(tab).stop == "Zoo" and not is_asking(tab)
 }
 
 test "it doesn't ask after a count that was dropped" {
@@ -124,7 +122,7 @@ test "it doesn't ask after a count that was dropped" {
   tab.store(:unsent, "day", json.encode(day_of([Visit {}])), is_heard: false)
   make_head_count(tab, 7)
   tab.click("Next stop")
-  expect stop(tab) == "Zoo" and not is_asking(tab)
+  expect counter_shown(tab).stop == "Zoo" and not is_asking(tab)
 }
 
 test "the question can't leave a stop that another tab has since come to" {
@@ -134,5 +132,5 @@ test "the question can't leave a stop that another tab has since come to" {
   is_heard = each(true, false)
   tab.store(:unsent, "day", json.encode(day_of([Visit {}, Visit {}])), is_heard: is_heard)
   if not is_heard { tab.click("Leave with no taps") }
-  expect stop(tab) == "Zoo" and not is_asking(tab)
+  expect counter_shown(tab).stop == "Zoo" and not is_asking(tab)
 }

@@ -1,7 +1,7 @@
 import json
 import test_tabs { BrowserTab, becomes_true, css, open_tab }
 import ./day { Day }
-import ./helpers { day_leaving, day_of, start_new_day, town }
+import ./helpers { day_leaving, day_of, downloaded_rows, start_new_day, town }
 import ./kept { KeptDay }
 import ./route { Route }
 import ./visit { Visit }
@@ -198,15 +198,11 @@ test "a choice stays with its day through Undo, New day and a reload, in every t
     == ["1 run a day would have picked up 5 of the 5 left behind on 1 day."]
 }
 
-fn download(tab: BrowserTab) -> List<Text> {
-  tab.click("Download the ticked days")
-  file = tab.downloads().last() else panic("it has just been downloaded")
-  file.text().lines().map(line => Text(line))
-}
-
 test "the download has the ticked days, oldest first, and numbers just those" {
   tab = open_after_coach_party()
-  expect download(tab).filter(row => row.contains("Quay")).map(row => Text(row.first_bytes(25)))
+  expect downloaded_rows(tab, "Download the ticked days")
+      .filter(row => row.contains("Quay"))
+      .map(row => Text(row.first_bytes(25)))
     == ["1,2027-01-08,1,Quay,09:00", "2,2027-01-08,1,Quay,09:05", "3,2027-01-08,1,Quay,09:20"]
   tab.click(tick(1))
   rows: List<Text> = [
@@ -217,9 +213,9 @@ test "the download has the ticked days, oldest first, and numbers just those" {
     "2,2027-01-08,1,Quay,09:20,0,0,0,4,,7,4",
     "2,2027-01-08,1,Castle,,0,0,0,4,,0,4",
   ]
-  expect download(tab) == rows
+  expect downloaded_rows(tab, "Download the ticked days") == rows
   tab.click("Include today")
-  expect download(tab) == rows[..4]
+  expect downloaded_rows(tab, "Download the ticked days") == rows[..4]
   tab.click(tick(2))
   expect tab.is_disabled("Download the ticked days")
 }
@@ -227,7 +223,7 @@ test "the download has the ticked days, oldest first, and numbers just those" {
 test "a tab that slept through a change still downloads the days as they are" {
   tab = open_after([day_leaving([1]), day_leaving([2])], reach: 1)
   tab.store(:unsent, "day", json.encode(day_leaving([3])), is_heard: false)
-  expect download(tab)[1..]
+  expect downloaded_rows(tab, "Download the ticked days")[1..]
     == ["1,2027-01-08,1,Quay,,0,0,0,4,,1,4", "2,2027-01-08,1,Quay,,0,0,0,4,,3,4"]
 }
 

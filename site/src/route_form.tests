@@ -1,12 +1,8 @@
 import json
 import test_tabs { BrowserTab, css, open_tab }
-import ./helpers { day_of, long_day, open_on, pick_lap, worked_day }
+import ./helpers { Reading, counter_shown, day_of, long_day, open_on, pick_lap, worked_day }
 
 with test_tabs
-
-fn place(tab: BrowserTab) -> List<Text> {
-  tab.texts(css("h1, .whereabouts, .blind h2, .load, #next-name"))
-}
 
 fn problem(tab: BrowserTab) -> Text { tab.texts(css(".problem")).join("") }
 
@@ -25,7 +21,15 @@ test "a visitor goes from the sample to a route of their own, and is told what's
   expect problem(tab) == "Say how many riders are aboard, from 0 to 999."
   tab.type("Aboard at the start", "5")
   tab.click("Start counting")
-  expect place(tab) == ["My route", "Lap 1 · Stop 1 of 2", "Pier", "5", "Park"]
+  expect tab.texts(css("h1")) == ["My route"]
+  expect counter_shown(tab) is Reading {
+    whereabouts: "Lap 1 · Stop 1 of 2",
+    stop: "Pier",
+    aboard: "5",
+    next_stop: "Park",
+    ..,
+  }
+
   expect tab.is_visible("25 seats free") and not tab.is_visible("Start your own")
 }
 
@@ -45,10 +49,25 @@ test "a new day keeps the route, says that the last will be kept, and can be und
   expect tab.has_text(css("dialog"), "will be kept") and tab.count(css("dialog .alert")) == 0
   tab.click("Remove stop 1")
   tab.click("Start counting")
-  expect place(tab) == ["Town", "Lap 1 · Stop 1 of 2", "Castle", "0", "Zoo"]
+  expect tab.texts(css("h1")) == ["Town"]
+  expect counter_shown(tab) is Reading {
+    whereabouts: "Lap 1 · Stop 1 of 2",
+    stop: "Castle",
+    aboard: "0",
+    next_stop: "Zoo",
+    ..,
+  }
+
   tab.click("Undo")
   expect tab.texts(css(".ring .title")) == ["Lap 3"]
-  expect place(tab) == ["Town", "Lap 3 · Stop 2 of 3", "Castle", "11", "Zoo"]
+  expect tab.texts(css("h1")) == ["Town"]
+  expect counter_shown(tab) is Reading {
+    whereabouts: "Lap 3 · Stop 2 of 3",
+    stop: "Castle",
+    aboard: "11",
+    next_stop: "Zoo",
+    ..,
+  }
 }
 
 test "a form that's canceled changes nothing, and starts afresh next time" {
@@ -71,8 +90,16 @@ test "once counting has begun, stops can be renamed but not removed" {
   tab.type("Route name", "City")
   tab.type("Seats on the bus", "12")
   tab.click("Save route")
-  expect place(tab) == ["City", "Lap 3 · Stop 2 of 3", "Palace", "11", "Zoo"]
-    and tab.is_visible("1 seat free")
+  expect tab.texts(css("h1")) == ["City"]
+  expect counter_shown(tab) is Reading {
+    whereabouts: "Lap 3 · Stop 2 of 3",
+    stop: "Palace",
+    aboard: "11",
+    next_stop: "Zoo",
+    ..,
+  }
+
+  expect tab.is_visible("1 seat free")
 }
 
 test "before the first tap, stops can be added and moved" {
@@ -84,7 +111,14 @@ test "before the first tap, stops can be added and moved" {
   for _ in 0..3 { tab.press("up") }
   tab.press("space")
   tab.click("Save route")
-  expect place(tab) == ["Town", "Lap 1 · Stop 1 of 4", "Mill", "4", "Quay"]
+  expect tab.texts(css("h1")) == ["Town"]
+  expect counter_shown(tab) is Reading {
+    whereabouts: "Lap 1 · Stop 1 of 4",
+    stop: "Mill",
+    aboard: "4",
+    next_stop: "Quay",
+    ..,
+  }
 }
 
 test "a route can have 60 stops, and no more" {
@@ -94,7 +128,7 @@ test "a route can have 60 stops, and no more" {
   tab.type("Stop 60", "Mill")
   expect tab.is_disabled("Add a stop")
   tab.click("Save route")
-  expect place(tab)[1] == "Lap 1 · Stop 1 of 60"
+  expect counter_shown(tab).whereabouts == "Lap 1 · Stop 1 of 60"
 }
 
 test "stops that are being moved are dropped when another tab begins to count" {
@@ -105,7 +139,7 @@ test "stops that are being moved are dropped when another tab begins to count" {
   tab.press("space")
   expect tab.is_visible("Save route")
   open_tab("/").click("Rider on")
-  expect not tab.is_visible("Save route") and place(tab)[4] == "Castle"
+  expect not tab.is_visible("Save route") and counter_shown(tab).next_stop == "Castle"
 }
 
 const question = "Drop what you've typed?"
@@ -179,7 +213,7 @@ test "no number of Escapes drops what was typed" {
   for _ in 0..7 { tab.press("escape") }
   tab.click("Go on")
   tab.click("Start counting")
-  expect place(tab)[4] == "Palace"
+  expect counter_shown(tab).next_stop == "Palace"
 }
 
 test "another tab's change drops the route's form with its question, but not a new day's" {

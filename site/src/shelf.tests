@@ -1,6 +1,6 @@
 import random
 import test_tabs { css, open_tab }
-import ./helpers { counted_lap, day_of, kept_totals, open_on, start_new_day }
+import ./helpers { counted_lap, counter_shown, day_of, kept_totals, open_on, start_new_day }
 
 with test_tabs
 
@@ -70,7 +70,7 @@ test "whatever two tabs do, no day is lost, doubled or altered" {
     }
 
     for shown in tabs {
-      expect shown.texts(css("#tally-ons")) == ["{ledger.today}"]
+      expect counter_shown(shown).ons == "{ledger.today}"
       expect kept_totals(shown) == ledger.kept.map(riders => "{riders} 0")
     }
   }

@@ -2,8 +2,8 @@ import json
 import random
 import test_tabs { BrowserTab, css, open_tab, wait }
 import ./helpers {
-  at_minute, day_of, flip_box, make_head_count, open_on, pick_lap, pull_away, save_count,
-  start_new_day, town, worked_day,
+  at_minute, counter_shown, day_of, flip_box, make_head_count, open_on, pick_lap, pull_away,
+  save_count, start_new_day, town, worked_day,
 }
 import ./visit { Visit }
 
@@ -143,7 +143,7 @@ fn expect_shown(tab: BrowserTab, sheet: Sheet) {
     expect shown_load == if is_full_stop and load >= 20 { "Full {load}" } else { "{load}" }
   }
 
-  expect tab.texts(css(".load")) == ["{load}"]
+  expect counter_shown(tab).aboard == "{load}"
 }
 
 fn play(steps: [Step]) {
@@ -270,11 +270,11 @@ test "no form changes a day that its tab hasn't shown" {
   if form == :day {
     expect tab.has_text(css("dialog"), "will be kept")
     tab.click(form.saver)
-    expect tab.texts(css(".blind h2")) == ["7"]
+    expect counter_shown(tab).stop == "7"
     tab.click("Undo")
   }
 
-  expect tab.texts(css(".load")) == ["{report.entries(newest)[newest.position()].load}"]
+  expect counter_shown(tab).aboard == "{report.entries(newest)[newest.position()].load}"
 }
 
 // What's saved and downloaded when this tab presses a button after another tab's write.

@@ -2,7 +2,8 @@ import json
 import random
 import test_tabs { BrowserTab, css, open_tab, wait }
 import ./helpers {
-  click_times, counted_lap, day_of, kept_totals, make_head_count, open_on, start_new_day,
+  Reading, click_times, counted_lap, counter_shown, day_of, downloaded_column, kept_totals,
+  make_head_count, open_on, start_new_day,
 }
 
 with test_tabs
@@ -14,19 +15,6 @@ fn count_stops(tab: BrowserTab, ons: [Int]) {
     click_times(tab, "Rider on", riders)
     tab.click("Next stop")
   }
-}
-
-// The lap and the stop, the riders aboard, and then the three tallies.
-fn counter(tab: BrowserTab) -> List<Text> {
-  tab.texts(css(".whereabouts, .blind h2, .load, .pad b"))
-}
-
-// How many were tapped on at each stop, in the file that this button gives.
-fn downloaded_ons(tab: BrowserTab, button: Str) -> List<Int> {
-  tab.click(button)
-  file = tab.downloads().last() else panic("it has just been downloaded")
-  rows = file.text().replace(`"`, "")
-  rows.lines()[1..].map(row => row.split(',').list()[4].to_int() else panic("it's a count"))
 }
 
 test "a warning stays while the day isn't saved, and the next change with room saves it all" {
@@ -45,13 +33,22 @@ test "a warning stays while the day isn't saved, and the next change with room s
   expect tab.bounding_boxes(css(".counter button")) == buttons
   expect not buttons.any(button => button.overlaps(warning))
   count_stops(tab, List.filled(6, 2))
-  expect downloaded_ons(tab, "Download today's counts") == [10, 5, 2, 2, 2, 2, 2, 2, 0]
+  expect downloaded_column(tab, "Download today's counts", "Tapped on")
+    == ["10", "5", "2", "2", "2", "2", "2", "2", "0"]
   tab.set_storage_full(false)
   expect warns_of_unsaved_day(tab)
   tab.click("Rider on")
   expect not warns_of_unsaved_day(tab)
   tab.reload()
-  expect counter(tab) == ["Lap 3 · Stop 3 of 3", "Zoo", "32", "0", "1", "0"]
+  expect counter_shown(tab) is Reading {
+    whereabouts: "Lap 3 · Stop 3 of 3",
+    stop: "Zoo",
+    aboard: "32",
+    offs: "0",
+    ons: "1",
+    left: "0",
+    ..,
+  }
 }
 
 test "if another tab saves while this one can't, it says so, and every tap is saved again" {
@@ -64,15 +61,16 @@ test "if another tab saves while this one can't, it says so, and every tap is sa
   other.click("Rider on")
   other.close()
   count_stops(tab, List.filled(6, 2))
-  shown = counter(tab)
-  expect counter(open_tab("/")) == shown
-  expect shown == ["Lap 3 · Stop 2 of 3", "Castle", "27", "0", "0", "0"]
+  shown = counter_shown(tab)
+  expect counter_shown(open_tab("/")) == shown
+  expect shown is Reading { whereabouts: "Lap 3 · Stop 2 of 3", stop: "Castle", aboard: "27", .. }
+  expect shown is Reading { offs: "0", ons: "0", left: "0", .. }
   expect tab.has_text(css(".set-aside"), "Another tab changed the day")
-  expect downloaded_ons(tab, "Download this tab's counts") == [10, 5, 6, 0]
+  expect downloaded_column(tab, "Download this tab's counts", "Tapped on") == ["10", "5", "6", "0"]
   tab.click("Drop them")
   expect tab.count(css(".set-aside")) == 0 and not warns_of_unsaved_day(tab)
   if each(false, true) { tab.reload() }
-  expect counter(tab) == shown
+  expect counter_shown(tab) == shown
   start_new_day(tab)
   expect kept_totals(tab) == ["23 0"] and tab.count(css("dialog")) == 0
 }
@@ -89,15 +87,15 @@ test "a tab that slept through another's save finds out by its next press, and e
   tab = open_unsaved()
   tab.set_storage_full(each(false, true))
   tab.store(:unsent, "day", json.encode(counted_lap()), is_heard: false)
-  expect downloaded_ons(tab, "Download today's counts") == [1]
+  expect downloaded_column(tab, "Download today's counts", "Tapped on") == ["1"]
   (button, ons) = each(("Rider on", 1), ("Undo", 0), ("Download", 0))
   tab.click(button)
-  expect downloaded_ons(tab, "Download this tab's counts") == [1]
-  expect tab.texts(css(".sign")).size == 1 and tab.texts(css(".load")) == ["{16 + ons}"]
+  expect downloaded_column(tab, "Download this tab's counts", "Tapped on") == ["1"]
+  expect tab.texts(css(".sign")).size == 1 and counter_shown(tab).aboard == "{16 + ons}"
   tab.set_storage_full(false)
   tab.click("Rider on")
   expect not warns_of_unsaved_day(tab)
-  expect downloaded_ons(open_tab("/"), "Download") == [10, 4, 0, ons + 1]
+  expect downloaded_column(open_tab("/"), "Download", "Tapped on") == ["10", "4", "0", "{ons + 1}"]
 }
 
 test "counts that are set aside twice are each offered, in turn" {
@@ -105,10 +103,10 @@ test "counts that are set aside twice are each offered, in turn" {
   tab.store(:unsent, "day", json.encode(counted_lap()))
   tab.click("Rider on")
   tab.store(:unsent, "day", json.encode(day_of([])))
-  offered: List<List<Int>> = [[1], [10, 4, 0, 1]]
+  offered: List<List<Text>> = [["1"], ["10", "4", "0", "1"]]
   for ons in offered {
     expect tab.is_visible("Changed in another tab")
-    expect downloaded_ons(tab, "Download this tab's counts") == ons
+    expect downloaded_column(tab, "Download this tab's counts", "Tapped on") == ons
     wait(1s)
     tab.click("Drop them")
   }
@@ -122,7 +120,7 @@ test "there's no warning, and nothing to set aside, once what failed has been ta
   tab.click("Undo")
   expect tab.count(css(".unsaved, .sign")) == 0
   tab.store(:unsent, "day", json.encode(counted_lap()))
-  expect tab.texts(css(".load")) == ["16"] and tab.count(css(".set-aside, .unsaved, .sign")) == 0
+  expect counter_shown(tab).aboard == "16" and tab.count(css(".set-aside, .unsaved, .sign")) == 0
 }
 
 test "clearing the storage to make room loses nothing that this tab has counted" {
@@ -186,7 +184,7 @@ test "whatever two tabs do, full or not, counts that a reload would lose are own
     at_risk = if shown[1 - actor] == saved {
       none
     } else {
-      some(downloaded_ons(other, "Download today's counts"))
+      some(downloaded_column(other, "Download today's counts", "Tapped on"))
     }
 
     tab.set_storage_full(is_full)
@@ -201,7 +199,7 @@ test "whatever two tabs do, full or not, counts that a reload would lose are own
 
     // Another tab only takes unsaved counts off the screen if they can still be downloaded.
     if at_risk is some(ons) and shown[1 - actor] != before[1 - actor] {
-      expect downloaded_ons(other, "Download this tab's counts") == ons
+      expect downloaded_column(other, "Download this tab's counts", "Tapped on") == ons
     }
 
     if other.is_visible("Drop them") { other.click("Drop them") }
