@@ -138,7 +138,7 @@ MISTAKES = [
     ("state", "{ @set_aside.push(lost) }", "{ @set_aside = [lost] }", "unsaved"),
     ("planner", "@choices_saver.change", "@choices.change", "unsaved"),
     ("day", "@past.is_empty() and not @is_sample() {", "not @is_sample() {", "prove"),
-    ("state", "time.date(local)", "time.date(now)", "masthead"),
+    ("wall_clock", "time.date(local)", "time.date(moment)", "wall_clock"),
     ("state", "= 500ms", "= 400ms", "counter"),
     ("counter", "on.press={state.step_forward()}", "on.press={} on.click={state.step_forward()}", "counter"),
     ("tick", " and keys_of(for_stops) == todays_keys", " and for_stops.size == stops.size", "prove"),

@@ -1,7 +1,5 @@
 import test_tabs { css, open_tab }
-import ./helpers {
-  Reading, counter_shown, day_of, downloaded_rows, lap_figures, long_day, make_head_count, open_on,
-}
+import ./helpers { counter_shown, day_of, lap_figures, long_day, open_on }
 
 with test_tabs
 
@@ -30,27 +28,6 @@ test "a saved day that can't be read is owned up to, and isn't destroyed" {
   expect tab.has_text(css(".alert"), "can't be read")
   tab.click("Rider on")
   expect tab.stored(:unsent, "day.unread") == "not a day"
-}
-
-test "counting goes on when the browser can't save, and the guide is told" {
-  tab = open_on(day_of([]))
-  tab.set_storage_full(true)
-  tab.click("Rider on")
-  tab.click("Rider on")
-  expect counter_shown(tab).aboard == "6" and tab.screen().contains("saved")
-  tab.set_storage_full(false)
-  tab.click("Rider on")
-  tab.reload()
-  expect counter_shown(tab).aboard == "7"
-}
-
-test "a form still works when the browser can't save" {
-  tab = open_on(day_of([]))
-  tab.set_storage_full(true)
-  tab.click("Rider on")
-  make_head_count(tab, 9)
-  expect downloaded_rows(tab, "Download").size == 3
-  expect counter_shown(tab) is Reading { stop: "Castle", aboard: "9", .. }
 }
 
 test "with no signal, the page opens again and counting goes on" {

@@ -1,4 +1,4 @@
-import test_tabs { BrowserTab, css, open_blank_tab }
+import test_tabs { BrowserTab, css }
 import ./helpers { click_times, day_of, open_on, pick_lap, save_count, worked_day }
 
 with test_tabs
@@ -50,16 +50,4 @@ test "a count that's added late splits its stretch in two" {
   save_count(tab, 25)
   expect rows(tab, 2) == ["2 6 +4 24 2", "1 1 +1 25 7 25", "10 2 −6 11 0"]
   expect rows(tab, 3) == ["1 3 −2 11 0 11", "0 0 0 11 0"]
-}
-
-test "the time of leaving is by the guide's own clock" {
-  // A test begins at 9:00 in London, which is 14:30 in India.
-  in_london = open_on(worked_day())
-  in_london.click("Next stop")
-  tab = open_blank_tab()
-  tab.set_time_zone("Asia/Kolkata")
-  tab.visit("/")
-  tab.click("Next stop")
-  pick_lap(tab, 3)
-  expect tab.texts(css(".departed")) == ["10:00 AM", "9:00 AM", "2:30 PM"]
 }

@@ -1,9 +1,7 @@
 // The day as the page has it: saved after every change, and with each change one step of Undo.
 import browser
-import locale
 import page
 import storage
-import time
 import extra/undo
 import ./change { Change, apply }
 import ./day { Day, DayId, LocalTime, Tally }
@@ -17,6 +15,7 @@ import ./saving { saver }
 import ./shelf
 import ./spreadsheet
 import ./visit { Riders }
+import ./wall_clock
 
 pub type Dialog =
   | head_count(stops_made: Size)
@@ -198,19 +197,19 @@ pub fn depart() {
     }
     some(:by_next_stop(at)) if Clock.monotonic() - at < double_tap_time => {}
     else => {
-      make(:depart(wall_clock()))
+      make(:depart(wall_clock.now()))
       @last_move = :by_next_stop(Clock.monotonic())
     }
   }
 }
 
 pub fn depart_anyway() {
-  if submit(:depart(wall_clock())) { @last_move = :by_next_stop(Clock.monotonic()) }
+  if submit(:depart(wall_clock.now())) { @last_move = :by_next_stop(Clock.monotonic()) }
 }
 
 pub fn count_heads(stops_made: Size, riders: Riders) {
   closes_stop = stops_made > @today.position()
-  if submit(:count_heads(stops_made, riders, wall_clock())) and closes_stop {
+  if submit(:count_heads(stops_made, riders, wall_clock.now())) and closes_stop {
     @last_move = :by_head_count
   }
 }
@@ -224,7 +223,7 @@ pub fn start_day(on_route: Route, opening: Riders) {
 
   // The form may have been canceled while the day was being stored.
   if @dialog != :new_day { return }
-  var next = Day(on_route, wall_clock().date, opening)
+  var next = Day(on_route, wall_clock.now().date, opening)
   next.identify(page.uuid())
   ended = copy @today
   if not replace_today(next) { return }
@@ -330,10 +329,4 @@ fn would_redo_new_day() -> Bool {
   is_another_day = next.id is not none and next.id != @today_id
   @history.undo(edit next)
   is_another_day
-}
-
-fn wall_clock() -> LocalTime {
-  now = Clock.now()
-  local = now + (locale.utc_offset(now) else 0s)
-  LocalTime { date: time.date(local), time: time.time_of_day(local) }
 }

@@ -1,9 +1,10 @@
+// Saves that fail: of today, the settings, the ticks and the count of deletions.
 import json
 import random
 import test_tabs { BrowserTab, css, open_tab, wait }
 import ./helpers {
-  Reading, click_times, counted_lap, counter_shown, day_of, downloaded_column, kept_totals,
-  make_head_count, open_on, start_new_day,
+  Reading, click_times, counted_lap, counter_shown, day_of, downloaded_column, downloaded_rows,
+  kept_totals, make_head_count, open_on, start_new_day,
 }
 
 with test_tabs
@@ -15,6 +16,27 @@ fn count_stops(tab: BrowserTab, ons: [Int]) {
     click_times(tab, "Rider on", riders)
     tab.click("Next stop")
   }
+}
+
+test "counting goes on when the browser can't save, and the guide is told" {
+  tab = open_on(day_of([]))
+  tab.set_storage_full(true)
+  tab.click("Rider on")
+  tab.click("Rider on")
+  expect counter_shown(tab).aboard == "6" and tab.screen().contains("saved")
+  tab.set_storage_full(false)
+  tab.click("Rider on")
+  tab.reload()
+  expect counter_shown(tab).aboard == "7"
+}
+
+test "a form still works when the browser can't save" {
+  tab = open_on(day_of([]))
+  tab.set_storage_full(true)
+  tab.click("Rider on")
+  make_head_count(tab, 9)
+  expect downloaded_rows(tab, "Download").size == 3
+  expect counter_shown(tab) is Reading { stop: "Castle", aboard: "9", .. }
 }
 
 test "a warning stays while the day isn't saved, and the next change with room saves it all" {

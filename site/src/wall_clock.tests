@@ -1,10 +1,10 @@
+// Which date a day has, and the times at which the bus left its stops.
 import clock { FakeClock }
 import json
 import test_tabs { BrowserTab, css, open_blank_tab, wait }
-import time
 import ./helpers {
   click_times, counted_lap, day_of, downloaded_file, downloaded_rows, make_head_count, open_on,
-  start_new_day,
+  pick_lap, start_new_day, worked_day,
 }
 
 with test_tabs
@@ -72,4 +72,16 @@ test "a day that's under way keeps its date, and so does one that's kept before 
   tab.click("Rider on")
   start_new_day(tab)
   expect tab.texts(css("#kept .when")) == ["Mar 1, 2027, no departure", "Jan 8, 2027, 9:00 AM"]
+}
+
+test "the time of leaving is by the guide's own clock" {
+  // A test begins at 9:00 in London, which is 14:30 in India.
+  in_london = open_on(worked_day())
+  in_london.click("Next stop")
+  tab = open_blank_tab()
+  tab.set_time_zone("Asia/Kolkata")
+  tab.visit("/")
+  tab.click("Next stop")
+  pick_lap(tab, 3)
+  expect tab.texts(css(".departed")) == ["10:00 AM", "9:00 AM", "2:30 PM"]
 }
