@@ -1,5 +1,8 @@
 import test_tabs { css, open_tab }
-import ./helpers { counter_shown, day_of, lap_figures, long_day, open_on }
+import ./helpers {
+  Reading, count_stop, counter_shown, day_of, downloaded_file, kept_totals, lap_figures, long_day,
+  make_head_count, open_on, start_own_day,
+}
 
 with test_tabs
 
@@ -8,6 +11,35 @@ test "the first screen is the sample day, with its advice" {
   expect tab.texts(css("h1, .blind h2, .load")) == ["Harbor Loop", "Ferry Pier", "37"]
   expect tab.texts(css(".headline"))
     == ["An extra bus would help most from Old Market, picking up 81 of the 91 left behind."]
+}
+
+test "README.md's example goes as it says" {
+  tab = open_tab("/")
+  start_own_day(tab, ["Quay", "Castle", "Zoo"], aboard: 4)
+  count_stop(tab, ons: 10)
+  tab.click("Next stop")
+  count_stop(tab, ons: 4, offs: 1, left: 3)
+  tab.click("Next stop")
+  count_stop(tab, offs: 5)
+  expect counter_shown(tab).aboard == "12"
+  make_head_count(tab, 16)
+  expect counter_shown(tab).whereabouts == "Lap 2 · Stop 1 of 3"
+  expect counter_shown(tab) is Reading { stop: "Quay", aboard: "16", .. }
+  expect lap_figures(tab, 1) == ["+2 +1 +1", "16 20 16"]
+  expect tab.texts(css(".headline"))
+    == ["An extra bus would help most from Castle, picking up 3 of the 3 left behind."]
+}
+
+test "the sample can be counted on and downloaded, and Undo brings it back as it was" {
+  tab = open_tab("/")
+  count_stop(tab, ons: 3)
+  expect counter_shown(tab) is Reading { stop: "Ferry Pier", aboard: "40", .. }
+  expect downloaded_file(tab, "Download").name == "bus-counts-sample.csv"
+  start_own_day(tab, ["Quay", "Zoo"])
+  expect tab.texts(css("h1, .title .date")) == ["My route", "Mar 1, 2027"]
+  tab.click("Undo")
+  expect tab.texts(css("h1, .title .date")) == ["Harbor Loop"] and kept_totals(tab) == []
+  expect counter_shown(tab) is Reading { stop: "Ferry Pier", ons: "3", aboard: "40", .. }
 }
 
 test "a day that an earlier version saved opens with the same figures" {

@@ -217,6 +217,16 @@ test "so do Undo and a tally" {
   expect counter_shown(tab).ons == "4"
 }
 
+test "two thumbs on Next stop move on once, and Head count does nothing beside another thumb" {
+  set_time_limit(120s)
+  tab = open_on(day_of([]))
+  press_together(tab, ["Next stop", "Next stop"], lands_first: 0)
+  expect counter_shown(tab).stop == "Castle"
+  press_together(tab, each(["Rider on", "Head count"], ["Head count", "Rider on"]), lands_first: 0)
+  expect counter_shown(tab) is Reading { stop: "Castle", ons: "1", .. }
+  expect tab.count(css("dialog")) == 0
+}
+
 // Where a finger can land, and what it does to which of the three tallies.
 table Spot  | selector: Str                 | tally: Size | change: Int {
   off       | ".pad-offs .add"              | 0           | 1

@@ -1,8 +1,9 @@
 import json
 import test_tabs { BrowserTab, css, open_tab }
 import ./helpers {
-  Reading, changes_shown, click_times, counted_lap, counter_shown, day_of, full_town, lap_figures,
-  left_at_castle, long_day, open_on, pick_lap, save_count, worked_day,
+  Reading, changes_shown, click_times, count_stop, counted_lap, counter_shown, day_of, full_town,
+  lap_figures, left_at_castle, long_day, open_on, pick_lap, save_count, start_own_day, town,
+  worked_day,
 }
 import ./visit { Visit }
 
@@ -47,6 +48,21 @@ test "the preview is what the table gets, even if the bus has to run empty" {
   tab.click("Save count")
   pick_lap(tab, 1)
   expect tab.texts(css(".lap-table .fix")) == ["0", "+2", "−5"]
+}
+
+test "the verdict goes by the taps alone, so it can differ from the counter" {
+  tab = open_tab("/")
+  start_own_day(tab, town.stops, aboard: 0)
+  count_stop(tab, offs: 5)
+  tab.click("Next stop")
+  count_stop(tab, ons: 5)
+  expect counter_shown(tab).aboard == "5"
+  tab.click("Head count")
+  tab.type("Riders aboard", "5")
+  expect tab.has_text(css(".verdict"), "That's 5 more than the 0 that the taps say")
+  expect tab.is_visible("No Fix or Load would change.")
+  tab.click("Save count")
+  expect lap_figures(tab, 1) == ["+5 0 0", "0 5 5"]
 }
 
 test "a count that agrees with the taps corrects nothing" {

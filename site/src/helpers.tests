@@ -116,6 +116,15 @@ pub fn flip_box(tab: BrowserTab) {
   for step in ["Route", "We only leave people when full", "Save route"] { tab.click(step) }
 }
 
+// Goes from the sample to a day on these stops, with 20 seats.
+pub fn start_own_day(tab: BrowserTab, stops: [Text], aboard: Int = 0) {
+  tab.click("Start your own")
+  tab.type("Seats on the bus", "20")
+  tab.type("Aboard at the start", "{aboard}")
+  for at, name in stops { tab.type("Stop {at + 1}", name) }
+  tab.click("Start counting")
+}
+
 pub fn start_new_day(tab: BrowserTab) {
   tab.click("New day")
   tab.click("Start counting")

@@ -1,9 +1,10 @@
 import json
 import test_tabs { BrowserTab, css, open_tab }
 import ./helpers {
-  Reading, attributes, counted_lap, counter_shown, kept_totals, lap_figures, long_day, open_on,
-  save_count, start_new_day, worked_day,
+  Reading, attributes, counted_lap, counter_shown, day_leaving, kept_totals, lap_figures, long_day,
+  open_on, save_count, start_new_day, town, worked_day,
 }
+import ./route { Route }
 
 with test_tabs
 
@@ -48,6 +49,21 @@ test "a kept day's charts, tables and advice are its own, whatever today's route
   expect all_shown(tab) != before
   tab.click(opener)
   expect all_shown(tab) == before
+}
+
+test "a kept day's extra bus has that day's seats, until Its seats is set" {
+  tab = open_on(day_leaving([15, 0], Route { ..town, seats: 10 }))
+  tab.click("New day")
+  tab.type("Seats on the bus", "20")
+  tab.click("Start counting")
+  tab.click(opener)
+  pickups = css(".choice.main b, .plan-total b")
+  expect tab.texts(pickups) == ["10 of the 15", "15 of the 15"] and tab.value("Its seats") == "20"
+  expect tab.has_text(css("#extra-bus"), "an extra bus that has 10 seats")
+  expect tab.has_text(css(".plan-total"), "15 of the 15 left behind on 2 days")
+  tab.type("Its seats", "12")
+  tab.press("enter")
+  expect tab.texts(pickups) == ["12 of the 15", "12 of the 15"]
 }
 
 test "whatever is counted while a kept day is open goes to today" {

@@ -2,7 +2,7 @@ import json
 import test_tabs { BrowserTab, css, open_tab }
 import ./helpers {
   Reading, click_times, counted_lap, counter_shown, day_of, kept_totals, lap_figures, long_day,
-  open_on, start_new_day, worked_day,
+  make_head_count, open_on, pick_lap, start_new_day, start_own_day, worked_day,
 }
 
 with test_tabs
@@ -15,12 +15,7 @@ fn expect_counted_lap(tab: BrowserTab) {
 test "New day keeps a day that was counted, but not the sample or one with no taps" {
   tab = open_tab("/")
   tab.click("Rider on")
-  tab.click("Start your own")
-  for (field, typed) in [("Seats on the bus", "20"), ("Stop 1", "Quay"), ("Stop 2", "Zoo")] {
-    tab.type(field, typed)
-  }
-
-  tab.click("Start counting")
+  start_own_day(tab, ["Quay", "Zoo"])
   expect tab.has_text(css("#kept"), "No days are kept yet")
   (button, totals) = each(("Rider on", "1 0"), ("Left at the curb", "0 1"), ("Next stop", "0 0"))
   tab.click(button)
@@ -108,6 +103,23 @@ test "with the storage full, New day says so and changes nothing" {
     expect kept_totals(tab) == [] and tab.is_disabled("Undo")
     tab.reload()
   }
+}
+
+test "a New day that's refused leaves the picked lap and Next stop's question, and is forgotten" {
+  tab = open_on(counted_lap())
+  tab.click("Rider on")
+  make_head_count(tab, 17)
+  pick_lap(tab, 1)
+  tab.set_storage_full(true)
+  start_new_day(tab)
+  expect tab.count(css("dialog")) == 1 and not tab.has_text(css("dialog"), "will be kept")
+  tab.click("Cancel")
+  tab.set_storage_full(false)
+  expect tab.count(css("dialog")) == 0 and tab.texts(css(".ring .title")) == ["Lap 1"]
+  tab.click("New day")
+  expect tab.count(css("dialog .alert")) == 0 and tab.has_text(css("dialog"), "will be kept")
+  for button in ["Cancel", "Next stop"] { tab.click(button) }
+  expect tab.is_visible("Stay at this stop")
 }
 
 test "once there's room again, the same form keeps the day, with the taps that weren't saved" {

@@ -97,6 +97,39 @@ test "if another tab saves while this one can't, it says so, and every tap is sa
   expect kept_totals(tab) == ["23 0"] and tab.count(css("dialog")) == 0
 }
 
+test "another tab's New day keeps what was saved, and the rest is offered until a reload" {
+  tab = open_on(counted_lap())
+  tab.set_storage_full(true)
+  count_stops(tab, [3])
+  tab.set_storage_full(false)
+  start_new_day(open_tab("/"))
+  expect counter_shown(tab).whereabouts == "Lap 1 · Stop 1 of 3"
+  expect counter_shown(tab) is Reading { stop: "Quay", aboard: "0", .. }
+  expect kept_totals(tab) == ["14 0"]
+  expect tab.has_text(css(".set-aside"), "Another tab changed the day")
+  expect downloaded_column(tab, "Download this tab's counts", "Tapped on")
+    == ["10", "4", "0", "3", "0"]
+  tab.reload()
+  expect tab.count(css(".set-aside")) == 0 and kept_totals(tab) == ["14 0"]
+}
+
+test "a day that Undo brings back with the storage full is saved by the next tap, and kept once" {
+  tab = open_on(counted_lap())
+  start_new_day(tab)
+  tab.set_storage_full(true)
+  tab.click("Undo")
+  expect counter_shown(tab).whereabouts == "Lap 2 · Stop 1 of 3"
+  expect counter_shown(tab) is Reading { stop: "Quay", aboard: "16", .. }
+  expect kept_totals(tab) == [] and tab.has_text(css(".unsaved"), "Today isn't saved")
+  tab.set_storage_full(false)
+  tab.click("Rider on")
+  expect not warns_of_unsaved_day(tab)
+  tab.reload()
+  expect counter_shown(tab).aboard == "17" and kept_totals(tab) == []
+  start_new_day(tab)
+  expect kept_totals(tab) == ["15 0"]
+}
+
 // The tab has 1 on that isn't saved.
 fn open_unsaved() -> BrowserTab {
   tab = open_on(day_of([]))

@@ -3,8 +3,8 @@ import clock { FakeClock }
 import json
 import test_tabs { BrowserTab, css, open_blank_tab, wait }
 import ./helpers {
-  click_times, counted_lap, day_of, downloaded_file, downloaded_rows, make_head_count, open_on,
-  pick_lap, start_new_day, worked_day,
+  Reading, click_times, counted_lap, counter_shown, day_of, downloaded_file, downloaded_rows,
+  make_head_count, open_on, pick_lap, start_new_day, worked_day,
 }
 
 with test_tabs
@@ -44,6 +44,22 @@ test "a day that's started the evening before takes the date of its first depart
       "1 2027-01-12 1 Zoo ",
       "2 2027-01-13 1 Quay ",
     ]
+}
+
+test "a head count dates the day only if it moves the counter on, and removing it leaves the date"
+    with Clock = FakeClock { ms: evening.ms() } {
+  tab = open_on(day_of([]))
+  start_new_day(tab)
+  wait(15h)
+  make_head_count(tab, 5)
+  expect counter_shown(tab) is Reading { stop: "Quay", aboard: "5", .. }
+  expect date_shown(tab) == "Jan 11, 2027"
+  tab.click("Rider on")
+  make_head_count(tab, 7)
+  expect counter_shown(tab).stop == "Castle" and date_shown(tab) == "Jan 12, 2027"
+  for button in ["Head count", "Remove", "Remove count"] { tab.click(button) }
+  expect counter_shown(tab) is Reading { stop: "Castle", aboard: "6", .. }
+  expect date_shown(tab) == "Jan 12, 2027"
 }
 
 test "the date is by the guide's own clock, and the sample never has one"
