@@ -21,7 +21,7 @@ MISTAKES = [
     ("head_count", "100 * entry.visit.taps() /", "100 * Int(entry.visit.ons) /", "head_count"),
     ("finding", "day.past[..stops_made - 1]", "day.past[..min(stops_made, day.past.size)]", "head_count"),
     ("state", "  @history.record(before)\n  notice_change()", "  @history.record(before)", "route_form"),
-    ("masthead", "{state.download()}", "{state.close_dialog()}", "spreadsheet"),
+    ("masthead", "{state.download()}", "{modal.close()}", "spreadsheet"),
 
     # The repair.
     ("visit", "{ @ons + @offs }", "{ @ons + 2 * @offs }", "prove"),
@@ -57,7 +57,7 @@ MISTAKES = [
     # The page's wiring, which no claim covers.
     ("state", "@history.record(before)", "@history.record(@today)", "state"),
     ("state", "  if before == @today { return }\n", "", "counter"),
-    ("state", "  @history.clear()\n  if @dialog", "  if @dialog", "state"),
+    ("state", "  @history.clear()\n  modal", "  modal", "state"),
     ("state", "area: :unsent", "area: :local", "app"),
     ("app", ", offline: site.Offline {}", "", "app"),
     ("head_count", "state.count_heads(stops_made,", "state.count_heads(state.today.stops_made(),", "state"),
@@ -66,7 +66,7 @@ MISTAKES = [
     ("draft", "@stops.size >= max_stops", "@stops.size > max_stops", "route_form"),
     ("draft", "names.size <= max_stops", "names.size < max_stops", "route_form"),
     ("state", "max_steps: 200", "max_steps: 20", "counter"),
-    ("state", " | :route)", ")", "route_form"),
+    ("modal", " | :route)", ")", "route_form"),
     ("state", "if is_current { make(wanted) }", "make(wanted)", "state"),
     ("state", "  if catch_up() { return }\n", "", "state"),
     ("state", "  @saved.catch_up()\n  download_day", "  download_day", "state"),
@@ -80,14 +80,14 @@ MISTAKES = [
     ("effect", "@before != @after", "@before.load != @after.load", "prove"),
     ("effect", ".filled_by(was.size,", ".filled_by(was.size - 1,", "prove"),
     ("effect", "{ correction: entry.correction, load: entry.load }", "{ correction: entry.correction, load: entry.taps_alone }", "prove"),
-    ("head_count", "state.open_dialog(:removal(stops_made))", "state.remove_head_count(stops_made)", "prove"),
+    ("head_count", "modal.open(:removal(stops_made))", "state.remove_head_count(stops_made)", "prove"),
     ("head_count", "{:remove_head_count(stops_made)}", "{:remove_head_count(1)}", "effect_table"),
     ("effect_table", "max(@shifts.size, 1)", "100", "head_count"),
     ("lap_table", ":head_count(0)", ":head_count(1)", "effect_table"),
-    ("state", " | :removal(_)", "", "head_count"),
+    ("modal", " | :removal(_)", "", "head_count"),
 
     # The picked lap, the two questions, shared names and the curb table.
-    ("state", "{ close_dialog() }\n  notice_change()", "{ close_dialog() }", "day_chart"),
+    ("state", "modal.close_if_about_stops()\n  notice_change()", "modal.close_if_about_stops()", "day_chart"),
     ("pick", "Pick.of(day, @number) == self", "Pick.of(day, @number) is not none", "day_chart"),
     ("state", "  @last_move = none\n  if @picked", "  if @picked", "moved_on"),
     ("state", "  @saved.catch_up()\n  match", "  match", "moved_on"),

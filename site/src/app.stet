@@ -12,6 +12,7 @@ import ./kept_list { KeptList }
 import ./keys
 import ./loads { Loads }
 import ./masthead { Masthead }
+import ./modal
 import ./moved_on { MovedOnDialog }
 import ./not_kept { NotKeptDialog }
 import ./plan_panel { PlanPanel }
@@ -100,15 +101,14 @@ view Page() {
         <KeptList/>
       </div>
     </main>
-    match state.dialog {
+    match modal.current {
       some(:head_count(stops_made)) => <HeadCountDialog stops_made={stops_made}/>
       some(:removal(stops_made)) => <RemovalDialog stops_made={stops_made}/>
       some(:moved_on) => <MovedOnDialog/>
       some(:new_day) => <NewDayDialog/>
-      some(:not_kept) => <NotKeptDialog/>
       some(:route) => <RouteDialog/>
       some(:help) => <HelpDialog/>
-      none => {}
+      none => if modal.says_not_kept { <NotKeptDialog/> }
     }
     <dialog.ConfirmDialog/>
   </div>

@@ -4,6 +4,7 @@ import ./bus { Bus }
 import ./day { Tally }
 import ./finding
 import ./fingers
+import ./modal
 import ./state
 import ./stop_label { StopLabel }
 import ./words
@@ -145,7 +146,7 @@ view HeadCountButton() {
     class.overdue={@unchecked >= state.today.route.stops.size}
     aria-label="Head count"
     aria-describedby="last-count"
-    on.click={state.open_dialog(:head_count(state.today.stops_made()))}
+    on.click={modal.open(:head_count(state.today.stops_made()))}
   >
     <span><Icon name={icons.users}/>"Head count"</span>
     <small id="last-count">

@@ -2,6 +2,7 @@
 import widgets/dialog
 import ./effect_table { EffectTable }
 import ./finding { Finding, any_time, try_head_count }
+import ./modal
 import ./state
 import ./stop_label { StopLabel }
 import ./visit { Riders }
@@ -13,7 +14,7 @@ pub view HeadCountDialog(stops_made: Size) {
   live earlier = state.today.head_count(stops_made)
   live closes_stop = stops_made > state.today.position()
 
-  <dialog.Dialog aria-label="Head count" on.close={state.close_dialog()}>
+  <dialog.Dialog aria-label="Head count" on.close={modal.close()}>
     <form on.submit={state.count_heads(stops_made, @riders else return)}>
       <hgroup>
         <h2>"Head count"</h2>
@@ -49,12 +50,12 @@ pub view HeadCountDialog(stops_made: Size) {
           <button
             type="button"
             class="ghost danger remove"
-            on.click={state.open_dialog(:removal(stops_made))}
+            on.click={modal.open(:removal(stops_made))}
           >
             "Remove"
           </button>
         }
-        <button type="button" on.click={state.close_dialog()}>"Cancel"</button>
+        <button type="button" on.click={modal.close()}>"Cancel"</button>
         <button class="primary" disabled={@riders is none}>"Save count"</button>
       </footer>
     </form>
@@ -62,7 +63,7 @@ pub view HeadCountDialog(stops_made: Size) {
 }
 
 pub view RemovalDialog(stops_made: Size) {
-  <dialog.AlertDialog aria-label="Remove the head count" on.close={state.close_dialog()}>
+  <dialog.AlertDialog aria-label="Remove the head count" on.close={modal.close()}>
     <form on.submit={state.remove_head_count(stops_made)}>
       <hgroup>
         if state.today.head_count(stops_made) is some(count) {
@@ -72,7 +73,7 @@ pub view RemovalDialog(stops_made: Size) {
       </hgroup>
       <EffectTable wanted={:remove_head_count(stops_made)}/>
       <footer>
-        <button type="button" autofocus on.click={state.close_dialog()}>"Cancel"</button>
+        <button type="button" autofocus on.click={modal.close()}>"Cancel"</button>
         <button class="danger">"Remove count"</button>
       </footer>
     </form>

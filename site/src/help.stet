@@ -1,10 +1,10 @@
 import widgets/dialog
 import widgets/shortcuts
 import ./keys
-import ./state
+import ./modal
 
 pub view HelpDialog() {
-  <dialog.Dialog aria-label="How it works" on.close={state.close_dialog()}>
+  <dialog.Dialog aria-label="How it works" on.close={modal.close()}>
     <div class="stack">
       <h2 tabindex="-1" autofocus>"How it works"</h2>
       <p>
@@ -29,7 +29,7 @@ pub view HelpDialog() {
       </p>
       <p class="muted">"Everything stays in this browser, and is saved at every tap."</p>
       <shortcuts.Sheet class="wide-only" commands={keys.commands}/>
-      <button class="primary" on.click={state.close_dialog()}>"Got it"</button>
+      <button class="primary" on.click={modal.close()}>"Got it"</button>
     </div>
   </dialog.Dialog>
 }

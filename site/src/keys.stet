@@ -1,5 +1,6 @@
 // The keyboard shortcuts. One list feeds both the keys and the help.
 import widgets/shortcuts { Command }
+import ./modal
 import ./state
 
 pub type Shortcut = rider_on | rider_off | left_behind | head_count | next_stop | undo | redo | help
@@ -20,10 +21,10 @@ pub fn run(shortcut: Shortcut) {
     :rider_on => state.tap(:ons, 1)
     :rider_off => state.tap(:offs, 1)
     :left_behind => state.tap(:left_behind, 1)
-    :head_count => state.open_dialog(:head_count(state.today.stops_made()))
+    :head_count => modal.open(:head_count(state.today.stops_made()))
     :next_stop => state.depart()
     :undo => state.step_back()
     :redo => state.step_forward()
-    :help => state.open_dialog(:help)
+    :help => modal.open(:help)
   }
 }

@@ -2,6 +2,7 @@
 import icons { Icon }
 import locale
 import extra/data_table
+import ./modal
 import ./report { Entry, Lap }
 import ./state
 import ./words
@@ -52,7 +53,7 @@ view OpeningCount() {
       <button
         class="count made"
         aria-label="Change the {state.today.opening} aboard at the start"
-        on.click={state.open_dialog(:head_count(0))}
+        on.click={modal.open(:head_count(0))}
       >
         "{state.today.opening}"
       </button>
@@ -113,7 +114,7 @@ view CountButton(entry: Entry) {
       some(riders) => "Change the head count of {riders} after {@name}"
       none => "Add a head count after {@name}"
     }}
-    on.click={state.open_dialog(:head_count(entry.position + 1))}
+    on.click={modal.open(:head_count(entry.position + 1))}
   >
     if entry.visit.head_count is some(riders) { "{riders}" } else { <Icon name={icons.plus}/> }
   </button>

@@ -1,6 +1,7 @@
 // The top of the page: which day this is, and what can be done with it as a whole.
 import icons { Icon }
 import locale
+import ./modal
 import ./state
 
 pub view Masthead() {
@@ -12,7 +13,7 @@ pub view Masthead() {
         if state.today.date is some(date) { <span class="date muted">{locale.date(date)}</span> }
       </div>
     </hgroup>
-    <button class="ghost" on.click={state.open_dialog(:route)}>
+    <button class="ghost" on.click={modal.open(:route)}>
       <Icon name={icons.route}/>
       <span>"Route"</span>
     </button>
@@ -22,17 +23,17 @@ pub view Masthead() {
         if state.shows_today { "Download" } else { "Download today" }
       </span>
     </button>
-    <button class="ghost" on.click={state.open_dialog(:help)}>
+    <button class="ghost" on.click={modal.open(:help)}>
       <Icon name={icons.circle_question_mark}/>
       <span>"How it works"</span>
     </button>
     if state.today.is_sample() {
       <p class="sample">
         <span>"This is a sample day. Try the counter, or"</span>
-        <button class="primary" on.click={state.open_dialog(:new_day)}>"Start your own"</button>
+        <button class="primary" on.click={modal.open(:new_day)}>"Start your own"</button>
       </p>
     } else {
-      <button class="ghost" on.click={state.open_dialog(:new_day)}>
+      <button class="ghost" on.click={modal.open(:new_day)}>
         <Icon name={icons.sunrise}/>
         <span>"New day"</span>
       </button>

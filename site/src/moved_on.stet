@@ -1,5 +1,6 @@
 // The question that Next stop asks, when a head count has only just moved the counter on.
 import widgets/dialog
+import ./modal
 import ./state
 
 // The second half of a double press may land on Leave, so that's out of use for this long.
@@ -14,11 +15,11 @@ pub view MovedOnDialog() {
     @can_leave = true
   }
 
-  <dialog.AlertDialog aria-label="Stay or leave" on.close={state.close_dialog()}>
+  <dialog.AlertDialog aria-label="Stay or leave" on.close={modal.close()}>
     <div class="stack">
       <h2>"The head count has already moved you on to {@name}."</h2>
       <p class="muted">"Stay at this stop to count its riders, or leave it with no taps?"</p>
-      <button class="primary" autofocus on.click={state.close_dialog()}>"Stay at this stop"</button>
+      <button class="primary" autofocus on.click={modal.close()}>"Stay at this stop"</button>
       <button disabled={not @can_leave} on.click={state.depart_anyway()}>
         "Leave with no taps"
       </button>

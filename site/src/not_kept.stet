@@ -1,5 +1,6 @@
 // What New day and Redo say when the browser won't store the day that they would end.
 import widgets/dialog
+import ./modal
 import ./state
 
 pub view NotKept() {
@@ -15,11 +16,11 @@ pub view NotKept() {
 }
 
 pub view NotKeptDialog() {
-  <dialog.AlertDialog aria-label="The day can't be kept" on.close={state.close_dialog()}>
+  <dialog.AlertDialog aria-label="The day can't be kept" on.close={modal.close()}>
     <div class="stack">
       <h2>"Redo can't start the new day"</h2>
       <NotKept/>
-      <button class="primary" autofocus on.click={state.close_dialog()}>"Stay on this day"</button>
+      <button class="primary" autofocus on.click={modal.close()}>"Stay on this day"</button>
     </div>
   </dialog.AlertDialog>
 }

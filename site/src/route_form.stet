@@ -3,6 +3,7 @@ import icons { Icon }
 import extra/sortable { Sortable }
 import widgets/dialog
 import ./draft { Draft, StopDraft, read_number }
+import ./modal
 import ./not_kept { NotKept }
 import ./state
 import ./visit { Riders }
@@ -18,7 +19,7 @@ pub view NewDayDialog() {
   <FormDialog label="A new day" is_changed={@is_changed}>
     <form on.submit={await state.start_day(@typed.to_route() else return, @opening else return)}>
       <h2>"A new day"</h2>
-      if state.today.is_worth_keeping() and not state.cannot_keep {
+      if state.today.is_worth_keeping() and not modal.says_not_kept {
         <p class="muted">"The day that this ends will be kept."</p>
       }
       <RouteName typed={edit @typed}/>
@@ -30,7 +31,7 @@ pub view NewDayDialog() {
       </div>
       <FullBox typed={edit @typed}/>
       <StopList typed={edit @typed}/>
-      if state.cannot_keep { <NotKept/> }
+      if modal.says_not_kept { <NotKept/> }
       <Buttons accept="Start counting" problem={problem_with(@typed, @opening)}/>
     </form>
   </FormDialog>
@@ -71,13 +72,13 @@ view FormDialog(label: Str, is_changed: Bool, children: view()) {
       decline: "Go on",
       is_destructive: true,
     )
-    if drops { state.close_dialog() }
+    if drops { modal.close() }
     @is_asking = false
   }
 
   <dialog.AlertDialog
     aria-label={label}
-    on.close={if is_changed { @is_asking = true } else { state.close_dialog() }}
+    on.close={if is_changed { @is_asking = true } else { modal.close() }}
   >
     children()
   </dialog.AlertDialog>
@@ -182,7 +183,7 @@ view StopField(stop: StopDraft, number: Int, on.rename: Text, ...input) {
 view Buttons(accept: Str, problem: Str?) {
   <footer>
     <p class="problem muted" role="status">{problem else ""}</p>
-    <button type="button" on.click={state.close_dialog()}>"Cancel"</button>
+    <button type="button" on.click={modal.close()}>"Cancel"</button>
     <button class="primary" disabled={problem is not none}>{accept}</button>
   </footer>
 }

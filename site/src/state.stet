@@ -7,6 +7,7 @@ import ./change { Change, apply }
 import ./day { Day, DayId, LocalTime, Tally }
 import ./kept
 import ./label { Label, labels }
+import ./modal
 import ./pick { Pick }
 import ./report
 import ./route { Route }
@@ -17,21 +18,7 @@ import ./spreadsheet
 import ./visit { Riders }
 import ./wall_clock
 
-pub type Dialog =
-  | head_count(stops_made: Size)
-  | removal(stops_made: Size)
-  | moved_on
-  | new_day
-  | not_kept
-  | route
-  | help
-
 const double_tap_time = 500ms
-
-pub var dialog: Dialog? = none
-
-// Whether the open form for a new day has found that the browser can't store this one.
-pub var cannot_keep = false
 
 // This is none while the page follows the lap that the bus is on.
 var picked: Pick? = none
@@ -104,11 +91,10 @@ pub fn label_at(position: Size) -> Label { @stop_labels[@today.route.stop_at(pos
 
 pub fn shown_label_at(position: Size) -> Label { @shown_labels[@shown.route.stop_at(position)] }
 
-// Undoing across another tab's change would erase that change, so the history starts over. A form
-// or a question may be about stops that have gone, so it's dropped.
+// Undoing across another tab's change would erase that change, so the history starts over.
 fn follow_other_tab() {
   @history.clear()
-  if @dialog is some(:head_count(_) | :removal(_) | :moved_on | :route) { close_dialog() }
+  modal.close_if_about_stops()
   notice_change()
 }
 
@@ -141,13 +127,6 @@ pub fn open_day(id: DayId) {
 
 pub fn show_today() { @opened_id = none }
 
-pub fn open_dialog(wanted: Dialog) { @dialog = wanted }
-
-pub fn close_dialog() {
-  @dialog = none
-  @cannot_keep = false
-}
-
 fn make(wanted: Change) { remember(@saved.change(it => apply(edit it, wanted))) }
 
 // Returns whether this tab had missed another's change.
@@ -168,7 +147,7 @@ pub fn catch_up_on_every_day() {
 fn submit(wanted: Change) -> ignorable Bool {
   is_current = not catch_up()
   if is_current { make(wanted) }
-  close_dialog()
+  modal.close()
   is_current
 }
 
@@ -193,7 +172,7 @@ pub fn depart() {
   match @last_move {
     some(:by_head_count) => {
       @last_move = none
-      open_dialog(:moved_on)
+      modal.open(:moved_on)
     }
     some(:by_next_stop(at)) if Clock.monotonic() - at < double_tap_time => {}
     else => {
@@ -222,14 +201,14 @@ pub fn start_day(on_route: Route, opening: Riders) {
   if not await keep_today() { return }
 
   // The form may have been canceled while the day was being stored.
-  if @dialog != :new_day { return }
+  if modal.current != :new_day { return }
   var next = Day(on_route, wall_clock.now().date, opening)
   next.identify(page.uuid())
   ended = copy @today
   if not replace_today(next) { return }
   remember(ended)
   show_today()
-  close_dialog()
+  modal.close()
 }
 
 pub fn identify_today() -> ignorable DayId {
@@ -246,16 +225,12 @@ fn keep_today() -> Bool {
 
   // If today's id weren't saved, a reload would take the stored copy for another day.
   if @stored.has_failed or not await shelf.put(ended) {
-    say_not_kept()
+    modal.say_not_kept()
     return false
   }
 
   @saved.catch_up()
   @today == ended
-}
-
-fn say_not_kept() {
-  if @dialog == :new_day { @cannot_keep = true } else { open_dialog(:not_kept) }
 }
 
 // Counting goes on when a save fails. But a day isn't kept until the next one is saved, so there a
@@ -270,7 +245,7 @@ fn replace_today(next: Day) -> ignorable Bool {
   @saved.set(next)
   if is_ending and ended.is_worth_keeping() and @stored.has_failed {
     @saved.set(ended)
-    say_not_kept()
+    modal.say_not_kept()
     return false
   }
 
