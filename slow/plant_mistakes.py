@@ -108,9 +108,9 @@ MISTAKES = [
     ("state", "  @deletions.catch_up()\n  @saved", "  @saved", "kept_list"),
     ("state", "record.rank == rank", "record.rank >= rank", "kept_list"),
     ("kept_list", "if not is_sure { return }", "if is_sure { return }", "prove"),
-    ("planner", "bus_for(state.shown.route)", "bus_for(state.today.route)", "kept_banner"),
-    ("ring", "live route = state.shown.route", "live route = state.today.route", "kept_banner"),
-    ("day_chart", "state.shown.route.stops", "state.today.route.stops", "kept_banner"),
+    ("planner", "bus_for(shown.day.route)", "bus_for(state.today.route)", "kept_banner"),
+    ("ring", "live route = shown.day.route", "live route = state.today.route", "kept_banner"),
+    ("day_chart", "shown.day.route.stops", "state.today.route.stops", "kept_banner"),
 
     # The plan.
     ("runs", "joining.merit() >= best", "joining.merit() > best", "prove"),

@@ -20,6 +20,7 @@ import ./planner
 import ./route_form { NewDayDialog, RouteDialog }
 import ./saving
 import ./shelf
+import ./shown
 import ./state
 import ./unsaved { UnsavedWarnings }
 
@@ -92,7 +93,7 @@ view Page() {
       <div class="cab"><Counter/><UnsavedWarnings/></div>
       <div class="findings">
         <div class="findings" id="shown" tabindex="-1">
-          if state.opened is some(opened) { <KeptBanner opened={opened}/> }
+          if shown.kept_day is some(opened) { <KeptBanner opened={opened}/> }
           <Headline/>
           <Loads/>
           <ExtraBusPanel/>

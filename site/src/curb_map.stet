@@ -3,7 +3,7 @@ import icons { Icon }
 import ./advice { Advice, StopDemand }
 import ./circle
 import ./planner
-import ./state
+import ./shown
 
 const road_radius = 108.0
 const run_radius = 72.0
@@ -57,7 +57,7 @@ view StopBlot(demand: StopDemand, stops: Int, worst: Int, is_joining: Bool) {
   live at = circle.point(@turn, road_radius)
   live beside = circle.point(@turn, road_radius + 27.0)
   live radius = blot_radius(demand.left_behind, worst, stops)
-  live suffix = state.shown_label_at(demand.stop).suffix()
+  live suffix = shown.label_at(demand.stop).suffix()
 
   <g class="place-{demand.stop}">
     <circle

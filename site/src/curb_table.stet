@@ -3,7 +3,7 @@ import extra/data_table
 import ./advice { StopDemand }
 import ./lap_table { one_page }
 import ./planner
-import ./state
+import ./shown
 
 fn columns_for(laps: Int) -> List<data_table.Column> {
   var columns: List<data_table.Column> = [data_table.column("name", "Stop", sortable: false)]
@@ -18,9 +18,9 @@ fn columns_for(laps: Int) -> List<data_table.Column> {
 }
 
 pub view CurbTable() {
-  live columns = columns_for(state.laps.size)
+  live columns = columns_for(shown.laps.size)
   live table = data_table.table(planner.demand, demand => "{demand.stop}", @columns, one_page)
-  live worst = max(state.shown_entries.map(entry => Int(entry.visit.left_behind)).max() else 0, 1)
+  live worst = max(shown.entries.map(entry => Int(entry.visit.left_behind)).max() else 0, 1)
 
   <div class="curb-table">
     <h3>"Left at the curb"</h3>

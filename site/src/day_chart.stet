@@ -3,11 +3,11 @@ import locale
 import widgets/tabs
 import ./report { Entry, Lap }
 import ./scale { Scale }
-import ./state
+import ./shown
 
 pub view DayChart() {
-  live seats = state.shown.route.seats
-  live range = Scale(state.shown_entries, @seats)
+  live seats = shown.day.route.seats
+  live range = Scale(shown.entries, @seats)
 
   <div class="chart">
     <div class="axis" aria-hidden="true">
@@ -15,17 +15,17 @@ pub view DayChart() {
         <span style.top="{@range.percent_down(tick)}%">"{tick}"</span>
       }
     </div>
-    <div class="scroller" class.from-start={not state.shows_today}>
+    <div class="scroller" class.from-start={not shown.is_today}>
       <tabs.Tabs
         id="laps"
         class="strip"
         aria-label="Laps"
-        items={state.laps.map(lap => lap.number)}
-        selected={state.shown_lap.number}
-        on.select={state.show_lap(value)}
+        items={shown.laps.map(lap => lap.number)}
+        selected={shown.lap.number}
+        on.select={shown.pick_lap(value)}
       >
         view label(number) {
-          if state.laps.get(number - 1) is some(lap) { <LapBars lap={lap} range={@range}/> }
+          if shown.laps.get(number - 1) is some(lap) { <LapBars lap={lap} range={@range}/> }
         }
       </tabs.Tabs>
     </div>
@@ -41,8 +41,8 @@ pub view DayChart() {
 
 // The drawing's units are stops across and riders up, and it's stretched to fit its box.
 view LapBars(lap: Lap, range: Scale) {
-  live stops = state.shown.route.stops.size
-  live seats = state.shown.route.seats
+  live stops = shown.day.route.stops.size
+  live seats = shown.day.route.seats
 
   <svg
     viewBox="0 {-range.high} {@stops} {range.span()}"

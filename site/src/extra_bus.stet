@@ -5,6 +5,7 @@ import ./advice { Advice }
 import ./curb_map { CurbMap }
 import ./curb_table { CurbTable }
 import ./planner
+import ./shown
 import ./state
 import ./words
 
@@ -15,7 +16,7 @@ pub view Headline() {
       <Icon name={icons.bus_front}/>
       <span>
         "An extra bus would help most from "
-        <b>{state.shown_label_at(best.stop).text()}</b>
+        <b>{shown.label_at(best.stop).text()}</b>
         ", picking up {best.daily_pickups} of the {best.left_behind} left behind."
       </span>
       <Icon name={icons.arrow_down}/>
@@ -26,7 +27,7 @@ pub view Headline() {
 pub view ExtraBusPanel() {
   <section
     class="panel"
-    class.under-banner={not state.shows_today}
+    class.under-banner={not shown.is_today}
     id="extra-bus"
     aria-labelledby="extra-bus-title"
   >
@@ -36,7 +37,7 @@ pub view ExtraBusPanel() {
         <CurbMap best={best}/>
         <div class="reasons">
           <Recommendation best={best}/>
-          if state.shows_today {
+          if shown.is_today {
             <Settings/>
           } else {
             <p class="muted assumed">
@@ -46,7 +47,7 @@ pub view ExtraBusPanel() {
         </div>
       </div>
       <CurbTable/>
-    } else if not state.shows_today {
+    } else if not shown.is_today {
       <p class="muted">"Nobody was left behind on this day, so there was no call for one."</p>
     } else {
       <p class="muted">
@@ -57,12 +58,12 @@ pub view ExtraBusPanel() {
 }
 
 view Recommendation(best: Advice) {
-  live route = state.shown.route
-  live last_stop = state.shown_label_at(best.stop + planner.shown_bus.reach - 1).text()
+  live route = shown.day.route
+  live last_stop = shown.label_at(best.stop + planner.shown_bus.reach - 1).text()
 
   <div class="choice main">
     <small>"On every lap"</small>
-    <h3>"Join at {state.shown_label_at(best.stop).text()}"</h3>
+    <h3>"Join at {shown.label_at(best.stop).text()}"</h3>
     <p>
       if planner.shown_bus.reach > 1 { "Following as far as {@last_stop}, it" } else { "It" }
       " would have picked up "
@@ -74,10 +75,8 @@ view Recommendation(best: Advice) {
     <small>"If you can spare only one run"</small>
     <p>
       "Join at "
-      <b>"{state.shown_label_at(best.run).text()} on lap {@route.lap_at(best.run)}"</b>
-      if state.shown_entries.get(best.run)?.visit.departed is some(time) {
-        ", at {locale.time(time)}"
-      }
+      <b>"{shown.label_at(best.run).text()} on lap {@route.lap_at(best.run)}"</b>
+      if shown.entries.get(best.run)?.visit.departed is some(time) { ", at {locale.time(time)}" }
       ", to pick up {best.run_pickups}."
     </p>
   </div>

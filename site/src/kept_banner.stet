@@ -1,12 +1,13 @@
 // Marks the charts and tables below it as a kept day's, and stays in view while they are.
 import icons { Icon }
 import ./day { Day }
+import ./shown
 import ./state
 import ./words
 
 pub view KeptBanner(opened: Day) {
   fn go_back() {
-    state.show_today()
+    shown.back_to_today()
     Window.focus("shown")
   }
 

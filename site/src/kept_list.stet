@@ -8,6 +8,7 @@ import ./day { DayId }
 import ./kept { KeptDay }
 import ./planner
 import ./shelf
+import ./shown
 import ./state
 import ./words
 
@@ -122,7 +123,7 @@ view Cell(row: Row, field: Str) {
 }
 
 fn open(id: DayId) {
-  state.open_day(id)
+  shown.open_day(id)
   Window.focus("shown")
   Window.scroll_to("shown")
 }

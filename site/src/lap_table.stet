@@ -4,6 +4,7 @@ import locale
 import extra/data_table
 import ./modal
 import ./report { Entry, Lap }
+import ./shown
 import ./state
 import ./words
 
@@ -39,7 +40,7 @@ pub view LapTable(lap: Lap) {
     </data_table.Table>
     <p class="muted">
       "Off and On are the taps, just as they were made. Fix is the riders added or taken off to match the head counts, and to keep the load from going below zero."
-      if state.shown.route.only_leaves_when_full {
+      if shown.day.route.only_leaves_when_full {
         " Where people were left, it makes the load match the seats, unless you counted heads there."
       }
     </p>
@@ -49,7 +50,7 @@ pub view LapTable(lap: Lap) {
 view OpeningCount() {
   <div class="opening">
     "Aboard at the start"
-    if state.shows_today {
+    if shown.is_today {
       <button
         class="count made"
         aria-label="Change the {state.today.opening} aboard at the start"
@@ -58,7 +59,7 @@ view OpeningCount() {
         "{state.today.opening}"
       </button>
     } else {
-      <b class="kept-count">"{state.shown.opening}"</b>
+      <b class="kept-count">"{shown.day.opening}"</b>
     }
   </div>
 }
@@ -78,7 +79,7 @@ view Cell(entry: Entry, field: Str) {
     "left_behind" => <span class="waiting" class.zero={entry.visit.left_behind == 0}>
       "{entry.visit.left_behind}"
     </span>
-    else => if state.shows_today {
+    else => if shown.is_today {
       if entry.position < state.today.position() { <CountButton entry={entry}/> }
     } else if entry.visit.head_count is some(riders) {
       <b class="kept-count">"{riders}"</b>
@@ -87,7 +88,7 @@ view Cell(entry: Entry, field: Str) {
 }
 
 view StopName(entry: Entry) {
-  live route = state.shown.route
+  live route = shown.day.route
 
   <span class="stop-name">
     <small class="stop-number">"{@route.stop_at(entry.position) + 1}"</small>
@@ -95,7 +96,7 @@ view StopName(entry: Entry) {
     <small class="departed">
       if entry.visit.departed is some(time) {
         {locale.time(time)}
-      } else if state.shows_today {
+      } else if shown.is_today {
         "now"
       } else {
         "end"

@@ -4,10 +4,10 @@ import ./day_chart { DayChart }
 import ./lap_table { LapTable }
 import ./report
 import ./ring { Ring }
-import ./state
+import ./shown
 
 pub view Loads() {
-  live totals = report.totals(state.shown)
+  live totals = report.totals(shown.day)
 
   <section class="panel" aria-labelledby="loads-title">
     <header>
@@ -22,8 +22,8 @@ pub view Loads() {
     <DayChart/>
     <tabs.Panel id="laps">
       <div class="lap">
-        <Ring lap={state.shown_lap}/>
-        <LapTable lap={state.shown_lap}/>
+        <Ring lap={shown.lap}/>
+        <LapTable lap={shown.lap}/>
       </div>
     </tabs.Panel>
   </section>

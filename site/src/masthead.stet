@@ -2,6 +2,7 @@
 import icons { Icon }
 import locale
 import ./modal
+import ./shown
 import ./state
 
 pub view Masthead() {
@@ -20,7 +21,7 @@ pub view Masthead() {
     <button class="ghost" on.click={state.download()}>
       <Icon name={icons.download}/>
       <span>
-        if state.shows_today { "Download" } else { "Download today" }
+        if shown.is_today { "Download" } else { "Download today" }
       </span>
     </button>
     <button class="ghost" on.click={modal.open(:help)}>

@@ -8,6 +8,7 @@ import ./plan { Plan, Run, max_spare }
 import ./planner
 import ./pool { Span }
 import ./shelf
+import ./shown
 import ./state
 import ./words
 
@@ -31,7 +32,7 @@ pub view PlanPanel() {
           />
         </label>
         // Today's own advice has these whenever it's on the page.
-        if not state.shows_today or planner.best is none { <Settings/> }
+        if not shown.is_today or planner.best is none { <Settings/> }
         <label>
           <input
             type="checkbox"

@@ -8,6 +8,7 @@ import ./plan { Spare }
 import ./pool
 import ./route { Seats }
 import ./saving { saver }
+import ./shown
 import ./spreadsheet
 import ./state
 import ./tick { Choice, Choices, tick_for }
@@ -24,9 +25,9 @@ live choices_saver = saver(@choices, :local, "ticks")
 pub live bus = @assumptions.value.bus_for(state.today.route)
 
 // A kept day may have had fewer stops than today, or a bus with other seats.
-pub live shown_bus = @assumptions.value.bus_for(state.shown.route)
-pub live demand = advice.demand_by_stop(state.shown, @shown_bus)
-pub live best = advice.advise(state.shown, @shown_bus)
+pub live shown_bus = @assumptions.value.bus_for(shown.day.route)
+pub live demand = advice.demand_by_stop(shown.day, @shown_bus)
+pub live best = advice.advise(shown.day, @shown_bus)
 
 // None of these changes at a tap, so the kept days aren't gone through again.
 live todays_stops = state.today.route.stops

@@ -2,7 +2,7 @@
 import ./circle
 import ./report { Entry, Lap }
 import ./scale
-import ./state
+import ./shown
 
 const road_radius = 66.0
 const inner_radius = 80.0
@@ -29,10 +29,10 @@ fn Layout.wedge(self, stop: Int, from_riders: Int, to_riders: Int) -> Text {
 }
 
 pub view Ring(lap: Lap) {
-  live route = state.shown.route
+  live route = shown.day.route
   live layout = Layout {
     stops: @route.stops.size,
-    highest: scale.highest_demand(state.shown_entries, @route.seats),
+    highest: scale.highest_demand(shown.entries, @route.seats),
   }
 
   <svg
@@ -51,7 +51,7 @@ pub view Ring(lap: Lap) {
       <StopMark
         stop={stop}
         layout={@layout}
-        is_here={state.shows_today and lap.entries.get(stop)?.position == state.shown.position()}
+        is_here={shown.is_today and lap.entries.get(stop)?.position == shown.day.position()}
       />
     }
     <text class="title" y="-8">"Lap {lap.number}"</text>

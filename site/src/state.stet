@@ -8,24 +8,17 @@ import ./day { Day, DayId, LocalTime, Tally }
 import ./kept
 import ./label { Label, labels }
 import ./modal
-import ./pick { Pick }
 import ./report
 import ./route { Route }
 import ./sample { sample_day }
 import ./saving { saver }
 import ./shelf
+import ./shown
 import ./spreadsheet
 import ./visit { Riders }
 import ./wall_clock
 
 const double_tap_time = 500ms
-
-// This is none while the page follows the lap that the bus is on.
-var picked: Pick? = none
-
-// The kept day that's shown in place of today, and which of its laps.
-var opened_id: DayId? = none
-var opened_lap = 1
 
 type Move = by_head_count | by_next_stop(at: MonotonicTime)
 
@@ -57,28 +50,11 @@ pub live is_unreadable = @stored.is_unreadable
 pub live is_unsaved = @saved.is_unsaved
 pub live can_undo = @history.can_undo()
 pub live can_redo = @history.can_redo()
-live stop_labels = labels(@today.route)
+pub live stop_labels = labels(@today.route)
 
 // The kept days depend on today only through this, so a tap doesn't work them out again.
 pub live today_id = @today.id
 pub live kept_days = kept.listed(shelf.days, @today_id)
-
-// The charts, the tables and a day's own advice are of the day that's shown. All else is of today.
-pub live opened: Day? = @kept_days.first_where(record => record.id == @opened_id)?.day
-pub live shows_today = @opened is none
-pub live shown = @opened else @today
-pub live shown_entries = if @shows_today { @entries } else { report.entries(@shown) }
-pub live laps = report.laps(@shown)
-live wanted_lap = if @shows_today { @picked?.number else @laps.size } else { @opened_lap }
-pub live shown_lap = @laps[min(@wanted_lap, @laps.size) - 1]
-live shown_labels = if @shows_today { @stop_labels } else { labels(@shown.route) }
-
-// A day that has left the list doesn't open again by itself if it comes back.
-task close_unlisted_day {
-  run while @opened_id is not none and @shows_today
-
-  show_today()
-}
 
 // A tab that slept through another's New day has missed the day that it kept, too.
 task read_kept_days {
@@ -88,8 +64,6 @@ task read_kept_days {
 }
 
 pub fn label_at(position: Size) -> Label { @stop_labels[@today.route.stop_at(position)] }
-
-pub fn shown_label_at(position: Size) -> Label { @shown_labels[@shown.route.stop_at(position)] }
 
 // Undoing across another tab's change would erase that change, so the history starts over.
 fn follow_other_tab() {
@@ -113,19 +87,8 @@ fn follow_deletion() {
 // This follows every change to the day, whichever tab made it.
 fn notice_change() {
   @last_move = none
-  if @picked is some(lap) and not lap.is_in(@today) { @picked = none }
+  shown.drop_lost_pick()
 }
-
-pub fn show_lap(number: Int) {
-  if @shows_today { @picked = Pick.of(@today, number) } else { @opened_lap = number }
-}
-
-pub fn open_day(id: DayId) {
-  @opened_id = id
-  @opened_lap = 1
-}
-
-pub fn show_today() { @opened_id = none }
 
 fn make(wanted: Change) { remember(@saved.change(it => apply(edit it, wanted))) }
 
@@ -207,7 +170,7 @@ pub fn start_day(on_route: Route, opening: Riders) {
   ended = copy @today
   if not replace_today(next) { return }
   remember(ended)
-  show_today()
+  shown.back_to_today()
   modal.close()
 }
 
