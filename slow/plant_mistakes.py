@@ -50,7 +50,7 @@ MISTAKES = [
     ("change", "=> day.depart(now)", "=> day.count_heads(day.position() + 1, 0, now)", "prove"),
     ("change", "{ day.change_route(wanted) }", "{}", "prove"),
     ("day", "pub fn Day.change_route", "pub fn Day.tidy(edit self) { @opening = 0 }\n\npub fn Day.change_route", "prove"),
-    ("state", "{ submit(:change_route(wanted)) }", "{ submit(:change_route(wanted)); @saved.set(sample_day()) }", "prove"),
+    ("state", "{ submit(:change_route(wanted)) }", "{ submit(:change_route(wanted)); saved.day.set(sample_day()) }", "prove"),
     ("keys", "state.tap(:offs, 1)", "state.tap(:offs, 2)", "prove"),
     ("finding", "riders, any_time))\n  previous", "min(riders, 99), any_time))\n  previous", "prove"),
 
@@ -58,7 +58,7 @@ MISTAKES = [
     ("state", "@history.record(before)", "@history.record(@today)", "state"),
     ("state", "  if before == @today { return }\n", "", "counter"),
     ("state", "  @history.clear()\n  modal", "  modal", "state"),
-    ("state", "area: :unsent", "area: :local", "app"),
+    ("saved", "area: :unsent", "area: :local", "app"),
     ("app", ", offline: site.Offline {}", "", "app"),
     ("head_count", "state.count_heads(stops_made,", "state.count_heads(state.today.stops_made(),", "state"),
     ("lap_table", '"{entry.visit.ons}"', '"{entry.visit.ons + max(entry.correction, 0)}"', "state"),
@@ -68,8 +68,8 @@ MISTAKES = [
     ("state", "max_steps: 200", "max_steps: 20", "counter"),
     ("modal", " | :route)", ")", "route_form"),
     ("state", "if is_current { make(wanted) }", "make(wanted)", "state"),
-    ("state", "  if catch_up() { return }\n", "", "state"),
-    ("state", "  @saved.catch_up()\n  download_day", "  download_day", "state"),
+    ("state", "  if find_missed_change() { return }\n", "", "state"),
+    ("state", "  saved.day.catch_up()\n  download_day", "  download_day", "state"),
     ("fingers", "not pointer.is_primary", "@have_overlapped and pointer.is_primary", "counter"),
     ("counter", "state.tap(tally, -1)", "state.tap(tally, 1)", "counter"),
     ("spreadsheet", '"Tapped off", "Tapped on"', '"Tapped on", "Tapped off"', "spreadsheet"),
@@ -89,8 +89,8 @@ MISTAKES = [
     # The picked lap, the two questions, shared names and the curb table.
     ("state", "modal.close_if_about_stops()\n  notice_change()", "modal.close_if_about_stops()", "day_chart"),
     ("pick", "Pick.of(day, @number) == self", "Pick.of(day, @number) is not none", "day_chart"),
-    ("state", "  @last_move = none\n  if @picked", "  if @picked", "moved_on"),
-    ("state", "  @saved.catch_up()\n  match", "  match", "moved_on"),
+    ("state", "  @last_move = none\n  shown", "  shown", "moved_on"),
+    ("state", "  saved.day.catch_up()\n  match", "  match", "moved_on"),
     ("moved_on", "= 800ms", "= 8ms", "moved_on"),
     ("label", "name => unicode.name_key(name)", "name => name.lower_ascii()", "label"),
     ("label", "keys[..stop].has(keys[stop]) or ", "", "prove"),
@@ -105,7 +105,7 @@ MISTAKES = [
     ("state", "{ shelf.drop_copy(id) }", '{ shelf.drop_copy("not {id}") }', "kept_list"),
     ("state", "  restored.identify(@today_id)\n  replace_today", "  replace_today", "kept_list"),
     ("state", "next.id != @today_id", "next.id == @today_id", "kept_list"),
-    ("state", "  @deletions.catch_up()\n  @saved", "  @saved", "kept_list"),
+    ("state", "  saved.deletions.catch_up()\n  saved.day", "  saved.day", "kept_list"),
     ("state", "record.rank == rank", "record.rank >= rank", "kept_list"),
     ("kept_list", "if not is_sure { return }", "if is_sure { return }", "prove"),
     ("planner", "bus_for(shown.day.route)", "bus_for(state.today.route)", "kept_banner"),
@@ -133,10 +133,10 @@ MISTAKES = [
     ("draft", "original.only_leaves_when_full", "false", "full"),
 
     # Failed saves, the date, quick or overlapping presses, and a tick's route.
-    ("saving", "@seen = stored", "@seen = none", "unsaved"),
-    ("saving", "start_afresh(slot, theirs)", "start_afresh(slot, copy slot.value)", "unsaved"),
+    ("saved", "@seen = stored", "@seen = none", "unsaved"),
+    ("saved", "start_afresh(slot, theirs)", "start_afresh(slot, copy slot.value)", "unsaved"),
     ("state", "{ @set_aside.push(lost) }", "{ @set_aside = [lost] }", "unsaved"),
-    ("planner", "@choices_saver.change", "@choices.change", "unsaved"),
+    ("saved", "choices = saver(@choices_slot, :local, choices_key)", "choices = saver(@choices_slot, :local, assumptions_key)", "unsaved"),
     ("day", "@past.is_empty() and not @is_sample() {", "not @is_sample() {", "prove"),
     ("wall_clock", "time.date(local)", "time.date(moment)", "wall_clock"),
     ("state", "= 500ms", "= 400ms", "counter"),

@@ -18,7 +18,7 @@ import ./not_kept { NotKeptDialog }
 import ./plan_panel { PlanPanel }
 import ./planner
 import ./route_form { NewDayDialog, RouteDialog }
-import ./saving
+import ./saved
 import ./shelf
 import ./shown
 import ./state
@@ -43,7 +43,7 @@ claim never uses Storage.set except [
   planner.set_seats,
   planner.set_spare,
   planner.choose,
-  saving.start_afresh,
+  saved.start_afresh,
 ]
 
 // A tally changes by one at a time, and only from its own buttons or the keys.

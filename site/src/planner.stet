@@ -1,31 +1,24 @@
 // The extra bus that the guide has in mind, and the advice that follows from it.
 import browser
 import json { Json }
-import storage
-import ./advice { Assumptions, Reach }
+import ./advice { Reach }
 import ./day { DayId }
 import ./plan { Spare }
 import ./pool
 import ./route { Seats }
-import ./saving { saver }
+import ./saved
 import ./shown
 import ./spreadsheet
 import ./state
-import ./tick { Choice, Choices, tick_for }
+import ./tick { Choice, tick_for }
 
-data Budget { spare: Spare = 3 }
-Budget is Json
+pub data Budget { spare: Spare = 3 }
+pub Budget is Json
 
-live assumptions = storage.slot("extra-bus", Assumptions {})
-live budget = storage.slot("plan", Budget {})
-live choices = storage.slot("ticks", Choices {})
-live assumptions_saver = saver(@assumptions, :local, "extra-bus")
-live choices_saver = saver(@choices, :local, "ticks")
-
-pub live bus = @assumptions.value.bus_for(state.today.route)
+pub live bus = saved.assumptions.value.bus_for(state.today.route)
 
 // A kept day may have had fewer stops than today, or a bus with other seats.
-pub live shown_bus = @assumptions.value.bus_for(shown.day.route)
+pub live shown_bus = saved.assumptions.value.bus_for(shown.day.route)
 pub live demand = advice.demand_by_stop(shown.day, @shown_bus)
 pub live best = advice.advise(shown.day, @shown_bus)
 
@@ -36,7 +29,7 @@ pub live ticks = Map.of(
   state.kept_days,
   record => (
     record.id,
-    tick_for(record.day.route.stops, @todays_stops, @choices.value.by_day.get(record.id)),
+    tick_for(record.day.route.stops, @todays_stops, saved.choices.value.by_day.get(record.id)),
   ),
 )
 
@@ -45,8 +38,8 @@ live ticked_kept_days =
 
 live kept_calls = pool.pooled(@ticked_kept_days, @bus)
 
-pub live spare = @budget.value.spare
-live todays_choice = @choices.value.by_day.get(try state.today_id)
+pub live spare = saved.budget.spare
+live todays_choice = saved.choices.value.by_day.get(try state.today_id)
 pub live is_today_ticked = @todays_choice != :unticked
 pub live ticked_count = @ticked_kept_days.size + if @is_today_ticked { 1 } else { 0 }
 
@@ -60,19 +53,21 @@ pub live booking = plan.plan_for(@calls, @todays_stops.size, @bus.reach, @spare)
 
 pub fn set_reach(stops: Int) {
   reach = Reach.of(stops) else return
-  @assumptions_saver.change(it => it.reach = reach)
+  saved.assumptions.change(it => it.reach = reach)
 }
 
 pub fn set_seats(count: Int) {
   seats = Seats.of(count) else return
-  @assumptions_saver.change(it => it.seats = seats)
+  saved.assumptions.change(it => it.seats = seats)
 }
 
-pub fn set_spare(runs: Int) { @budget.set(Budget { spare: Spare.of(runs) else return }) }
+pub fn set_spare(runs: Int) {
+  saved.set_budget(Budget { spare: Spare.of(runs) else return })
+}
 
 pub fn choose(id: DayId, is_ticked: Bool) {
   choice: Choice = if is_ticked { :ticked(@todays_stops) } else { :unticked }
-  @choices_saver.change(it => it.by_day[id] = copy choice)
+  saved.choices.change(it => it.by_day[id] = copy choice)
 }
 
 pub fn choose_today(is_ticked: Bool) {
@@ -81,7 +76,7 @@ pub fn choose_today(is_ticked: Bool) {
 
 pub fn download() {
   await state.catch_up_on_every_day()
-  @choices_saver.catch_up()
+  saved.choices.catch_up()
   days = if @is_today_ticked { @ticked_kept_days + [state.today] } else { @ticked_kept_days }
   Files.download(File([spreadsheet.days_to_csv(days)], "bus-counts-ticked-days.csv"))
 }

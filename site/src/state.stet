@@ -1,7 +1,6 @@
 // The day as the page has it: saved after every change, and with each change one step of Undo.
 import browser
 import page
-import storage
 import extra/undo
 import ./change { Change, apply }
 import ./day { Day, DayId, LocalTime, Tally }
@@ -10,8 +9,7 @@ import ./label { Label, labels }
 import ./modal
 import ./report
 import ./route { Route }
-import ./sample { sample_day }
-import ./saving { saver }
+import ./saved
 import ./shelf
 import ./shown
 import ./spreadsheet
@@ -26,28 +24,13 @@ type Move = by_head_count | by_next_stop(at: MonotonicTime)
 var last_move: Move? = none
 var history = undo.History<Day>.new(max_steps: 200)
 
-// The page has its own warning of a failed save, which can't be dismissed.
-live stored = storage.slot(
-  "day",
-  sample_day(),
-  area: :unsent,
-  shows_notice: false,
-  on.outside_change: follow_other_tab(),
-)
-
-live saved = saver(@stored, :unsent, "day", on.give_way: give_way(value))
-
 // What this tab had counted and not saved, each time that another tab's day took its place.
 pub var set_aside = List<Day>()
 
-// Undo mustn't bring back a deleted day. This count tells every tab of one, even if it was asleep.
-live stored_deletions = storage.slot("deletions", 0, on.outside_change: follow_deletion())
-live deletions = saver(@stored_deletions, :local, "deletions", on.give_way: follow_deletion())
-
-pub live today = @stored.value
+pub live today = saved.day.value
 pub live entries = report.entries(@today)
-pub live is_unreadable = @stored.is_unreadable
-pub live is_unsaved = @saved.is_unsaved
+pub live is_unreadable = saved.day.is_unreadable
+pub live is_unsaved = saved.day.is_unsaved
 pub live can_undo = @history.can_undo()
 pub live can_redo = @history.can_redo()
 pub live stop_labels = labels(@today.route)
@@ -66,20 +49,20 @@ task read_kept_days {
 pub fn label_at(position: Size) -> Label { @stop_labels[@today.route.stop_at(position)] }
 
 // Undoing across another tab's change would erase that change, so the history starts over.
-fn follow_other_tab() {
+pub fn follow_other_tab() {
   @history.clear()
   modal.close_if_about_stops()
   notice_change()
 }
 
-fn give_way(unsaved: Day?) {
+pub fn give_way(unsaved: Day?) {
   if unsaved is some(lost) { @set_aside.push(lost) }
   follow_other_tab()
 }
 
 pub fn drop_set_aside() { _ = @set_aside.remove(0) }
 
-fn follow_deletion() {
+pub fn follow_deletion() {
   @history.clear()
   shelf.load()
 }
@@ -90,25 +73,25 @@ fn notice_change() {
   shown.drop_lost_pick()
 }
 
-fn make(wanted: Change) { remember(@saved.change(it => apply(edit it, wanted))) }
+fn make(wanted: Change) { remember(saved.day.change(it => apply(edit it, wanted))) }
 
-// Returns whether this tab had missed another's change.
-fn catch_up() -> Bool {
+// Brings today up to date, and returns whether this tab had missed another's change to it.
+fn find_missed_change() -> Bool {
   seen = copy @today
-  @saved.catch_up()
+  saved.day.catch_up()
   @today != seen
 }
 
 pub fn catch_up_on_every_day() {
-  @deletions.catch_up()
-  if catch_up() { shelf.load() }
+  saved.deletions.catch_up()
+  if find_missed_change() { shelf.load() }
   await until not shelf.load.running
 }
 
 // A form's change is for the day that it was filled in beside, so it's dropped if that has changed.
 // This returns whether it was made.
 fn submit(wanted: Change) -> ignorable Bool {
-  is_current = not catch_up()
+  is_current = not find_missed_change()
   if is_current { make(wanted) }
   modal.close()
   is_current
@@ -121,7 +104,7 @@ fn remember(take before: Day) {
 }
 
 pub fn tap(tally: Tally, by: i8) {
-  remember(@saved.change(it => {
+  remember(saved.day.change(it => {
     was = copy it
     it.tap(tally, by)
     was
@@ -131,7 +114,7 @@ pub fn tap(tally: Tally, by: i8) {
 // Next stop is often pressed from habit after a head count, or twice as the bus jolts. Either would
 // skip a stop.
 pub fn depart() {
-  @saved.catch_up()
+  saved.day.catch_up()
   match @last_move {
     some(:by_head_count) => {
       @last_move = none
@@ -160,7 +143,7 @@ pub fn remove_head_count(stops_made: Size) { submit(:remove_head_count(stops_mad
 
 pub fn start_day(on_route: Route, opening: Riders) {
   // The form stays open, so that it doesn't end a day that this tab hasn't shown.
-  if catch_up() { return }
+  if find_missed_change() { return }
   if not await keep_today() { return }
 
   // The form may have been canceled while the day was being stored.
@@ -176,7 +159,7 @@ pub fn start_day(on_route: Route, opening: Riders) {
 
 pub fn identify_today() -> ignorable DayId {
   fresh: DayId = page.uuid()
-  @saved.change(it => it.identify(fresh))
+  saved.day.change(it => it.identify(fresh))
   @today_id else panic("it has just been given one")
 }
 
@@ -187,12 +170,12 @@ fn keep_today() -> Bool {
   if not ended.is_worth_keeping() { return true }
 
   // If today's id weren't saved, a reload would take the stored copy for another day.
-  if @stored.has_failed or not await shelf.put(ended) {
+  if saved.day.was_refused or not await shelf.put(ended) {
     modal.say_not_kept()
     return false
   }
 
-  @saved.catch_up()
+  saved.day.catch_up()
   @today == ended
 }
 
@@ -201,13 +184,13 @@ fn keep_today() -> Bool {
 fn replace_today(next: Day) -> ignorable Bool {
   ended = copy @today
   is_ending = next.id != ended.id
-  if is_ending and not ended.is_worth_keeping() and not @stored.has_failed {
+  if is_ending and not ended.is_worth_keeping() and not saved.day.was_refused {
     if ended.id is some(id) { shelf.drop_copy(id) }
   }
 
-  @saved.set(next)
-  if is_ending and ended.is_worth_keeping() and @stored.has_failed {
-    @saved.set(ended)
+  saved.day.set(next)
+  if is_ending and ended.is_worth_keeping() and saved.day.was_refused {
+    saved.day.set(ended)
     modal.say_not_kept()
     return false
   }
@@ -222,14 +205,14 @@ pub fn delete_day(id: DayId, rank: Int) -> Bool {
   if not @kept_days.any(record => record.id == id and record.rank == rank) { return false }
   @history.clear()
   if not await shelf.remove(id) { return false }
-  @deletions.change(it => it += 1)
+  saved.deletions.change(it => it += 1)
   true
 }
 
 pub fn change_route(wanted: Route) { submit(:change_route(wanted)) }
 
 pub fn download() {
-  @saved.catch_up()
+  saved.day.catch_up()
   download_day(@today)
 }
 
@@ -238,8 +221,8 @@ pub fn download_day(counted: Day) {
 }
 
 pub fn step_back() {
-  @deletions.catch_up()
-  @saved.catch_up()
+  saved.deletions.catch_up()
+  saved.day.catch_up()
   var restored = copy @today
   if not @history.undo(edit restored) { return }
 
@@ -252,7 +235,7 @@ pub fn step_back() {
 pub action step_forward() {
   queue if running
 
-  @saved.catch_up()
+  saved.day.catch_up()
   if would_redo_new_day() and not await keep_today() { return }
   var restored = copy @today
   if not @history.redo(edit restored) { return }
