@@ -20,7 +20,7 @@ MISTAKES = [
     ("curb_table", "50 * people / worst", "50 * worst / max(people, 1)", "extra_bus"),
     ("head_count", "100 * entry.visit.taps() /", "100 * Int(entry.visit.ons) /", "head_count"),
     ("finding", "day.past[..stops_made - 1]", "day.past[..min(stops_made, day.past.size)]", "head_count"),
-    ("state", "  @history.record(before)\n  notice_change()", "  @history.record(before)", "route_form"),
+    ("history", "  @steps.record(before)\n  state.notice_change()", "  @steps.record(before)", "route_form"),
     ("masthead", "{state.download()}", "{modal.close()}", "spreadsheet"),
 
     # The repair.
@@ -55,9 +55,9 @@ MISTAKES = [
     ("finding", "riders, any_time))\n  previous", "min(riders, 99), any_time))\n  previous", "prove"),
 
     # The page's wiring, which no claim covers.
-    ("state", "@history.record(before)", "@history.record(@today)", "state"),
-    ("state", "  if before == @today { return }\n", "", "counter"),
-    ("state", "  @history.clear()\n  modal", "  modal", "state"),
+    ("history", "@steps.record(before)", "@steps.record(state.today)", "state"),
+    ("history", "  if before == state.today { return }\n", "", "counter"),
+    ("state", "  history.clear()\n  modal", "  modal", "state"),
     ("saved", "area: :unsent", "area: :local", "app"),
     ("app", ", offline: site.Offline {}", "", "app"),
     ("head_count", "state.count_heads(stops_made,", "state.count_heads(state.today.stops_made(),", "state"),
@@ -65,10 +65,10 @@ MISTAKES = [
     ("planner", "it.seats = seats", "it.reach = seats", "extra_bus"),
     ("draft", "@stops.size >= max_stops", "@stops.size > max_stops", "route_form"),
     ("draft", "names.size <= max_stops", "names.size < max_stops", "route_form"),
-    ("state", "max_steps: 200", "max_steps: 20", "counter"),
+    ("history", "max_steps: 200", "max_steps: 20", "counter"),
     ("modal", " | :route)", ")", "route_form"),
     ("state", "if is_current { make(wanted) }", "make(wanted)", "state"),
-    ("state", "  if find_missed_change() { return }\n", "", "state"),
+    ("keeping", "  if state.find_missed_change() { return }\n", "", "state"),
     ("state", "  saved.day.catch_up()\n  download_day", "  download_day", "state"),
     ("fingers", "not pointer.is_primary", "@have_overlapped and pointer.is_primary", "counter"),
     ("counter", "state.tap(tally, -1)", "state.tap(tally, 1)", "counter"),
@@ -102,11 +102,11 @@ MISTAKES = [
     ("day", "@has_begun() and not @is_sample()", "not @is_sample()", "kept_list"),
     ("kept", "else 0) + 1)", "else 0))", "prove"),
     ("kept", "stored.filter(record => record.id != today).sorted_by", "stored.sorted_by", "prove"),
-    ("state", "{ shelf.drop_copy(id) }", '{ shelf.drop_copy("not {id}") }', "kept_list"),
-    ("state", "  restored.identify(@today_id)\n  replace_today", "  replace_today", "kept_list"),
-    ("state", "next.id != @today_id", "next.id == @today_id", "kept_list"),
-    ("state", "  saved.deletions.catch_up()\n  saved.day", "  saved.day", "kept_list"),
-    ("state", "record.rank == rank", "record.rank >= rank", "kept_list"),
+    ("keeping", "{ shelf.drop_copy(id) }", '{ shelf.drop_copy("not {id}") }', "kept_list"),
+    ("history", "  restored.identify(state.today_id)\n", "", "kept_list"),
+    ("history", "next.id == state.today_id", "next.id != state.today_id", "kept_list"),
+    ("history", "  saved.deletions.catch_up()\n  saved.day", "  saved.day", "kept_list"),
+    ("keeping", "record.rank == rank", "record.rank >= rank", "kept_list"),
     ("kept_list", "if not is_sure { return }", "if is_sure { return }", "prove"),
     ("planner", "bus_for(shown.day.route)", "bus_for(state.today.route)", "kept_banner"),
     ("ring", "live route = shown.day.route", "live route = state.today.route", "kept_banner"),
@@ -140,7 +140,7 @@ MISTAKES = [
     ("day", "@past.is_empty() and not @is_sample() {", "not @is_sample() {", "prove"),
     ("wall_clock", "time.date(local)", "time.date(moment)", "wall_clock"),
     ("state", "= 500ms", "= 400ms", "counter"),
-    ("counter", "on.press={state.step_forward()}", "on.press={} on.click={state.step_forward()}", "counter"),
+    ("counter", "on.press={history.step_forward()}", "on.press={} on.click={history.step_forward()}", "counter"),
     ("tick", " and keys_of(for_stops) == todays_keys", " and for_stops.size == stops.size", "prove"),
 ]
 

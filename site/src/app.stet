@@ -7,6 +7,8 @@ import ./extra_bus { ExtraBusPanel, Headline }
 import ./fingers
 import ./head_count { HeadCountDialog, RemovalDialog }
 import ./help { HelpDialog }
+import ./history
+import ./keeping
 import ./kept_banner { KeptBanner }
 import ./kept_list { KeptList }
 import ./keys
@@ -34,11 +36,11 @@ const config = site.Config { base: "./", offline: site.Offline {} }
 claim never uses Storage.set except [
   state.tap,
   state.make,
-  state.start_day,
-  state.step_back,
-  state.step_forward,
+  keeping.start_day,
+  history.step_back,
+  history.step_forward,
   state.identify_today,
-  state.delete_day,
+  keeping.delete_day,
   planner.set_reach,
   planner.set_seats,
   planner.set_spare,
@@ -52,17 +54,17 @@ claim never uses day.Day.tap except [state.tap]
 claim never uses state.tap except [counter.Pad, keys.run]
 
 // The day is only replaced from the form for a new one, and only wound back or on by hand.
-claim never uses state.start_day except [NewDayDialog]
-claim never uses day.Day.new except [state.start_day]
-claim never uses state.step_back except [Counter, keys.run]
-claim never uses state.step_forward except [Counter, keys.run]
+claim never uses keeping.start_day except [NewDayDialog]
+claim never uses day.Day.new except [keeping.start_day]
+claim never uses history.step_back except [Counter, keys.run]
+claim never uses history.step_forward except [Counter, keys.run]
 
 // A kept day is only deleted after a yes.
-claim before state.delete_day(_, _) { dialog.confirm returned true }
+claim before keeping.delete_day(_, _) { dialog.confirm returned true }
 
 // A stored day is only written or removed by that, or as today gives way to another day.
-claim never uses shelf.put except [state.start_day, state.step_forward]
-claim never uses shelf.remove except [state.delete_day, state.replace_today]
+claim never uses shelf.put except [keeping.start_day, history.step_forward]
+claim never uses shelf.remove except [keeping.delete_day, keeping.discard_today]
 
 // A head count is only saved or removed from a dialog that shows what that would change.
 claim never uses state.count_heads except [HeadCountDialog]

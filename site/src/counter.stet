@@ -4,6 +4,7 @@ import ./bus { Bus }
 import ./day { Tally }
 import ./finding
 import ./fingers
+import ./history
 import ./modal
 import ./state
 import ./stop_label { StopLabel }
@@ -23,15 +24,19 @@ pub view Counter() {
       <p class="whereabouts">
         "Lap {@route.lap_at(@position)} · Stop {@route.stop_at(@position) + 1} of {@route.stops.size}"
       </p>
-      <ThumbButton class="ghost small" disabled={not state.can_undo} on.press={state.step_back()}>
+      <ThumbButton
+        class="ghost small"
+        disabled={not history.can_undo}
+        on.press={history.step_back()}
+      >
         <Icon name={icons.undo_2}/>
         "Undo"
       </ThumbButton>
       <ThumbButton
         class="ghost small icon"
         aria-label="Redo"
-        disabled={not state.can_redo}
-        on.press={state.step_forward()}
+        disabled={not history.can_redo}
+        on.press={history.step_forward()}
       >
         <Icon name={icons.redo_2}/>
       </ThumbButton>

@@ -5,6 +5,7 @@ import time { Date, TimeOfDay }
 import extra/data_table
 import widgets/dialog
 import ./day { DayId }
+import ./keeping
 import ./kept { KeptDay }
 import ./planner
 import ./shelf
@@ -54,7 +55,7 @@ var has_failed = false
 
 pub view KeptList() {
   var query = data_table.Query { page_size: days_a_page }
-  live rows = state.kept_days.map(record => Row.of(record)).reversed()
+  live rows = keeping.days.map(record => Row.of(record)).reversed()
   live table = data_table.table(@rows, row => row.id, columns, @query, on.query: @query = value)
 
   <section class="panel" id="kept" aria-labelledby="kept-title">
@@ -138,6 +139,6 @@ action ask_to_delete(row: Row) {
     is_destructive: true,
   )
   if not is_sure { return }
-  @has_failed = not await state.delete_day(row.id, row.rank)
+  @has_failed = not await keeping.delete_day(row.id, row.rank)
   Window.focus("kept-title")
 }

@@ -1,5 +1,6 @@
 // The keyboard shortcuts. One list feeds both the keys and the help.
 import widgets/shortcuts { Command }
+import ./history
 import ./modal
 import ./state
 
@@ -23,8 +24,8 @@ pub fn run(shortcut: Shortcut) {
     :left_behind => state.tap(:left_behind, 1)
     :head_count => modal.open(:head_count(state.today.stops_made()))
     :next_stop => state.depart()
-    :undo => state.step_back()
-    :redo => state.step_forward()
+    :undo => history.step_back()
+    :redo => history.step_forward()
     :help => modal.open(:help)
   }
 }

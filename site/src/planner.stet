@@ -3,6 +3,7 @@ import browser
 import json { Json }
 import ./advice { Reach }
 import ./day { DayId }
+import ./keeping
 import ./plan { Spare }
 import ./pool
 import ./route { Seats }
@@ -26,7 +27,7 @@ pub live best = advice.advise(shown.day, @shown_bus)
 live todays_stops = state.today.route.stops
 
 pub live ticks = Map.of(
-  state.kept_days,
+  keeping.days,
   record => (
     record.id,
     tick_for(record.day.route.stops, @todays_stops, saved.choices.value.by_day.get(record.id)),
@@ -34,7 +35,7 @@ pub live ticks = Map.of(
 )
 
 live ticked_kept_days =
-  state.kept_days.filter(record => @ticks.get(record.id) == :ticked).map(record => record.day)
+  keeping.days.filter(record => @ticks.get(record.id) == :ticked).map(record => record.day)
 
 live kept_calls = pool.pooled(@ticked_kept_days, @bus)
 
@@ -75,7 +76,7 @@ pub fn choose_today(is_ticked: Bool) {
 }
 
 pub fn download() {
-  await state.catch_up_on_every_day()
+  await keeping.refresh()
   saved.choices.catch_up()
   days = if @is_today_ticked { @ticked_kept_days + [state.today] } else { @ticked_kept_days }
   Files.download(File([spreadsheet.days_to_csv(days)], "bus-counts-ticked-days.csv"))

@@ -3,6 +3,7 @@ import icons { Icon }
 import extra/sortable { Sortable }
 import widgets/dialog
 import ./draft { Draft, StopDraft, read_number }
+import ./keeping
 import ./modal
 import ./not_kept { NotKept }
 import ./state
@@ -17,7 +18,7 @@ pub view NewDayDialog() {
   live is_changed = @typed != @at_first or @typed_opening != "0"
 
   <FormDialog label="A new day" is_changed={@is_changed}>
-    <form on.submit={await state.start_day(@typed.to_route() else return, @opening else return)}>
+    <form on.submit={await keeping.start_day(@typed.to_route() else return, @opening else return)}>
       <h2>"A new day"</h2>
       if state.today.is_worth_keeping() and not modal.says_not_kept {
         <p class="muted">"The day that this ends will be kept."</p>

@@ -6,6 +6,7 @@ import json { Json }
 import page
 import storage
 import ./advice { Assumptions }
+import ./keeping
 import ./planner { Budget }
 import ./sample { sample_day }
 import ./state
@@ -28,10 +29,10 @@ live day_slot = storage.slot(
 pub live day = saver(@day_slot, :unsent, day_key, on.give_way: state.give_way(value))
 
 // Undo mustn't bring back a deleted day. This count tells every tab of one, even if it was asleep.
-live deletions_slot = storage.slot(deletions_key, 0, on.outside_change: state.follow_deletion())
+live deletions_slot = storage.slot(deletions_key, 0, on.outside_change: keeping.follow_deletion())
 
 pub live deletions =
-  saver(@deletions_slot, :local, deletions_key, on.give_way: state.follow_deletion())
+  saver(@deletions_slot, :local, deletions_key, on.give_way: keeping.follow_deletion())
 
 live assumptions_slot = storage.slot(assumptions_key, Assumptions {})
 pub live assumptions = saver(@assumptions_slot, :local, assumptions_key)

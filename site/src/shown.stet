@@ -1,6 +1,7 @@
 // The day and the lap that the charts, the tables and a day's own advice show. That's today, unless
 // a kept day has been opened. The rest of the page is always of today.
 import ./day { Day, DayId }
+import ./keeping
 import ./label { Label, labels }
 import ./pick { Pick }
 import ./report
@@ -13,7 +14,7 @@ var picked: Pick? = none
 var opened_id: DayId? = none
 var opened_lap = 1
 
-pub live kept_day: Day? = state.kept_days.first_where(record => record.id == @opened_id)?.day
+pub live kept_day: Day? = keeping.days.first_where(record => record.id == @opened_id)?.day
 pub live is_today = @kept_day is none
 pub live day = @kept_day else state.today
 pub live entries = if @is_today { state.entries } else { report.entries(@day) }
