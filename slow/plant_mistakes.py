@@ -20,8 +20,8 @@ MISTAKES = [
     ("curb_table", "50 * people / worst", "50 * worst / max(people, 1)", "extra_bus"),
     ("head_count", "100 * entry.visit.taps() /", "100 * Int(entry.visit.ons) /", "head_count"),
     ("finding", "day.past[..stops_made - 1]", "day.past[..min(stops_made, day.past.size)]", "head_count"),
-    ("history", "  @steps.record(before)\n  state.notice_change()", "  @steps.record(before)", "route_form"),
-    ("masthead", "{state.download()}", "{modal.close()}", "spreadsheet"),
+    ("history", "  @steps.record(before)\n  today.notice_change()", "  @steps.record(before)", "route_form"),
+    ("masthead", "{downloads.offer_today()}", "{modal.close()}", "spreadsheet"),
 
     # The repair.
     ("visit", "{ @ons + @offs }", "{ @ons + 2 * @offs }", "prove"),
@@ -50,28 +50,28 @@ MISTAKES = [
     ("change", "=> day.depart(now)", "=> day.count_heads(day.position() + 1, 0, now)", "prove"),
     ("change", "{ day.change_route(wanted) }", "{}", "prove"),
     ("day", "pub fn Day.change_route", "pub fn Day.tidy(edit self) { @opening = 0 }\n\npub fn Day.change_route", "prove"),
-    ("state", "{ submit(:change_route(wanted)) }", "{ submit(:change_route(wanted)); saved.day.set(sample_day()) }", "prove"),
-    ("keys", "state.tap(:offs, 1)", "state.tap(:offs, 2)", "prove"),
+    ("counting", "{ submit(:change_route(wanted)) }", "{ submit(:change_route(wanted)); saved.day.set(day.Day.sample(wanted, 0, [])) }", "prove"),
+    ("keys", "counting.tap(:offs, 1)", "counting.tap(:offs, 2)", "prove"),
     ("finding", "riders, any_time))\n  previous", "min(riders, 99), any_time))\n  previous", "prove"),
 
     # The page's wiring, which no claim covers.
-    ("history", "@steps.record(before)", "@steps.record(state.today)", "state"),
-    ("history", "  if before == state.today { return }\n", "", "counter"),
-    ("state", "  history.clear()\n  modal", "  modal", "state"),
+    ("history", "@steps.record(before)", "@steps.record(today.day)", "today"),
+    ("history", "  if before == today.day { return }\n", "", "counter"),
+    ("today", "  history.clear()\n  modal", "  modal", "today"),
     ("saved", "area: :unsent", "area: :local", "app"),
     ("app", ", offline: site.Offline {}", "", "app"),
-    ("head_count", "state.count_heads(stops_made,", "state.count_heads(state.today.stops_made(),", "state"),
-    ("lap_table", '"{entry.visit.ons}"', '"{entry.visit.ons + max(entry.correction, 0)}"', "state"),
+    ("head_count", "counting.count_heads(stops_made,", "counting.count_heads(today.day.stops_made(),", "today"),
+    ("lap_table", '"{entry.visit.ons}"', '"{entry.visit.ons + max(entry.correction, 0)}"', "today"),
     ("planner", "it.seats = seats", "it.reach = seats", "extra_bus"),
     ("draft", "@stops.size >= max_stops", "@stops.size > max_stops", "route_form"),
     ("draft", "names.size <= max_stops", "names.size < max_stops", "route_form"),
     ("history", "max_steps: 200", "max_steps: 20", "counter"),
     ("modal", " | :route)", ")", "route_form"),
-    ("state", "if is_current { make(wanted) }", "make(wanted)", "state"),
-    ("keeping", "  if state.find_missed_change() { return }\n", "", "state"),
-    ("state", "  saved.day.catch_up()\n  download_day", "  download_day", "state"),
+    ("counting", "if is_current { make(wanted) }", "make(wanted)", "today"),
+    ("keeping", "  if today.find_missed_change() { return }\n", "", "today"),
+    ("downloads", "  saved.day.catch_up()\n", "", "today"),
     ("fingers", "not pointer.is_primary", "@have_overlapped and pointer.is_primary", "counter"),
-    ("counter", "state.tap(tally, -1)", "state.tap(tally, 1)", "counter"),
+    ("counter", "counting.tap(tally, -1)", "counting.tap(tally, 1)", "counter"),
     ("spreadsheet", '"Tapped off", "Tapped on"', '"Tapped on", "Tapped off"', "spreadsheet"),
     ("lap_table", 'column("offs", "Off")', 'column("offs", "On")', "lap_table"),
     ("curb_table", '"Lap {lap}"', '"Lap {lap - 1}"', "extra_bus"),
@@ -80,17 +80,17 @@ MISTAKES = [
     ("effect", "@before != @after", "@before.load != @after.load", "prove"),
     ("effect", ".filled_by(was.size,", ".filled_by(was.size - 1,", "prove"),
     ("effect", "{ correction: entry.correction, load: entry.load }", "{ correction: entry.correction, load: entry.taps_alone }", "prove"),
-    ("head_count", "modal.open(:removal(stops_made))", "state.remove_head_count(stops_made)", "prove"),
+    ("head_count", "modal.open(:removal(stops_made))", "counting.remove_head_count(stops_made)", "prove"),
     ("head_count", "{:remove_head_count(stops_made)}", "{:remove_head_count(1)}", "effect_table"),
     ("effect_table", "max(@shifts.size, 1)", "100", "head_count"),
     ("lap_table", ":head_count(0)", ":head_count(1)", "effect_table"),
     ("modal", " | :removal(_)", "", "head_count"),
 
     # The picked lap, the two questions, shared names and the curb table.
-    ("state", "modal.close_if_about_stops()\n  notice_change()", "modal.close_if_about_stops()", "day_chart"),
+    ("today", "modal.close_if_about_stops()\n  notice_change()", "modal.close_if_about_stops()", "day_chart"),
     ("pick", "Pick.of(day, @number) == self", "Pick.of(day, @number) is not none", "day_chart"),
-    ("state", "  @last_move = none\n  shown", "  shown", "moved_on"),
-    ("state", "  saved.day.catch_up()\n  match", "  match", "moved_on"),
+    ("today", "  counting.forget_last_move()\n", "", "moved_on"),
+    ("counting", "  saved.day.catch_up()\n  match", "  match", "moved_on"),
     ("moved_on", "= 800ms", "= 8ms", "moved_on"),
     ("label", "name => unicode.name_key(name)", "name => name.lower_ascii()", "label"),
     ("label", "keys[..stop].has(keys[stop]) or ", "", "prove"),
@@ -103,14 +103,14 @@ MISTAKES = [
     ("kept", "else 0) + 1)", "else 0))", "prove"),
     ("kept", "stored.filter(record => record.id != today).sorted_by", "stored.sorted_by", "prove"),
     ("keeping", "{ shelf.drop_copy(id) }", '{ shelf.drop_copy("not {id}") }', "kept_list"),
-    ("history", "  restored.identify(state.today_id)\n", "", "kept_list"),
-    ("history", "next.id == state.today_id", "next.id != state.today_id", "kept_list"),
+    ("history", "  restored.identify(today.id)\n", "", "kept_list"),
+    ("history", "next.id == today.id", "next.id != today.id", "kept_list"),
     ("history", "  saved.deletions.catch_up()\n  saved.day", "  saved.day", "kept_list"),
     ("keeping", "record.rank == rank", "record.rank >= rank", "kept_list"),
     ("kept_list", "if not is_sure { return }", "if is_sure { return }", "prove"),
-    ("planner", "bus_for(shown.day.route)", "bus_for(state.today.route)", "kept_banner"),
-    ("ring", "live route = shown.day.route", "live route = state.today.route", "kept_banner"),
-    ("day_chart", "shown.day.route.stops", "state.today.route.stops", "kept_banner"),
+    ("planner", "bus_for(shown.day.route)", "bus_for(today.day.route)", "kept_banner"),
+    ("ring", "live route = shown.day.route", "live route = today.day.route", "kept_banner"),
+    ("day_chart", "shown.day.route.stops", "today.day.route.stops", "kept_banner"),
 
     # The plan.
     ("runs", "joining.merit() >= best", "joining.merit() > best", "prove"),
@@ -135,11 +135,11 @@ MISTAKES = [
     # Failed saves, the date, quick or overlapping presses, and a tick's route.
     ("saved", "@seen = stored", "@seen = none", "unsaved"),
     ("saved", "start_afresh(slot, theirs)", "start_afresh(slot, copy slot.value)", "unsaved"),
-    ("state", "{ @set_aside.push(lost) }", "{ @set_aside = [lost] }", "unsaved"),
+    ("today", "{ @set_aside.push(lost) }", "{ @set_aside = [lost] }", "unsaved"),
     ("saved", "choices = saver(@choices_slot, :local, choices_key)", "choices = saver(@choices_slot, :local, assumptions_key)", "unsaved"),
     ("day", "@past.is_empty() and not @is_sample() {", "not @is_sample() {", "prove"),
     ("wall_clock", "time.date(local)", "time.date(moment)", "wall_clock"),
-    ("state", "= 500ms", "= 400ms", "counter"),
+    ("counting", "= 500ms", "= 400ms", "counter"),
     ("counter", "on.press={history.step_forward()}", "on.press={} on.click={history.step_forward()}", "counter"),
     ("tick", " and keys_of(for_stops) == todays_keys", " and for_stops.size == stops.size", "prove"),
 ]

@@ -2,6 +2,7 @@ import site
 import widgets/dialog
 import widgets/shortcuts
 import ./counter { Counter }
+import ./counting
 import ./day
 import ./extra_bus { ExtraBusPanel, Headline }
 import ./fingers
@@ -23,7 +24,7 @@ import ./route_form { NewDayDialog, RouteDialog }
 import ./saved
 import ./shelf
 import ./shown
-import ./state
+import ./today
 import ./unsaved { UnsavedWarnings }
 
 // A bus goes through places with no signal, so the page has to open without one.
@@ -34,12 +35,12 @@ const config = site.Config { base: "./", offline: site.Offline {} }
 // it an id. The planner saves just its settings and ticks, and a deletion is of a kept day. A tab
 // that has failed to save also writes when it catches up with another's save.
 claim never uses Storage.set except [
-  state.tap,
-  state.make,
+  counting.tap,
+  counting.make,
   keeping.start_day,
   history.step_back,
   history.step_forward,
-  state.identify_today,
+  today.identify,
   keeping.delete_day,
   planner.set_reach,
   planner.set_seats,
@@ -49,9 +50,9 @@ claim never uses Storage.set except [
 ]
 
 // A tally changes by one at a time, and only from its own buttons or the keys.
-claim before state.tap(_, by) { by == 1 or by == -1 }
-claim never uses day.Day.tap except [state.tap]
-claim never uses state.tap except [counter.Pad, keys.run]
+claim before counting.tap(_, by) { by == 1 or by == -1 }
+claim never uses day.Day.tap except [counting.tap]
+claim never uses counting.tap except [counter.Pad, keys.run]
 
 // The day is only replaced from the form for a new one, and only wound back or on by hand.
 claim never uses keeping.start_day except [NewDayDialog]
@@ -67,11 +68,11 @@ claim never uses shelf.put except [keeping.start_day, history.step_forward]
 claim never uses shelf.remove except [keeping.delete_day, keeping.discard_today]
 
 // A head count is only saved or removed from a dialog that shows what that would change.
-claim never uses state.count_heads except [HeadCountDialog]
-claim never uses state.remove_head_count except [RemovalDialog]
+claim never uses counting.count_heads except [HeadCountDialog]
+claim never uses counting.remove_head_count except [RemovalDialog]
 
 // Only the question itself gets round Next stop's question.
-claim never uses state.depart_anyway except [MovedOnDialog]
+claim never uses counting.depart_anyway except [MovedOnDialog]
 
 view Page() {
   var listener = shortcuts.Listener()
@@ -86,7 +87,7 @@ view Page() {
     }
   >
     <Masthead/>
-    if state.is_unreadable {
+    if today.is_unreadable {
       <p class="alert warning">
         "The day that was saved here can't be read, so this is the sample instead."
       </p>

@@ -1,18 +1,19 @@
 // The guide's counter: large buttons for the stop that the bus is at.
 import icons { Icon }
 import ./bus { Bus }
+import ./counting
 import ./day { Tally }
 import ./finding
 import ./fingers
 import ./history
 import ./modal
-import ./state
 import ./stop_label { StopLabel }
+import ./today
 import ./words
 
 pub view Counter() {
-  live route = state.today.route
-  live position = state.today.position()
+  live route = today.day.route
+  live position = today.day.position()
 
   // A touch that acts as it lifts has its default prevented, so no browser can add a click.
   <section
@@ -42,8 +43,8 @@ pub view Counter() {
       </ThumbButton>
     </header>
     <div class="blind">
-      <h2 aria-live="polite" class.long={state.label_at(@position).text().char_count() > 16}>
-        <StopLabel label={state.label_at(@position)}/>
+      <h2 aria-live="polite" class.long={today.label_at(@position).text().char_count() > 16}>
+        <StopLabel label={today.label_at(@position)}/>
       </h2>
       <div class="line" aria-hidden="true">
         for stop in 0..@route.stops.size {
@@ -70,13 +71,13 @@ pub view Counter() {
       class="next"
       aria-label="Next stop"
       aria-describedby="next-name"
-      on.press={state.depart()}
+      on.press={counting.depart()}
     >
       <span>
         <small>
           if @route.stop_at(@position + 1) == 0 { "Next stop, on a new lap" } else { "Next stop" }
         </small>
-        <b id="next-name"><StopLabel label={state.label_at(@position + 1)}/></b>
+        <b id="next-name"><StopLabel label={today.label_at(@position + 1)}/></b>
       </span>
       <Icon name={icons.arrow_right}/>
     </ThumbButton>
@@ -91,17 +92,17 @@ view ThumbButton(children: view(), on.press, ...button) {
 }
 
 view Aboard() {
-  live load = state.entries[state.today.position()].load
-  live seats = state.today.route.seats
+  live load = today.entries[today.day.position()].load
+  live seats = today.day.route.seats
 
   <div class="aboard">
     <div class="picture">
       <Bus load={@load} seats={@seats}/>
       // The warnings are below the counter, which may be off a short screen.
-      if state.is_unsaved or not state.set_aside.is_empty() {
+      if today.is_unsaved or not today.set_aside.is_empty() {
         <div class="sign">
           <b>
-            if state.is_unsaved { "Not saved" } else { "Changed in another tab" }
+            if today.is_unsaved { "Not saved" } else { "Changed in another tab" }
           </b>
           <small>"See below"</small>
         </div>
@@ -120,14 +121,14 @@ fn describe_room(free: Int) -> Text {
 }
 
 view Pad(tally: Tally, title: Str, label: Str, icon: icons.Drawing) {
-  live count = state.today.tally(tally)
+  live count = today.day.tally(tally)
 
   <div class="pad pad-{tally.name}">
     <ThumbButton
       class="add"
       aria-label={label}
       aria-describedby="tally-{tally.name}"
-      on.press={state.tap(tally, 1)}
+      on.press={counting.tap(tally, 1)}
     >
       <span><Icon name={icon}/>{title}</span>
       <b id="tally-{tally.name}">"{@count}"</b>
@@ -136,7 +137,7 @@ view Pad(tally: Tally, title: Str, label: Str, icon: icons.Drawing) {
       class="take-back"
       aria-label="Take back one: {label}"
       disabled={@count == 0}
-      on.press={state.tap(tally, -1)}
+      on.press={counting.tap(tally, -1)}
     >
       "−1"
     </ThumbButton>
@@ -144,14 +145,14 @@ view Pad(tally: Tally, title: Str, label: Str, icon: icons.Drawing) {
 }
 
 view HeadCountButton() {
-  live unchecked = finding.stops_unchecked(state.today)
+  live unchecked = finding.stops_unchecked(today.day)
 
   <button
     class="head-count"
-    class.overdue={@unchecked >= state.today.route.stops.size}
+    class.overdue={@unchecked >= today.day.route.stops.size}
     aria-label="Head count"
     aria-describedby="last-count"
-    on.click={modal.open(:head_count(state.today.stops_made()))}
+    on.click={modal.open(:head_count(today.day.stops_made()))}
   >
     <span><Icon name={icons.users}/>"Head count"</span>
     <small id="last-count">

@@ -2,7 +2,7 @@
 import extra/data_table
 import ./change { Change }
 import ./effect { Shift }
-import ./state
+import ./today
 import ./words
 
 const columns: List<data_table.Column> = [
@@ -13,7 +13,7 @@ const columns: List<data_table.Column> = [
 ]
 
 pub view EffectTable(wanted: Change) {
-  live shifts = effect.shifts(state.today, wanted)
+  live shifts = effect.shifts(today.day, wanted)
 
   live changed = @shifts.count(shift => shift.is_change())
 
@@ -44,8 +44,8 @@ pub view EffectTable(wanted: Change) {
 
 view Cell(shift: Shift, field: Str) {
   match field {
-    "lap" => "{state.today.route.lap_at(shift.position)}"
-    "stop" => <span class="name">{state.label_at(shift.position).text()}</span>
+    "lap" => "{today.day.route.lap_at(shift.position)}"
+    "stop" => <span class="name">{today.label_at(shift.position).text()}</span>
     "correction" => <Figure
       before={words.signed(shift.before.correction)}
       after={words.signed(shift.after.correction)}

@@ -6,7 +6,7 @@ import ./curb_map { CurbMap }
 import ./curb_table { CurbTable }
 import ./planner
 import ./shown
-import ./state
+import ./today
 import ./words
 
 // The answer in one line, for the top of the page.
@@ -90,7 +90,7 @@ pub view Settings() {
         type="range"
         aria-label="Stops that the extra bus serves"
         min="1"
-        max={state.today.route.stops.size}
+        max={today.day.route.stops.size}
         value={Int(planner.bus.reach)}
         on.input={planner.set_reach(value)}
       />

@@ -1,21 +1,22 @@
 // The dialogs in which a head count is entered, changed or removed.
 import widgets/dialog
+import ./counting
 import ./effect_table { EffectTable }
 import ./finding { Finding, any_time, try_head_count }
 import ./modal
-import ./state
 import ./stop_label { StopLabel }
+import ./today
 import ./visit { Riders }
 import ./words
 
 pub view HeadCountDialog(stops_made: Size) {
   var riders: Riders? = none
-  live route = state.today.route
-  live earlier = state.today.head_count(stops_made)
-  live closes_stop = stops_made > state.today.position()
+  live route = today.day.route
+  live earlier = today.day.head_count(stops_made)
+  live closes_stop = stops_made > today.day.position()
 
   <dialog.Dialog aria-label="Head count" on.close={modal.close()}>
-    <form on.submit={state.count_heads(stops_made, @riders else return)}>
+    <form on.submit={counting.count_heads(stops_made, @riders else return)}>
       <hgroup>
         <h2>"Head count"</h2>
         <Leg stops_made={stops_made}/>
@@ -26,7 +27,7 @@ pub view HeadCountDialog(stops_made: Size) {
       </label>
       <div class="outcome" role="status">
         if @riders is some(riders) {
-          if try_head_count(state.today, stops_made, riders) is some(found) {
+          if try_head_count(today.day, stops_made, riders) is some(found) {
             <Preview found={found}/>
           }
           if riders > @route.seats {
@@ -40,7 +41,7 @@ pub view HeadCountDialog(stops_made: Size) {
       </div>
       if @earlier is some(count) { <p class="muted">"This replaces the count of {count}."</p> }
       if @closes_stop {
-        <p class="muted">"Saving moves the counter on to {state.label_at(stops_made).text()}."</p>
+        <p class="muted">"Saving moves the counter on to {today.label_at(stops_made).text()}."</p>
       }
       if @riders is some(riders) {
         <EffectTable wanted={:count_heads(stops_made, riders, any_time)}/>
@@ -64,9 +65,9 @@ pub view HeadCountDialog(stops_made: Size) {
 
 pub view RemovalDialog(stops_made: Size) {
   <dialog.AlertDialog aria-label="Remove the head count" on.close={modal.close()}>
-    <form on.submit={state.remove_head_count(stops_made)}>
+    <form on.submit={counting.remove_head_count(stops_made)}>
       <hgroup>
-        if state.today.head_count(stops_made) is some(count) {
+        if today.day.head_count(stops_made) is some(count) {
           <h2>"Remove the count of {count}?"</h2>
         }
         <Leg stops_made={stops_made}/>
@@ -81,13 +82,13 @@ pub view RemovalDialog(stops_made: Size) {
 }
 
 view Leg(stops_made: Size) {
-  live route = state.today.route
+  live route = today.day.route
 
   <p class="leg muted">
     if stops_made == 0 {
-      "Before the day's first stop, {state.label_at(0).text()}"
+      "Before the day's first stop, {today.label_at(0).text()}"
     } else {
-      "Lap {@route.lap_at(stops_made - 1)}, between {state.label_at(stops_made - 1).text()} and {state.label_at(stops_made).text()}"
+      "Lap {@route.lap_at(stops_made - 1)}, between {today.label_at(stops_made - 1).text()} and {today.label_at(stops_made).text()}"
     }
   </p>
 }
@@ -100,7 +101,7 @@ view Preview(found: Finding) {
     <ol tabindex="0" aria-label="Corrections">
       for entry in found.repaired {
         <li>
-          <span class="name"><StopLabel label={state.label_at(entry.position)}/></span>
+          <span class="name"><StopLabel label={today.label_at(entry.position)}/></span>
           <span class="busy"><i style.width="{100 * entry.visit.taps() / @most_taps}%"></i></span>
           <small class="muted">{entry.visit.taps().with_noun("tap", "taps")}</small>
           <b class.muted={entry.correction == 0}>{words.signed(entry.correction)}</b>

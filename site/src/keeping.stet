@@ -12,23 +12,23 @@ import ./route { Route }
 import ./saved
 import ./shelf
 import ./shown
-import ./state
+import ./today
 import ./visit { Riders }
 import ./wall_clock
 
 // The kept days, oldest first.
-pub live days = kept.listed(shelf.days, state.today_id)
+pub live days = kept.listed(shelf.days, today.id)
 
 // A tab that slept through another's New day has missed the day that it kept, too.
 task read_days {
-  restart on state.today_id
+  restart on today.id
 
   shelf.load()
 }
 
 pub fn start_day(on_route: Route, opening: Riders) {
   // The form stays open, so that it doesn't end a day that this tab hasn't shown.
-  if state.find_missed_change() { return }
+  if today.find_missed_change() { return }
   ended = await end_today(() => {
     // The form may have been canceled while the day was being stored.
     if modal.current != :new_day { return none }
@@ -46,8 +46,8 @@ pub fn start_day(on_route: Route, opening: Riders) {
 // goes on as it was. Storing a day takes time, so `next_day` is only asked afterward, and gives
 // none if another day is no longer wanted.
 pub fn end_today(next_day: fn() -> Day?) -> Day? {
-  state.identify_today()
-  ended = copy state.today
+  today.identify()
+  ended = copy today.day
   if not ended.is_worth_keeping() {
     discard_today(try next_day())
     return ended
@@ -62,7 +62,7 @@ pub fn end_today(next_day: fn() -> Day?) -> Day? {
 
   // The copy has to have every count, and either tab may have added one meanwhile.
   saved.day.catch_up()
-  if state.today != ended { return none }
+  if today.day != ended { return none }
 
   // Then one save both begins the next day and lists the copy, so it can't be half done.
   saved.day.set(try next_day())
@@ -79,7 +79,7 @@ pub fn end_today(next_day: fn() -> Day?) -> Day? {
 // before it was brought back and emptied, which would otherwise come onto the list.
 pub fn discard_today(next: Day) {
   // If the emptying wasn't saved, the copy isn't out of date yet.
-  if state.today_id is some(id) and not saved.day.was_refused { shelf.drop_copy(id) }
+  if today.id is some(id) and not saved.day.was_refused { shelf.drop_copy(id) }
   saved.day.set(next)
 }
 
@@ -102,6 +102,6 @@ pub fn follow_deletion() {
 // Waits until today and the kept days are up to date, even in a tab that has been asleep.
 pub fn refresh() {
   saved.deletions.catch_up()
-  if state.find_missed_change() { shelf.load() }
+  if today.find_missed_change() { shelf.load() }
   await until not shelf.load.running
 }

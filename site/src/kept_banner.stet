@@ -1,8 +1,8 @@
 // Marks the charts and tables below it as a kept day's, and stays in view while they are.
 import icons { Icon }
 import ./day { Day }
+import ./downloads
 import ./shown
-import ./state
 import ./words
 
 pub view KeptBanner(opened: Day) {
@@ -17,7 +17,7 @@ pub view KeptBanner(opened: Day) {
       <small class="route-name">{opened.route.name}</small>
       <small>"It can't be changed. Whatever you count goes to today."</small>
     </p>
-    <button on.click={state.download_day(opened)}>
+    <button on.click={downloads.offer_day(opened)}>
       <Icon name={icons.download}/>
       "Download this day"
     </button>

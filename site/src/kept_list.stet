@@ -10,7 +10,7 @@ import ./kept { KeptDay }
 import ./planner
 import ./shelf
 import ./shown
-import ./state
+import ./today
 import ./words
 
 data Row {
@@ -107,7 +107,7 @@ view Cell(row: Row, field: Str) {
       <small class="route-name">{row.route}</small>
       if @tick == :barred {
         <small class="barred">
-          "Can't be ticked: it has {words.stops(row.stops)}, and today's route has {state.today.route.stops.size}."
+          "Can't be ticked: it has {words.stops(row.stops)}, and today's route has {today.day.route.stops.size}."
         </small>
       }
     </div>

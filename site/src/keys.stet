@@ -1,8 +1,9 @@
 // The keyboard shortcuts. One list feeds both the keys and the help.
 import widgets/shortcuts { Command }
+import ./counting
 import ./history
 import ./modal
-import ./state
+import ./today
 
 pub type Shortcut = rider_on | rider_off | left_behind | head_count | next_stop | undo | redo | help
 
@@ -19,11 +20,11 @@ pub const commands: List<Command<Shortcut>> = [
 
 pub fn run(shortcut: Shortcut) {
   match shortcut {
-    :rider_on => state.tap(:ons, 1)
-    :rider_off => state.tap(:offs, 1)
-    :left_behind => state.tap(:left_behind, 1)
-    :head_count => modal.open(:head_count(state.today.stops_made()))
-    :next_stop => state.depart()
+    :rider_on => counting.tap(:ons, 1)
+    :rider_off => counting.tap(:offs, 1)
+    :left_behind => counting.tap(:left_behind, 1)
+    :head_count => modal.open(:head_count(today.day.stops_made()))
+    :next_stop => counting.depart()
     :undo => history.step_back()
     :redo => history.step_forward()
     :help => modal.open(:help)

@@ -5,7 +5,7 @@ import extra/data_table
 import ./modal
 import ./report { Entry, Lap }
 import ./shown
-import ./state
+import ./today
 import ./words
 
 // A page this long holds every stop of the longest route.
@@ -53,10 +53,10 @@ view OpeningCount() {
     if shown.is_today {
       <button
         class="count made"
-        aria-label="Change the {state.today.opening} aboard at the start"
+        aria-label="Change the {today.day.opening} aboard at the start"
         on.click={modal.open(:head_count(0))}
       >
-        "{state.today.opening}"
+        "{today.day.opening}"
       </button>
     } else {
       <b class="kept-count">"{shown.day.opening}"</b>
@@ -80,7 +80,7 @@ view Cell(entry: Entry, field: Str) {
       "{entry.visit.left_behind}"
     </span>
     else => if shown.is_today {
-      if entry.position < state.today.position() { <CountButton entry={entry}/> }
+      if entry.position < today.day.position() { <CountButton entry={entry}/> }
     } else if entry.visit.head_count is some(riders) {
       <b class="kept-count">"{riders}"</b>
     }
@@ -106,7 +106,7 @@ view StopName(entry: Entry) {
 }
 
 view CountButton(entry: Entry) {
-  live name = state.label_at(entry.position).text()
+  live name = today.label_at(entry.position).text()
 
   <button
     class="count"

@@ -1,7 +1,7 @@
 // What New day and Redo say when the browser won't store the day that they would end.
 import widgets/dialog
+import ./downloads
 import ./modal
-import ./state
 
 pub view NotKept() {
   // A long route's form may be scrolled anywhere.
@@ -10,7 +10,9 @@ pub view NotKept() {
   <p class="alert danger" id="not-kept" role="alert">
     <span>
       "This day can't be kept, since the browser's storage is full or turned off. Nothing has changed. "
-      <button type="button" class="link" on.click={state.download()}>"Download its counts"</button>
+      <button type="button" class="link" on.click={downloads.offer_today()}>
+        "Download its counts"
+      </button>
     </span>
   </p>
 }

@@ -2,6 +2,7 @@
 import icons { Icon }
 import locale
 import extra/data_table
+import ./downloads
 import ./extra_bus { Settings }
 import ./lap_table { one_page }
 import ./plan { Plan, Run, max_spare }
@@ -9,7 +10,7 @@ import ./planner
 import ./pool { Span }
 import ./shelf
 import ./shown
-import ./state
+import ./today
 import ./words
 
 pub view PlanPanel() {
@@ -54,7 +55,7 @@ pub view PlanPanel() {
             "Nobody was left behind on the {words.days(planner.ticked_count)} ticked, so there are no runs to book."
           </p>
         }
-        <button disabled={planner.ticked_count == 0} on.click={await planner.download()}>
+        <button disabled={planner.ticked_count == 0} on.click={await downloads.offer_ticked_days()}>
           <Icon name={icons.download}/>
           "Download the ticked days"
         </button>
@@ -81,7 +82,7 @@ view Booking(booking: Plan) {
   </data_table.Table>
   <p class="every-lap">
     "To join on every lap instead, the best stop is "
-    <b>{state.label_at(booking.stop).text()}</b>
+    <b>{today.label_at(booking.stop).text()}</b>
     ", picking up "
     <b>{booking.stop_pickups.with_commas()}</b>
     "."
@@ -92,7 +93,7 @@ view Cell(run: Run, field: Str) {
   <div class="run-cell">
     if field == "place" {
       <b class="run-place">
-        "{state.label_at(run.position).text()} on lap {state.today.route.lap_at(run.position)}"
+        "{today.label_at(run.position).text()} on lap {today.day.route.lap_at(run.position)}"
       </b>
       if run.call.departures is some(span) { <Departures span={span}/> }
     } else {

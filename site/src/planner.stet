@@ -1,22 +1,20 @@
 // The extra bus that the guide has in mind, and the advice that follows from it.
-import browser
 import json { Json }
 import ./advice { Reach }
-import ./day { DayId }
+import ./day { Day, DayId }
 import ./keeping
 import ./plan { Spare }
 import ./pool
 import ./route { Seats }
 import ./saved
 import ./shown
-import ./spreadsheet
-import ./state
 import ./tick { Choice, tick_for }
+import ./today
 
 pub data Budget { spare: Spare = 3 }
 pub Budget is Json
 
-pub live bus = saved.assumptions.value.bus_for(state.today.route)
+pub live bus = saved.assumptions.value.bus_for(today.day.route)
 
 // A kept day may have had fewer stops than today, or a bus with other seats.
 pub live shown_bus = saved.assumptions.value.bus_for(shown.day.route)
@@ -24,7 +22,7 @@ pub live demand = advice.demand_by_stop(shown.day, @shown_bus)
 pub live best = advice.advise(shown.day, @shown_bus)
 
 // None of these changes at a tap, so the kept days aren't gone through again.
-live todays_stops = state.today.route.stops
+live todays_stops = today.day.route.stops
 
 pub live ticks = Map.of(
   keeping.days,
@@ -40,17 +38,22 @@ live ticked_kept_days =
 live kept_calls = pool.pooled(@ticked_kept_days, @bus)
 
 pub live spare = saved.budget.spare
-live todays_choice = saved.choices.value.by_day.get(try state.today_id)
+live todays_choice = saved.choices.value.by_day.get(try today.id)
 pub live is_today_ticked = @todays_choice != :unticked
 pub live ticked_count = @ticked_kept_days.size + if @is_today_ticked { 1 } else { 0 }
 
 live calls = if @is_today_ticked {
-  pool.with_day(@kept_calls, state.today, @bus)
+  pool.with_day(@kept_calls, today.day, @bus)
 } else {
   @kept_calls
 }
 
 pub live booking = plan.plan_for(@calls, @todays_stops.size, @bus.reach, @spare)
+
+// Oldest first.
+pub fn ticked_days() -> List<Day> {
+  if @is_today_ticked { @ticked_kept_days + [today.day] } else { @ticked_kept_days }
+}
 
 pub fn set_reach(stops: Int) {
   reach = Reach.of(stops) else return
@@ -71,13 +74,4 @@ pub fn choose(id: DayId, is_ticked: Bool) {
   saved.choices.change(it => it.by_day[id] = copy choice)
 }
 
-pub fn choose_today(is_ticked: Bool) {
-  choose(state.today_id else state.identify_today(), is_ticked)
-}
-
-pub fn download() {
-  await keeping.refresh()
-  saved.choices.catch_up()
-  days = if @is_today_ticked { @ticked_kept_days + [state.today] } else { @ticked_kept_days }
-  Files.download(File([spreadsheet.days_to_csv(days)], "bus-counts-ticked-days.csv"))
-}
+pub fn choose_today(is_ticked: Bool) { choose(today.id else today.identify(), is_ticked) }

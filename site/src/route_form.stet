@@ -2,16 +2,17 @@
 import icons { Icon }
 import extra/sortable { Sortable }
 import widgets/dialog
+import ./counting
 import ./draft { Draft, StopDraft, read_number }
 import ./keeping
 import ./modal
 import ./not_kept { NotKept }
-import ./state
+import ./today
 import ./visit { Riders }
 
 pub view NewDayDialog() {
   // Another tab may change the day meanwhile, so this keeps what the form opened with.
-  var at_first = if state.today.is_sample() { Draft.blank() } else { Draft.of(state.today.route) }
+  var at_first = if today.day.is_sample() { Draft.blank() } else { Draft.of(today.day.route) }
   var typed = @at_first
   var typed_opening = "0"
   live opening = Riders.of(try read_number(@typed_opening))
@@ -20,7 +21,7 @@ pub view NewDayDialog() {
   <FormDialog label="A new day" is_changed={@is_changed}>
     <form on.submit={await keeping.start_day(@typed.to_route() else return, @opening else return)}>
       <h2>"A new day"</h2>
-      if state.today.is_worth_keeping() and not modal.says_not_kept {
+      if today.day.is_worth_keeping() and not modal.says_not_kept {
         <p class="muted">"The day that this ends will be kept."</p>
       }
       <RouteName typed={edit @typed}/>
@@ -39,16 +40,16 @@ pub view NewDayDialog() {
 }
 
 pub view RouteDialog() {
-  var typed = Draft.of(state.today.route)
-  live is_fixed = state.today.has_begun()
+  var typed = Draft.of(today.day.route)
+  live is_fixed = today.day.has_begun()
   live problem = if @is_fixed and @typed.stops.any(stop => stop.name.is_blank()) {
     some("Every stop needs a name.")
   } else {
     problem_with(@typed, 0)
   }
 
-  <FormDialog label="The route" is_changed={@typed != Draft.of(state.today.route)}>
-    <form on.submit={state.change_route(@typed.to_route() else return)}>
+  <FormDialog label="The route" is_changed={@typed != Draft.of(today.day.route)}>
+    <form on.submit={counting.change_route(@typed.to_route() else return)}>
       <h2>"The route"</h2>
       <RouteName typed={edit @typed}/>
       <SeatsField typed={edit @typed}/>

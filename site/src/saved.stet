@@ -9,8 +9,8 @@ import ./advice { Assumptions }
 import ./keeping
 import ./planner { Budget }
 import ./sample { sample_day }
-import ./state
 import ./tick { Choices }
+import ./today
 
 const day_key = "day"
 const deletions_key = "deletions"
@@ -23,10 +23,10 @@ live day_slot = storage.slot(
   sample_day(),
   area: :unsent,
   shows_notice: false,
-  on.outside_change: state.follow_other_tab(),
+  on.outside_change: today.follow_other_tab(),
 )
 
-pub live day = saver(@day_slot, :unsent, day_key, on.give_way: state.give_way(value))
+pub live day = saver(@day_slot, :unsent, day_key, on.give_way: today.give_way(value))
 
 // Undo mustn't bring back a deleted day. This count tells every tab of one, even if it was asleep.
 live deletions_slot = storage.slot(deletions_key, 0, on.outside_change: keeping.follow_deletion())

@@ -5,7 +5,7 @@ import ./keeping
 import ./label { Label, labels }
 import ./pick { Pick }
 import ./report
-import ./state
+import ./today
 
 // This is none while the page follows the lap that the bus is on.
 var picked: Pick? = none
@@ -16,12 +16,12 @@ var opened_lap = 1
 
 pub live kept_day: Day? = keeping.days.first_where(record => record.id == @opened_id)?.day
 pub live is_today = @kept_day is none
-pub live day = @kept_day else state.today
-pub live entries = if @is_today { state.entries } else { report.entries(@day) }
+pub live day = @kept_day else today.day
+pub live entries = if @is_today { today.entries } else { report.entries(@day) }
 pub live laps = report.laps(@day)
 live wanted_lap = if @is_today { @picked?.number else @laps.size } else { @opened_lap }
 pub live lap = @laps[min(@wanted_lap, @laps.size) - 1]
-live stop_labels = if @is_today { state.stop_labels } else { labels(@day.route) }
+live stop_labels = if @is_today { today.stop_labels } else { labels(@day.route) }
 
 // A day that has left the list doesn't open again by itself if it comes back.
 task close_unlisted_day {
@@ -33,12 +33,12 @@ task close_unlisted_day {
 pub fn label_at(position: Size) -> Label { @stop_labels[@day.route.stop_at(position)] }
 
 pub fn pick_lap(number: Int) {
-  if @is_today { @picked = Pick.of(state.today, number) } else { @opened_lap = number }
+  if @is_today { @picked = Pick.of(today.day, number) } else { @opened_lap = number }
 }
 
 // The chart follows the bus again once the picked lap has gone, or has become the latest.
 pub fn drop_lost_pick() {
-  if @picked is some(picked) and not picked.is_in(state.today) { @picked = none }
+  if @picked is some(picked) and not picked.is_in(today.day) { @picked = none }
 }
 
 pub fn open_day(id: DayId) {
