@@ -4,7 +4,7 @@ import json { Json }
 import ./day { Day }
 import ./relief { ExtraBus }
 import ./route { Route, Seats }
-import ./visit { Riders }
+import ./visit { left_waiting }
 
 pub type Reach = Int where it >= 1
 
@@ -61,7 +61,7 @@ pub fn demand_by_stop(day: Day, bus: ExtraBus) -> List<StopDemand> {
   claim result.sum(row => row.left_behind) == visits.sum(visit => Int(visit.left_behind))
 
   proof relief.stops_add_up(curb, lap_size)
-  waiting = left_waiting(day)
+  waiting = left_waiting(day.visits())
   stops = day.route.stops.size
   List.filled_by(stops, stop => {
     by_lap = relief.left_by_lap(waiting, stops, stop)
@@ -119,7 +119,7 @@ pub fn advise(day: Day, bus: ExtraBus) -> Advice? {
       and (bus.reach > day.route.stops.size or advice.daily_pickups <= advice.left_behind)
   }
 
-  waiting = left_waiting(day)
+  waiting = left_waiting(day.visits())
   stop = try relief.best_stop(waiting, day.route.stops.size, bus)
   run = try relief.best_run(waiting, bus)
   prove relief.daily_pickups(waiting, day.route.stops.size, bus, run % day.route.stops.size)
@@ -132,5 +132,3 @@ pub fn advise(day: Day, bus: ExtraBus) -> Advice? {
     run_pickups: relief.pickups(waiting, bus, run),
   }
 }
-
-fn left_waiting(day: Day) -> List<Riders> { day.visits().map(visit => visit.left_behind) }

@@ -1,7 +1,7 @@
 // Who was left behind at each stop on each lap, shaded so that the bad spots stand out.
 import extra/data_table
 import ./advice { StopDemand }
-import ./lap_table { one_page }
+import ./paging { one_page }
 import ./planner
 import ./shown
 

@@ -3,10 +3,10 @@ import fields
 import ./change { Change, apply }
 import ./day { Day, LocalTime }
 import ./full { as_counted, known_load }
-import ./repair { first_head_count, new_stop_keeps_the_count, opening_stops_at_a_count }
+import ./repair { new_stop_keeps_the_count, opening_stops_at_a_count }
 import ./report { Entry, entries }
 import ./sameness { entries_begin_alike }
-import ./visit { Riders }
+import ./visit { Riders, Visit }
 
 pub data Figures { correction: Int, load: Int }
 pub Figures is fields.Fields
@@ -51,6 +51,14 @@ fn stops_listed_anyway(day: Day, wanted: Change) -> Int {
   } else {
     0
   }
+}
+
+fn first_head_count(visits: [Visit]) -> (Int, Riders)? {
+  for at, visit in visits {
+    if visit.head_count is some(counted) { return (at, counted) }
+  }
+
+  none
 }
 
 // Each stop that's shown has its own figures, before and after, and any other keeps its figures.

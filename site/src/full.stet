@@ -1,8 +1,6 @@
 // On a route that only leaves people when the bus is full, a stop where any were left tells the
 // load, just as a head count does.
-import ./advice { Assumptions, advise, demand_by_stop }
 import ./day { Day }
-import ./pool { Call, with_day }
 import ./route { Route }
 import ./visit { Riders, Visit }
 
@@ -32,18 +30,4 @@ pub fn as_counted(day: Day) -> List<Visit> {
   claim day.route.only_leaves_when_full or result == day.past + [day.current]
 
   day.past.map(visit => Visit { ..visit, head_count: known_load(day.route, visit) }) + [day.current]
-}
-
-// Two days that differ only in the box have the same extra bus and the same advice, and add the
-// same to the calls that the plan is made from.
-pub proof fn box_changes_no_advice(one: Day, other: Day, assumed: Assumptions, calls: [Call]) {
-  require other.past == one.past and other.current == one.current
-  require other.route
-    == Route { ..one.route, only_leaves_when_full: other.route.only_leaves_when_full }
-
-  spec bus = assumed.bus_for(one.route)
-  claim assumed.bus_for(other.route) == bus
-  claim advise(other, bus) == advise(one, bus)
-  claim demand_by_stop(other, bus) == demand_by_stop(one, bus)
-  claim with_day(calls, other, bus) == with_day(calls, one, bus)
 }

@@ -8,6 +8,7 @@ import ./day { DayId }
 import ./keeping
 import ./kept { KeptDay }
 import ./planner
+import ./report
 import ./shelf
 import ./shown
 import ./today
@@ -27,7 +28,6 @@ data Row {
 Row is fields.Fields
 
 fn Row.of(record: KeptDay) -> Row {
-  visits = record.day.visits()
   Row {
     id: record.id,
     rank: record.rank,
@@ -35,8 +35,8 @@ fn Row.of(record: KeptDay) -> Row {
     began: record.day.first_departure(),
     route: record.day.route.name,
     stops: record.day.route.stops.size,
-    boarded: visits.sum(visit => Int(visit.ons)),
-    left_behind: visits.sum(visit => Int(visit.left_behind)),
+    boarded: report.total_boarded(record.day),
+    left_behind: report.total_left_behind(record.day),
   }
 }
 

@@ -3,13 +3,11 @@ import icons { Icon }
 import locale
 import extra/data_table
 import ./modal
+import ./paging { one_page }
 import ./report { Entry, Lap }
 import ./shown
 import ./today
 import ./words
-
-// A page this long holds every stop of the longest route.
-pub const one_page = data_table.Query { page_size: 100 }
 
 // The rows stay in the route's order, in which each load follows from the one above.
 fn column(field: Str, label: Str, numeric: Bool = true) -> data_table.Column {

@@ -4,7 +4,7 @@ import locale
 import extra/data_table
 import ./downloads
 import ./extra_bus { Settings }
-import ./lap_table { one_page }
+import ./paging { one_page }
 import ./plan { Plan, Run, max_spare }
 import ./planner
 import ./pool { Span }

@@ -4,6 +4,7 @@ import time { TimeOfDay }
 import ./day { Day }
 import ./pooling { adding_a_day, is_pool, left_all_day, left_on, taken_on }
 import ./relief { ExtraBus }
+import ./visit { left_waiting }
 
 // One stop on one lap, on all of the days together.
 pub data Call {
@@ -44,7 +45,7 @@ pub fn with_day(calls: [Call], counted: Day, bus: ExtraBus) -> List<Call> {
   }
 
   visits = counted.visits()
-  waiting = visits.map(visit => visit.left_behind)
+  waiting = left_waiting(visits)
   List.filled_by(max(calls.size, visits.size), at => {
     call = calls.get(at) else Call {}
     if at >= visits.size { return call }

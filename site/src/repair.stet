@@ -29,14 +29,6 @@ pub fn corrected_loads(opening: Riders, visits: [Visit]) -> List<Int> {
   loads
 }
 
-pub fn first_head_count(visits: [Visit]) -> (Int, Riders)? {
-  for at, visit in visits {
-    if visit.head_count is some(counted) { return (at, counted) }
-  }
-
-  none
-}
-
 pub spec fn count_before(opening: Riders, visits: [Visit], at: Int) -> Riders? {
   if at == 0 { opening } else { visits[at - 1].head_count }
 }

@@ -116,10 +116,17 @@ pub fn totals(day: Day) -> Totals {
 
   all = entries(day)
   Totals {
-    boarded: all.sum(entry => Int(entry.visit.ons)),
-    left_behind: all.sum(entry => Int(entry.visit.left_behind)),
+    boarded: total_boarded(day),
+    left_behind: total_left_behind(day),
     head_counts: all.count(entry => entry.visit.head_count is not none),
     corrected: all.sum(entry => entry.correction.abs()),
     peak: max(all.map(entry => entry.load).max() else 0, day.opening),
   }
+}
+
+// These two need no repair, so the list of kept days can have them for a year of days at once.
+pub fn total_boarded(day: Day) -> Int { day.past.sum(visit => Int(visit.ons)) + day.current.ons }
+
+pub fn total_left_behind(day: Day) -> Int {
+  day.past.sum(visit => Int(visit.left_behind)) + day.current.left_behind
 }

@@ -23,3 +23,6 @@ pub fn Visit.taps(self) -> Int { @ons + @offs }
 
 // How much the load changed, if every tap was right.
 pub fn Visit.net(self) -> Int { @ons - @offs }
+
+// How many were left at each of these, which is all that an extra bus goes by.
+pub fn left_waiting(visits: [Visit]) -> List<Riders> { visits.map(visit => visit.left_behind) }
