@@ -8,7 +8,9 @@ import ./report { Entry }
 import ./sameness { entries_begin_alike }
 import ./visit { Riders }
 
-// A view can't read the clock, and the time makes no difference to a load.
+// A view can't read the clock, so a count is previewed as if it were made at this moment. It has a
+// date because a count can be the first departure, which dates the day. Neither that nor the time
+// makes any difference to a load, and the previewed day is never saved.
 pub const any_time = LocalTime {
   date: Date.from_day_number(0),
   time: TimeOfDay.from_ms_since_midnight(0),

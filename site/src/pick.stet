@@ -4,7 +4,7 @@ import ./day { Day, keeps_the_record }
 import ./visit { Visit }
 
 // Another day may have a lap of the same number, so a lap is also known by its taps and times.
-pub type Pick { pub readonly number: Int, date: Date?, calls: List<Visit> }
+pub type Pick { pub readonly number: Int, date: Date?, visits: List<Visit> }
 
 // Only a lap that the bus has finished can be picked.
 pub fn Pick.of(day: Day, number: Int) -> Pick? {
@@ -13,8 +13,8 @@ pub fn Pick.of(day: Day, number: Int) -> Pick? {
 
   stops = day.route.stops.size
   if not (1 <= number < day.route.lap_at(day.position())) { return none }
-  calls = day.past[(number - 1) * stops..number * stops]
-  Pick { number, date: day.date, calls: calls.map(visit => Visit { ..visit, head_count: none }) }
+  visits = day.past[(number - 1) * stops..number * stops]
+  Pick { number, date: day.date, visits: visits.map(visit => Visit { ..visit, head_count: none }) }
 }
 
 pub fn Pick.is_in(self, day: Day) -> Bool { Pick.of(day, @number) == self }

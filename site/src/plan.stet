@@ -2,7 +2,7 @@
 import fields
 import ./pool { Call }
 import ./relief
-import ./run_sets { is_best, taken }
+import ./run_sets { is_best, pickups }
 import ./runs { best_runs }
 
 pub const max_spare = 12
@@ -29,19 +29,19 @@ pub fn plan_for(calls: [Call], stops: Size, reach: Size, spare: Spare) -> Plan? 
     joins = made.runs.map(run => run.position)
     is_best(calls, reach, spare, 0, joins)
       and (every run in made.runs { calls.get(run.position) == run.call })
-      and made.pickups == taken(calls, joins)
+      and made.pickups == pickups(calls, joins)
       and made.left_behind == calls.sum(call => call.left_behind)
   }
 
   // No stop picks up more on every lap. In a tie, it's where more were left, and then the earlier.
-  spec taken_at = calls.map(call => call.pickups)
+  spec pickups_at = calls.map(call => call.pickups)
   spec left_at = calls.map(call => call.left_behind)
-  claim (result is none) == every stop in 0..stops { stop_total(taken_at, stops, stop) <= 0 }
+  claim (result is none) == every stop in 0..stops { stop_total(pickups_at, stops, stop) <= 0 }
   claim if result is some(made) {
     made.stop < stops
-      and made.stop_pickups == stop_total(taken_at, stops, made.stop)
+      and made.stop_pickups == stop_total(pickups_at, stops, made.stop)
       and every stop in 0..stops {
-        (stop_total(taken_at, stops, stop), stop_total(left_at, stops, stop), -stop)
+        (stop_total(pickups_at, stops, stop), stop_total(left_at, stops, stop), -stop)
           <= (made.stop_pickups, stop_total(left_at, stops, made.stop), -made.stop)
       }
   }

@@ -39,7 +39,7 @@ test "a run's departures are the earliest and latest, in whatever order the days
 
 expect plan_for([], 3, 1, 1) is none
 
-// The rest is a plain model of the ticket's words, which tries every set of runs.
+// The rest is a plain model of README.md's rules, which tries every set of runs.
 fn waiting_at(counted: Day, at: Int) -> Int { counted.visits().get(at)?.left_behind else 0 }
 
 fn drive(counted: Day, bus: ExtraBus, from: Int) -> Int {
@@ -48,11 +48,11 @@ fn drive(counted: Day, bus: ExtraBus, from: Int) -> Int {
   aboard
 }
 
-fn taken_by(days: [Day], bus: ExtraBus, set: [Int]) -> Int {
+fn pickups_by(days: [Day], bus: ExtraBus, set: [Int]) -> Int {
   set.sum(from => days.sum(counted => drive(counted, bus, from)))
 }
 
-fn met_by(days: [Day], set: [Int]) -> Int {
+fn left_at(days: [Day], set: [Int]) -> Int {
   set.sum(from => days.sum(counted => waiting_at(counted, from)))
 }
 
@@ -76,25 +76,26 @@ test "the plan is the best of all the sets of runs, and has the best stop" {
   spare = Spare(1 + rng.below(5))
   positions = List.filled_by(longest_day, at => Int(at))
   found = plan_of(days, bus, spare)
-  expect (found is none) == (met_by(days, positions) == 0)
+  expect (found is none) == (left_at(days, positions) == 0)
   made = found else return
 
   sets = List
     .filled_by(1 << longest_day, bits => positions.filter(at => (bits >> at) & 1 == 1))
     .filter(set => set.size <= spare and shares_no_call(set, bus.reach))
-  best = sets.min_by(set => (-taken_by(days, bus, set), set.size, -met_by(days, set), copy set))
+  best = sets.min_by(set => (-pickups_by(days, bus, set), set.size, -left_at(days, set), copy set))
     else panic("the empty set is allowed")
   expect made.runs.map(run => Int(run.position)) == best
-  expect made.pickups == taken_by(days, bus, best) and made.left_behind == met_by(days, positions)
+  expect made.pickups == pickups_by(days, bus, best)
+    and made.left_behind == left_at(days, positions)
   for run in made.runs {
-    expect run.call.pickups == taken_by(days, bus, [run.position])
+    expect run.call.pickups == pickups_by(days, bus, [run.position])
     expect run.call.days_helped == days.count(counted => drive(counted, bus, run.position) > 0)
   }
 
   laps = List.filled_by(stops, stop => positions.filter(at => at % stops == stop))
-  every_lap = laps.min_by(set => (-taken_by(days, bus, set), -met_by(days, set), set[0]))
+  every_lap = laps.min_by(set => (-pickups_by(days, bus, set), -left_at(days, set), set[0]))
     else panic("there are stops")
-  expect (Int(made.stop), made.stop_pickups) == (every_lap[0], taken_by(days, bus, every_lap))
+  expect (Int(made.stop), made.stop_pickups) == (every_lap[0], pickups_by(days, bus, every_lap))
 
   if days.size == 1 {
     own = advice.advise(days[0], bus)

@@ -2,7 +2,7 @@
 import fields
 import time { TimeOfDay }
 import ./day { Day }
-import ./pooling { adding_a_day, is_pool, left_all_day, left_on, taken_on }
+import ./pooling { adding_a_day, is_pool, left_all_day, left_on, pickups_on }
 import ./relief { ExtraBus }
 import ./visit { left_waiting }
 
@@ -40,8 +40,8 @@ pub fn with_day(calls: [Call], counted: Day, bus: ExtraBus) -> List<Call> {
   claim every at, call in result {
     was = calls.get(at) else Call {}
     call.left_behind == was.left_behind + left_on(counted, at)
-      and call.pickups == was.pickups + taken_on(counted, bus, at)
-      and call.days_helped == was.days_helped + if taken_on(counted, bus, at) > 0 { 1 } else { 0 }
+      and call.pickups == was.pickups + pickups_on(counted, bus, at)
+      and call.days_helped == was.days_helped + if pickups_on(counted, bus, at) > 0 { 1 } else { 0 }
   }
 
   visits = counted.visits()
@@ -49,11 +49,11 @@ pub fn with_day(calls: [Call], counted: Day, bus: ExtraBus) -> List<Call> {
   List.filled_by(max(calls.size, visits.size), at => {
     call = calls.get(at) else Call {}
     if at >= visits.size { return call }
-    taken = relief.pickups(waiting, bus, at)
+    pickups = relief.pickups(waiting, bus, at)
     Call {
       left_behind: call.left_behind + waiting[at],
-      pickups: call.pickups + taken,
-      days_helped: call.days_helped + if taken > 0 { 1 } else { 0 },
+      pickups: call.pickups + pickups,
+      days_helped: call.days_helped + if pickups > 0 { 1 } else { 0 },
       departures: widened(call.departures, visits[at].departed),
     }
   })

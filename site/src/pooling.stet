@@ -3,7 +3,7 @@ import ./day { Day }
 import ./plan { Spare, plan_for }
 import ./pool { Call }
 import ./relief { ExtraBus }
-import ./run_sets { is_allowed, taken }
+import ./run_sets { is_allowed, pickups }
 import ./visit { Riders }
 
 pub spec fn curb(counted: Day) -> List<Riders> {
@@ -17,7 +17,7 @@ pub spec fn left_on(counted: Day, at: Size) -> Int {
   if at < curb(counted).size { Int(curb(counted)[at]) } else { 0 }
 }
 
-pub spec fn taken_on(counted: Day, bus: ExtraBus, at: Size) -> Int {
+pub spec fn pickups_on(counted: Day, bus: ExtraBus, at: Size) -> Int {
   if at < curb(counted).size {
     relief.aboard_after(curb(counted), bus.seats, at, bus.reach)
   } else {
@@ -30,8 +30,8 @@ pub spec fn is_pool(calls: [Call], days: [Day], bus: ExtraBus) -> Bool {
     and calls.sum(call => call.left_behind) == days.sum(counted => left_all_day(counted))
     and every at, call in calls {
       call.left_behind == days.sum(counted => left_on(counted, at))
-        and call.pickups == days.sum(counted => taken_on(counted, bus, at))
-        and call.days_helped == days.count(counted => taken_on(counted, bus, at) > 0)
+        and call.pickups == days.sum(counted => pickups_on(counted, bus, at))
+        and call.days_helped == days.count(counted => pickups_on(counted, bus, at) > 0)
     }
 }
 
@@ -75,13 +75,13 @@ pub proof fn nobody_is_picked_up_twice(
   if plan_for(calls, stops, bus.reach, spare) is some(made) {
     spec runs = made.runs.map(run => run.position)
     days_give_no_more(calls, days, bus, spare, runs)
-    prove taken(calls, runs) == runs.sum(at => days.sum(counted => taken_on(counted, bus, at)))
+    prove pickups(calls, runs) == runs.sum(at => days.sum(counted => pickups_on(counted, bus, at)))
   }
 }
 
 proof fn days_give_no_more(calls: [Call], days: [Day], bus: ExtraBus, spare: Int, runs: [Size]) {
   require is_allowed(calls, bus.reach, spare, 0, runs)
-  claim runs.sum(at => days.sum(counted => taken_on(counted, bus, at)))
+  claim runs.sum(at => days.sum(counted => pickups_on(counted, bus, at)))
     <= days.sum(counted => left_all_day(counted))
 
   if days.size > 0 {
@@ -102,7 +102,7 @@ proof fn day_gives_no_more(
   decreases runs.size
 
   spec waiting = curb(counted)
-  claim runs.sum(at => taken_on(counted, bus, at))
+  claim runs.sum(at => pickups_on(counted, bus, at))
     <= waiting[min(from, waiting.size)..].sum(people => Int(people))
 
   if runs.size > 0 {

@@ -1,4 +1,7 @@
 // Turns a day's taps and head counts into the load after every stop.
+//
+// Here a head count takes in full stops too. The visits come from `full.as_counted`, which puts the
+// seats in as the head count of each full stop that has none.
 import ./stretch { settle }
 import ./visit { Riders, Visit }
 

@@ -11,17 +11,17 @@ pub spec fn is_allowed(calls: [Call], reach: Int, spare: Int, from: Int, runs: [
     }
 }
 
-pub spec fn taken(calls: [Call], runs: [Size]) -> Int {
+pub spec fn pickups(calls: [Call], runs: [Size]) -> Int {
   runs.sum(at => calls.get(at)?.pickups else 0)
 }
 
-pub spec fn met(calls: [Call], runs: [Size]) -> Int {
+pub spec fn at_joining(calls: [Call], runs: [Size]) -> Int {
   runs.sum(at => calls.get(at)?.left_behind else 0)
 }
 
 // More pickups come first, then fewer runs, and then more people at the joining calls.
 pub spec fn merit(calls: [Call], runs: [Size]) -> (Int, Int, Int) {
-  (taken(calls, runs), -runs.size, met(calls, runs))
+  (pickups(calls, runs), -runs.size, at_joining(calls, runs))
 }
 
 // Where two sets first differ, this one has the earlier run.

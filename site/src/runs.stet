@@ -1,26 +1,27 @@
 // Chooses the few runs that pick up most. Taking the best run first won't do, since it may be in
 // the way of two that are better together. A run is known by the position where it joins.
 import ./pool { Call }
-import ./run_sets { best_joins_or_waits, is_best, met, taken }
+import ./run_sets { at_joining, best_joins_or_waits, is_best, pickups }
 
-data Choice { runs: List<Size> = [], pickups: Int = 0, at_joining: Int = 0 }
+// Some runs, with how many they pick up, and how many were left at the calls where they join.
+data RunSet { runs: List<Size> = [], pickups: Int = 0, at_joining: Int = 0 }
 
-fn Choice.merit(self) -> (Int, Int, Int) { (@pickups, -@runs.size, @at_joining) }
+fn RunSet.merit(self) -> (Int, Int, Int) { (@pickups, -@runs.size, @at_joining) }
 
-spec fn is_best_choice(calls: [Call], reach: Int, spare: Int, from: Int, choice: Choice) -> Bool {
-  is_best(calls, reach, spare, from, choice.runs)
-    and choice.pickups == taken(calls, choice.runs)
-    and choice.at_joining == met(calls, choice.runs)
+spec fn is_best_set(calls: [Call], reach: Int, spare: Int, from: Int, set: RunSet) -> Bool {
+  is_best(calls, reach, spare, from, set.runs)
+    and set.pickups == pickups(calls, set.runs)
+    and set.at_joining == at_joining(calls, set.runs)
 }
 
 pub fn best_runs(calls: [Call], reach: Size, spare: Size) -> List<Size> {
   require reach >= 1
   claim is_best(calls, reach, spare, 0, result)
 
-  var best = List.filled(calls.size + 1, Choice {})
+  var best = List.filled(calls.size + 1, RunSet {})
   for used in 0..spare {
-    // Each pass has the best choice from every position, with this many runs to spare.
-    invariant every from, choice in best { is_best_choice(calls, reach, used, from, choice) }
+    // Each pass has the best set from every position, with this many runs to spare.
+    invariant every from, set in best { is_best_set(calls, reach, used, from, set) }
 
     best = with_another_run(calls, reach, used, best)
   }
@@ -28,22 +29,22 @@ pub fn best_runs(calls: [Call], reach: Size, spare: Size) -> List<Size> {
   best[0].runs
 }
 
-// `fewer` has the best choice from each position on. This gives the same with one more run to
+// `fewer` has the best set from each position on. This gives the same with one more run to
 // spare.
-fn with_another_run(calls: [Call], reach: Size, spare: Size, fewer: [Choice]) -> List<Choice> {
+fn with_another_run(calls: [Call], reach: Size, spare: Size, fewer: [RunSet]) -> List<RunSet> {
   proved require reach >= 1 and fewer.size == calls.size + 1
-  proved require every from, choice in fewer { is_best_choice(calls, reach, spare, from, choice) }
+  proved require every from, set in fewer { is_best_set(calls, reach, spare, from, set) }
   claim result.size == calls.size + 1
-  claim every from, choice in result { is_best_choice(calls, reach, spare + 1, from, choice) }
+  claim every from, set in result { is_best_set(calls, reach, spare + 1, from, set) }
 
-  var best = List.filled(calls.size + 1, Choice {})
+  var best = List.filled(calls.size + 1, RunSet {})
   for at in reverse 0..calls.size {
     invariant every from in at + 1..=calls.size {
-      is_best_choice(calls, reach, spare + 1, from, best[from])
+      is_best_set(calls, reach, spare + 1, from, best[from])
     }
 
     rest = fewer[min(at + reach, calls.size)]
-    joining = Choice {
+    joining = RunSet {
       runs: [at] + rest.runs,
       pickups: calls[at].pickups + rest.pickups,
       at_joining: calls[at].left_behind + rest.at_joining,

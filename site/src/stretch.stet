@@ -1,4 +1,5 @@
 // Repairs one stretch: the stops after one head count, up to the next or to where the bus is now.
+// As in repair.stet, a head count takes in full stops too.
 import ./fairness { are_fair, favors_busier, joining_keeps_fairness, near_shares_are_in_ratio }
 import ./reckoning { counting_on, fixes, gap, lower_reckoning, riders_moved }
 import ./shares { rounds_by_remainder, share_out }
