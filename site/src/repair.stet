@@ -110,16 +110,8 @@ pub proof fn opening_stops_at_a_count(one: Riders, other: Riders, visits: [Visit
   }
 }
 
-// Between two head counts, the loads are those of that stretch, settled by itself.
-pub proof fn one_stretch_is_settled(start: Riders, visits: [Visit]) {
-  require not visits.is_empty()
-  require every at in 0..visits.size - 1 { visits[at].head_count is none }
-  claim corrected_loads(start, visits) == settle(start, visits, visits[visits.size - 1].head_count)
-
-  every_stretch_is_settled(start, visits, 0, visits.size, start)
-}
-
-// That goes for every stretch of a day, so all that's proved of `settle` holds wherever it's used.
+// Between two head counts, the loads are those of that stretch, settled by itself. So all that's
+// proved of `settle` holds for every stretch of a day.
 pub proof fn every_stretch_is_settled(
   opening: Riders,
   visits: [Visit],

@@ -102,7 +102,6 @@ pub fn laps(day: Day) -> List<Lap> {
 pub data Totals {
   boarded: Int,
   left_behind: Int,
-  head_counts: Int,
   // Corrections in either direction count, so that they don't cancel out.
   corrected: Int,
   peak: Int,
@@ -118,7 +117,6 @@ pub fn totals(day: Day) -> Totals {
   Totals {
     boarded: total_boarded(day),
     left_behind: total_left_behind(day),
-    head_counts: all.count(entry => entry.visit.head_count is not none),
     corrected: all.sum(entry => entry.correction.abs()),
     peak: max(all.map(entry => entry.load).max() else 0, day.opening),
   }

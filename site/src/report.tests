@@ -18,8 +18,7 @@ test "a day that hasn't begun has one lap, with just the first stop" {
 }
 
 test "the totals count corrections in both directions" {
-  expect totals(worked_day())
-    == Totals { boarded: 26, left_behind: 12, head_counts: 2, corrected: 7, peak: 20 }
+  expect totals(worked_day()) == Totals { boarded: 26, left_behind: 12, corrected: 7, peak: 20 }
 }
 
 // Each stop's correction and load, and whether it's marked as full.

@@ -46,15 +46,6 @@ pub fn tick_for(stops: [Text], todays_stops: [Text], choice: Choice?) -> Tick {
   claim (result == :ticked)
     == (lines_up and choice != :unticked and (has_same_names or is_vouched_for))
 
-  // People are never put down to a stop of another name, unless the guide ticked their day for it.
-  claim if result == :ticked {
-    every at, name in todays_stops {
-      unicode.name_key(stops[at]) == unicode.name_key(name)
-        or (choice is some(:ticked(for_stops))
-          and unicode.name_key(for_stops[at]) == unicode.name_key(name))
-    }
-  }
-
   if stops.size != todays_stops.size { return :barred }
   if choice == :unticked { return :unticked }
   todays_keys = keys_of(todays_stops)

@@ -7,8 +7,6 @@ pub fn signed(change: Int) -> Text {
   if change > 0 { "+{change}" } else if change < 0 { "−{-change}" } else { "0" }
 }
 
-pub fn riders(count: Int) -> Text { count.with_noun("rider", "riders") }
-
 pub fn stops(count: Int) -> Text { count.with_noun("stop", "stops") }
 
 pub fn days(count: Int) -> Text { count.with_noun("day", "days") }
