@@ -10,138 +10,144 @@ import sys
 import tempfile
 
 # Each is a file in site/src, some of its text, what that becomes, and what has to notice: a file of
-# tests, or the prover.
+# tests, or the prover. If the text is there more than once, it's the last that's changed.
 MISTAKES = [
-    # What the assertions in "Test the figures that planted mistakes got past" were aimed at.
-    ("counter", "here={stop == @route.stop_at(@position)}", "here={stop == @position}", "counter"),
-    ("counter", "passed={stop < @route.stop_at(@position)}", "passed={stop < @position}", "counter"),
-    ("day_chart", '{@seats.with_noun("seat"', '{@range.high.with_noun("seat"', "day_chart"),
-    ("scale", "F64(@high - riders)", "F64(riders - @low)", "day_chart"),
-    ("curb_table", "50 * people / worst", "50 * worst / max(people, 1)", "extra_bus"),
-    ("head_count", "100 * entry.visit.taps() /", "100 * Int(entry.visit.ons) /", "head_count"),
-    ("finding", "day.past[..stops_made - 1]", "day.past[..min(stops_made, day.past.size)]", "head_count"),
-    ("history", "  @steps.record(before)\n  today.notice_change()", "  @steps.record(before)", "route_form"),
-    ("masthead", "{downloads.offer_today()}", "{modal.close()}", "spreadsheet"),
+    # What's recorded.
+    ("day", "  if stops_made == 0 { @opening = riders }", "  @route.seats = 1\n  if stops_made == 0 { @opening = riders }", "prove"),
+    ("day", "{ @depart(now) }", "{ @depart(now); @depart(now) }", "prove"),
+    ("day", "].head_count = none", "].head_count = none\n  @past[stops_made - 1].departed = none", "prove"),
+    ("day", "pub fn Day.change_route", "pub fn Day.tidy(edit self) { @current = Visit {} }\n\npub fn Day.change_route", "prove"),
+    ("day", "pub fn Day.change_route", "pub fn Day.tidy(edit self) { @opening = 0 }\n\npub fn Day.change_route", "prove"),
+    ("day", "@has_begun() and not @is_sample()", "@has_begun()", "kept_list"),
+    ("day", "@has_begun() and not @is_sample()", "not @is_sample()", "kept_list"),
+    ("day", "@past.is_empty() and not @is_sample() {", "not @is_sample() {", "prove"),
+    ("change", "{ day.change_route(wanted) }", "{ day = Day.sample(wanted, day.opening, day.past) }", "prove"),
+    ("change", "day.remove_head_count(stops_made)", "day.remove_head_count(1)", "prove"),
+    ("change", "=> day.depart(now)", "=> day.count_heads(day.position() + 1, 0, now)", "prove"),
+    ("change", "{ day.change_route(wanted) }", "{}", "prove"),
+    ("wall_clock", "time.date(local)", "time.date(moment)", "wall_clock"),
 
-    # The repair.
+    # The repair, and full stops.
     ("visit", "{ @ons + @offs }", "{ @ons + 2 * @offs }", "prove"),
     ("shares", "if number >= numbers[best]", "if number > numbers[best]", "prove"),
     ("stretch", "List.filled(visits.size, 1)", "List.filled_by(visits.size, at => at + 1)", "prove"),
     ("stretch", "if load < loads[lowest]", "if load <= loads[lowest]", "prove"),
     ("stretch", "lowest = lowest_position(loads)", "lowest = loads.find_where(load => load < 0) else 0", "prove"),
     ("stretch", "lowest = lowest_position(loads)", "lowest = loads.find_where(load => load < 0) else 0", "repair"),
+    ("full", "visit.left_behind > 0", "visit.left_behind > 1", "prove"),
+    ("full", "on_route.only_leaves_when_full and ", "", "prove"),
+    ("full", "visit.head_count is none and ", "", "prove"),
     ("report", "taps_alone: uncorrected[at]", "taps_alone: max(uncorrected[at], 0)", "prove"),
     ("report", "else 0, day.opening)", "else 0, 0)", "prove"),
     ("report", "entry.correction.abs()", "entry.correction", "report"),
+    ("report", "at < day.position()", "at <= day.position()", "prove"),
+    ("report", "loads[at] >= day.route.seats", "loads[at] == day.route.seats", "prove"),
+    ("report", "visit: made[at]", "visit: as_counted(day)[at]", "full"),
+    ("report", " + day.current.ons", "", "kept_list"),
 
-    # The advice.
+    # A head count's preview.
+    ("finding", "day.past[..stops_made - 1]", "day.past[..min(stops_made, day.past.size)]", "head_count"),
+    ("finding", "riders, any_time))\n  previous", "min(riders, 99), any_time))\n  previous", "prove"),
+    ("finding", "visit => visit.head_count is not none", "visit => known_load(day.route, visit) is not none", "prove"),
+    ("effect", "@before != @after", "@before.load != @after.load", "prove"),
+    ("effect", ".filled_by(was.size,", ".filled_by(was.size - 1,", "prove"),
+    ("effect", "{ correction: entry.correction, load: entry.load }", "{ correction: entry.correction, load: entry.taps_alone }", "prove"),
+    ("effect", "first_head_count(as_counted(day))", "first_head_count(day.past)", "head_count"),
+    ("head_count", "100 * entry.visit.taps() /", "100 * Int(entry.visit.ons) /", "head_count"),
+    ("head_count", "counting.count_heads(stops_made,", "counting.count_heads(today.day.stops_made(),", "today"),
+    ("head_count", "modal.open(:removal(stops_made))", "counting.remove_head_count(stops_made)", "prove"),
+    ("head_count", "{:remove_head_count(stops_made)}", "{:remove_head_count(1)}", "effect_table"),
+    ("effect_table", "max(@shifts.size, 1)", "100", "head_count"),
+
+    # A day's own advice.
     ("relief", "min(position + bus.reach, waiting.size)]", "min(position + bus.reach + 1, waiting.size)]", "prove"),
     ("relief", "(people, at_first_stop[at]) > (", "(people, at_first_stop[at]) >= (", "prove"),
     ("advice", "left_behind: by_lap.sum()", "left_behind: by_lap.max() else 0", "prove"),
     ("advice", "left_behind: waiting.sum(", "left_behind: waiting[1..].sum(", "prove"),
-
-    # The record, and the preview.
-    ("day", "  if stops_made == 0 { @opening = riders }", "  @route.seats = 1\n  if stops_made == 0 { @opening = riders }", "prove"),
-    ("day", "{ @depart(now) }", "{ @depart(now); @depart(now) }", "prove"),
-    ("day", "].head_count = none", "].head_count = none\n  @past[stops_made - 1].departed = none", "prove"),
-    ("day", "pub fn Day.change_route", "pub fn Day.tidy(edit self) { @current = Visit {} }\n\npub fn Day.change_route", "prove"),
-    ("change", "{ day.change_route(wanted) }", "{ day = Day.sample(wanted, day.opening, day.past) }", "prove"),
-    ("change", "day.remove_head_count(stops_made)", "day.remove_head_count(1)", "prove"),
-    ("change", "=> day.depart(now)", "=> day.count_heads(day.position() + 1, 0, now)", "prove"),
-    ("change", "{ day.change_route(wanted) }", "{}", "prove"),
-    ("day", "pub fn Day.change_route", "pub fn Day.tidy(edit self) { @opening = 0 }\n\npub fn Day.change_route", "prove"),
-    ("counting", "{ submit(:change_route(wanted)) }", "{ submit(:change_route(wanted)); saved.day.set(day.Day.sample(wanted, 0, [])) }", "prove"),
-    ("keys", "counting.tap(:offs, 1)", "counting.tap(:offs, 2)", "prove"),
-    ("finding", "riders, any_time))\n  previous", "min(riders, 99), any_time))\n  previous", "prove"),
-
-    # The page's wiring, which no claim covers.
-    ("history", "@steps.record(before)", "@steps.record(today.day)", "today"),
-    ("history", "  if before == today.day { return }\n", "", "counter"),
-    ("today", "  history.clear()\n  modal", "  modal", "today"),
-    ("saved", "area: :unsent", "area: :local", "app"),
-    ("app", ", offline: site.Offline {}", "", "app"),
-    ("head_count", "counting.count_heads(stops_made,", "counting.count_heads(today.day.stops_made(),", "today"),
-    ("lap_table", '"{entry.visit.ons}"', '"{entry.visit.ons + max(entry.correction, 0)}"', "today"),
-    ("planner", "it.seats = seats", "it.reach = seats", "extra_bus"),
-    ("draft", "@stops.size >= max_stops", "@stops.size > max_stops", "route_form"),
-    ("draft", "names.size <= max_stops", "names.size < max_stops", "route_form"),
-    ("history", "max_steps: 200", "max_steps: 20", "counter"),
-    ("modal", " | :route)", ")", "route_form"),
-    ("counting", "if is_current { make(wanted) }", "make(wanted)", "today"),
-    ("keeping", "  if today.find_missed_change() { return }\n", "", "today"),
-    ("downloads", "  saved.day.catch_up()\n", "", "today"),
-    ("fingers", "not pointer.is_primary", "@have_overlapped and pointer.is_primary", "counter"),
-    ("counter", "counting.tap(tally, -1)", "counting.tap(tally, 1)", "counter"),
-    ("spreadsheet", '"Tapped off", "Tapped on"', '"Tapped on", "Tapped off"', "spreadsheet"),
-    ("lap_table", 'column("offs", "Off")', 'column("offs", "On")', "lap_table"),
+    ("curb_table", "50 * people / worst", "50 * worst / max(people, 1)", "extra_bus"),
     ("curb_table", '"Lap {lap}"', '"Lap {lap - 1}"', "extra_bus"),
-
-    # All that a head count changes, and the riders at the start.
-    ("effect", "@before != @after", "@before.load != @after.load", "prove"),
-    ("effect", ".filled_by(was.size,", ".filled_by(was.size - 1,", "prove"),
-    ("effect", "{ correction: entry.correction, load: entry.load }", "{ correction: entry.correction, load: entry.taps_alone }", "prove"),
-    ("head_count", "modal.open(:removal(stops_made))", "counting.remove_head_count(stops_made)", "prove"),
-    ("head_count", "{:remove_head_count(stops_made)}", "{:remove_head_count(1)}", "effect_table"),
-    ("effect_table", "max(@shifts.size, 1)", "100", "head_count"),
-    ("lap_table", ":head_count(0)", ":head_count(1)", "effect_table"),
-    ("modal", " | :removal(_)", "", "head_count"),
-
-    # The picked lap, the two questions, shared names and the curb table.
-    ("today", "modal.close_if_about_stops()\n  notice_change()", "modal.close_if_about_stops()", "day_chart"),
-    ("pick", "Pick.of(day, @number) == self", "Pick.of(day, @number) is not none", "day_chart"),
-    ("today", "  counting.forget_last_move()\n", "", "moved_on"),
-    ("counting", "  saved.day.catch_up()\n  match", "  match", "moved_on"),
-    ("moved_on", "= 800ms", "= 8ms", "moved_on"),
-    ("label", "name => unicode.name_key(name)", "name => name.lower_ascii()", "label"),
-    ("label", "keys[..stop].has(keys[stop]) or ", "", "prove"),
-    ("route_form", ' or @typed_opening != "0"', "", "route_form"),
     ("curb_table", '"pickups", "Join here", sortable: false),', '"pickups", "Join here", sortable: false), data_table.column("stop", "No."),', "extra_bus"),
 
-    # Kept days.
-    ("day", "@has_begun() and not @is_sample()", "@has_begun()", "kept_list"),
-    ("day", "@has_begun() and not @is_sample()", "not @is_sample()", "kept_list"),
-    ("kept", "else 0) + 1)", "else 0))", "prove"),
-    ("kept", "stored.filter(record => record.id != today).sorted_by", "stored.sorted_by", "prove"),
-    ("keeping", "{ shelf.drop_copy(id) }", '{ shelf.drop_copy("not {id}") }', "kept_list"),
-    ("history", "  restored.identify(today.id)\n", "", "kept_list"),
-    ("history", "next.id == today.id", "next.id != today.id", "kept_list"),
-    ("history", "  saved.deletions.catch_up()\n  saved.day", "  saved.day", "kept_list"),
-    ("keeping", "record.rank == rank", "record.rank >= rank", "kept_list"),
-    ("kept_list", "if not is_sure { return }", "if is_sure { return }", "prove"),
-    ("planner", "bus_for(shown.day.route)", "bus_for(today.day.route)", "kept_banner"),
-    ("ring", "live route = shown.day.route", "live route = today.day.route", "kept_banner"),
-    ("day_chart", "shown.day.route.stops", "today.day.route.stops", "kept_banner"),
-
-    # The plan.
+    # The plan, its ticks and the extra bus's settings.
     ("runs", "joining.merit() >= best", "joining.merit() > best", "prove"),
     ("runs", "min(at + reach, calls.size)", "min(at + 1, calls.size)", "plan"),
     ("runs", "-@runs.size", "@runs.size", "plan"),
     ("pool", "latest: max(was.latest, time)", "latest: time", "plan"),
     ("pool", "earliest: min(was.earliest, time)", "earliest: was.earliest", "plan"),
     ("tick", "names.map(name => unicode.name_key(name))", "names.map(name => name.lower_ascii())", "prove"),
+    ("tick", " and keys_of(for_stops) == todays_keys", " and for_stops.size == stops.size", "prove"),
+    ("planner", "it.seats = seats", "it.reach = seats", "extra_bus"),
+    ("planner", "bus_for(shown.day.route)", "bus_for(today.day.route)", "kept_banner"),
     ("planner", "== :ticked", "!= :unticked", "plan_panel"),
 
-    # Full stops.
-    ("full", "visit.left_behind > 0", "visit.left_behind > 1", "prove"),
-    ("full", "on_route.only_leaves_when_full and ", "", "prove"),
-    ("full", "visit.head_count is none and ", "", "prove"),
-    ("report", "at < day.position()", "at <= day.position()", "prove"),
-    ("report", "loads[at] >= day.route.seats", "loads[at] == day.route.seats", "prove"),
-    ("report", "visit: made[at]", "visit: as_counted(day)[at]", "full"),
-    ("finding", "visit => visit.head_count is not none", "visit => known_load(day.route, visit) is not none", "prove"),
-    ("effect", "first_head_count(as_counted(day))", "first_head_count(day.past)", "head_count"),
-    ("draft", "original.only_leaves_when_full", "false", "full"),
+    # The counter.
+    ("counting", "{ submit(:change_route(wanted)) }", "{ submit(:change_route(wanted)); saved.day.set(day.Day.sample(wanted, 0, [])) }", "prove"),
+    ("counting", "if is_current { make(wanted) }", "make(wanted)", "today"),
+    ("counting", "  saved.day.catch_up()\n  match", "  match", "moved_on"),
+    ("counting", "= 500ms", "= 400ms", "counter"),
+    ("counter", "here={stop == @route.stop_at(@position)}", "here={stop == @position}", "counter"),
+    ("counter", "passed={stop < @route.stop_at(@position)}", "passed={stop < @position}", "counter"),
+    ("counter", "counting.tap(tally, -1)", "counting.tap(tally, 1)", "counter"),
+    ("counter", "on.press={history.step_forward()}", "on.press={} on.click={history.step_forward()}", "counter"),
+    ("fingers", "not pointer.is_primary", "@have_overlapped and pointer.is_primary", "counter"),
+    ("keys", "counting.tap(:offs, 1)", "counting.tap(:offs, 2)", "prove"),
+    ("moved_on", "= 800ms", "= 8ms", "moved_on"),
 
-    # Failed saves, the date, quick or overlapping presses, and a tick's route.
+    # Saving, and other tabs.
+    ("saved", "area: :unsent", "area: :local", "app"),
     ("saved", "@seen = stored", "@seen = none", "unsaved"),
     ("saved", "start_afresh(slot, theirs)", "start_afresh(slot, copy slot.value)", "unsaved"),
-    ("today", "{ @set_aside.push(lost) }", "{ @set_aside = [lost] }", "unsaved"),
     ("saved", "choices = saver(@choices_slot, :local, choices_key)", "choices = saver(@choices_slot, :local, assumptions_key)", "unsaved"),
-    ("day", "@past.is_empty() and not @is_sample() {", "not @is_sample() {", "prove"),
-    ("wall_clock", "time.date(local)", "time.date(moment)", "wall_clock"),
-    ("counting", "= 500ms", "= 400ms", "counter"),
-    ("counter", "on.press={history.step_forward()}", "on.press={} on.click={history.step_forward()}", "counter"),
-    ("tick", " and keys_of(for_stops) == todays_keys", " and for_stops.size == stops.size", "prove"),
+    ("saved", "    catch_up()\n    slot.change", "    slot.change", "unsaved"),
+    ("today", "  history.clear()\n  modal", "  modal", "today"),
+    ("today", "modal.close_if_about_stops()\n  notice_change()", "modal.close_if_about_stops()", "day_chart"),
+    ("today", "  counting.forget_last_move()\n", "", "moved_on"),
+    ("today", "{ @set_aside.push(lost) }", "{ @set_aside = [lost] }", "unsaved"),
+    ("app", ", offline: site.Offline {}", "", "app"),
+
+    # Undo and Redo.
+    ("history", "  @steps.record(before)\n  today.notice_change()", "  @steps.record(before)", "route_form"),
+    ("history", "@steps.record(before)", "@steps.record(today.day)", "today"),
+    ("history", "  if before == today.day { return }\n", "", "counter"),
+    ("history", "max_steps: 200", "max_steps: 20", "counter"),
+    ("history", "  restored.identify(today.id)\n", "", "kept_list"),
+    ("history", "next.id == today.id", "next.id != today.id", "kept_list"),
+    ("history", "  saved.deletions.catch_up()\n  saved.day", "  saved.day", "kept_list"),
+
+    # Keeping and deleting days.
+    ("kept", "else 0) + 1)", "else 0))", "prove"),
+    ("kept", "stored.filter(record => record.id != today).sorted_by", "stored.sorted_by", "prove"),
+    ("keeping", "  if today.find_missed_change() { return }\n", "", "today"),
+    ("keeping", "{ shelf.drop_copy(id) }", '{ shelf.drop_copy("not {id}") }', "kept_list"),
+    ("keeping", "record.rank == rank", "record.rank >= rank", "kept_list"),
+    ("kept_list", "if not is_sure { return }", "if is_sure { return }", "prove"),
+
+    # Dialogs and forms.
+    ("modal", " | :route)", ")", "route_form"),
+    ("modal", " | :removal(_)", "", "head_count"),
+    ("modal", "  @says_not_kept = false\n", "", "kept_list"),
+    ("modal", "if @current != :new_day { close() }", "close()", "kept_list"),
+    ("draft", "@stops.size >= max_stops", "@stops.size > max_stops", "route_form"),
+    ("draft", "names.size <= max_stops", "names.size < max_stops", "route_form"),
+    ("draft", "original.only_leaves_when_full", "false", "full"),
+    ("route_form", ' or @typed_opening != "0"', "", "route_form"),
+
+    # The charts, the lap's table and the stops' names.
+    ("day_chart", '{@seats.with_noun("seat"', '{@range.high.with_noun("seat"', "day_chart"),
+    ("day_chart", "shown.day.route.stops", "today.day.route.stops", "kept_banner"),
+    ("scale", "F64(@high - riders)", "F64(riders - @low)", "day_chart"),
+    ("pick", "Pick.of(day, @number) == self", "Pick.of(day, @number) is not none", "day_chart"),
+    ("ring", "live route = shown.day.route", "live route = today.day.route", "kept_banner"),
+    ("lap_table", '"{entry.visit.ons}"', '"{entry.visit.ons + max(entry.correction, 0)}"', "today"),
+    ("lap_table", 'column("offs", "Off")', 'column("offs", "On")', "lap_table"),
+    ("lap_table", ":head_count(0)", ":head_count(1)", "effect_table"),
+    ("label", "name => unicode.name_key(name)", "name => name.lower_ascii()", "label"),
+    ("label", "keys[..stop].has(keys[stop]) or ", "", "prove"),
+
+    # Downloads.
+    ("masthead", "{downloads.offer_today()}", "{modal.close()}", "spreadsheet"),
+    ("downloads", "  saved.day.catch_up()\n", "", "today"),
+    ("spreadsheet", '"Tapped off", "Tapped on"', '"Tapped on", "Tapped off"', "spreadsheet"),
 ]
 
 

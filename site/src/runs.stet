@@ -29,8 +29,7 @@ pub fn best_runs(calls: [Call], reach: Size, spare: Size) -> List<Size> {
   best[0].runs
 }
 
-// `fewer` has the best set from each position on. This gives the same with one more run to
-// spare.
+// `fewer` has the best set from each position on. This gives the same with one more run to spare.
 fn with_another_run(calls: [Call], reach: Size, spare: Size, fewer: [RunSet]) -> List<RunSet> {
   proved require reach >= 1 and fewer.size == calls.size + 1
   proved require every from, set in fewer { is_best_set(calls, reach, spare, from, set) }
