@@ -155,6 +155,12 @@ def stet(folder, *words):
     return subprocess.run(["stet", *words], cwd=folder, capture_output=True, text=True)
 
 
+def with_import_for(wrong, source):
+    """A view of the shown day can only go by today instead if it imports that."""
+    line = "import ./today\n"
+    return line + source if "today.day" in wrong and line not in source else source
+
+
 def verdict(folder, catcher):
     checked = stet(folder, "check")
     if checked.returncode != 0:
@@ -183,7 +189,7 @@ def main():
             path = pathlib.Path(folder, "site/src", f"{module}.stet")
             original = path.read_text()
             before, found, after = original.rpartition(right)
-            path.write_text(before + wrong + after)
+            path.write_text(with_import_for(wrong, before + wrong + after))
             outcome = verdict(folder, catcher) if found else "NO LONGER APPLIES"
             path.write_text(original)
             problems += outcome != "caught"
