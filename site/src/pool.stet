@@ -2,7 +2,7 @@
 import fields
 import time { TimeOfDay }
 import ./day { Day }
-import ./pooling { adding_a_day, is_pool, left_all_day, left_on, pickups_on }
+import ./pooling { adding_a_day, is_pool, left_on, pickups_on }
 import ./relief { ExtraBus }
 import ./visit { left_waiting }
 

@@ -1,3 +1,4 @@
+// Whatever the guide or another tab does, today has just the taps and counts that were made.
 import json
 import random
 import test_tabs { BrowserTab, css, open_tab, wait }
